@@ -1,0 +1,52 @@
+# Notes
+
+## Open questions
+- **Who mends an entry whose blower has gone home?** The brief lets blowers correct only their own,
+  and gives the technician no exception, so there is none. A wrong entry stays until its blower
+  strikes it out, and the technician can't choose a different cycle from the one that it calls for.
+- **Can a start be taken back?** The brief says that entries are refused once cooling starts, so it
+  can't. The technician is asked first.
+- **Is the cooling table right for the studio's glass?** It's made up, as the brief asks. Check it
+  against the glass maker's figures before trusting real work to it.
+
+## Rules that always hold
+
+| Who | May see | May do |
+|-|-|-|
+| A visitor | The sign-in form | Nothing. People join by invitation |
+| A blower | The whole book, and everyone's names | Log a piece, and correct or strike out their own entries |
+| A technician | Email addresses too | Also start and open ovens, set ovens up, invite or disable blowers, and fill a blank book with the sample day |
+| An admin | The same | Also give roles |
+
+1. A load's cycle is the shortest one in the table that fits the thickest piece still logged in it.
+2. Once cooling has started, nothing in that load is added, corrected or struck out, even from a
+   screen that was opened earlier.
+3. Nobody writes in someone else's name, or corrects or strikes out someone else's entry.
+4. Nothing in the book is erased or reworded. A correction strikes the old wording through, and it
+   stays on the page.
+5. Only a technician starts or opens an oven, or changes how one is set up.
+6. An oven isn't marked as opened until its whole cycle has run, and a start is never undone.
+7. A load never takes more shelf than its oven has, or a piece thicker than the oven can anneal.
+8. Nobody delays a promised pickup without first being shown whose it is.
+
+## Other rules that a user would notice
+- Thickness is in whole millimetres, from 1 to 100. A piece takes 1, 2 or 4 shelf places.
+- An oven has one load at a time. Opening it begins the next.
+- Until a load is started, its times assume the oven's usual start time today. Once that has passed
+  they assume the next quarter of an hour, and from midnight the usual time again.
+- A pickup is late if it's before the oven can be opened. One at that very minute is on time.
+- A piece delays a pickup if it lengthens the cycle and the pickup is then late, even if it was
+  late already. The blower may go ahead once they've been shown.
+- Another oven suits a piece better if it delays fewer pickups. Ties go to the one that keeps the
+  piece's own pickup, then to the one that adds least to other pieces' wait, then to the one that
+  opens first.
+- Of equally thick pieces, the one that was written first is said to set the cycle.
+- A new pickup time has to be in the future, and within a year.
+- A correction can move a piece to another oven, if neither has started cooling.
+- An empty oven can't be started. A start is refused if the load has changed since the technician
+  saw it.
+- An oven can't be made too small for the pieces that are waiting in it, and can only be taken out
+  of service while it's empty.
+- The sample day's blowers are made up and can't sign in. Its entries stay in the book like any other.
+- Usual start times and the daybook's days go by the server's time zone. Times are shown and typed
+  in the device's.
