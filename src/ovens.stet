@@ -1,0 +1,46 @@
+// Setting up the studio's ovens, which is a technician's job.
+import calls { Edit }
+import unicode
+import server/backend { ServerZone, Tx, User }
+import ../share/oven { Setup }
+import ./access
+import ./state { Oven, State }
+
+pub data ListedOven { key id: Text, setup: Setup }
+
+// `zone_name` says whose clock the usual start times go by.
+pub data Studio { ovens: List<ListedOven>, zone_name: Text? }
+
+export query studio(user: User, db: State, zone: ServerZone) -> Studio {
+  access.check_technician(user)
+  Studio {
+    ovens: access.ovens(db, user).map((id, oven) => ListedOven { id, setup: oven.setup }),
+    zone_name: zone.name().map(name => Text(name)),
+  }
+}
+
+export mutation add(user: User, edit db: State, edit tx: Tx, setup: Setup) -> Text {
+  access.check_technician(user)
+  id = tx.new_id()
+  check_name_is_free(db, user, id, setup.name)
+  db.ovens.insert(id, Oven { setup })
+  id
+}
+
+export mutation change(user: User, edit db: State, id: Text, setup: Edit<Setup>) -> Setup {
+  access.check_technician(user)
+  changed = setup.over(access.oven(db, user, id).setup)
+  check_name_is_free(db, user, id, changed.name)
+  db.ovens.put(id, Oven { setup: changed })
+  changed
+}
+
+// Blowers choose an oven by its name, so two that read alike would get pieces logged in the wrong
+// one.
+fn check_name_is_free(db: State, user: User, id: Str, name: Str) {
+  is_taken = access.ovens(db, user).any((other_id, other) => {
+    other_id != id and unicode.name_key(other.setup.name) == unicode.name_key(name)
+  })
+
+  if is_taken { fail calls.invalid("Another oven already has that name.") }
+}
