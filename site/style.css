@@ -4,7 +4,7 @@
 @palette { color: #a8431c; gray: warm }
 
 /* Cream paper, brown ink and a red margin. A daybook has no dark mode, so index.html asks for light. */
-:root {
+html.light {
   --background: #f3ead3;
   --sidebar: #ece0c3;
   --card: #fdf8ea;
@@ -15,6 +15,8 @@
   --border: #dccda8;
   --foreground: #2e2418;
   --muted-foreground: #66573f;
+  --primary-text: #963812;
+  --success-mark: #2f7d46;
   --input: #8a7a5c;
   --rule-line: #d5dbd6;
   --margin-line: #dfa090;
@@ -43,3 +45,6 @@ h1 { font-size: 2rem; font-weight: 600; letter-spacing: 0 }
 .sign-in-again > .row { order: -1 }
 .sign-in-again::backdrop { background: var(--background) }
 fieldset[name=code] { display: contents }
+
+.paper-table { background: var(--card); --row-background: var(--card) }
+.paper-table .total { font-weight: 700 }

@@ -1,0 +1,53 @@
+// The studio's table of thicknesses and cooling times. Glass is held at the annealing point until
+// its stress has gone, cooled slowly past the strain point, and then brought down to room heat. The
+// thicker it is, the longer each step takes.
+import ./oven { Thickness }
+
+pub table Cycle | label: Str | up_to: Thickness | soak: Int | slow_cool: Int | final_cool: Int {
+  a             | "A"        | 6                | 1         | 2              | 5
+  b             | "B"        | 12               | 2         | 3              | 7
+  c             | "C"        | 19               | 3         | 5              | 8
+  d             | "D"        | 25               | 4         | 7              | 9
+  e             | "E"        | 38               | 6         | 12             | 12
+  f             | "F"        | 50               | 8         | 20             | 16
+  g             | "G"        | 75               | 12        | 36             | 24
+  h             | "H"        | 100              | 16        | 60             | 32
+}
+
+// In degrees Celsius.
+pub const annealing_point = 510
+pub const strain_point = 370
+pub const room_heat = 30
+
+pub fn Cycle.hours(self) -> Int { @soak + @slow_cool + @final_cool }
+
+// Thicker glass is never hurried through any step.
+claim every thinner: Cycle {
+  every thicker: Cycle {
+    if thinner.up_to < thicker.up_to {
+      thinner.soak < thicker.soak
+        and thinner.slow_cool < thicker.slow_cool
+        and thinner.final_cool < thicker.final_cool
+    }
+  }
+}
+
+// The shortest cycle that's safe for glass of this thickness.
+pub fn for_thickness(thickness: Thickness) -> Cycle {
+  claim thickness <= result.up_to
+  claim every other: Cycle {
+    if thickness <= other.up_to { result.hours() <= other.hours() }
+  }
+
+  Cycle.all.first_where(cycle => thickness <= cycle.up_to) else panic("the last row fits any glass")
+}
+
+// When an oven can be opened. It's rounded up, so that a clock that shows minutes never says "now"
+// too soon.
+pub fn Cycle.ends(self, start: Moment) -> Moment { (start + 1h * @hours()).round_up(1m) }
+
+expect [1, 6, 7, 12, 13, 75, 76, 100].map(mm => for_thickness(mm).hours())
+  == [8, 8, 12, 12, 16, 72, 108, 108]
+
+expect Cycle.a.ends(Moment.epoch()) == Moment.epoch() + 8h
+expect Cycle.a.ends(Moment.epoch() + 1s) == Moment.epoch() + 8h + 1m
