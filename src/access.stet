@@ -3,6 +3,7 @@
 
 import calls
 import server/backend { User }
+import ./load { Load }
 import ./roles { Role }
 import ./state { Oven, State }
 
@@ -18,4 +19,8 @@ pub fn ovens(db: State, _user: User) -> Map<Text, Oven> { db.ovens.all().to_map(
 
 pub fn oven(db: State, _user: User, id: Str) -> Oven {
   db.ovens.get(id) else fail calls.not_found("There's no such oven.")
+}
+
+pub fn load(db: State, _user: User, id: Str) -> Load {
+  db.loads.get(id) else fail calls.not_found("There's no such load in the book.")
 }

@@ -2,8 +2,9 @@
 import calls { Edit }
 import unicode
 import server/backend { ServerZone, Tx, User }
-import ../share/oven { Setup }
+import ../share/oven { Limits, Setup }
 import ./access
+import ./load { Load }
 import ./state { Oven, State }
 
 pub data ListedOven { key id: Text, setup: Setup }
@@ -23,16 +24,32 @@ export mutation add(user: User, edit db: State, edit tx: Tx, setup: Setup) -> Te
   access.check_technician(user)
   id = tx.new_id()
   check_name_is_free(db, user, id, setup.name)
-  db.ovens.insert(id, Oven { setup })
+  load_id = tx.new_id()
+  db.loads.insert(load_id, Load { oven_id: id, number: 1, limits: setup.limits })
+  db.ovens.insert(id, Oven { setup, load_id })
   id
 }
 
 export mutation change(user: User, edit db: State, id: Text, setup: Edit<Setup>) -> Setup {
   access.check_technician(user)
-  changed = setup.over(access.oven(db, user, id).setup)
+  oven = access.oven(db, user, id)
+  changed = setup.over(oven.setup)
   check_name_is_free(db, user, id, changed.name)
-  db.ovens.put(id, Oven { setup: changed })
+  resize_load(edit db, user, oven.load_id, changed.limits)
+  db.ovens.put(id, Oven { ..oven, setup: changed })
   changed
+}
+
+// A load that's already cooling keeps the limits that it was filled under.
+fn resize_load(edit db: State, user: User, load_id: Str, limits: Limits) {
+  var load = access.load(db, user, load_id)
+  if load.run is not none { return }
+  load.limits = limits
+  if not load.fits_oven() {
+    fail calls.invalid("The pieces that are waiting in this oven wouldn't fit it any more.")
+  }
+
+  db.loads.put(load_id, load)
 }
 
 // Blowers choose an oven by its name, so two that read alike would get pieces logged in the wrong

@@ -4,19 +4,23 @@ import server/members
 import server/saved_state
 import server/store
 import ../share/oven { Setup }
+import ./load { Load, Signature }
+import ./load_rules
 import ./roles { Role }
 
 // A form shows the message that follows each `where`.
 pub type UserName = Text
   where not it.is_blank() and it.char_count() <= 100, "Enter a name of up to 100 characters."
 
-pub data Oven { setup: Setup }
+// `load_id` is the load that's in the oven now, whether it's being filled or is cooling.
+pub data Oven { setup: Setup, load_id: Text }
 
 // The book is shared, so everyone who can sign in may see all of these rows.
 pub type State {
   // By user id. Show these to others, and not email addresses.
   pub names: store.Table<Text, UserName> = store.Table(),
   pub ovens: store.Table<Text, Oven> = store.Table(),  // by id
+  pub loads: store.Table<Text, Load> = store.Table(),  // by id
 }
 
 pub State is store.Tables
@@ -41,7 +45,7 @@ pub State is saved_state.Stored {
   // This runs after every change, whichever mutation, job or sign-up made it. If a rule is broken,
   // nothing is saved. Each `proved require` has `stet prove` show that no mutation breaks its rule.
   fn rules(before: State, after: State, edit tx: saved_state.Tx) {
-    State { names, ovens } = after
+    State { names, ovens, loads: _ } = after
     is_technician = tx.role >= Role.technician.rank()
 
     only_own_name = names.all_changes(before.names, (member_id, _, _) => member_id == tx.user_id)
@@ -50,5 +54,50 @@ pub State is saved_state.Stored {
     set_up_by_technician = ovens.all_changes(before.ovens, (_, _, _) => is_technician)
     kept_setup = tx.keeps_rule("only a technician sets up an oven", set_up_by_technician)
     proved require kept_setup
+
+    signature = Signature { by: :member(tx.user_id), at: tx.now }
+
+    nothing_erased = all_loads(before, after, load_rules.keeps_wording)
+    kept_wording = tx.keeps_rule("nothing in the book is erased or reworded", nothing_erased)
+    proved require kept_wording
+
+    only_own =
+      all_loads(before, after, (was, load) => load_rules.only_touches_own(was, load, signature.by))
+    kept_own = tx.keeps_rule("a blower writes and strikes only their own entries", only_own)
+    proved require kept_own
+
+    is_closed = all_loads(before, after, load_rules.is_closed_once_started)
+    kept_closed = tx.keeps_rule("a load's entries don't change once it has started", is_closed)
+    proved require kept_closed
+
+    run_by_technician =
+      all_loads(before, after, (was, load) => is_technician or load.run == was.run)
+    kept_runs = tx.keeps_rule("only a technician starts or opens an oven", run_by_technician)
+    proved require kept_runs
+
+    right_cycle = all_loads(
+      before,
+      after,
+      (was, load) => load_rules.starts_on_right_cycle(was, load, signature),
+    )
+    kept_cycle = tx.keeps_rule("a load starts on the cycle for its thickest piece", right_cycle)
+    proved require kept_cycle
+
+    runs_out =
+      all_loads(before, after, (was, load) => load_rules.runs_to_its_end(was, load, signature))
+    kept_shut = tx.keeps_rule("an oven stays shut until its cycle has ended", runs_out)
+    proved require kept_shut
+
+    fits = all_loads(before, after, load_rules.still_fits_oven)
+    kept_fit = tx.keeps_rule("a load fits its oven", fits)
+    proved require kept_fit
   }
+}
+
+// Whether no load was removed, and `rule` is true of each one that was added or edited.
+fn all_loads(before: State, after: State, rule: fn(Load, Load) -> Bool) -> Bool {
+  after.loads.all_changes(before.loads, (_, old_load, new_load) => {
+    load = new_load else return false
+    if old_load is some(was) { rule(was, load) } else { rule(load_rules.blank_like(load), load) }
+  })
 }

@@ -1,29 +1,119 @@
 // These tests break each rule in `State.rules` on purpose. The mutations never do, so nothing else
 // would notice if a rule were weakened or removed.
+import ../share/cycles { Cycle }
+import ./load { Run, entry_by, load_of, struck }
 import ./ovens { bertha }
 
-// Returns whether the rules let `user_id` make this edit, starting from a State that has one
-// oven.
-fn is_allowed(user_id: Str, role: Int = 0, make_edit: fn(edit State)) -> Bool {
-  var before = State {}
-  before.ovens.insert("bertha", Oven { setup: bertha() })
-  var after = copy before, tx = saved_state.fake_tx(user_id, Moment.epoch(), role)
+const midnight = Moment.epoch()
+
+// Each load has Ann's 10 mm vase, and one of 45 mm that she has struck out. The one that's cooling
+// was started at midnight, for 12 hours.
+fn sample_state() -> State {
+  var sample = State {}
+  waiting = load_of([entry_by("ann", 10), struck(entry_by("ann", 45))])
+  sample.ovens.insert("bertha", Oven { setup: bertha(), load_id: "waiting" })
+  sample.loads.insert("waiting", waiting)
+  sample.loads.insert("cooling", Load { ..waiting, run: run_by("tess", :b) })
+  sample
+}
+
+fn run_by(id: Str, cycle: Cycle) -> Run {
+  Run {
+    cycle,
+    ready_at: cycle.ends(midnight),
+    started: Signature { by: :member(id), at: midnight },
+  }
+}
+
+// The rule that this edit breaks, or "" if it's allowed. Tess is the only technician.
+fn broken_by(user_id: Str, now: Moment = midnight, make_edit: fn(edit State)) -> Text {
+  role = if user_id == "tess" { Role.technician } else { Role.blower }
+  before = sample_state()
+  var after = copy before, tx = saved_state.fake_tx(user_id, now, role.rank())
   make_edit(edit after)
   saved_state.run_rules(before, after, edit tx)
-  tx.broken_rule is none  // It's an Error, whose text() is the rule's message, or else its name.
+  tx.broken_rule.map(rule => "{rule.text()}") else ""
+}
+
+fn broken_in(load_id: Str, user_id: Str, now: Moment = midnight, make_edit: fn(edit Load)) -> Text {
+  broken_by(user_id, now, db => { _ = db.loads.update(load_id, load => make_edit(edit load)) })
 }
 
 test "only staff can set someone else's name" {
-  expect is_allowed("ann", current => current.names.put("ann", "Ann"))
-  expect not is_allowed("bo", current => current.names.put("ann", "Ann"))
-  expect is_allowed("bo", Role.technician.rank(), current => current.names.put("ann", "Ann"))
+  expect broken_by(each("ann", "tess"), db => db.names.put("ann", "Ann")) == ""
+  expect broken_by("bo", db => db.names.put("ann", "Ann"))
+    == "only staff can set someone else's name"
 }
 
 test "only a technician sets up an oven" {
-  expect is_allowed("tess", Role.technician.rank(), current => current.ovens.put("new", Oven {
-    setup: bertha(),
-  }))
+  (rule, oven) = ("only a technician sets up an oven", Oven { setup: bertha(), load_id: "new" })
+  expect broken_by("tess", db => db.ovens.put("new", oven)) == ""
+  expect broken_by("ann", db => db.ovens.put("new", oven)) == rule
+  expect broken_by("ann", db => db.ovens.remove("bertha")) == rule
+}
 
-  expect not is_allowed("ann", current => current.ovens.put("new", Oven { setup: bertha() }))
-  expect not is_allowed("ann", current => current.ovens.remove("bertha"))
+test "nothing in the book is erased or reworded" {
+  rule = "nothing in the book is erased or reworded"
+  expect broken_in("waiting", "ann", load => { load.entries[0] = struck(load.entries[0]) }) == ""
+  expect broken_in("waiting", "ann", load => { load.entries[0].piece.thickness = 9 }) == rule
+  expect broken_in("waiting", "ann", load => { load.entries[1].strike = none }) == rule
+  expect broken_in("waiting", "ann", load => load.entries.truncate(1)) == rule
+  expect broken_by("tess", db => db.loads.remove("waiting")) == rule
+}
+
+test "a blower writes and strikes only their own entries" {
+  (rule, other) = ("a blower writes and strikes only their own entries", each("bo", "tess"))
+  expect broken_in("waiting", other, load => load.entries.push(entry_by(other, 5))) == ""
+  expect broken_in("waiting", other, load => load.entries.push(entry_by("ann", 5))) == rule
+  expect broken_in("waiting", other, load => { load.entries[0] = struck(load.entries[0]) }) == rule
+  expect broken_by(other, db => db.loads.put("new", load_of([entry_by("ann", 5)]))) == rule
+}
+
+test "a load's entries don't change once it has started" {
+  rule = "a load's entries don't change once it has started"
+  expect broken_in("cooling", "ann", load => load.entries.push(entry_by("ann", 5))) == rule
+  expect broken_in("cooling", "ann", load => { load.entries[0] = struck(load.entries[0]) }) == rule
+}
+
+test "only a technician starts or opens an oven" {
+  rule = "only a technician starts or opens an oven"
+  expect broken_in("waiting", "tess", load => { load.run = run_by("tess", :b) }) == ""
+  expect broken_in("waiting", "ann", load => { load.run = run_by("ann", :b) }) == rule
+  expect broken_in("cooling", "ann", midnight + 12h, load => open(edit load, "ann", 12h)) == rule
+}
+
+fn open(edit load: Load, id: Str, after: Duration) {
+  load.run = Run {
+    ..run_by("tess", :b),
+    opened: Signature { by: :member(id), at: midnight + after },
+  }
+}
+
+test "a load starts on the cycle for its thickest piece" {
+  rule = "a load starts on the cycle for its thickest piece"
+  (wrong, cut_short) =
+    (run_by("tess", each(:a, :c, :f)), Run { ..run_by("tess", :b), ready_at: midnight + 8h })
+  expect broken_in("waiting", "tess", load => { load.run = wrong }) == rule
+  expect broken_in("waiting", "tess", load => { load.run = cut_short }) == rule
+  expect broken_in("waiting", "tess", midnight + 1h, load => { load.run = run_by("tess", :b) })
+    == rule
+}
+
+test "an oven stays shut until its cycle has ended" {
+  rule = "an oven stays shut until its cycle has ended"
+  expect broken_in("cooling", "tess", midnight + 12h, load => open(edit load, "tess", 12h)) == ""
+  expect broken_in("cooling", "tess", midnight + 719m, load => open(edit load, "tess", 719m))
+    == rule
+  expect broken_in("cooling", "tess", load => { load.run = none }) == rule
+  expect broken_in("cooling", "tess", load => { load.run = run_by("tess", :a) }) == rule
+}
+
+test "a load fits its oven" {
+  rule = "a load fits its oven"
+  var platter = entry_by("ann", 5)
+  platter.piece.footprint = :large
+  expect broken_in("waiting", "ann", load => load.entries.push(entry_by("ann", 50))) == ""
+  expect broken_in("waiting", "ann", load => load.entries.push(entry_by("ann", 51))) == rule
+  expect broken_in("waiting", "ann", load => load.entries.push(platter)) == rule
+  expect broken_in("waiting", "tess", load => { load.limits.thickness = 9 }) == rule
 }

@@ -1,0 +1,51 @@
+// A piece of glass, as its blower describes it.
+import ./cycles { Cycle }
+import ./oven { Limits, Thickness }
+
+pub type Title = Text
+  where not it.is_blank() and it.char_count() <= 60, "Say what it is, in up to 60 characters."
+
+// How much shelf a piece needs.
+pub table Footprint | label: Str | example: Str             | places: Int {
+  small             | "Small"    | "a cup or a paperweight" | 1
+  medium            | "Medium"   | "a vase or a jug"        | 2
+  large             | "Large"    | "a platter or a bowl"    | 4
+}
+
+// `pickup` is when it has been promised to a customer, if it has.
+pub data Piece {
+  title: Title,
+  thickness: Thickness,
+  footprint: Footprint = :small,
+  pickup: Moment? = none,
+}
+
+pub fn places_taken(pieces: [Piece]) -> Int { pieces.sum(piece => piece.footprint.places) }
+
+pub fn all_fit(pieces: [Piece], limits: Limits) -> Bool {
+  claim result
+    == (pieces.sum(piece => piece.footprint.places) <= limits.places
+      and every piece in pieces { piece.thickness <= limits.thickness })
+
+  places_taken(pieces) <= limits.places and pieces.all(piece => piece.thickness <= limits.thickness)
+}
+
+// The cycle for an oven that holds these pieces, or none if it's empty.
+pub fn cycle_for(pieces: [Piece]) -> Cycle? {
+  claim (result is none) == pieces.is_empty()
+
+  // No piece is cooled too fast for its thickness.
+  claim if result is some(cycle) {
+    every piece in pieces { piece.thickness <= cycle.up_to }
+  }
+
+  // Nobody waits for a longer cycle than the glass needs.
+  claim if result is some(cycle) {
+    every other: Cycle {
+      if pieces.all(piece => piece.thickness <= other.up_to) { cycle.hours() <= other.hours() }
+    }
+  }
+
+  thickest = try pieces.max_by(piece => piece.thickness)
+  cycles.for_thickness(thickest.thickness)
+}

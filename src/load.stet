@@ -1,0 +1,60 @@
+// A load is what goes through one oven in one cycle. Its entries are a page of the book: new ones
+// go at the end, and an old one is only ever struck through. So an entry's position is its id.
+import ../share/cycles { Cycle }
+import ../share/oven { Limits }
+import ../share/piece { Piece, all_fit, cycle_for }
+
+// The sample day's people have a name and no account, so nobody can act as one of them.
+pub type Person = member(id: Text) | made_up(name: Text)
+
+pub data Signature { by: Person, at: Moment }
+
+pub type StrikeReason = withdrawn | corrected | moved(load_id: Text)
+pub data Strike { reason: StrikeReason, at: Moment }
+
+// `corrects` is the position of the entry that this one replaced, if that's in the same load.
+pub data Entry { piece: Piece, written: Signature, corrects: Size? = none, strike: Strike? = none }
+
+// The cycle and its end are saved, so that a later change to the cooling table can't move them.
+pub data Run { cycle: Cycle, ready_at: Moment, started: Signature, opened: Signature? = none }
+
+// `number` counts the oven's loads. `limits` is the oven's, as they were while this was loaded.
+// `run` is none until the cooling starts.
+pub data Load {
+  oven_id: Text,
+  number: Int,
+  limits: Limits,
+  entries: List<Entry> = [],
+  run: Run? = none,
+}
+
+// The pieces that are still logged, which are those that aren't struck through.
+pub fn Load.pieces(self) -> List<Piece> {
+  @entries.filter(entry => entry.strike is none).map(entry => entry.piece)
+}
+
+pub fn Load.fits_oven(self) -> Bool { all_fit(@pieces(), @limits) }
+
+// The cycle that the load would need if it were started now, or none if it's empty.
+pub fn Load.needed_cycle(self) -> Cycle? {
+  claim (result is none) == @entries.all(entry => entry.strike is not none)
+
+  claim if result is some(cycle) {
+    every entry in @entries {
+      entry.strike is not none or entry.piece.thickness <= cycle.up_to
+    }
+  }
+
+  // A shorter cycle would be too fast for some piece that isn't struck through.
+  claim if result is some(cycle) {
+    every shorter: Cycle {
+      if shorter.hours() < cycle.hours() {
+        any entry in @entries {
+          entry.strike is none and entry.piece.thickness > shorter.up_to
+        }
+      }
+    }
+  }
+
+  cycle_for(@pieces())
+}
