@@ -49,3 +49,17 @@ pub fn cycle_for(pieces: [Piece]) -> Cycle? {
   thickest = try pieces.max_by(piece => piece.thickness)
   cycles.for_thickness(thickest.thickness)
 }
+
+// Why `piece` can't join `others` in an oven, or none if it can.
+pub fn misfit(piece: Piece, others: [Piece], limits: Limits) -> Text? {
+  free = limits.places - places_taken(others)
+  if piece.thickness > limits.thickness {
+    "This oven only takes glass up to {limits.thickness} mm thick."
+  } else if free <= 0 {
+    "This oven is full."
+  } else if piece.footprint.places > free {
+    "This oven has only {free.with_noun("shelf place", "shelf places")} left."
+  } else {
+    none
+  }
+}

@@ -3,7 +3,7 @@
 
 import calls
 import server/backend { User }
-import ./load { Load }
+import ./load { Entry, Load }
 import ./roles { Role }
 import ./state { Oven, State }
 
@@ -23,4 +23,31 @@ pub fn oven(db: State, _user: User, id: Str) -> Oven {
 
 pub fn load(db: State, _user: User, id: Str) -> Load {
   db.loads.get(id) else fail calls.not_found("There's no such load in the book.")
+}
+
+// Returns the load if more can still be written in it.
+pub fn load_to_fill(db: State, user: User, id: Str) -> Load {
+  found = load(db, user, id)
+  if found.run is not none {
+    fail calls.invalid("That load's cooling has started, so nothing more can go in it.")
+  }
+
+  found
+}
+
+pub fn is_own(user: User, entry: Entry) -> Bool { entry.written.by == :member(user.id) }
+
+// Returns why `user` may not correct or strike out this entry, or none if they may. A sheet asks
+// this too, so the page offers only what the server would allow.
+pub fn correction_refusal(user: User, load: Load, entry: Entry) -> Str? {
+  claim (result is none)
+    == (entry.written.by == :member(user.id) and load.run is none and entry.strike is none)
+
+  if not is_own(user, entry) { return "Only the blower who wrote an entry can change it." }
+  if load.run is not none {
+    return "That load's cooling has started, so its entries can't change."
+  }
+
+  if entry.strike is not none { return "That entry has already been struck through." }
+  none
 }

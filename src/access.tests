@@ -3,9 +3,12 @@ import server/access_test { Customer }
 import server/scenarios { anonymous }
 import server/two_worlds
 import ./account { joined, signed_in }
+import ./load { piece_of }
 import ./main { play }
 import ./ovens { setup_of }
 import ./people { invited }
+import ./sheets
+import ./entries
 
 // This fails if a user can see or change what's another's, or use what's only for staff. It finds
 // each export by itself. What the app is meant to share is listed here.
@@ -14,6 +17,8 @@ test "each route keeps users apart" with scenarios {
   access_test.run(play, set_up_users, [
     :shared("/_calls/account/join"),
     :shared("/_calls/reset/*"),
+    :shared("/_calls/sheets/*"),
+    :shared("/_calls/entries/log"),
   ])
 }
 
@@ -49,6 +54,8 @@ fn set_up_users(name: Str) -> Customer {
   setup = setup_of(name, 12, 100, 18)
   oven_id = admin.send(Server.ovens.add(setup))
   _ = admin.send(Server.ovens.change(oven_id, Edit.of(setup, setup_of(name, 16, 100, 18))))
+  load_id = user.send(Server.sheets.summary()).sheets.last()?.id else panic("there's no oven")
+  user.send(Server.entries.log(load_id, piece_of(name, 5)))
   Customer {
     people: [user],
     staff: [copy admin, copy clerk],  // They may see every user's data.

@@ -55,7 +55,7 @@ pub State is saved_state.Stored {
     kept_setup = tx.keeps_rule("only a technician sets up an oven", set_up_by_technician)
     proved require kept_setup
 
-    signature = Signature { by: :member(tx.user_id), at: tx.now }
+    signature = signature_of(tx)
 
     nothing_erased = all_loads(before, after, load_rules.keeps_wording)
     kept_wording = tx.keeps_rule("nothing in the book is erased or reworded", nothing_erased)
@@ -92,6 +92,11 @@ pub State is saved_state.Stored {
     kept_fit = tx.keeps_rule("a load fits its oven", fits)
     proved require kept_fit
   }
+}
+
+// Who is making this change, and when.
+pub fn signature_of(tx: saved_state.Tx) -> Signature {
+  Signature { by: :member(tx.user_id), at: tx.now }
 }
 
 // Whether no load was removed, and `rule` is true of each one that was added or edited.

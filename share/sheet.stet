@@ -1,0 +1,62 @@
+// A load as it's shown: its page of the book, with names and times filled in.
+import ./cycles { Cycle }
+import ./oven { Limits }
+import ./piece { Piece }
+
+// A load is `cooled` once its cycle has ended, until a technician marks it as opened.
+pub type Stage = loading | cooling | cooled | opened
+
+pub type Fate = withdrawn | corrected | moved(to_oven: Text)
+pub data Struck { fate: Fate, at: Moment }
+
+pub data Signed { name: Text, at: Moment }
+
+pub data Line {
+  key position: Int,
+  piece: Piece,
+  written: Signed,
+  is_correction: Bool = false,
+  struck: Struck? = none,
+  is_mine: Bool = false,
+  may_correct: Bool = false,
+}
+
+pub data Schedule { cycle: Cycle, ready_at: Moment }
+
+// Until the cooling has started, `starts_at` and `schedule` are forecasts. An empty load has no
+// schedule.
+pub data Sheet {
+  key id: Text,
+  oven: Text,
+  number: Int,
+  limits: Limits,
+  stage: Stage,
+  lines: List<Line>,
+  starts_at: Moment,
+  schedule: Schedule?,
+  started: Signed? = none,
+  opened: Signed? = none,
+}
+
+// The lines that aren't struck through.
+pub fn Sheet.standing(self) -> List<Line> { @lines.filter(line => line.struck is none) }
+
+pub fn Sheet.pieces(self) -> List<Piece> { @standing().map(line => line.piece) }
+
+// The line whose piece sets the cycle. Of equally thick ones, it's the first that was written.
+pub fn Sheet.thickest(self) -> Line? {
+  @standing().min_by(line => (-line.piece.thickness, line.position))
+}
+
+pub fn is_late(piece: Piece, ready_at: Moment) -> Bool {
+  claim result == (piece.pickup is some(pickup) and pickup < ready_at)
+
+  pickup = piece.pickup else return false
+  pickup < ready_at
+}
+
+// The lines whose pickups come before the oven can be opened.
+pub fn Sheet.late(self) -> List<Line> {
+  schedule = @schedule else return []
+  @standing().filter(line => is_late(line.piece, schedule.ready_at))
+}

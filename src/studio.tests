@@ -1,0 +1,42 @@
+// The studio in which most scenes are set. A scene begins on Monday just after 09:00.
+import time
+import server/scenarios { TestClient }
+import ../share/piece { Piece }
+import ../share/sheet { Sheet }
+import ./main { play }
+import ./ovens { bertha, setup_of }
+import ./people { invited }
+import ./sheets
+import ./entries
+
+// Tess is the technician, and Ann and Bo are blowers. `bertha` and `ember` are the ids of the
+// ovens' first loads. Bertha has 12 places, takes 100 mm and starts at 18:00. Ember has 4, takes 25
+// mm and starts at 16:00.
+pub data Studio { tess: TestClient, ann: TestClient, bo: TestClient, bertha: Text, ember: Text }
+
+pub fn open_studio() -> Studio {
+  tess = invited("Tess", :technician).0
+  _ = tess.send(Server.ovens.add(bertha()))
+  _ = tess.send(Server.ovens.add(setup_of("Ember", 4, 25, 16)))
+  sheets = tess.send(Server.sheets.summary()).sheets
+  Studio {
+    tess,
+    ann: invited("Ann").0,
+    bo: invited("Bo").0,
+    bertha: sheets[0].id,
+    ember: sheets[1].id,
+  }
+}
+
+pub fn in_studio(scene: fn(Studio)) { play(() => scene(open_studio())) }
+
+pub fn log(blower: TestClient, load_id: Str, piece: Piece) {
+  blower.send(Server.entries.log(load_id, piece))
+}
+
+pub fn Studio.sheet(self, load_id: Str) -> Sheet { @tess.send(Server.sheets.one(load_id)).sheet }
+
+// A time in the scene's month. Monday is the 1st.
+pub fn march(day: Int, clock: Str) -> Moment {
+  time.parse("2027-03-{day.zero_pad(2)}T{clock}:00Z") else panic("that isn't a time")
+}
