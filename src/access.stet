@@ -51,3 +51,10 @@ pub fn correction_refusal(user: User, load: Load, entry: Entry) -> Str? {
   if entry.strike is not none { return "That entry has already been struck through." }
   none
 }
+
+// Returns the entry at `position` if `user` may correct it or strike it out.
+pub fn entry_to_correct(user: User, load: Load, position: Int) -> Entry {
+  entry = load.entries.get(position) else fail calls.not_found("There's no such entry.")
+  if correction_refusal(user, load, entry) is some(reason) { fail calls.forbidden(reason) }
+  entry
+}

@@ -8,7 +8,7 @@ import ./main { play }
 import ./ovens { setup_of }
 import ./people { invited }
 import ./sheets
-import ./entries
+import ./studio { correct, log, strike_out }
 
 // This fails if a user can see or change what's another's, or use what's only for staff. It finds
 // each export by itself. What the app is meant to share is listed here.
@@ -19,6 +19,7 @@ test "each route keeps users apart" with scenarios {
     :shared("/_calls/reset/*"),
     :shared("/_calls/sheets/*"),
     :shared("/_calls/entries/log"),
+    :shared_input("/_calls/entries/correct", "load_id"),
   ])
 }
 
@@ -55,7 +56,10 @@ fn set_up_users(name: Str) -> Customer {
   oven_id = admin.send(Server.ovens.add(setup))
   _ = admin.send(Server.ovens.change(oven_id, Edit.of(setup, setup_of(name, 16, 100, 18))))
   load_id = user.send(Server.sheets.summary()).sheets.last()?.id else panic("there's no oven")
-  user.send(Server.entries.log(load_id, piece_of(name, 5)))
+  log(user, load_id, piece_of(name, 5))
+  correct(user, load_id, 0, piece_of(name, 6))
+  log(user, load_id, piece_of(name, 7))
+  strike_out(user, load_id, 2)
   Customer {
     people: [user],
     staff: [copy admin, copy clerk],  // They may see every user's data.

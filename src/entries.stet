@@ -3,7 +3,7 @@ import calls
 import server/backend { Tx, User }
 import ../share/piece { Piece, misfit }
 import ./access
-import ./load { Entry, Load }
+import ./load { Entry, Load, Strike, StrikeReason }
 import ./state { State }
 
 // A piece names its load and not its oven, so a screen from yesterday can't add to today's load.
@@ -14,7 +14,50 @@ export mutation log(user: User, edit db: State, edit tx: Tx, load_id: Text, piec
   db.loads.put(load_id, load)
 }
 
+// An entry's words never change, so its place in the book says exactly what the blower was looking
+// at. If they've corrected it from another screen since, it's struck through, and this is refused.
+pub data EntryId { load_id: Text, position: Size }
+
+// Strikes an entry through and writes `piece` in its place, in the same load or in another.
+export mutation correct(
+  user: User,
+  edit db: State,
+  edit tx: Tx,
+  id: EntryId,
+  load_id: Text,
+  piece: Piece,
+) {
+  var source = access.load(db, user, id.load_id)
+  was = access.entry_to_correct(user, source, id.position).piece
+  is_moving = load_id != id.load_id
+  if piece == was and not is_moving { fail calls.invalid("You haven't changed anything.") }
+  if piece.pickup != was.pickup { check_pickup(piece, tx.now) }
+
+  written = state.signature_of(tx)
+  reason = if is_moving { StrikeReason.moved(load_id) } else { :corrected }
+  source.strike(id.position, Strike { reason, at: tx.now })
+  if is_moving {
+    var target = access.load_to_fill(db, user, load_id)
+    add_entry(edit target, Entry { piece, written })
+    db.loads.put(load_id, target)
+  } else {
+    add_entry(edit source, Entry { piece, written, corrects: id.position })
+  }
+
+  db.loads.put(id.load_id, source)
+}
+
+// For a piece that has broken, or never went in.
+export mutation strike_out(user: User, edit db: State, edit tx: Tx, id: EntryId) {
+  var load = access.load(db, user, id.load_id)
+  _ = access.entry_to_correct(user, load, id.position)
+  load.strike(id.position, Strike { reason: :withdrawn, at: tx.now })
+  db.loads.put(id.load_id, load)
+}
+
 fn add_entry(edit load: Load, entry: Entry) {
+  claim if succeeds and (old load).fits_oven() { load.fits_oven() }
+
   if misfit(entry.piece, load.pieces(), load.limits) is some(reason) { fail calls.invalid(reason) }
   load.entries.push(entry)
 }

@@ -1,7 +1,8 @@
 import tasks
-import server/scenarios { anonymous, kill, start }
+import server/scenarios { anonymous, kill, start, wait }
+import ../share/sheet { Sheet }
 import ./load { piece_of }
-import ./studio { in_studio, log, march }
+import ./studio { correct, in_studio, log, march, strike_out }
 import ./sheets
 
 with scenarios
@@ -76,5 +77,84 @@ test "a stranger can't read the book or write in it" {
     expect anonymous().send(Server.sheets.summary()) fails e and e.kind is :signed_out
     expect anonymous().send(Server.sheets.one(studio.bertha)) fails e and e.kind is :signed_out
     expect log(anonymous(), studio.bertha, piece_of("Cup", 3)) fails e and e.kind is :signed_out
+  })
+}
+
+// ## Corrections
+
+// Each line's words, with brackets round those that are struck through.
+fn wording(sheet: Sheet) -> List<Text> {
+  sheet.lines.map(line => {
+    words = "{line.piece.title} {line.piece.thickness}"
+    if line.struck is none { words } else { "[{words}]" }
+  })
+}
+
+test "a correction keeps the old words above it, and the cycle follows the new ones" {
+  in_studio(studio => {
+    (ann, bertha) = (studio.ann, studio.bertha)
+    log(ann, bertha, piece_of("Vase", 80))
+    log(studio.bo, bertha, piece_of("Cup", 13))
+    correct(ann, bertha, 0, piece_of("Vase", 8))
+    expect studio.sheet(bertha).schedule?.cycle == some(:c)
+    correct(ann, bertha, 2, piece_of("Urn", 28))
+    expect wording(studio.sheet(bertha)) == ["[Vase 80]", "[Vase 8]", "Urn 28", "Cup 13"]
+    expect studio.sheet(bertha).schedule?.cycle == some(:e)
+    strike_out(ann, bertha, 3)
+    expect wording(studio.sheet(bertha)) == ["[Vase 80]", "[Vase 8]", "[Urn 28]", "Cup 13"]
+    expect studio.sheet(bertha).schedule?.cycle == some(:c)
+  })
+}
+
+test "a piece moves to another oven, or stays as it was if it doesn't fit there" {
+  in_studio(studio => {
+    (ann, bertha, ember) = (studio.ann, studio.bertha, studio.ember)
+    log(ann, bertha, piece_of("Vase", 30))
+    expect correct(ann, bertha, 0, piece_of("Vase", 30), to: ember) fails e and e.kind is :invalid
+    expect wording(studio.sheet(bertha)) == ["Vase 30"]
+    correct(ann, bertha, 0, piece_of("Vase", 20), to: ember)
+    expect studio.sheet(bertha).lines[0].struck?.fate == some(:moved("Ember"))
+    expect studio.sheet(bertha).schedule is none and wording(studio.sheet(ember)) == ["Vase 20"]
+  })
+}
+
+test "a piece can be corrected in a full oven, and after its pickup has passed" {
+  in_studio(studio => {
+    log(studio.ann, studio.ember, piece_of("Plater", 5, :large, march(1, "10:00")))
+    wait(2h)
+    correct(studio.ann, studio.ember, 0, piece_of("Platter", 5, :large, march(1, "10:00")))
+    expect wording(studio.sheet(studio.ember)) == ["[Plater 5]", "Platter 5"]
+    expect correct(
+      studio.ann,
+      studio.ember,
+      1,
+      piece_of("Platter", 5, :large, march(1, "10:30")),
+    ) fails e and e.message == "That pickup time has already passed."
+  })
+}
+
+test "nobody changes another blower's entry, not even the technician" {
+  in_studio(studio => {
+    log(studio.ann, studio.bertha, piece_of("Vase", 30))
+    for other in [studio.bo, studio.tess] {
+      expect not other.send(Server.sheets.one(studio.bertha)).sheet.lines[0].may_correct
+      expect correct(other, studio.bertha, 0, piece_of("Vase", 3)) fails e
+        and e.message == "Only the blower who wrote an entry can change it."
+      expect strike_out(other, studio.bertha, 0) fails e and e.kind is :forbidden
+    }
+  })
+}
+
+test "an entry is only corrected once, and only if something has changed" {
+  in_studio(studio => {
+    (ann, bertha) = (studio.ann, studio.bertha)
+    log(ann, bertha, piece_of("Vase", 30))
+    expect correct(ann, bertha, 0, piece_of("Vase", 30)) fails e
+      and e.message == "You haven't changed anything."
+    correct(ann, bertha, 0, piece_of("Vase", 3))
+    expect correct(ann, bertha, 0, piece_of("Vase", 4)) fails e
+      and e.message == "That entry has already been struck through."
+    expect strike_out(ann, bertha, 0) fails e and e.kind is :forbidden
+    expect strike_out(ann, bertha, 2) fails e and e.kind is :not_found
   })
 }

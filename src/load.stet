@@ -33,6 +33,16 @@ pub fn Load.pieces(self) -> List<Piece> {
   @entries.filter(entry => entry.strike is none).map(entry => entry.piece)
 }
 
+// For each entry, the position at which its piece was first written, before any corrections.
+pub fn Load.first_positions(self) -> List<Int> {
+  var firsts = List<Int>()
+  for position, entry in @entries {
+    firsts.push(if entry.corrects is some(earlier) { firsts[earlier] } else { position })
+  }
+
+  firsts
+}
+
 pub fn Load.fits_oven(self) -> Bool { all_fit(@pieces(), @limits) }
 
 // The cycle that the load would need if it were started now, or none if it's empty.
@@ -57,4 +67,11 @@ pub fn Load.needed_cycle(self) -> Cycle? {
   }
 
   cycle_for(@pieces())
+}
+
+pub fn Load.strike(edit self, position: Size, strike: Strike) {
+  require position < @entries.size
+  claim if (old self).fits_oven() { @fits_oven() }
+
+  @entries[position].strike = strike
 }

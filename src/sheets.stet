@@ -31,6 +31,10 @@ pub fn sheet_of(db: State, user: User, id: Str, now: Moment, zone: Zone) -> Shee
   var lines = List<Line>()
   for position, entry in load.entries { lines.push(line_of(db, user, load, position, entry)) }
 
+  // Each correction goes just beneath the words that it replaced.
+  first_positions = load.first_positions()
+  lines.sort_by(line => first_positions[line.position])
+
   Sheet {
     id,
     oven: setup.name,

@@ -7,7 +7,7 @@ import ./main { play }
 import ./ovens { bertha, setup_of }
 import ./people { invited }
 import ./sheets
-import ./entries
+import ./entries { EntryId }
 
 // Tess is the technician, and Ann and Bo are blowers. `bertha` and `ember` are the ids of the
 // ovens' first loads. Bertha has 12 places, takes 100 mm and starts at 18:00. Ember has 4, takes 25
@@ -32,6 +32,14 @@ pub fn in_studio(scene: fn(Studio)) { play(() => scene(open_studio())) }
 
 pub fn log(blower: TestClient, load_id: Str, piece: Piece) {
   blower.send(Server.entries.log(load_id, piece))
+}
+
+pub fn correct(blower: TestClient, load_id: Str, position: Int, piece: Piece, to: Str? = none) {
+  blower.send(Server.entries.correct(EntryId { load_id, position }, to else load_id, piece))
+}
+
+pub fn strike_out(blower: TestClient, load_id: Str, position: Int) {
+  blower.send(Server.entries.strike_out(EntryId { load_id, position }))
 }
 
 pub fn Studio.sheet(self, load_id: Str) -> Sheet { @tess.send(Server.sheets.one(load_id)).sheet }
