@@ -60,3 +60,11 @@ pub fn Sheet.late(self) -> List<Line> {
   schedule = @schedule else return []
   @standing().filter(line => is_late(line.piece, schedule.ready_at))
 }
+
+// What a technician is looking at when they start a load. An entry's words never change, so the
+// positions of those that are standing say everything about what's in it.
+pub data Contents { load_id: Text, positions: List<Int> }
+
+pub fn Sheet.contents(self) -> Contents {
+  Contents { load_id: @id, positions: @standing().map(line => line.position).sorted() }
+}

@@ -7,6 +7,7 @@ import ./entries
 import ./ovens
 import ./people
 import ./reset
+import ./runs
 import ./sheets
 import ./state { database }
 
@@ -24,6 +25,7 @@ pub fn add(edit router: backend.Router) {
   ovens.add_routes(edit router)
   people.add_routes(edit router)
   reset.add_routes(edit router)
+  runs.add_routes(edit router)
   sheets.add_routes(edit router)
   backend.add_sign_out(edit router, database)
   router.background(() => account_mail.send_codes(database))

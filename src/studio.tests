@@ -1,4 +1,5 @@
 // The studio in which most scenes are set. A scene begins on Monday just after 09:00.
+import calls { Seen }
 import time
 import server/scenarios { TestClient }
 import ../share/piece { Piece }
@@ -6,6 +7,7 @@ import ../share/sheet { Sheet }
 import ./main { play }
 import ./ovens { bertha, setup_of }
 import ./people { invited }
+import ./runs
 import ./sheets
 import ./entries { EntryId }
 
@@ -43,6 +45,10 @@ pub fn strike_out(blower: TestClient, load_id: Str, position: Int) {
 }
 
 pub fn Studio.sheet(self, load_id: Str) -> Sheet { @tess.send(Server.sheets.one(load_id)).sheet }
+
+pub fn Studio.start(self, load_id: Str) {
+  @tess.send(Server.runs.start(Seen.of(@sheet(load_id).contents())))
+}
 
 // A time in the scene's month. Monday is the 1st.
 pub fn march(day: Int, clock: Str) -> Moment {
