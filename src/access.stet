@@ -14,6 +14,13 @@ pub fn check_technician(user: User) {
   if not is_technician(user) { fail calls.forbidden("Only a technician can do that.") }
 }
 
+pub fn check_may_fill_with_sample(db: State, user: User) {
+  check_technician(user)
+  if not db.is_blank() {
+    fail calls.invalid("The sample day only goes into a blank book.")
+  }
+}
+
 // The ovens and their ids, in the order that they were added.
 pub fn ovens(db: State, _user: User) -> Map<Text, Oven> { db.ovens.all().to_map() }
 

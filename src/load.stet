@@ -69,6 +69,19 @@ pub fn Load.needed_cycle(self) -> Cycle? {
   cycle_for(@pieces())
 }
 
+// Whether its run, if it has one, is on the cycle that its pieces need, and for all of that cycle.
+pub fn Load.runs_needed_cycle(self) -> Bool {
+  run = @run else return true
+  run.cycle == @needed_cycle() and run.ready_at == run.cycle.ends(run.started.at)
+}
+
+// Whether no real person's name is anywhere in it.
+pub fn Load.is_made_up(self) -> Bool {
+  @entries.all(entry => entry.written.by is :made_up(_))
+    and @run?.started.by is not some(:member(_))
+    and @run?.opened?.by is not some(:member(_))
+}
+
 pub fn Load.strike(edit self, position: Size, strike: Strike) {
   require position < @entries.size
   claim if (old self).fits_oven() { @fits_oven() }

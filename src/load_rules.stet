@@ -26,14 +26,15 @@ pub fn is_closed_once_started(before: Load, after: Load) -> Bool {
   before.run is none or after.entries == before.entries
 }
 
-// A load starts now, on the cycle that its pieces need.
-pub fn starts_on_right_cycle(before: Load, after: Load, signature: Signature) -> Bool {
+pub fn starts_on_right_cycle(before: Load, after: Load) -> Bool {
+  before.run is not none or after.runs_needed_cycle()
+}
+
+// A start can't be backdated, which would let the oven be opened early.
+pub fn starts_now(before: Load, after: Load, signature: Signature) -> Bool {
   if before.run is not none { return true }
   run = after.run else return true
-  run.cycle == after.needed_cycle()
-    and run.ready_at == run.cycle.ends(signature.at)
-    and run.started == signature
-    and run.opened is none
+  run.started == signature and run.opened is none
 }
 
 // All that can happen to a run is that it's opened, once, after its cycle has ended.

@@ -8,6 +8,7 @@ import ./ovens
 import ./people
 import ./reset
 import ./runs
+import ./sample_day
 import ./sheets
 import ./state { database }
 
@@ -26,6 +27,7 @@ pub fn add(edit router: backend.Router) {
   people.add_routes(edit router)
   reset.add_routes(edit router)
   runs.add_routes(edit router)
+  sample_day.add_routes(edit router)
   sheets.add_routes(edit router)
   backend.add_sign_out(edit router, database)
   router.background(() => account_mail.send_codes(database))

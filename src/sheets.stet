@@ -1,12 +1,13 @@
 // Reading the book: each oven's load as it stands, or any one load.
 import time
-import zone { LocalTime, Zone }
+import zone { Zone }
 import server/backend { Now, ServerZone, User }
 import ../share/sheet { Line, Schedule, Sheet, Signed, Stage, Struck }
 import ./access
 import ./account
 import ./load { Entry, Load, Signature, Strike }
 import ./state { State }
+import ./studio_clock
 
 // `now` is the server's, so that a phone whose clock is wrong still shows what everyone else sees.
 // It's in whole minutes, or every page would be sent a new result every few seconds.
@@ -51,10 +52,7 @@ pub fn sheet_of(db: State, user: User, id: Str, now: Moment, zone: Zone) -> Shee
 
 // Today's usual time, or if the technician is running late, the next quarter of an hour.
 fn expected_start(usual: time.TimeOfDay, now: Moment, zone: Zone) -> Moment {
-  today = match zone.to_moment(LocalTime { date: zone.to_local(now).date, time: usual }) {
-    :unique(at) | :ambiguous(at, _) | :skipped(_, at) => at
-  }
-
+  today = studio_clock.moment(studio_clock.date(now, zone), usual, zone)
   if now <= today { today } else { now.round_up(15m) }
 }
 

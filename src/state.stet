@@ -25,6 +25,8 @@ pub type State {
 
 pub State is store.Tables
 
+pub fn State.is_blank(self) -> Bool { @loads.size() == 0 }
+
 pub const database = saved_state.Database<State>.new()
 
 // Users sign in with an email address that they've shown is theirs. Their session is in a cookie.
@@ -57,12 +59,17 @@ pub State is saved_state.Stored {
 
     signature = signature_of(tx)
 
+    // The sample day is the one thing that's written in other names and at other times.
+    may_be_sample = is_technician and before.is_blank()
+
     nothing_erased = all_loads(before, after, load_rules.keeps_wording)
     kept_wording = tx.keeps_rule("nothing in the book is erased or reworded", nothing_erased)
     proved require kept_wording
 
-    only_own =
-      all_loads(before, after, (was, load) => load_rules.only_touches_own(was, load, signature.by))
+    only_own = all_loads(before, after, (was, load) => {
+      load_rules.only_touches_own(was, load, signature.by) or (may_be_sample and load.is_made_up())
+    })
+
     kept_own = tx.keeps_rule("a blower writes and strikes only their own entries", only_own)
     proved require kept_own
 
@@ -75,11 +82,14 @@ pub State is saved_state.Stored {
     kept_runs = tx.keeps_rule("only a technician starts or opens an oven", run_by_technician)
     proved require kept_runs
 
-    right_cycle = all_loads(
-      before,
-      after,
-      (was, load) => load_rules.starts_on_right_cycle(was, load, signature),
-    )
+    is_signed_now = all_loads(before, after, (was, load) => {
+      load_rules.starts_now(was, load, signature) or (may_be_sample and load.is_made_up())
+    })
+
+    kept_signed = tx.keeps_rule("a start is signed by whoever makes it, as they do", is_signed_now)
+    proved require kept_signed
+
+    right_cycle = all_loads(before, after, load_rules.starts_on_right_cycle)
     kept_cycle = tx.keeps_rule("a load starts on the cycle for its thickest piece", right_cycle)
     proved require kept_cycle
 

@@ -26,9 +26,13 @@ fn run_by(id: Str, cycle: Cycle) -> Run {
 }
 
 // The rule that this edit breaks, or "" if it's allowed. Tess is the only technician.
-fn broken_by(user_id: Str, now: Moment = midnight, make_edit: fn(edit State)) -> Text {
+fn broken_by(
+  user_id: Str,
+  now: Moment = midnight,
+  before: State = sample_state(),
+  make_edit: fn(edit State),
+) -> Text {
   role = if user_id == "tess" { Role.technician } else { Role.blower }
-  before = sample_state()
   var after = copy before, tx = saved_state.fake_tx(user_id, now, role.rank())
   make_edit(edit after)
   saved_state.run_rules(before, after, edit tx)
@@ -95,8 +99,14 @@ test "a load starts on the cycle for its thickest piece" {
     (run_by("tess", each(:a, :c, :f)), Run { ..run_by("tess", :b), ready_at: midnight + 8h })
   expect broken_in("waiting", "tess", load => { load.run = wrong }) == rule
   expect broken_in("waiting", "tess", load => { load.run = cut_short }) == rule
+}
+
+test "a start is signed by whoever makes it, as they do" {
+  rule = "a start is signed by whoever makes it, as they do"
   expect broken_in("waiting", "tess", midnight + 1h, load => { load.run = run_by("tess", :b) })
     == rule
+  expect broken_in("waiting", "tess", load => { load.run = run_by("ann", :b) }) == rule
+  expect broken_in("waiting", "tess", load => open(edit load, "tess", 12h)) == rule
 }
 
 test "an oven stays shut until its cycle has ended" {
@@ -116,4 +126,15 @@ test "a load fits its oven" {
   expect broken_in("waiting", "ann", load => load.entries.push(entry_by("ann", 51))) == rule
   expect broken_in("waiting", "ann", load => load.entries.push(platter)) == rule
   expect broken_in("waiting", "tess", load => { load.limits.thickness = 9 }) == rule
+}
+
+test "only a technician writes made-up entries, and only in a blank book" {
+  rule = "a blower writes and strikes only their own entries"
+  var made_up = entry_by("ann", 5)
+  made_up.written.by = :made_up("Mara")
+  (sample, forged) = (load_of([made_up]), load_of([made_up, entry_by("ann", 5)]))
+  expect broken_by("tess", before: State {}, db => db.loads.put("new", sample)) == ""
+  expect broken_by("tess", before: State {}, db => db.loads.put("new", forged)) == rule
+  expect broken_by("bo", before: State {}, db => db.loads.put("new", sample)) == rule
+  expect broken_by("tess", db => db.loads.put("new", sample)) == rule
 }
