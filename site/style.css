@@ -28,10 +28,10 @@ html.light {
 }
 
 h1 { font-size: 2rem; font-weight: 600; letter-spacing: 0 }
+main p { margin-block: 0 }
 .card { background: var(--card); box-shadow: 0 1px 2px #5a431f22 }
 .shell > header { background: var(--sidebar); border-bottom: 3px double #b9a678 }
 .brand { font-size: 1.15rem; font-style: italic }
-.brand svg { color: var(--primary) }
 .account-link { display: flex; align-items: center; gap: 0.5rem; color: inherit; text-decoration: none }
 .short-form { max-width: 28rem }
 
@@ -48,3 +48,11 @@ fieldset[name=code] { display: contents }
 
 .paper-table { background: var(--card); --row-background: var(--card) }
 .paper-table .total { font-weight: 700 }
+
+.sentence::first-letter { text-transform: uppercase }
+
+/* A warning in the margin's red, as for a pickup that will be late. */
+.caution { padding: 0.5rem 0.75rem; border-left: 3px solid var(--destructive); background: #f9e4d6; font-size: 0.925rem; overflow-wrap: anywhere }
+.caution > p:first-child { display: flex; align-items: center; gap: 0.4rem; font-weight: 700; color: #9c2317 }
+.caution ul { margin: 0.15rem 0 0; padding: 0; list-style: none }
+.caution li { margin: 0 }

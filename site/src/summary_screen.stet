@@ -1,6 +1,67 @@
-// The first screen, which sums up every oven.
+// The first screen: how full each oven is, whose piece sets its cycle, and when it can be opened.
+import locale
+import widgets/dialog
+import ../../share/sheet { Sheet }
+import ../../src/account
+import ../../src/sample_day
+import ../../src/sheets
 import ./layout { Shell }
+import ./load_facts { CycleSetter, LatePickups, Opening, Stamp }
+import ./shelf { Shelf }
 
 view SummaryScreen() at "/" in Shell {
-  <h1>"The ovens"</h1>
+  live summary = await Server.sheets.summary()
+  live is_technician = await Server.account.is_technician()
+
+  <header>
+    <hgroup>
+      <h1>"The ovens"</h1>
+      <p>"{locale.moment_date(@summary.now, :full)}, {locale.moment_time(@summary.now)}"</p>
+    </hgroup>
+  </header>
+  if @summary.sheets.is_empty() {
+    <BlankBook is_technician={@is_technician}/>
+  } else {
+    <div class="ovens">
+      for sheet in @summary.sheets { <OvenCard sheet={sheet} now={@summary.now}/> }
+    </div>
+  }
+}
+
+view OvenCard(sheet: Sheet, now: Moment) {
+  <article class="card oven" aria-label={sheet.oven}>
+    <header>
+      <h2>{sheet.oven}</h2>
+      <span class="muted">"Load {sheet.number}"</span>
+      <div class="end"><Stamp stage={sheet.stage}/></div>
+    </header>
+    <Opening sheet={sheet} now={now}/>
+    <Shelf sheet={sheet}/>
+    <CycleSetter sheet={sheet}/>
+    <LatePickups sheet={sheet} now={now}/>
+  </article>
+}
+
+view BlankBook(is_technician: Bool) {
+  action load_sample() {
+    skip if running
+
+    detail = "It has four ovens and six made-up blowers. Nothing in the book can be erased, so its entries will stay."
+    if await dialog.confirm("Load the sample day?", detail: detail, accept: "Load it") {
+      await Server.sample_day.fill()
+    }
+  }
+
+  <div class="card empty">
+    <h2>"The book is blank"</h2>
+    if is_technician {
+      <p>"Add the studio's ovens, or try the book with a made-up busy day."</p>
+      <div class="row">
+        <a class="button primary" href="/setup">"Set up the ovens"</a>
+        <button on.click={load_sample()}>"Load a sample day"</button>
+      </div>
+    } else {
+      <p>"The technician hasn't set up any ovens yet."</p>
+    }
+  </div>
 }

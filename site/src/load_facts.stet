@@ -1,0 +1,76 @@
+// What the summary and a load's own page both say about it.
+import icons { Icon }
+import ../../share/sheet { Line, Schedule, Sheet, Stage }
+import ./wording
+
+table stage_label(stage: Stage) -> Str {
+  :loading => "Loading"
+  :cooling => "Cooling"
+  :cooled  => "Ready to open"
+  :opened  => "Opened"
+}
+
+pub view Stamp(stage: Stage) {
+  <span class="stamp stamp-{stage.name}">{stage_label(stage)}</span>
+}
+
+// When the oven can be opened, and what that rests on.
+pub view Opening(sheet: Sheet, now: Moment) {
+  <div class="opening">
+    if sheet.schedule is some(schedule) {
+      <p class="headline">{headline(sheet, schedule, now)}</p>
+      <p class="basis muted">{basis(sheet, schedule, now)}</p>
+    } else {
+      <p class="headline">"Empty"</p>
+      <p class="basis muted">"Due to start {wording.when(sheet.starts_at, now)}."</p>
+    }
+  </div>
+}
+
+fn headline(sheet: Sheet, schedule: Schedule, now: Moment) -> Text {
+  if sheet.opened is some(opened) { return "Opened {wording.when(opened.at, now)}" }
+  if sheet.stage is :cooled { return "Can be opened now" }
+  "Opens {wording.when(schedule.ready_at, now)}"
+}
+
+fn basis(sheet: Sheet, schedule: Schedule, now: Moment) -> Text {
+  start = wording.when(sheet.starts_at, now)
+  match sheet.stage {
+    :loading => "If it's started {start}."
+    :cooling => "Started {start}, with {wording.length(schedule.ready_at - now)} to go."
+    :cooled | :opened => "Started {start}, and cool since {wording.when(schedule.ready_at, now)}."
+  }
+}
+
+pub view CycleSetter(sheet: Sheet) {
+  if (sheet.thickest(), sheet.schedule) is (some(line), some(schedule)) {
+    <p class="setter">
+      "At {line.piece.thickness} mm, "
+      <strong>{wording.whose(line)}</strong>
+      " sets {wording.cycle(schedule.cycle)}."
+    </p>
+  }
+}
+
+pub view LatePickups(sheet: Sheet, now: Moment) {
+  live late = sheet.late()
+
+  if not @late.is_empty() and sheet.stage is not :opened {
+    <div class="caution late-pickups">
+      <p>
+        <Icon name={icons.triangle_alert}/>
+        "Not cool in time for {@late.size.with_noun("pickup", "pickups")}"
+      </p>
+      <PickupList lines={@late} now={now}/>
+    </div>
+  }
+}
+
+pub view PickupList(lines: [Line], now: Moment) {
+  <ul>
+    for line in lines {
+      pickup = line.piece.pickup else continue
+      <li class="sentence">"{wording.whose(line)}, promised for {wording.when(pickup, now)}"</li>
+    }
+  </ul>
+}

@@ -1,0 +1,33 @@
+// A drawing of an oven's shelf. Each piece is as wide as the places that it takes, and shows its
+// thickness.
+import ../../share/piece { places_taken }
+import ../../share/sheet { Sheet }
+import ./wording
+
+pub view Shelf(sheet: Sheet) {
+  live taken = places_taken(sheet.pieces())
+  live thickest = sheet.thickest()?.position
+
+  <figure>
+    <div class="shelf" aria-hidden="true">
+      for line in sheet.standing() {
+        <span
+          class="glass {line.piece.footprint.name}-piece"
+          class.thickest={@thickest == line.position}
+          style.background-color="hsl({hue_of(line.written.name)} 60% 78%)"
+          title="{wording.whose(line)}, {line.piece.thickness} mm"
+        >
+          "{line.piece.thickness}"
+        </span>
+      }
+      for _place in @taken..sheet.limits.places { <span class="free"></span> }
+    </div>
+    <figcaption>
+      <span class="fullness">"{@taken} of {sheet.limits.places} places taken"</span>
+      <span>"Takes up to {sheet.limits.thickness} mm"</span>
+    </figcaption>
+  </figure>
+}
+
+// One blower's pieces are the same color in every oven.
+fn hue_of(name: Str) -> Int { name.bytes.sum(byte => Int(byte)) * 47 % 360 }

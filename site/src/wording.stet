@@ -1,0 +1,46 @@
+// Phrases that several screens use, so that they all say a thing the same way.
+import locale
+import time
+import ../../share/cycles { Cycle }
+import ../../share/sheet { Line }
+
+// As in "tomorrow at 10:00 AM".
+pub fn when(at: Moment, now: Moment) -> Text { "{day(at, now)} at {locale.moment_time(at)}" }
+
+// A weekday's name is only used for the days ahead, where it can't be taken for last week's.
+pub fn day(at: Moment, now: Moment) -> Text {
+  (date, today) = (local_date(at), local_date(now))
+  match time.days_between(today, date) {
+    -1 => "yesterday"
+    0 => "today"
+    1 => "tomorrow"
+    2..=6 => locale.date(date, :weekday)
+    else => locale.date(date, if date.year == today.year { :month_and_day } else { :medium })
+  }
+}
+
+pub fn local_date(at: Moment) -> time.Date { locale.local_date(at) else time.date(at) }
+
+// As in "Priya Nair's Seafoam vase", or "your Seafoam vase".
+pub fn whose(line: Line) -> Text {
+  owner = if line.is_mine { "your" } else { "{line.written.name}'s" }
+  "{owner} {line.piece.title}"
+}
+
+// As in "cycle C, 16 h".
+pub fn cycle(cycle: Cycle) -> Text { "cycle {cycle.label}, {cycle.hours()} h" }
+
+// As in "5 h 20 min". Part of a minute counts as a whole one.
+pub fn length(duration: Duration) -> Text {
+  all_minutes = duration.round_up(1m) / 1m
+  (hours, minutes) = (all_minutes / 60, all_minutes % 60)
+  if hours == 0 {
+    "{minutes} min"
+  } else if minutes == 0 {
+    "{hours} h"
+  } else {
+    "{hours} h {minutes} min"
+  }
+}
+
+expect [20m, 1h, 30h + 61s].map(length) == ["20 min", "1 h", "30 h 2 min"]

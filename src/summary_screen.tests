@@ -1,0 +1,82 @@
+import test_tabs { BrowserTab, css, open_blank_tab }
+import server/scenarios { becomes_true, wait }
+import ./account { joined, sign_in_by_form, signed_in }
+import ./load { piece_of }
+import ./main { play }
+import ./studio { correct, in_studio, log, march }
+
+with scenarios, test_tabs
+
+test "a blank book says so, and a technician can load the sample day into it" {
+  play(() => {
+    blower = joined("ann").open_tab("/")
+    expect blower.is_visible("The technician hasn't set up any ovens yet.")
+    expect not blower.is_visible("Load a sample day")
+
+    tab = signed_in("admin").open_tab("/")
+    tab.click("Load a sample day")
+    tab.click("Load it")
+    expect tab.texts(css(".oven .headline")) == [
+      "Opens tomorrow at 10:00 AM",
+      "Opens Thursday at 7:00 PM",
+      "Opens tomorrow at 4:00 AM",
+      "Opens tomorrow at 12:00 AM",
+    ]
+    expect tab.texts(css(".fullness")) == [
+      "16 of 24 places taken",
+      "7 of 12 places taken",
+      "7 of 8 places taken",
+      "11 of 16 places taken",
+    ]
+  })
+}
+
+fn in_bertha(tab: BrowserTab, selector: Str) -> List<Text> {
+  tab.texts(css("[aria-label=Bertha] {selector}"))
+}
+
+test "the summary follows others' entries and corrections as they're written" {
+  in_studio(studio => {
+    tab = studio.ann.open_tab("/")
+    expect in_bertha(tab, ".opening p") == ["Empty", "Due to start today at 6:00 PM."]
+
+    log(studio.ann, studio.bertha, piece_of("Jug", 10, :medium, march(2, "06:00")))
+    log(studio.bo, studio.bertha, piece_of("Dome", 39, :large))
+    expect becomes_true(3s, () => in_bertha(tab, ".glass") == ["10", "39"])
+    expect in_bertha(tab, ".thickest") == ["39"] and in_bertha(tab, ".free").size == 6
+    expect in_bertha(tab, ".fullness") == ["6 of 12 places taken"]
+    expect in_bertha(tab, ".setter") == ["At 39 mm, Bo's Dome sets cycle F, 44 h."]
+    expect in_bertha(tab, ".opening p")
+      == ["Opens Wednesday at 2:00 PM", "If it's started today at 6:00 PM."]
+    expect in_bertha(tab, ".late-pickups li") == ["your Jug, promised for tomorrow at 6:00 AM"]
+
+    // The oven now opens at the very minute of the pickup, which is in time.
+    correct(studio.bo, studio.bertha, 1, piece_of("Dome", 9))
+    expect becomes_true(3s, () => in_bertha(tab, ".glass") == ["10", "9"])
+    expect in_bertha(tab, ".fullness") == ["3 of 12 places taken"]
+    expect in_bertha(tab, ".setter") == ["At 10 mm, your Jug sets cycle B, 12 h."]
+    expect in_bertha(tab, ".headline") == ["Opens tomorrow at 6:00 AM"]
+    expect in_bertha(tab, ".late-pickups").is_empty()
+  })
+}
+
+test "a cooling oven counts down, in the reader's time zone, until it can be opened" {
+  in_studio(studio => {
+    log(studio.ann, studio.bertha, piece_of("Cup", 3))
+    studio.start(studio.bertha)
+    tab = open_blank_tab()
+    tab.set_time_zone("Asia/Tokyo")
+    tab.visit("/")
+    sign_in_by_form(tab, "Bo", "a-password")
+    expect in_bertha(tab, ".opening p")
+      == ["Opens tomorrow at 2:01 AM", "Started today at 6:00 PM, with 8 h 1 min to go."]
+
+    tab.hide()
+    wait(8h)
+    tab.show()
+    expect in_bertha(tab, ".stamp") == ["Cooling"]
+    wait(1m)
+    expect becomes_true(3s, () => in_bertha(tab, ".stamp") == ["Ready to open"])
+    expect in_bertha(tab, ".headline") == ["Can be opened now"]
+  })
+}
