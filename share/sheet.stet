@@ -12,7 +12,7 @@ pub data Struck { fate: Fate, at: Moment }
 pub data Signed { name: Text, at: Moment }
 
 pub data Line {
-  key position: Int,
+  key position: Size,
   piece: Piece,
   written: Signed,
   is_correction: Bool = false,

@@ -70,7 +70,7 @@ fn schedule_of(load: Load, starts_at: Moment) -> Schedule? {
   Schedule { cycle, ready_at: cycle.ends(starts_at) }
 }
 
-fn line_of(db: State, user: User, load: Load, position: Int, entry: Entry) -> Line {
+fn line_of(db: State, user: User, load: Load, position: Size, entry: Entry) -> Line {
   Line {
     position,
     piece: entry.piece,

@@ -3,3 +3,6 @@
 .oven > header { display: flex; flex-wrap: wrap; align-items: baseline; gap: 0.25rem 0.6rem; padding-bottom: 0.5rem; border-bottom: 1px solid var(--margin-line) }
 .oven h2 { font-size: 1.3rem; font-style: italic; overflow-wrap: anywhere }
 .oven .end { display: flex; align-self: center }
+.oven h2 a { color: inherit; text-decoration: none }
+.oven > footer { margin-top: auto; padding-top: 0.25rem }
+.oven > footer > :first-child { margin-right: auto }

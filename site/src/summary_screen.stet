@@ -7,6 +7,7 @@ import ../../src/sample_day
 import ../../src/sheets
 import ./layout { Shell }
 import ./load_facts { CycleSetter, LatePickups, Opening, Stamp }
+import ./run_buttons { RunButton }
 import ./shelf { Shelf }
 
 view SummaryScreen() at "/" in Shell {
@@ -23,15 +24,17 @@ view SummaryScreen() at "/" in Shell {
     <BlankBook is_technician={@is_technician}/>
   } else {
     <div class="ovens">
-      for sheet in @summary.sheets { <OvenCard sheet={sheet} now={@summary.now}/> }
+      for sheet in @summary.sheets {
+        <OvenCard sheet={sheet} now={@summary.now} is_technician={@is_technician}/>
+      }
     </div>
   }
 }
 
-view OvenCard(sheet: Sheet, now: Moment) {
+view OvenCard(sheet: Sheet, now: Moment, is_technician: Bool) {
   <article class="card oven" aria-label={sheet.oven}>
     <header>
-      <h2>{sheet.oven}</h2>
+      <h2><a href="/loads/{sheet.id}">{sheet.oven}</a></h2>
       <span class="muted">"Load {sheet.number}"</span>
       <div class="end"><Stamp stage={sheet.stage}/></div>
     </header>
@@ -39,6 +42,10 @@ view OvenCard(sheet: Sheet, now: Moment) {
     <Shelf sheet={sheet}/>
     <CycleSetter sheet={sheet}/>
     <LatePickups sheet={sheet} now={now}/>
+    <footer class="row">
+      <a href="/loads/{sheet.id}" aria-label="Read {sheet.oven}'s entries">"Read the entries"</a>
+      if is_technician { <RunButton sheet={sheet} now={now}/> }
+    </footer>
   </article>
 }
 

@@ -1,0 +1,99 @@
+// One load's page of the book, with every entry that has been written for it.
+import widgets/dialog
+import ../../share/sheet { Line, Sheet, is_late }
+import ../../src/account
+import ../../src/entries { EntryId }
+import ../../src/sheets
+import ./cooling_curve { CoolingCurve }
+import ./layout { Shell }
+import ./ledger { EntryRow, Ledger, LedgerRow }
+import ./load_facts { CycleSetter, LatePickups, Opening, Stamp }
+import ./run_buttons { RunButton }
+import ./shelf { Shelf }
+
+view LoadScreen(id: Text) at "/loads/{id}" in Shell {
+  live page = await Server.sheets.one(id)
+  live is_technician = await Server.account.is_technician()
+  live sheet = @page.sheet
+
+  <title>"{@sheet.oven}, load {@sheet.number}"</title>
+  <header>
+    <div class="row">
+      <h1>"{@sheet.oven}, load {@sheet.number}"</h1>
+      <Stamp stage={@sheet.stage}/>
+    </div>
+    if @is_technician { <RunButton sheet={@sheet} now={@page.now}/> }
+  </header>
+  <div class="spread">
+    <Entries sheet={@sheet} now={@page.now}/>
+    <Facts sheet={@sheet} now={@page.now}/>
+  </div>
+}
+
+view Entries(sheet: Sheet, now: Moment) {
+  if sheet.lines.is_empty() {
+    <p class="card empty">"Nothing has been logged for this load yet."</p>
+  } else {
+    <Ledger aria-label="Entries">
+      for line in sheet.lines {
+        <EntryRow line={line} now={now}>
+          if line.struck is none { <Remarks sheet={sheet} line={line}/> }
+          if line.may_correct { <OwnButtons load_id={sheet.id} line={line}/> }
+        </EntryRow>
+      }
+      if sheet.started is some(started) {
+        <LedgerRow at={started.at}>
+          <b>"{started.name} started the cooling, which closed this page."</b>
+        </LedgerRow>
+      }
+      if sheet.opened is some(opened) {
+        <LedgerRow at={opened.at}><b>"{opened.name} opened the oven."</b></LedgerRow>
+      }
+    </Ledger>
+  }
+}
+
+view Remarks(sheet: Sheet, line: Line) {
+  if sheet.thickest()?.position == line.position {
+    <span class="badge warning">"Sets the cycle"</span>
+  }
+  if sheet.schedule is some(schedule) and is_late(line.piece, schedule.ready_at) {
+    <span class="badge danger">"Late for pickup"</span>
+  }
+}
+
+view OwnButtons(load_id: Text, line: Line) {
+  live title = line.piece.title
+
+  <button
+    class="link"
+    aria-label="Strike out {@title}"
+    on.click={
+      detail =
+        "Do this if it isn't in the oven any more. Its words will stay on the page, struck through."
+      if await dialog.confirm(
+        "Strike out {@title}?",
+        detail: detail,
+        accept: "Strike out",
+        is_destructive: true,
+      ) {
+        await Server.entries.strike_out(EntryId { load_id, position: line.position })
+      }
+    }
+  >
+    "Strike out"
+  </button>
+}
+
+view Facts(sheet: Sheet, now: Moment) {
+  <aside class="card stack">
+    <Opening sheet={sheet} now={now}/>
+    <Shelf sheet={sheet}/>
+    <CycleSetter sheet={sheet}/>
+    <LatePickups sheet={sheet} now={now}/>
+    if sheet.schedule is some(schedule) {
+      elapsed = if sheet.stage is :cooling { some(max(0s, now - sheet.starts_at)) } else { none }
+      <CoolingCurve cycle={schedule.cycle} elapsed={elapsed}/>
+    }
+  </aside>
+}

@@ -1,0 +1,55 @@
+// The technician's button for a load, which starts its cooling or marks it as opened.
+import calls
+import widgets/dialog
+import widgets/toasts
+import ../../share/sheet { Sheet, is_late }
+import ../../src/runs
+import ./wording
+
+pub view RunButton(sheet: Sheet, now: Moment) {
+  live decision = calls.deciding_on(sheet.contents())
+
+  if sheet.stage is :loading and sheet.schedule is not none {
+    <button
+      aria-label="Start cooling {sheet.oven}"
+      on.click={
+        if await dialog.confirm(
+          "Start cooling {sheet.oven}?",
+          detail: what_starting_does(sheet, now),
+          accept: "Start cooling",
+        ) {
+          await Server.runs.start(@decision.seen)
+          toasts.show("{sheet.oven} is cooling.", kind: :success)
+        }
+      }
+    >
+      "Start cooling"
+    </button>
+  } else if sheet.stage is :cooled {
+    <button
+      aria-label="Mark {sheet.oven} as opened"
+      on.click={
+        if await dialog.confirm(
+          "Is {sheet.oven} open and empty?",
+          detail: "Blowers can then log pieces for its next load.",
+          accept: "Mark as opened",
+        ) {
+          await Server.runs.open(sheet.id)
+          toasts.show("{sheet.oven} is ready for its next load.", kind: :success)
+        }
+      }
+    >
+      "Mark as opened"
+    </button>
+  }
+}
+
+// The sheet's forecast is for the usual start time, so this works out its own from now.
+fn what_starting_does(sheet: Sheet, now: Moment) -> Text {
+  schedule = sheet.schedule else return ""
+  ready_at = schedule.cycle.ends(now)
+  late = sheet.pieces().count(piece => is_late(piece, ready_at))
+  warning = if late == 0 { "" } else { ", too late for {late.with_noun("pickup", "pickups")}" }
+  "Set the controller to {wording.cycle(schedule.cycle)}. It will open {wording.when(ready_at, now)}{warning}. "
+    + "Nobody can add or correct an entry after this, and it can't be undone."
+}

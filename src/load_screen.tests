@@ -1,0 +1,94 @@
+import test_tabs { css }
+import server/scenarios { becomes_true, wait }
+import ./load { piece_of }
+import ./studio { correct, in_studio, log, march }
+
+with scenarios, test_tabs
+
+test "a load's page keeps the old wording, struck through, and offers only your own entries" {
+  in_studio(studio => {
+    log(studio.ann, studio.bertha, piece_of("Vase", 81, :medium))
+    log(studio.bo, studio.bertha, piece_of("Cup", 4, pickup: march(2, "09:00")))
+    wait(5m)
+    correct(studio.ann, studio.bertha, 0, piece_of("Urn", 18, :medium))
+
+    tab = studio.ann.open_tab("/")
+    tab.click("Read Bertha's entries")
+    expect tab.texts(css(".words")) == [
+      "Vase, 81 mm by Ann, medium corrected at 9:05 AM",
+      "Urn, 18 mm by Ann, medium",
+      "Cup, 4 mm by Bo, small, promised for tomorrow at 9:00 AM",
+    ]
+    expect tab.texts(css("del")) == ["Vase, 81 mm by Ann, medium"]
+    expect tab.texts(css(".ledger li:nth-child(2) .badge")) == ["Sets the cycle"]
+    expect tab.texts(css(".ledger li:nth-child(3) .badge")) == ["Late for pickup"]
+    expect tab.texts(css(".steps li"))
+      == ["Soak at 510 °C for 3 h", "Cool to 370 °C over 5 h", "Cool to 30 °C over 8 h"]
+    expect tab.attribute(css(".curve"), "points") == "0,8 56,8 150,36 300,104"
+    expect tab.count(css(".ledger button")) == 1 and not tab.is_visible("Start cooling Bertha")
+
+    tab.click("Strike out Urn")
+    tab.click(css("dialog .danger"))
+    expect tab.texts(css(".note")) == ["corrected at 9:05 AM", "struck out at 9:05 AM"]
+    expect tab.texts(css(".badge")) == ["Sets the cycle"]
+    expect tab.texts(css(".setter")) == ["At 4 mm, Bo's Cup sets cycle A, 8 h."]
+  })
+}
+
+test "the technician starts a load, which closes it on every screen" {
+  in_studio(studio => {
+    log(studio.ann, studio.bertha, piece_of("Vase", 10, pickup: march(1, "20:00")))
+    log(studio.bo, studio.bertha, piece_of("Cup", 4, pickup: march(1, "22:00")))
+    (ann, tess) = (studio.ann.open_tab("/loads/{studio.bertha}"), studio.tess.open_tab("/"))
+    expect ann.is_visible("Strike out Vase") and not tess.is_visible("Start cooling Ember")
+    tess.click("Start cooling Bertha")
+    expect tess.has_text(
+      css("dialog"),
+      "cycle B, 12 h. It will open today at 9:00 PM, too late for 1 pickup.",
+    )
+    tess.click(css("dialog .primary"))
+    expect becomes_true(
+      3s,
+      () => ann.is_visible("Tess started the cooling, which closed this page."),
+    )
+    expect not ann.is_visible("Strike out Vase") and not tess.is_visible("Mark Bertha as opened")
+  })
+}
+
+test "a cooling load's curve marks how far it has come, and the technician opens it at the end" {
+  in_studio(studio => {
+    log(studio.ann, studio.bertha, piece_of("Vase", 10))
+    studio.start(studio.bertha)
+    wait(3h + 1m)
+    ann = studio.ann.open_tab("/loads/{studio.bertha}")
+    expect ann.attribute(css(".now"), "x1") == "75"
+    ann.close()
+
+    wait(10h)
+    tess = studio.tess.open_tab("/")
+    tess.click("Mark Bertha as opened")
+    tess.click(css("dialog .primary"))
+    expect tess.is_visible("Load 2")
+    tess.visit("/loads/{studio.bertha}")
+    expect tess.is_visible("Opened today at 10:01 PM") and tess.is_visible("Tess opened the oven.")
+  })
+}
+
+test "a piece that's logged while the technician is confirming stops the start" {
+  in_studio(studio => {
+    log(studio.ann, studio.bertha, piece_of("Cup", 4))
+    tess = studio.tess.open_tab("/")
+    tess.click("Start cooling Bertha")
+    log(studio.bo, studio.bertha, piece_of("Weight", 60))
+    wait(each(0s, 5s))
+    tess.click(css("dialog .primary"))
+    expect tess.has_text(css("body"), "changed since")
+    expect studio.sheet(studio.bertha).stage is :loading
+
+    wait(1s)
+    tess.click("Start cooling Bertha")
+    expect tess.has_text(css("dialog"), "cycle G, 72 h")
+    tess.click(css("dialog .primary"))
+    expect studio.sheet(studio.bertha).stage is :cooling
+  })
+}
