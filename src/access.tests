@@ -19,7 +19,7 @@ test "each route keeps users apart" with scenarios {
     :shared("/_calls/reset/*"),
     :shared("/_calls/sheets/*"),
     :shared("/_calls/entries/log"),
-    :shared_input("/_calls/entries/correct", "load_id"),
+    :shared_input("/_calls/entries/correct", "to.load_id"),
   ])
 }
 

@@ -1,17 +1,31 @@
 // Writing in the book.
 import calls
-import server/backend { Tx, User }
+import server/backend { ServerZone, Tx, User }
+import ../share/advice
 import ../share/piece { Piece, misfit }
+import ../share/sheet { Sheet }
 import ./access
 import ./load { Entry, Load, Strike, StrikeReason }
+import ./sheets
 import ./state { State }
 
-// A piece names its load and not its oven, so a screen from yesterday can't add to today's load.
-export mutation log(user: User, edit db: State, edit tx: Tx, load_id: Text, piece: Piece) {
-  var load = access.load_to_fill(db, user, load_id)
+// Where a piece is to go. It names a load and not an oven, so a screen from yesterday can't add to
+// today's load. `warned_of` has the positions of the pickups that the blower has agreed to delay.
+pub data Placing { load_id: Text, warned_of: List<Size> = [] }
+
+export mutation log(
+  user: User,
+  edit db: State,
+  edit tx: Tx,
+  zone: ServerZone,
+  to: Placing,
+  piece: Piece,
+) {
+  var load = access.load_to_fill(db, user, to.load_id)
   check_pickup(piece, tx.now)
   add_entry(edit load, Entry { piece, written: state.signature_of(tx) })
-  db.loads.put(load_id, load)
+  check_warned(sheets.sheet_of(db, user, to.load_id, tx.now, zone), piece, none, to.warned_of)
+  db.loads.put(to.load_id, load)
 }
 
 // An entry's words never change, so its place in the book says exactly what the blower was looking
@@ -23,27 +37,30 @@ export mutation correct(
   user: User,
   edit db: State,
   edit tx: Tx,
+  zone: ServerZone,
   id: EntryId,
-  load_id: Text,
+  to: Placing,
   piece: Piece,
 ) {
   var source = access.load(db, user, id.load_id)
   was = access.entry_to_correct(user, source, id.position).piece
-  is_moving = load_id != id.load_id
+  is_moving = to.load_id != id.load_id
   if piece == was and not is_moving { fail calls.invalid("You haven't changed anything.") }
   if piece.pickup != was.pickup { check_pickup(piece, tx.now) }
 
+  sheet = sheets.sheet_of(db, user, to.load_id, tx.now, zone)
   written = state.signature_of(tx)
-  reason = if is_moving { StrikeReason.moved(load_id) } else { :corrected }
+  reason = if is_moving { StrikeReason.moved(to.load_id) } else { :corrected }
   source.strike(id.position, Strike { reason, at: tx.now })
   if is_moving {
-    var target = access.load_to_fill(db, user, load_id)
+    var target = access.load_to_fill(db, user, to.load_id)
     add_entry(edit target, Entry { piece, written })
-    db.loads.put(load_id, target)
+    db.loads.put(to.load_id, target)
   } else {
     add_entry(edit source, Entry { piece, written, corrects: id.position })
   }
 
+  check_warned(sheet, piece, if is_moving { none } else { id.position }, to.warned_of)
   db.loads.put(id.load_id, source)
 }
 
@@ -60,6 +77,16 @@ fn add_entry(edit load: Load, entry: Entry) {
 
   if misfit(entry.piece, load.pieces(), load.limits) is some(reason) { fail calls.invalid(reason) }
   load.entries.push(entry)
+}
+
+// Someone may have promised a pickup since the blower's screen was drawn.
+fn check_warned(sheet: Sheet, piece: Piece, replacing: Size?, warned_of: [Size]) {
+  delayed = advice.effect_on(sheet, piece, replacing).delayed
+  if delayed.first_where(line => not warned_of.has(line.position)) is some(unseen) {
+    fail calls.invalid(
+      "This would also delay the pickup of {unseen.written.name}'s {unseen.piece.title}. Look again before you log it."
+    )
+  }
 }
 
 const year = 24h * 366

@@ -1,5 +1,6 @@
 import tasks
 import server/scenarios { anonymous, kill, start, wait }
+import ../share/oven { Thickness }
 import ../share/sheet { Sheet }
 import ./load { piece_of }
 import ./studio { correct, in_studio, log, march, strike_out }
@@ -50,7 +51,7 @@ test "a pickup that has passed, or is years away, is refused" {
 test "six pieces race for four places, and exactly four go in" {
   in_studio(studio => {
     simulate(only: [], () => {
-      logging = Server.entries.log(studio.ember, piece_of("Cup", 3))
+      logging = Server.entries.log(Placing { load_id: studio.ember }, piece_of("Cup", 3))
       blowers = [studio.ann, studio.bo, studio.tess]
       replies = tasks.map_index(6, i => blowers[i % 3].post_call(logging))
       expect replies.count(reply => reply.status() == 200) == 4
@@ -62,7 +63,7 @@ test "six pieces race for four places, and exactly four go in" {
 test "a piece is logged once, even if the server crashes and it's sent again" {
   in_studio(studio => {
     same_call = studio.ann.with_header("idempotency-key", "first-cup")
-    logging = Server.entries.log(studio.bertha, piece_of("Cup", 3))
+    logging = Server.entries.log(Placing { load_id: studio.bertha }, piece_of("Cup", 3))
     _ = simulate(() => same_call.post_call(logging))
     same_call.send(logging)
     kill()
@@ -156,5 +157,90 @@ test "an entry is only corrected once, and only if something has changed" {
       and e.message == "That entry has already been struck through."
     expect strike_out(ann, bertha, 0) fails e and e.kind is :forbidden
     expect strike_out(ann, bertha, 2) fails e and e.kind is :not_found
+  })
+}
+
+// ## Delaying pickups
+
+test "a piece that delays pickups is refused until its blower has been warned of each" {
+  in_studio(studio => {
+    (ann, bo, bertha, weight) = (studio.ann, studio.bo, studio.bertha, piece_of("Weight", 45))
+    log(ann, bertha, piece_of("Cup", 3, pickup: march(2, "12:00")))
+    log(ann, bertha, piece_of("Just in time", 3, pickup: march(3, "14:00")))
+    log(ann, bertha, piece_of("Late already", 3, pickup: march(1, "20:00")))
+    log(bo, bertha, piece_of("As thin", 6))
+    expect log(bo, bertha, weight) fails e and e.message.contains("pickup of Ann's Cup")
+    expect log(bo, bertha, weight, warned_of: [0]) fails e
+      and e.message.contains("Ann's Late already")
+    expect studio.sheet(bertha).lines.size == 4
+    log(bo, bertha, weight, warned_of: [0, 2])
+  })
+}
+
+test "a correction or a move needs the same warning, but not of the piece's own pickup" {
+  in_studio(studio => {
+    (ann, bo, bertha, ember) = (studio.ann, studio.bo, studio.bertha, studio.ember)
+    log(ann, bertha, piece_of("Cup", 3, pickup: march(2, "08:00")))
+    log(bo, bertha, piece_of("Vase", 3, pickup: march(2, "08:00")))
+    log(bo, ember, piece_of("Dome", 20))
+    thicker = piece_of("Vase", 13, pickup: march(2, "08:00"))
+    expect correct(bo, bertha, 1, thicker) fails e and e.message.contains("Ann's Cup")
+    expect correct(bo, ember, 0, piece_of("Dome", 20), to: bertha) fails e
+      and e.message.contains("Ann's Cup")
+    expect wording(studio.sheet(bertha)) == ["Cup 3", "Vase 3"]
+    correct(bo, bertha, 1, thicker, warned_of: [0])
+  })
+}
+
+// A step strikes out one of the standing pieces, or writes a new one, or corrects by doing both.
+data Step { strikes: u8?, writes: Thickness?, pickup_in_hours: u8? }
+
+// The hours for a thickness, copied from the table by hand so that it shares no code with the app.
+fn plain_hours(thickness: Int) -> Int {
+  for (up_to, hours) in [(6, 8), (12, 12), (19, 16), (25, 20), (38, 30), (50, 44), (75, 72)] {
+    if thickness <= up_to { return hours }
+  }
+
+  108
+}
+
+test "after any steps, the opening time is the forecast one, and fits the thickest piece" (
+  steps: [Step; 10],
+) {
+  set_time_limit(2m)
+  in_studio(studio => {
+    (ann, bertha) = (studio.ann, studio.bertha)
+    var standing = Map<Size, Int>(), written: Size = 0
+    for step in steps {
+      positions = standing.keys()
+      replacing = if positions.is_empty() {
+        none
+      } else {
+        step.strikes.map(n => positions[n % positions.size])
+      }
+
+      pickup = step.pickup_in_hours.map(hours => march(1, "10:00") + 1h * hours)
+      piece = step.writes.map(mm => piece_of("No. {written}", mm, pickup: pickup))
+      if replacing is some(position) { _ = standing.swap_remove(position) }
+      if piece is some(new) {
+        effect = advice.effect_on(studio.sheet(bertha), new, replacing)
+        warned_of = effect.delayed.map(line => line.position)
+        match replacing {
+          some(position) => correct(ann, bertha, position, new, warned_of: warned_of)
+          none => log(ann, bertha, new, warned_of: warned_of)
+        }
+
+        expect studio.sheet(bertha).schedule == effect.schedule
+        standing[written] = new.thickness
+        written += 1
+      } else if replacing is some(position) {
+        strike_out(ann, bertha, position)
+      }
+
+      sheet = studio.sheet(bertha)
+      expect sheet.lines.size == written
+      expect sheet.schedule?.ready_at
+        == standing.values().max().map(mm => march(1, "18:00") + 1h * plain_hours(mm))
+    }
   })
 }

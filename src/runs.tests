@@ -4,7 +4,7 @@ import server/scenarios { kill, wait }
 import ./load { piece_of }
 import ./ovens { bertha, setup_of }
 import ./studio { correct, in_studio, log, march, strike_out }
-import ./entries
+import ./entries { Placing }
 
 with scenarios
 
@@ -44,7 +44,7 @@ test "of a start and a thick piece that come at once, just one goes through" {
   in_studio(studio => {
     log(studio.ann, studio.bertha, piece_of("Cup", 3))
     starting = Server.runs.start(Seen.of(studio.sheet(studio.bertha).contents()))
-    logging = Server.entries.log(studio.bertha, piece_of("Weight", 60))
+    logging = Server.entries.log(Placing { load_id: studio.bertha }, piece_of("Weight", 60))
     simulate(only: [], () => {
       replies = tasks.map_index(2, i => {
         if i == 0 { studio.tess.post_call(starting) } else { studio.bo.post_call(logging) }

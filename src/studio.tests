@@ -9,7 +9,7 @@ import ./ovens { bertha, setup_of }
 import ./people { invited }
 import ./runs
 import ./sheets
-import ./entries { EntryId }
+import ./entries { EntryId, Placing }
 
 // Tess is the technician, and Ann and Bo are blowers. `bertha` and `ember` are the ids of the
 // ovens' first loads. Bertha has 12 places, takes 100 mm and starts at 18:00. Ember has 4, takes 25
@@ -32,12 +32,25 @@ pub fn open_studio() -> Studio {
 
 pub fn in_studio(scene: fn(Studio)) { play(() => scene(open_studio())) }
 
-pub fn log(blower: TestClient, load_id: Str, piece: Piece) {
-  blower.send(Server.entries.log(load_id, piece))
+pub fn log(blower: TestClient, load_id: Str, piece: Piece, warned_of: List<Size> = []) {
+  blower.send(Server.entries.log(Placing { load_id, warned_of }, piece))
 }
 
-pub fn correct(blower: TestClient, load_id: Str, position: Int, piece: Piece, to: Str? = none) {
-  blower.send(Server.entries.correct(EntryId { load_id, position }, to else load_id, piece))
+pub fn correct(
+  blower: TestClient,
+  load_id: Str,
+  position: Int,
+  piece: Piece,
+  to: Str? = none,
+  warned_of: List<Size> = [],
+) {
+  blower.send(
+    Server.entries.correct(
+      EntryId { load_id, position },
+      Placing { load_id: to else load_id, warned_of },
+      piece,
+    )
+  )
 }
 
 pub fn strike_out(blower: TestClient, load_id: Str, position: Int) {

@@ -41,7 +41,7 @@ test "the summary follows others' entries and corrections as they're written" {
     expect in_bertha(tab, ".opening p") == ["Empty", "Due to start today at 6:00 PM."]
 
     log(studio.ann, studio.bertha, piece_of("Jug", 10, :medium, march(2, "06:00")))
-    log(studio.bo, studio.bertha, piece_of("Dome", 39, :large))
+    log(studio.bo, studio.bertha, piece_of("Dome", 39, :large), warned_of: [0])
     expect becomes_true(3s, () => in_bertha(tab, ".glass") == ["10", "39"])
     expect in_bertha(tab, ".thickest") == ["39"] and in_bertha(tab, ".free").size == 6
     expect in_bertha(tab, ".fullness") == ["6 of 12 places taken"]
