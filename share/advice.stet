@@ -59,9 +59,11 @@ fn staying(sheet: Sheet, replacing: Size?) -> List<Line> {
   sheet.lines.filter(line => line.struck is none and replacing != line.position)
 }
 
+pub const closed_reason = "Its cooling has started, so nothing more can go in."
+
 // Why the piece can't go in this load, or none if it can.
 pub fn obstacle(sheet: Sheet, piece: Piece, replacing: Size?) -> Text? {
-  if sheet.stage is not :loading { return "Its cooling has started, so nothing more can go in." }
+  if sheet.stage is not :loading { return closed_reason }
   misfit(piece, staying(sheet, replacing).map(line => line.piece), sheet.limits)
 }
 

@@ -23,6 +23,9 @@ view LoadScreen(id: Text) at "/loads/{id}" in Shell {
       <Stamp stage={@sheet.stage}/>
     </div>
     if @is_technician { <RunButton sheet={@sheet} now={@page.now}/> }
+    if @sheet.stage is :loading {
+      <a class="button primary" href="/log?load={id}">"Log a piece here"</a>
+    }
   </header>
   <div class="spread">
     <Entries sheet={@sheet} now={@page.now}/>
@@ -65,6 +68,7 @@ view Remarks(sheet: Sheet, line: Line) {
 view OwnButtons(load_id: Text, line: Line) {
   live title = line.piece.title
 
+  <a href="/loads/{load_id}/entries/{line.position}" aria-label="Correct {@title}">"Correct"</a>
   <button
     class="link"
     aria-label="Strike out {@title}"

@@ -1,4 +1,5 @@
 // The first screen: how full each oven is, whose piece sets its cycle, and when it can be opened.
+import icons { Icon }
 import locale
 import widgets/dialog
 import ../../share/sheet { Sheet }
@@ -19,6 +20,9 @@ view SummaryScreen() at "/" in Shell {
       <h1>"The ovens"</h1>
       <p>"{locale.moment_date(@summary.now, :full)}, {locale.moment_time(@summary.now)}"</p>
     </hgroup>
+    if not @summary.sheets.is_empty() {
+      <a class="button primary" href="/log"><Icon name={icons.pen_line}/>"Log a piece"</a>
+    }
   </header>
   if @summary.sheets.is_empty() {
     <BlankBook is_technician={@is_technician}/>
@@ -44,6 +48,11 @@ view OvenCard(sheet: Sheet, now: Moment, is_technician: Bool) {
     <LatePickups sheet={sheet} now={now}/>
     <footer class="row">
       <a href="/loads/{sheet.id}" aria-label="Read {sheet.oven}'s entries">"Read the entries"</a>
+      if sheet.stage is :loading {
+        <a class="button" href="/log?load={sheet.id}" aria-label="Log a piece in {sheet.oven}">
+          "Log a piece here"
+        </a>
+      }
       if is_technician { <RunButton sheet={sheet} now={now}/> }
     </footer>
   </article>

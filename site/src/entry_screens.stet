@@ -1,0 +1,196 @@
+// Logging a piece, and correcting an entry.
+import calls
+import editing { Draft }
+import locale
+import router
+import widgets/dialog
+import widgets/toasts
+import ../../share/advice
+import ../../share/piece { Footprint, Piece }
+import ../../share/sheet { Line, Sheet }
+import ../../src/entries { EntryId, Placing }
+import ../../src/sheets
+import ./layout { Field, Shell }
+import ./oven_choices { OvenChoices, replacing }
+import ./wording
+
+view LogScreen(load: Text = "") at "/log" in Shell {
+  live summary = await Server.sheets.summary()
+  var draft = Draft<Piece>.blank()
+  var chosen_id = load
+
+  action log(piece: Piece) {
+    skip if running
+
+    to = await agree_placing(@summary, @chosen_id, piece, none) else return
+    await Server.entries.log(to, piece)
+    toasts.show("{piece.title} is in the book.", kind: :success)
+    router.push("/loads/{to.load_id}")
+  }
+
+  <title>"Log a piece"</title>
+  <h1>"Log a piece"</h1>
+  <form class="entry-form" edits={edit @draft} key={1} on.submit={log(form)}>
+    <PieceFields piece={edit @draft}/>
+    <div class="stack">
+      <OvenChoices
+        sheets={@summary.sheets}
+        piece={so_far(@draft)}
+        correcting={none}
+        now={@summary.now}
+        chosen_id={edit @chosen_id}
+      />
+      <div class="row">
+        <button class="primary">"Write it in the book"</button>
+        <button type="button" class="ghost" on.click={router.push("/")}>"Cancel"</button>
+      </div>
+    </div>
+  </form>
+}
+
+view CorrectionScreen(id: Text, position: Size) at "/loads/{id}/entries/{position}" in Shell {
+  live page = await Server.sheets.one(id)
+  live summary = await Server.sheets.summary()
+  live line = @page.sheet.lines.first_where(it => it.position == position)
+
+  // This is here, and not in the form, since the form goes as soon as the entry is struck through.
+  action correct(chosen_id: Text, piece: Piece) {
+    skip if running
+
+    entry_id = EntryId { load_id: id, position }
+    to = await agree_placing(@summary, chosen_id, piece, entry_id) else return
+    await Server.entries.correct(entry_id, to, piece)
+    toasts.show("The entry is corrected.", kind: :success)
+    router.push("/loads/{to.load_id}")
+  }
+
+  <title>"Correct an entry"</title>
+  <h1>"Correct an entry"</h1>
+  if @line is some(line) and (line.may_correct or correct.running) {
+    <p class="muted">"The old wording will stay on the page, struck through."</p>
+    <CorrectionForm
+      id={EntryId { load_id: id, position }}
+      was={line.piece}
+      summary={@summary}
+      on.correct={correct(value.0, value.1)}
+    />
+  } else {
+    <p class="caution">{why_not(@line)}</p>
+    <p><a href="/loads/{id}">"Back to {@page.sheet.oven}"</a></p>
+  }
+}
+
+fn why_not(found: Line?) -> Str {
+  line = found else return "There's no such entry."
+  if not line.is_mine { return "Only the blower who wrote an entry can change it." }
+  if line.struck is not none { return "That entry has already been struck through." }
+  "That load's cooling has started, so its entries can't change."
+}
+
+view CorrectionForm(id: EntryId, was: Piece, summary: sheets.Summary, on.correct: (Text, Piece)) {
+  var draft = Draft.of(was)
+  var chosen_id = id.load_id
+
+  fn send(piece: Piece) { on.correct((@chosen_id, piece)) }
+
+  <form class="entry-form" edits={edit @draft} key={id.position} on.submit={send(form)}>
+    <PieceFields piece={edit @draft}/>
+    <div class="stack">
+      <OvenChoices
+        sheets={summary.sheets}
+        piece={so_far(@draft)}
+        correcting={id}
+        now={summary.now}
+        chosen_id={edit @chosen_id}
+      />
+      <div class="row">
+        <button class="primary">"Write the correction"</button>
+        <button type="button" class="ghost" on.click={router.push("/loads/{id.load_id}")}>
+          "Cancel"
+        </button>
+      </div>
+    </div>
+  </form>
+}
+
+view PieceFields(edit piece: Draft<Piece>) {
+  <div class="card stack">
+    <Field
+      label="What is it?"
+      value={edit @piece.title}
+      placeholder="Cobalt tumbler"
+      required
+      autocomplete="off"
+    />
+    <Field
+      label="Thickest part, in mm"
+      value={edit @piece.thickness}
+      inputmode="numeric"
+      required
+      autocomplete="off"
+    />
+    <fieldset>
+      <legend>"How much shelf?"</legend>
+      for footprint in Footprint.all {
+        <label>
+          <input
+            type="radio"
+            aria-label={footprint.label}
+            value={footprint}
+            checked={edit @piece.footprint}
+          />
+          <span>
+            "{footprint.label}, like {footprint.example} "
+            <small>"({footprint.places.with_noun("place", "places")})"</small>
+          </span>
+        </label>
+      }
+    </fieldset>
+    <Field
+      label="Promised pickup, if there is one"
+      type="datetime-local"
+      value={edit @piece.pickup}
+    />
+  </div>
+}
+
+// Enough of the piece to forecast with, as soon as its thickness has been typed.
+fn so_far(draft: Draft<Piece>) -> Piece? {
+  Piece {
+    title: "This piece",
+    thickness: try draft.thickness.value(),
+    footprint: draft.footprint.value() else :small,
+    pickup: draft.pickup.value(),
+  }
+}
+
+// Asks the blower first if the piece would delay any pickups. It's none if they think better of it.
+fn agree_placing(
+  summary: sheets.Summary,
+  chosen_id: Str,
+  piece: Piece,
+  correcting: EntryId?,
+) -> Placing? {
+  sheet =
+    summary.sheets.first_where(it => it.id == chosen_id) else fail calls.invalid("Choose an oven.")
+  placing = Placing { load_id: sheet.id }
+
+  // The server will say why it can't go in, so there's nothing to ask.
+  if advice.obstacle(sheet, piece, replacing(sheet, correcting)) is not none { return placing }
+
+  effect = advice.effect_on(sheet, piece, replacing(sheet, correcting))
+  if effect.delayed.is_empty() { return placing }
+
+  is_agreed = await dialog.confirm(
+    "Delay {effect.delayed.size.with_noun("pickup", "pickups")}?",
+    detail: "{sheet.oven} would open {wording.when(effect.schedule.ready_at, summary.now)}, which is too late for {locale.list(effect.delayed.map(wording.whose))}.",
+    accept: "Log it anyway",
+    decline: "Go back",
+    is_destructive: true,
+  )
+  if is_agreed {
+    Placing { ..placing, warned_of: effect.delayed.map(line => line.position) }
+  } else {
+    none
+  }
+}
