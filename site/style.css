@@ -10,12 +10,12 @@ html.light {
   --card: #fdf8ea;
   --popover: #fdf8ea;
   --muted: #f5edd8;
-  --secondary: #efe4c9;
-  --accent: #e8dbba;
+  --secondary: #eadcba;
+  --accent: #e4d5b0;
   --border: #dccda8;
   --foreground: #2e2418;
   --muted-foreground: #66573f;
-  --primary-text: #963812;
+  --primary-text: #8f3511;
   --success-mark: #2f7d46;
   --input: #8a7a5c;
   --rule-line: #d5dbd6;
@@ -54,5 +54,5 @@ fieldset[name=code] { display: contents }
 /* A warning in the margin's red, as for a pickup that will be late. */
 .caution { padding: 0.5rem 0.75rem; border-left: 3px solid var(--destructive); background: #f9e4d6; font-size: 0.925rem; overflow-wrap: anywhere }
 .caution > p:first-child { display: flex; align-items: center; gap: 0.4rem; font-weight: 700; color: #9c2317 }
-.caution ul { margin: 0.15rem 0 0; padding: 0; list-style: none }
+.caution ul { margin: 0.15rem 0 0; padding-left: 1.4rem; list-style: disc }
 .caution li { margin: 0 }

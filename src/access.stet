@@ -32,6 +32,11 @@ pub fn load(db: State, _user: User, id: Str) -> Load {
   db.loads.get(id) else fail calls.not_found("There's no such load in the book.")
 }
 
+// The ids of the loads in which anything was written from `start` until just before `end`.
+pub fn loads_written_in(db: State, _user: User, start: Moment, end: Moment) -> Set<Text> {
+  Set.of(db.loads.all_by(it => it.written).from(start).before(end).keys())
+}
+
 // Returns the load if more can still be written in it.
 pub fn load_to_fill(db: State, user: User, id: Str) -> Load {
   found = load(db, user, id)

@@ -2,9 +2,11 @@
 import server/scenarios
 import ./account { joined, signed_in }  // so that stet eval has them
 
-// Starts the server and runs a scene. Put any settings that the server needs here, as in "LIMIT=5".
-pub fn play(scene: fn()) {
-  settings: [Str] = [
+// Starts the server and runs a scene.
+pub fn play(scene: fn()) { play_with([], scene) }
+
+pub fn play_with(settings: [Text], scene: fn()) {
+  usual: List<Text> = [
     "ADMIN_EMAIL=admin@example.com",
     "ADMIN_PASSWORD=a-password",
     "SMTP={scenarios.mail_relay_address("smtp")}",
@@ -12,5 +14,5 @@ pub fn play(scene: fn()) {
     "SITE_URL=https://app.example",
   ]
 
-  scenarios.run(main, settings: settings, scene)
+  scenarios.run(main, settings: usual + settings, scene)
 }

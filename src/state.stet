@@ -15,12 +15,25 @@ pub type UserName = Text
 // `load_id` is the load that's in the oven now, whether it's being filled or is cooling.
 pub data Oven { setup: Setup, load_id: Text }
 
+// `written` has the time of everything that's on a load's page.
+pub data LoadIndexes { written: store.Index<Moment> }
+
+pub LoadIndexes is store.Indexes<Text, Load> {
+  fn add_keys(edit self, _id: Text, load: Load) {
+    for entry in load.entries { @written.add(entry.written.at) }
+
+    run = load.run else return
+    @written.add(run.started.at)
+    if run.opened is some(opened) { @written.add(opened.at) }
+  }
+}
+
 // The book is shared, so everyone who can sign in may see all of these rows.
 pub type State {
   // By user id. Show these to others, and not email addresses.
   pub names: store.Table<Text, UserName> = store.Table(),
-  pub ovens: store.Table<Text, Oven> = store.Table(),  // by id
-  pub loads: store.Table<Text, Load> = store.Table(),  // by id
+  pub ovens: store.Table<Text, Oven> = store.Table(),                               // by id
+  pub loads: store.Table<Text, Load, store.InMemory, LoadIndexes> = store.Table(),  // by id
 }
 
 pub State is store.Tables

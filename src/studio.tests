@@ -4,7 +4,7 @@ import time
 import server/scenarios { TestClient }
 import ../share/piece { Piece }
 import ../share/sheet { Sheet }
-import ./main { play }
+import ./main { play_with }
 import ./ovens { bertha, setup_of }
 import ./people { invited }
 import ./runs
@@ -30,7 +30,9 @@ pub fn open_studio() -> Studio {
   }
 }
 
-pub fn in_studio(scene: fn(Studio)) { play(() => scene(open_studio())) }
+pub fn in_studio(settings: [Text] = [], scene: fn(Studio)) {
+  play_with(settings, () => scene(open_studio()))
+}
 
 pub fn log(blower: TestClient, load_id: Str, piece: Piece, warned_of: List<Size> = []) {
   blower.send(Server.entries.log(Placing { load_id, warned_of }, piece))

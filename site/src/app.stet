@@ -5,6 +5,7 @@ import site
 import ./layout { Layout }
 import ./account_screen
 import ./cycles_screen
+import ./daybook_screen
 import ./entry_screens
 import ./load_screen
 import ./people_screen

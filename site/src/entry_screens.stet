@@ -19,10 +19,10 @@ view LogScreen(load: Text = "") at "/log" in Shell {
   var draft = Draft<Piece>.blank()
   var chosen_id = load
 
-  action log(piece: Piece) {
+  action log(piece: Piece, oven: Text = "") {
     skip if running
 
-    to = await agree_placing(@summary, @chosen_id, piece, none) else return
+    to = await agree_placing(@summary, oven, piece, none) else return
     await Server.entries.log(to, piece)
     toasts.show("{piece.title} is in the book.", kind: :success)
     router.push("/loads/{to.load_id}")
@@ -88,10 +88,12 @@ fn why_not(found: Line?) -> Str {
 }
 
 view CorrectionForm(id: EntryId, was: Piece, summary: sheets.Summary, on.correct: (Text, Piece)) {
-  var draft = Draft.of(was)
+  // A correction adds an entry and never overwrites one, so the old words are only a starting
+  // point.
+  var draft = Draft<Piece>.blank().preset((edit new) => new.set(was))
   var chosen_id = id.load_id
 
-  fn send(piece: Piece) { on.correct((@chosen_id, piece)) }
+  fn send(piece: Piece, oven: Text) { on.correct((oven, piece)) }
 
   <form class="entry-form" edits={edit @draft} key={id.position} on.submit={send(form)}>
     <PieceFields piece={edit @draft}/>

@@ -35,6 +35,7 @@ pub view Shell(children: view()) in Layout {
       <a class="brand" href="/"><Icon name={icons.flame}/>"The Annealer Book"</a>
       <nav>
         <NavLink section="" icon={icons.thermometer}>"Ovens"</NavLink>
+        <NavLink section="daybook" icon={icons.book_open}>"Daybook"</NavLink>
         <NavLink section="cycles" icon={icons.ruler}>"Cycles"</NavLink>
         if @is_technician {
           <NavLink section="setup" icon={icons.wrench}>"Setup"</NavLink>

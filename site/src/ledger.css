@@ -14,10 +14,11 @@
 li { display: grid; grid-template-columns: var(--margin-width) minmax(0, 1fr); align-items: baseline; margin: 0; padding-block: 0.5rem; border-bottom: 1px solid var(--rule-line) }
 .margin { padding-right: 0.75rem; text-align: right; font-size: 0.875rem; color: var(--muted-foreground); white-space: nowrap }
 .writing { display: flex; flex-wrap: wrap; align-items: baseline; gap: 0.25rem 0.5rem; padding-inline: 1.1rem 0.75rem; overflow-wrap: anywhere }
-.words { flex: 1 1 16rem }
+.words { flex: 1 1 16rem; max-width: none; line-height: 1.35 }
 .pen { font-size: 1.15rem; font-style: italic; color: var(--pen) }
-.details { font-size: 0.925rem; color: var(--muted-foreground) }
-.note { display: inline-block; font-style: italic; color: #9c2317 }
+.margin small { display: block }
+.details { display: block; font-size: 0.925rem; color: var(--muted-foreground) }
+.note { display: block; font-size: 0.875rem; font-style: italic; color: #9c2317 }
 del { text-decoration: line-through 1.5px #b3281bcc; color: inherit; background: none }
 del .pen { color: #59637d }
 

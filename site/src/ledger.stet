@@ -1,20 +1,27 @@
 // The book's ruled lines, with the time in the margin.
 import locale
+import time
 import ../../share/sheet { Line, Struck }
 import ./wording
 
 pub view Ledger(children: view(), ...ol) {<ol class="ledger" ...>children()</ol>}
 
-pub view LedgerRow(at: Moment, children: view()) {
+// The margin also has the date, if that isn't `page_day`.
+pub view LedgerRow(at: Moment, page_day: time.Date, children: view()) {
   <li>
-    <span class="margin">{locale.moment_time(at)}</span>
+    <span class="margin">
+      {locale.moment_time(at)}
+      if wording.local_date(at) != page_day {
+        <small>{locale.moment_date(at, :month_and_day)}</small>
+      }
+    </span>
     <div class="writing">children()</div>
   </li>
 }
 
 // An entry's words. `children` follows them, for badges and buttons.
-pub view EntryRow(line: Line, now: Moment, children: view()) {
-  <LedgerRow at={line.written.at}>
+pub view EntryRow(line: Line, page_day: time.Date, now: Moment, children: view()) {
+  <LedgerRow at={line.written.at} page_day={page_day}>
     <p class="words">
       if line.struck is some(struck) {
         <del><EntryWords line={line} now={now}/></del>
@@ -43,10 +50,10 @@ view EntryWords(line: Line, now: Moment) {
 fn strike_note(struck: Struck, written_at: Moment) -> Text {
   is_same_day = wording.local_date(struck.at) == wording.local_date(written_at)
   day = if is_same_day { "" } else { " on {locale.moment_date(struck.at, :month_and_day)}" }
-  time = "{day} at {locale.moment_time(struck.at)}"
+  when = "{day} at {locale.moment_time(struck.at)}"
   match struck.fate {
-    :withdrawn => "struck out{time}"
-    :corrected => "corrected{time}"
-    :moved(oven) => "moved to {oven}{time}"
+    :withdrawn => "struck out{when}"
+    :corrected => "corrected{when}"
+    :moved(oven) => "moved to {oven}{when}"
   }
 }

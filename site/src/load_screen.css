@@ -1,4 +1,5 @@
 .spread { display: grid; gap: 1.5rem; align-items: start }
+.title { --gap: 0.9rem; margin-right: auto }
 h1 { overflow-wrap: anywhere }
 
 @media (min-width: 60rem) {

@@ -10,6 +10,7 @@ import ./ledger { EntryRow, Ledger, LedgerRow }
 import ./load_facts { CycleSetter, LatePickups, Opening, Stamp }
 import ./run_buttons { RunButton }
 import ./shelf { Shelf }
+import ./wording
 
 view LoadScreen(id: Text) at "/loads/{id}" in Shell {
   live page = await Server.sheets.one(id)
@@ -18,7 +19,7 @@ view LoadScreen(id: Text) at "/loads/{id}" in Shell {
 
   <title>"{@sheet.oven}, load {@sheet.number}"</title>
   <header>
-    <div class="row">
+    <div class="row title">
       <h1>"{@sheet.oven}, load {@sheet.number}"</h1>
       <Stamp stage={@sheet.stage}/>
     </div>
@@ -34,23 +35,27 @@ view LoadScreen(id: Text) at "/loads/{id}" in Shell {
 }
 
 view Entries(sheet: Sheet, now: Moment) {
+  live today = wording.local_date(now)
+
   if sheet.lines.is_empty() {
     <p class="card empty">"Nothing has been logged for this load yet."</p>
   } else {
     <Ledger aria-label="Entries">
       for line in sheet.lines {
-        <EntryRow line={line} now={now}>
+        <EntryRow line={line} page_day={@today} now={now}>
           if line.struck is none { <Remarks sheet={sheet} line={line}/> }
           if line.may_correct { <OwnButtons load_id={sheet.id} line={line}/> }
         </EntryRow>
       }
       if sheet.started is some(started) {
-        <LedgerRow at={started.at}>
+        <LedgerRow at={started.at} page_day={@today}>
           <b>"{started.name} started the cooling, which closed this page."</b>
         </LedgerRow>
       }
       if sheet.opened is some(opened) {
-        <LedgerRow at={opened.at}><b>"{opened.name} opened the oven."</b></LedgerRow>
+        <LedgerRow at={opened.at} page_day={@today}>
+          <b>"{opened.name} opened the oven."</b>
+        </LedgerRow>
       }
     </Ledger>
   }

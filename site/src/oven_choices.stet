@@ -58,10 +58,9 @@ pub view OvenChoices(
   </fieldset>
   <div role="status">
     if @better is some(best) and not @chosen_id.is_empty() {
-      chosen = @choices.first_where(choice => choice.load_id == @chosen_id)
       <p class="suggestion">
         <Icon name={icons.lightbulb}/>
-        <span>"{best.oven} suits it better: {advantage(best.effect, chosen?.effect)}."</span>
+        <span>"{best.oven} suits it better: {advantage(best.effect, @choices, @chosen_id)}."</span>
         <button type="button" class="small" on.click={@chosen_id = best.load_id}>
           "Use {best.oven}"
         </button>
@@ -72,8 +71,9 @@ pub view OvenChoices(
 
 // The first thing that makes one oven better than the chosen one, in the order that `advice` weighs
 // them.
-fn advantage(best: Effect, chosen: Effect?) -> Text {
-  other = chosen else return "it can take this piece"
+fn advantage(best: Effect, choices: [Choice], chosen_id: Str) -> Text {
+  chosen = choices.first_where(it => it.load_id == chosen_id) else return "it can take this piece"
+  other = chosen.effect
   if best.delayed.size < other.delayed.size {
     if best.delayed.is_empty() {
       "no pickup would be delayed"

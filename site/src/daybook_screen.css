@@ -1,0 +1,2 @@
+input[type=date] { width: auto }
+.oven-link { font-size: 0.925rem }

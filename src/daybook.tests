@@ -1,0 +1,50 @@
+import test_tabs { css }
+import server/scenarios { wait }
+import ./load { piece_of }
+import ./runs
+import ./studio { correct, in_studio, log }
+
+with scenarios
+
+test "each day's page has what was written that day, in every oven, in order" with test_tabs {
+  in_studio(studio => {
+    log(studio.ann, studio.ember, piece_of("Cup", 3))
+    wait(1h)
+    log(studio.bo, studio.bertha, piece_of("Vase", 9))
+    wait(1h)
+    correct(studio.ann, studio.ember, 0, piece_of("Mug", 3))
+    wait(7h)
+    studio.start(studio.ember)
+    wait(15h)
+    studio.tess.send(Server.runs.open(studio.ember))
+
+    tab = studio.bo.open_tab("/")
+    tab.click("Daybook")
+    expect tab.texts(css("h1")) == ["Tuesday, March 2, 2027"]
+    expect tab.texts(css(".writing > b")) == ["Tess opened the oven."]
+      and tab.count(css(".ledger li")) == 1
+    expect not tab.is_visible("The day after")
+
+    tab.click("The day before")
+    expect tab.texts(css(".margin")) == ["9:00 AM", "10:00 AM", "11:00 AM", "6:00 PM"]
+    expect tab.texts(css(".oven-link")) == ["Ember", "Bertha", "Ember", "Ember"]
+    expect tab.texts(css(".pen")) == ["Cup, 3 mm", "Vase, 9 mm", "Mug, 3 mm"]
+    expect tab.texts(css("del .pen")) == ["Cup, 3 mm"]
+    expect tab.is_visible("Tess started the cooling.") and tab.is_visible("The day after")
+
+    tab.type("Turn to a day", "2027-02-01")
+    tab.press("enter")
+    expect tab.is_visible("Nothing has been written on this day.")
+  })
+}
+
+test "a day ends at the studio's midnight" {
+  in_studio(settings: ["TZ=JST-9"], studio => {
+    log(studio.ann, studio.ember, piece_of("Before", 3))
+    wait(6h)
+    log(studio.ann, studio.ember, piece_of("After", 3))
+    page = studio.ann.send(Server.daybook.page(none))
+    expect "{page.day}" == "2027-03-02" and page.events.size == 1
+    expect studio.ann.send(Server.daybook.page(page.day.plus_days(-1))).events.size == 1
+  })
+}
