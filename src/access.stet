@@ -37,6 +37,11 @@ pub fn loads_written_in(db: State, _user: User, start: Moment, end: Moment) -> S
   Set.of(db.loads.all_by(it => it.written).from(start).before(end).keys())
 }
 
+// The ids of the loads that the user's latest `count` entries are in.
+pub fn loads_of_own_entries(db: State, user: User, count: Int) -> Set<Text> {
+  Set.of(db.loads.all_by(it => it.blower).under(user.id).reversed().limit(count).keys())
+}
+
 // Returns the load if more can still be written in it.
 pub fn load_to_fill(db: State, user: User, id: Str) -> Load {
   found = load(db, user, id)

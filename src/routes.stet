@@ -5,6 +5,7 @@ import ./account
 import ./account_mail
 import ./daybook
 import ./entries
+import ./my_pieces
 import ./ovens
 import ./people
 import ./reset
@@ -25,6 +26,7 @@ pub fn add(edit router: backend.Router) {
   account.add_routes(edit router)
   daybook.add_routes(edit router)
   entries.add_routes(edit router)
+  my_pieces.add_routes(edit router)
   ovens.add_routes(edit router)
   people.add_routes(edit router)
   reset.add_routes(edit router)

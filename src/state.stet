@@ -15,12 +15,16 @@ pub type UserName = Text
 // `load_id` is the load that's in the oven now, whether it's being filled or is cooling.
 pub data Oven { setup: Setup, load_id: Text }
 
-// `written` has the time of everything that's on a load's page.
-pub data LoadIndexes { written: store.Index<Moment> }
+// `written` has the time of everything that's on a load's page, and `blower` has each entry's
+// blower and time.
+pub data LoadIndexes { written: store.Index<Moment>, blower: store.Index<(Text, Moment)> }
 
 pub LoadIndexes is store.Indexes<Text, Load> {
   fn add_keys(edit self, _id: Text, load: Load) {
-    for entry in load.entries { @written.add(entry.written.at) }
+    for entry in load.entries {
+      @written.add(entry.written.at)
+      if entry.written.by is :member(id) { @blower.add((id, entry.written.at)) }
+    }
 
     run = load.run else return
     @written.add(run.started.at)

@@ -8,6 +8,7 @@ import ./cycles_screen
 import ./daybook_screen
 import ./entry_screens
 import ./load_screen
+import ./my_pieces_screen
 import ./people_screen
 import ./reset_screens
 import ./setup_screen

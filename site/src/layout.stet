@@ -36,6 +36,7 @@ pub view Shell(children: view()) in Layout {
       <nav>
         <NavLink section="" icon={icons.thermometer}>"Ovens"</NavLink>
         <NavLink section="daybook" icon={icons.book_open}>"Daybook"</NavLink>
+        <NavLink section="mine" icon={icons.wine}>"Mine"</NavLink>
         <NavLink section="cycles" icon={icons.ruler}>"Cycles"</NavLink>
         if @is_technician {
           <NavLink section="setup" icon={icons.wrench}>"Setup"</NavLink>

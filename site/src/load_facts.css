@@ -1,4 +1,4 @@
-.stamp { padding: 0.1rem 0.55rem; border: 2px solid; border-radius: 3px; font: 700 0.72rem/1.5 ui-monospace, "Liberation Mono", monospace; letter-spacing: 0.1em; text-transform: uppercase; white-space: nowrap; rotate: -2deg }
+.stamp { display: inline-block; padding: 0.1rem 0.55rem; border: 2px solid; border-radius: 3px; font: 700 0.72rem/1.5 ui-monospace, "Liberation Mono", monospace; letter-spacing: 0.1em; text-transform: uppercase; white-space: nowrap; rotate: -2deg }
 .stamp-loading { color: var(--primary-text) }
 .stamp-cooling { color: var(--pen) }
 .stamp-cooled { color: var(--success) }

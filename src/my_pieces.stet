@@ -1,0 +1,52 @@
+// A blower's own pieces, wherever they are.
+import fields
+import server/backend { Now, ServerZone, User }
+import ../share/sheet { Stage, is_late }
+import ./access
+import ./sheets
+import ./state { State }
+
+pub data MyPiece {
+  id: Text,
+  title: Text,
+  thickness: Int,
+  load_id: Text,
+  oven: Text,
+  stage: Stage,
+  logged_at: Moment,
+  ready_at: Moment,
+  pickup: Moment?,
+  is_late: Bool,
+}
+
+pub MyPiece is fields.Fields
+
+pub data MyPieces { now: Moment, pieces: List<MyPiece> }
+
+// This query runs every few seconds while it's shown, so it doesn't go through a blower's whole
+// history. The daybook has that.
+const entries_to_look_back = 100
+
+export query recent(user: User, db: State, now: Now, zone: ServerZone) -> MyPieces {
+  var pieces = List<MyPiece>()
+  for load_id in access.loads_of_own_entries(db, user, entries_to_look_back) {
+    sheet = sheets.sheet_of(db, user, load_id, now, zone)
+    schedule = sheet.schedule else continue
+    for line in sheet.standing().filter(it => it.is_mine) {
+      pieces.push(MyPiece {
+        id: "{load_id} {line.position}",
+        title: line.piece.title,
+        thickness: line.piece.thickness,
+        load_id,
+        oven: sheet.oven,
+        stage: sheet.stage,
+        logged_at: line.written.at,
+        ready_at: schedule.ready_at,
+        pickup: line.piece.pickup,
+        is_late: is_late(line.piece, schedule.ready_at),
+      })
+    }
+  }
+
+  MyPieces { now: now.round_down(1m), pieces }
+}

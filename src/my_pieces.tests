@@ -1,0 +1,40 @@
+import test_tabs { css }
+import server/scenarios { becomes_true, wait }
+import ./load { piece_of }
+import ./studio { correct, in_studio, log, march }
+
+test "a blower's list has their own standing pieces, and says when another's makes one late"
+    with scenarios, test_tabs {
+  in_studio(studio => {
+    tab = studio.ann.open_tab("/")
+    tab.click("Mine")
+    expect tab.is_visible("You haven't logged a piece yet.")
+
+    log(studio.ann, studio.ember, piece_of("Bead", 9))
+    studio.start(studio.ember)
+    wait(1m)
+    log(studio.ann, studio.bertha, piece_of("Cup", 3))
+    correct(studio.ann, studio.bertha, 0, piece_of("Mug", 4, pickup: march(2, "12:00")))
+    expect becomes_true(3s, () => tab.texts(css("tbody a")) == ["Mug", "Bead"])
+    expect tab.count(css(".caution")) == 0
+
+    log(studio.bo, studio.bertha, piece_of("Weight", 30), warned_of: [1])
+    expect becomes_true(3s, () => tab.is_visible("1 piece won't be cool in time for pickup."))
+    expect tab.texts(css("tbody td")) == [
+      "Mug",
+      "4 mm",
+      "Bertha",
+      "Loading",
+      "today",
+      "Wednesday at 12:00 AM",
+      "tomorrow at 12:00 PM Late",
+      "Bead",
+      "9 mm",
+      "Ember",
+      "Cooling",
+      "today",
+      "today at 9:01 PM",
+      "",
+    ]
+  })
+}
