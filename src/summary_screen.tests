@@ -80,3 +80,20 @@ test "a cooling oven counts down, in the reader's time zone, until it can be ope
     expect in_bertha(tab, ".headline") == ["Can be opened now"]
   })
 }
+
+test "the timeline draws each oven's cycle and pickups in their places" {
+  in_studio(studio => {
+    log(studio.bo, studio.bertha, piece_of("Dome", 39))
+    log(studio.ann, studio.bertha, piece_of("Early", 3, pickup: march(2, "12:00")))
+    log(studio.ann, studio.bertha, piece_of("In time", 3, pickup: march(3, "18:00")))
+    log(studio.ann, studio.bertha, piece_of("Next week", 3, pickup: march(9, "12:00")))
+    tab = studio.ann.open_tab("/")
+
+    // Three days are 72 hours. The bar runs from the 18th hour to the 62nd.
+    expect tab.texts(css(".day")) == ["Mon", "Tue", "Wed"]
+    expect tab.attribute(css(".lane .forecast"), "x") == "25%"
+    expect tab.attribute(css(".lane .forecast"), "width") == "61.1%"
+    expect tab.attribute(css(".lane .late"), "cx") == "50%"
+    expect tab.attribute(css(".lane .pickup"), "cx") == "91.7%"
+  })
+}

@@ -10,6 +10,7 @@ import ./layout { Shell }
 import ./load_facts { CycleSetter, LatePickups, Opening, Stamp }
 import ./run_buttons { RunButton }
 import ./shelf { Shelf }
+import ./timeline { Timeline }
 
 view SummaryScreen() at "/" in Shell {
   live summary = await Server.sheets.summary()
@@ -32,6 +33,7 @@ view SummaryScreen() at "/" in Shell {
         <OvenCard sheet={sheet} now={@summary.now} is_technician={@is_technician}/>
       }
     </div>
+    <Timeline sheets={@summary.sheets} now={@summary.now}/>
   }
 }
 
