@@ -2,7 +2,7 @@
 // types, and the server works it out again before it writes anything.
 import ./cycles
 import ./piece { Piece, misfit }
-import ./sheet { Line, Schedule, Sheet, is_late }
+import ./sheet { Line, Schedule, Sheet, Stage, is_late }
 
 pub data Effect {
   schedule: Schedule,
@@ -59,11 +59,16 @@ fn staying(sheet: Sheet, replacing: Size?) -> List<Line> {
   sheet.lines.filter(line => line.struck is none and replacing != line.position)
 }
 
-pub const closed_reason = "Its cooling has started, so nothing more can go in."
+// Why nothing can go in a load at this stage, or none if it's being filled.
+pub table why_closed(stage: Stage) -> Str? {
+  :loading                       => none
+  :cooling or :cooled or :opened => "Its cooling has started, so nothing more can go in."
+  :out_of_service                => "It's out of service."
+}
 
 // Why the piece can't go in this load, or none if it can.
 pub fn obstacle(sheet: Sheet, piece: Piece, replacing: Size?) -> Text? {
-  if sheet.stage is not :loading { return closed_reason }
+  if why_closed(sheet.stage) is some(reason) { return reason }
   misfit(piece, staying(sheet, replacing).map(line => line.piece), sheet.limits)
 }
 

@@ -13,4 +13,9 @@ pub type Thickness = Int where 1 <= it <= 100, "Enter whole millimetres, from 1 
 // How much shelf an oven has, and the thickest glass that it can cool slowly enough.
 pub data Limits { places: Places, thickness: Thickness }
 
-pub data Setup { name: OvenName, limits: Limits, usual_start: time.TimeOfDay }
+pub data Setup {
+  name: OvenName,
+  limits: Limits,
+  usual_start: time.TimeOfDay,
+  is_in_service: Bool = true,
+}

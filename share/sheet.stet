@@ -4,7 +4,7 @@ import ./oven { Limits }
 import ./piece { Piece }
 
 // A load is `cooled` once its cycle has ended, until a technician marks it as opened.
-pub type Stage = loading | cooling | cooled | opened
+pub type Stage = loading | cooling | cooled | opened | out_of_service
 
 pub type Fate = withdrawn | corrected | moved(to_oven: Text)
 pub data Struck { fate: Fate, at: Moment }

@@ -49,6 +49,10 @@ pub fn load_to_fill(db: State, user: User, id: Str) -> Load {
     fail calls.invalid("That load's cooling has started, so nothing more can go in it.")
   }
 
+  if not oven(db, user, found.oven_id).setup.is_in_service {
+    fail calls.invalid("That oven is out of service.")
+  }
+
   found
 }
 

@@ -1,5 +1,5 @@
 // Joining, signing in, and a user's own account.
-import calls
+import calls { Edit }
 import server/backend { Password, Session, User }
 import ../share/joining { anyone_may_join }
 import ./access
@@ -12,6 +12,13 @@ pub type UserName = state.UserName
 pub fn name_of(db: State, user_id: Str) -> Text { db.names.get(user_id) else "" }
 
 export query my_name(user: User, db: State) -> Text { name_of(db, user.id) }
+
+// The book is signed with this name, on old entries as well as new ones.
+export mutation rename(user: User, edit db: State, name: Edit<UserName>) -> UserName {
+  renamed = name.over(db.names.get(user.id) else fail calls.not_found())
+  db.names.put(user.id, renamed)
+  renamed
+}
 
 export query is_technician(user: User) -> Bool { access.is_technician(user) }
 export query is_admin(user: User) -> Bool { user.role >= Role.admin.rank() }

@@ -80,3 +80,14 @@ test "nobody joins without the code that was mailed to their address" with scena
     expect anonymous().send(Server.account.sign_in("bo@example.com", "a-password")) fails _
   })
 }
+
+test "the first admin can put their own name in the book" with scenarios, test_tabs {
+  play(() => {
+    admin = signed_in("admin")
+    tab = admin.open_tab("/")
+    tab.click("Your account")
+    tab.type("Your name in the book", "Ruth")
+    tab.click("Change name")
+    expect admin.send(Server.account.my_name()) == "Ruth"
+  })
+}

@@ -35,6 +35,10 @@ export mutation change(user: User, edit db: State, id: Text, setup: Edit<Setup>)
   oven = access.oven(db, user, id)
   changed = setup.over(oven.setup)
   check_name_is_free(db, user, id, changed.name)
+  if not changed.is_in_service and not access.load(db, user, oven.load_id).pieces().is_empty() {
+    fail calls.invalid("An oven can only be taken out of service while it's empty.")
+  }
+
   resize_load(edit db, user, oven.load_id, changed.limits)
   db.ovens.put(id, Oven { ..oven, setup: changed })
   changed

@@ -1,9 +1,11 @@
 import test_tabs { css }
 import time
-import server/scenarios
+import server/scenarios { wait }
 import ../share/oven { Limits }
 import ./account { joined, signed_in }
+import ./load { piece_of }
 import ./main { play }
+import ./studio { in_studio, log, strike_out }
 
 pub fn setup_of(name: Str, places: Int, thickness: Int, start_hour: Int) -> Setup {
   usual_start = time.TimeOfDay.of(start_hour, 0, 0) else panic("that isn't an hour")
@@ -53,5 +55,26 @@ test "a blower can't set up an oven" with scenarios {
       and e.message == "Only a technician can do that."
     expect ann.send(Server.ovens.change(id, Edit.of(bertha(), ember))) fails e
       and e.kind is :forbidden
+  })
+}
+
+test "an empty oven can be taken out of service, and then takes no pieces"
+    with scenarios, test_tabs {
+  in_studio(studio => {
+    log(studio.ann, studio.ember, piece_of("Cup", 3))
+    tab = studio.tess.open_tab("/setup")
+    tab.click(css("[aria-label=Ember] [role=switch]"))
+    tab.click("Save Ember")
+    expect tab.is_visible("An oven can only be taken out of service while it's empty.")
+
+    strike_out(studio.ann, studio.ember, 0)
+    wait(1s)
+    tab.click("Save Ember")
+    expect log(studio.ann, studio.ember, piece_of("Cup", 3)) fails e
+      and e.message == "That oven is out of service."
+    tab.click("Ovens")
+    expect tab.texts(css(".stamp")) == ["Loading", "Out of service"]
+    tab.click("Log a piece")
+    expect tab.is_disabled("Ember") and tab.is_visible("It's out of service.")
   })
 }

@@ -2,6 +2,7 @@
 import time
 import zone { Zone }
 import server/backend { Now, ServerZone, User }
+import ../share/oven { Setup }
 import ../share/sheet { Line, Schedule, Sheet, Signed, Stage, Struck }
 import ./access
 import ./account
@@ -41,7 +42,7 @@ pub fn sheet_of(db: State, user: User, id: Str, now: Moment, zone: Zone) -> Shee
     oven: setup.name,
     number: load.number,
     limits: load.limits,
-    stage: stage_of(load, now),
+    stage: stage_of(load, setup, now),
     lines,
     starts_at,
     schedule: schedule_of(load, starts_at),
@@ -56,11 +57,11 @@ fn expected_start(usual: time.TimeOfDay, now: Moment, zone: Zone) -> Moment {
   if now <= today { today } else { now.round_up(15m) }
 }
 
-fn stage_of(load: Load, now: Moment) -> Stage {
+fn stage_of(load: Load, setup: Setup, now: Moment) -> Stage {
   // Nobody is told that an oven can be opened before its cycle has ended.
   claim if result is :cooled { load.run is some(run) and run.ready_at <= now }
 
-  run = load.run else return :loading
+  run = load.run else return if setup.is_in_service { :loading } else { :out_of_service }
   if run.opened is not none { :opened } else if now < run.ready_at { :cooling } else { :cooled }
 }
 

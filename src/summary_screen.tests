@@ -97,3 +97,15 @@ test "the timeline draws each oven's cycle and pickups in their places" {
     expect tab.attribute(css(".lane .pickup"), "cx") == "91.7%"
   })
 }
+
+test "each link in the header opens its screen, and a blower isn't offered the technician's" {
+  in_studio(studio => {
+    expect studio.ann.open_tab("/").texts(css("header nav a"))
+      == ["Ovens", "Daybook", "Mine", "Cycles"]
+    tab = studio.tess.open_tab("/log")
+    for label in tab.texts(css("header nav a")) {
+      tab.click(label)
+      expect tab.texts(css("nav [aria-current=page]")) == [label]
+    }
+  })
+}

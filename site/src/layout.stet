@@ -34,13 +34,13 @@ pub view Shell(children: view()) in Layout {
     <header>
       <a class="brand" href="/"><Icon name={icons.flame}/>"The Annealer Book"</a>
       <nav>
-        <NavLink section="" icon={icons.thermometer}>"Ovens"</NavLink>
-        <NavLink section="daybook" icon={icons.book_open}>"Daybook"</NavLink>
-        <NavLink section="mine" icon={icons.wine}>"Mine"</NavLink>
-        <NavLink section="cycles" icon={icons.ruler}>"Cycles"</NavLink>
+        <NavLink to="/" icon={icons.thermometer}>"Ovens"</NavLink>
+        <NavLink to="/daybook" icon={icons.book_open}>"Daybook"</NavLink>
+        <NavLink to="/mine" icon={icons.wine}>"Mine"</NavLink>
+        <NavLink to="/cycles" icon={icons.ruler}>"Cycles"</NavLink>
         if @is_technician {
-          <NavLink section="setup" icon={icons.wrench}>"Setup"</NavLink>
-          <NavLink section="people" icon={icons.users}>"People"</NavLink>
+          <NavLink to="/setup" icon={icons.wrench}>"Setup"</NavLink>
+          <NavLink to="/people" icon={icons.users}>"People"</NavLink>
         }
       </nav>
       <div class="row">
@@ -57,10 +57,10 @@ pub view Shell(children: view()) in Layout {
   <toasts.ToastList/>
 }
 
-view NavLink(section: Str, icon: icons.Drawing, children: view()) {
-  live is_current = (router.segments().first() else "") == section
+view NavLink(to: Href, icon: icons.Drawing, children: view()) {
+  live is_current = "{to}" == "/" + router.segments().join("/")
 
-  <a href="/{section}" aria-current={if @is_current { "page" }}>
+  <a href={to} aria-current={if @is_current { "page" }}>
     <Icon name={icon}/>children()
   </a>
 }

@@ -2,7 +2,7 @@
 .stamp-loading { color: var(--primary-text) }
 .stamp-cooling { color: var(--pen) }
 .stamp-cooled { color: var(--success) }
-.stamp-opened { color: var(--muted-foreground) }
+.stamp-opened, .stamp-out_of_service { color: var(--muted-foreground) }
 .headline { font-size: 1.45rem; line-height: 1.25 }
 .basis { font-size: 0.925rem }
 .setter { overflow-wrap: anywhere }

@@ -4,10 +4,11 @@ import ../../share/sheet { Line, Schedule, Sheet, Stage }
 import ./wording
 
 table stage_label(stage: Stage) -> Str {
-  :loading => "Loading"
-  :cooling => "Cooling"
-  :cooled  => "Ready to open"
-  :opened  => "Opened"
+  :loading        => "Loading"
+  :cooling        => "Cooling"
+  :cooled         => "Ready to open"
+  :opened         => "Opened"
+  :out_of_service => "Out of service"
 }
 
 pub view Stamp(stage: Stage) {
@@ -20,6 +21,8 @@ pub view Opening(sheet: Sheet, now: Moment) {
     if sheet.schedule is some(schedule) {
       <p class="headline">{headline(sheet, schedule, now)}</p>
       <p class="basis muted">{basis(sheet, schedule, now)}</p>
+    } else if sheet.stage is :out_of_service {
+      <p class="headline">"Not taking pieces"</p>
     } else {
       <p class="headline">"Empty"</p>
       <p class="basis muted">"Due to start {wording.when(sheet.starts_at, now)}."</p>
@@ -36,7 +39,7 @@ fn headline(sheet: Sheet, schedule: Schedule, now: Moment) -> Text {
 fn basis(sheet: Sheet, schedule: Schedule, now: Moment) -> Text {
   start = wording.when(sheet.starts_at, now)
   match sheet.stage {
-    :loading => "If it's started {start}."
+    :loading | :out_of_service => "If it's started {start}."
     :cooling => "Started {start}, with {wording.length(schedule.ready_at - now)} to go."
     :cooled | :opened => "Started {start}, and cool since {wording.when(schedule.ready_at, now)}."
   }

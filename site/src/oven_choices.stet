@@ -95,8 +95,8 @@ fn advantage(best: Effect, choices: [Choice], chosen_id: Str) -> Text {
 
 view Outlook(sheet: Sheet, piece: Piece?, replacing: Size?, now: Moment) {
   <div class="outlook">
-    if sheet.stage is not :loading {
-      <p>{advice.closed_reason}</p>
+    if advice.why_closed(sheet.stage) is some(reason) {
+      <p>{reason}</p>
     } else if piece is some(known) {
       if advice.obstacle(sheet, known, replacing) is some(reason) {
         <p class="danger">{reason}</p>

@@ -34,6 +34,9 @@ view OvenEditor(listed: ListedOven) {
     }
   >
     <OvenFields setup={edit @draft}/>
+    <label class="in-service">
+      <input type="checkbox" role="switch" checked={edit @draft.is_in_service}/>"In service"
+    </label>
     <button aria-label="Save {listed.setup.name}">"Save"</button>
   </form>
 }
