@@ -28,11 +28,22 @@ html.light {
 }
 
 h1 { font-size: 2rem; font-weight: 600; letter-spacing: 0 }
-main p { margin-block: 0 }
+:is(.card, .ledger, .choices, .caution) p { margin-block: 0 }
 .card { background: var(--card); box-shadow: 0 1px 2px #5a431f22 }
 .shell > header { background: var(--sidebar); border-bottom: 3px double #b9a678 }
-.brand { font-size: 1.15rem; font-style: italic }
+.brand { white-space: nowrap; font-size: 1.15rem; font-style: italic }
 .account-link { display: flex; align-items: center; gap: 0.5rem; color: inherit; text-decoration: none }
+
+/* A technician's six links only fit beside the title on a tablet without their icons. */
+@media (min-width: 48rem) and (max-width: 70rem) {
+  .shell > header nav svg, .account-link .wide-only { display: none }
+}
+
+@media (min-width: 48rem) and (max-width: 56rem) {
+  .brand span { display: none }
+}
+
+.empty { gap: 0.75rem }
 .short-form { max-width: 28rem }
 
 .cover { min-height: 85dvh; align-content: center; justify-content: center }
@@ -46,13 +57,15 @@ main p { margin-block: 0 }
 .sign-in-again::backdrop { background: var(--background) }
 fieldset[name=code] { display: contents }
 
-.paper-table { background: var(--card); --row-background: var(--card) }
+.paper-table { --row-background: var(--card) }
+.paper-table .wrap { min-width: 7rem; overflow-wrap: anywhere }
 .paper-table .total { font-weight: 700 }
 
 .sentence::first-letter { text-transform: uppercase }
 
 /* A warning in the margin's red, as for a pickup that will be late. */
-.caution { padding: 0.5rem 0.75rem; border-left: 3px solid var(--destructive); background: #f9e4d6; font-size: 0.925rem; overflow-wrap: anywhere }
+.caution { max-width: none; padding: 0.5rem 0.75rem; border-left: 3px solid var(--destructive); background: #f9e4d6; font-size: 0.925rem; overflow-wrap: anywhere }
 .caution > p:first-child { display: flex; align-items: center; gap: 0.4rem; font-weight: 700; color: #9c2317 }
 .caution ul { margin: 0.15rem 0 0; padding-left: 1.4rem; list-style: disc }
 .caution li { margin: 0 }
+.paper-table .badge { margin-left: 0.25rem }

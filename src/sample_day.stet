@@ -24,14 +24,14 @@ export mutation fill(user: User, edit db: State, edit tx: Tx, zone: ServerZone) 
   bertha = new_oven(edit tx, "Big Bertha", places: 24, thickness: 100, start_hour: 18)
   vault = new_oven(edit tx, "The Vault", places: 12, thickness: 100, start_hour: 19)
   ember = new_oven(edit tx, "Little Ember", places: 8, thickness: 25, start_hour: 16)
-  faithful = new_oven(edit tx, "Old Faithful", places: 16, thickness: 50, start_hour: 18)
+  faithful = new_oven(edit tx, "Old Faithful", places: 16, thickness: 50, start_hour: 20)
 
   earlier = bertha.load(211, day.bertha_earlier())
   save_load(edit db, tx.new_id(), started(earlier, day.at(-2, 18), opened_at: day.at(-1, 9)))
   save_oven(edit db, bertha, bertha.load(212, day.bertha_today(vault.oven.load_id)))
   save_oven(edit db, vault, vault.load(58, day.vault_today()))
   save_oven(edit db, ember, ember.load(340, day.ember_today()))
-  save_oven(edit db, faithful, started(faithful.load(97, day.faithful_yesterday()), day.at(-1, 18)))
+  save_oven(edit db, faithful, started(faithful.load(97, day.faithful_yesterday()), day.at(-1, 20)))
 }
 
 // ## What was blown

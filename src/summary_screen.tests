@@ -20,7 +20,7 @@ test "a blank book says so, and a technician can load the sample day into it" {
       "Opens tomorrow at 10:00 AM",
       "Opens Thursday at 7:00 PM",
       "Opens tomorrow at 4:00 AM",
-      "Opens tomorrow at 12:00 AM",
+      "Opens tomorrow at 2:00 AM",
     ]
     expect tab.texts(css(".fullness")) == [
       "16 of 24 places taken",

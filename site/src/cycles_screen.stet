@@ -49,7 +49,9 @@ view CyclesScreen() at "/cycles" in Shell {
     <h1>"The cooling table"</h1>
     <p>"The thickest piece in an oven decides the cycle for everything in it."</p>
   </hgroup>
-  <data_table.Table table={@table} label="The cooling table" class="paper-table"/>
+  <div class="card">
+    <data_table.Table table={@table} label="The cooling table" class="paper-table"/>
+  </div>
   <p class="muted">
     "Measure the thickest solid part, which is often the base or a stem, and round up to the next millimetre."
   </p>

@@ -32,7 +32,9 @@ pub view Shell(children: view()) in Layout {
 
   <div class="shell">
     <header>
-      <a class="brand" href="/"><Icon name={icons.flame}/>"The Annealer Book"</a>
+      <a class="brand" href="/" aria-label="The Annealer Book">
+        <Icon name={icons.flame}/><span>"The Annealer Book"</span>
+      </a>
       <nav>
         <NavLink to="/" icon={icons.thermometer}>"Ovens"</NavLink>
         <NavLink to="/daybook" icon={icons.book_open}>"Daybook"</NavLink>

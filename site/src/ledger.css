@@ -19,7 +19,7 @@ li { display: grid; grid-template-columns: var(--margin-width) minmax(0, 1fr); a
 .margin small { display: block }
 .details { display: block; font-size: 0.925rem; color: var(--muted-foreground) }
 .note { display: block; font-size: 0.875rem; font-style: italic; color: #9c2317 }
-del { text-decoration: line-through 1.5px #b3281bcc; color: inherit; background: none }
+del { text-decoration: line-through 1px #b3281b; color: inherit; background: none }
 del .pen { color: #59637d }
 
 @media (max-width: 40rem) {

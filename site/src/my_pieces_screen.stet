@@ -13,8 +13,8 @@ view MyPiecesScreen() at "/mine" in Shell {
     data_table.column("oven", "Oven"),
     data_table.column("stage", "Stage"),
     data_table.column("logged_at", "Logged"),
-    data_table.column("ready_at", "Cool"),
-    data_table.column("pickup", "Promised"),
+    data_table.column("ready_at", "Cool", cell_class: "wrap"),
+    data_table.column("pickup", "Promised", cell_class: "wrap"),
   ]
   live table =
     data_table.table(@mine.pieces, piece => piece.id, @columns, default_sort: "-logged_at")
@@ -31,15 +31,17 @@ view MyPiecesScreen() at "/mine" in Shell {
   if @late > 0 {
     <p class="caution">"{@late.with_noun("piece", "pieces")} won't be cool in time for pickup."</p>
   }
-  <data_table.Table
-    table={@table}
-    label="Your pieces"
-    empty="You haven't logged a piece yet."
-    class="paper-table"
-  >
-    view cell(piece, field) { <Cell piece={piece} field={field} now={@mine.now}/> }
-  </data_table.Table>
-  if not @mine.pieces.is_empty() { <data_table.Footer table={@table}/> }
+  <div class="card stack">
+    <data_table.Table
+      table={@table}
+      label="Your pieces"
+      empty="You haven't logged a piece yet."
+      class="paper-table"
+    >
+      view cell(piece, field) { <Cell piece={piece} field={field} now={@mine.now}/> }
+    </data_table.Table>
+    if not @mine.pieces.is_empty() { <data_table.Footer table={@table}/> }
+  </div>
 }
 
 view Cell(piece: MyPiece, field: Str, now: Moment) {

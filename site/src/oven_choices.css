@@ -11,5 +11,5 @@
 .choice input { position: relative; z-index: 1 }
 
 .outlook { display: grid; gap: 0.4rem; padding-left: 1.6rem; font-size: 0.925rem }
-.suggestion { max-width: none; display: flex; flex-wrap: wrap; align-items: center; gap: 0.5rem; padding: 0.6rem 0.75rem; border-left: 3px solid var(--success); background: #e6edd2 }
+.suggestion { max-width: none; margin: 0; display: flex; flex-wrap: wrap; align-items: center; gap: 0.5rem; padding: 0.6rem 0.75rem; border-left: 3px solid var(--success); background: #e6edd2 }
 .suggestion span { flex: 1 1 14rem }

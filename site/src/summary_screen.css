@@ -7,3 +7,7 @@
 .oven h2 a { color: inherit; text-decoration: none }
 .oven > footer { margin-top: auto; padding-top: 0.25rem }
 .oven > footer > :first-child { margin-right: auto }
+
+@media (max-width: 30rem) {
+  .oven > footer > :first-child { flex-basis: 100% }
+}
