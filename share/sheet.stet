@@ -15,11 +15,12 @@ pub data Line {
   key position: Size,
   piece: Piece,
   written: Signed,
-  is_correction: Bool = false,
   struck: Struck? = none,
   is_mine: Bool = false,
-  may_correct: Bool = false,
+  refusal: Text? = none,  // why the reader may not correct it
 }
+
+pub fn Line.may_correct(self) -> Bool { @refusal is none }
 
 pub data Schedule { cycle: Cycle, ready_at: Moment }
 

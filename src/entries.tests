@@ -138,7 +138,7 @@ test "nobody changes another blower's entry, not even the technician" {
   in_studio(studio => {
     log(studio.ann, studio.bertha, piece_of("Vase", 30))
     for other in [studio.bo, studio.tess] {
-      expect not other.send(Server.sheets.one(studio.bertha)).sheet.lines[0].may_correct
+      expect not other.send(Server.sheets.one(studio.bertha)).sheet.lines[0].may_correct()
       expect correct(other, studio.bertha, 0, piece_of("Vase", 3)) fails e
         and e.message == "Only the blower who wrote an entry can change it."
       expect strike_out(other, studio.bertha, 0) fails e and e.kind is :forbidden

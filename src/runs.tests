@@ -25,7 +25,7 @@ test "once the cooling has started, nothing is added, corrected, moved or struck
     expect correct(ann, cooling, 0, piece_of("Vase", 9), to: each(cooling, ember)) fails e
       and e.message == no_change
     expect strike_out(ann, cooling, 0) fails e and e.message == no_change
-    expect not ann.send(Server.sheets.one(cooling)).sheet.lines[0].may_correct
+    expect not ann.send(Server.sheets.one(cooling)).sheet.lines[0].may_correct()
     expect studio.sheet(ember).standing().size == 1
   })
 }

@@ -76,10 +76,9 @@ fn line_of(db: State, user: User, load: Load, position: Size, entry: Entry) -> L
     position,
     piece: entry.piece,
     written: signed(db, entry.written),
-    is_correction: entry.corrects is not none,
     struck: entry.strike.map(strike => struck(db, user, strike)),
     is_mine: access.is_own(user, entry),
-    may_correct: access.correction_refusal(user, load, entry) is none,
+    refusal: access.correction_refusal(user, load, entry).map(reason => Text(reason)),
   }
 }
 

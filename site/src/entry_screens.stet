@@ -7,7 +7,6 @@ import widgets/dialog
 import widgets/toasts
 import ../../share/advice
 import ../../share/piece { Footprint, Piece }
-import ../../share/sheet { Line, Sheet }
 import ../../src/entries { EntryId, Placing }
 import ../../src/sheets
 import ./layout { Field, Shell }
@@ -66,7 +65,7 @@ view CorrectionScreen(id: Text, position: Size) at "/loads/{id}/entries/{positio
 
   <title>"Correct an entry"</title>
   <h1>"Correct an entry"</h1>
-  if @line is some(line) and (line.may_correct or correct.running) {
+  if @line is some(line) and (line.may_correct() or correct.running) {
     <p class="muted">"The old wording will stay on the page, struck through."</p>
     <CorrectionForm
       id={EntryId { load_id: id, position }}
@@ -75,16 +74,9 @@ view CorrectionScreen(id: Text, position: Size) at "/loads/{id}/entries/{positio
       on.correct={correct(value.0, value.1)}
     />
   } else {
-    <p class="caution">{why_not(@line)}</p>
+    <p class="caution">{@line?.refusal else "There's no such entry."}</p>
     <p><a href="/loads/{id}">"Back to {@page.sheet.oven}"</a></p>
   }
-}
-
-fn why_not(found: Line?) -> Str {
-  line = found else return "There's no such entry."
-  if not line.is_mine { return "Only the blower who wrote an entry can change it." }
-  if line.struck is not none { return "That entry has already been struck through." }
-  "That load's cooling has started, so its entries can't change."
 }
 
 view CorrectionForm(id: EntryId, was: Piece, summary: sheets.Summary, on.correct: (Text, Piece)) {

@@ -44,7 +44,7 @@ view Entries(sheet: Sheet, now: Moment) {
       for line in sheet.lines {
         <EntryRow line={line} page_day={@today} now={now}>
           if line.struck is none { <Remarks sheet={sheet} line={line}/> }
-          if line.may_correct { <OwnButtons load_id={sheet.id} line={line}/> }
+          if line.may_correct() { <OwnButtons load_id={sheet.id} line={line}/> }
         </EntryRow>
       }
       if sheet.started is some(started) {
