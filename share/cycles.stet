@@ -44,7 +44,14 @@ pub fn for_thickness(thickness: Thickness) -> Cycle {
 
 // When an oven can be opened. It's rounded up, so that a clock that shows minutes never says "now"
 // too soon.
-pub fn Cycle.ends(self, start: Moment) -> Moment { (start + 1h * @hours()).round_up(1m) }
+pub fn Cycle.ends(self, start: Moment) -> Moment {
+  // A Moment stops at the end of its range, so this leaves out starts that are 9,000 years away.
+  claim if start.micros() <= 1 << 58 {
+    0 <= result.micros() - start.micros() - @hours() * 3_600_000_000 < 60_000_000
+  }
+
+  (start + 1h * @hours()).round_up(1m)
+}
 
 expect [1, 6, 7, 12, 13, 75, 76, 100].map(mm => for_thickness(mm).hours())
   == [8, 8, 12, 12, 16, 72, 108, 108]

@@ -46,6 +46,13 @@ pub fn Sheet.pieces(self) -> List<Piece> { @standing().map(line => line.piece) }
 
 // The line whose piece sets the cycle. Of equally thick ones, it's the first that was written.
 pub fn Sheet.thickest(self) -> Line? {
+  claim (result is none) == @lines.all(line => line.struck is not none)
+  claim if result is some(found) {
+    found.struck is none and every line in @lines {
+      line.struck is not none or line.piece.thickness <= found.piece.thickness
+    }
+  }
+
   @standing().min_by(line => (-line.piece.thickness, line.position))
 }
 

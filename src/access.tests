@@ -9,6 +9,7 @@ import ./ovens { setup_of }
 import ./people { invited }
 import ./sheets
 import ./studio { correct, log, strike_out }
+import ./sample_day
 
 // This fails if a user can see or change what's another's, or use what's only for staff. It finds
 // each export by itself. What the app is meant to share is listed here.
@@ -25,8 +26,7 @@ test "each route keeps users apart" with scenarios {
 }
 
 // The test above lets a `:shared` route send anything. This one plays a scene twice, changing only
-// a secret, and fails if any route then sends an outsider something different. Copy it for each
-// thing that your app hides, such as a private title or a bid.
+// a secret, and fails if any route then sends an outsider something different.
 test "only staff can tell what a member's email address is" with scenarios {
   set_time_limit(5m)
   two_worlds.run(play, worlds => {
@@ -37,6 +37,15 @@ test "only staff can tell what a member's email address is" with scenarios {
       () => admin.post_call(Server.people.invite("Ann", "ann@example.com", :blower)),
       () => admin.post_call(Server.people.invite("Ann", "amy@example.com", :blower)),
     )
+
+    // The test can't find a way to make these calls work, so the outsiders try them here.
+    setup = setup_of("Bertha", 12, 100, 18)
+    oven_id = admin.send(Server.ovens.add(setup))
+    for outsider in [bo, anonymous()] {
+      _ = outsider.post_call(Server.sample_day.fill())
+      _ = outsider.post_call(Server.ovens.add(setup))
+      _ = outsider.post_call(Server.ovens.change(oven_id, Edit.of(setup, setup)))
+    }
   })
 }
 

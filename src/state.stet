@@ -94,9 +94,13 @@ pub State is saved_state.Stored {
     kept_closed = tx.keeps_rule("a load's entries don't change once it has started", is_closed)
     proved require kept_closed
 
-    run_by_technician =
-      all_loads(before, after, (was, load) => is_technician or load.run == was.run)
-    kept_runs = tx.keeps_rule("only a technician starts or opens an oven", run_by_technician)
+    run_by_technician = all_loads(
+      before,
+      after,
+      (was, load) => is_technician or (load.run, load.limits) == (was.run, was.limits),
+    )
+    kept_runs =
+      tx.keeps_rule("only a technician starts, opens or resizes an oven", run_by_technician)
     proved require kept_runs
 
     is_signed_now = all_loads(before, after, (was, load) => {

@@ -79,10 +79,11 @@ test "a load's entries don't change once it has started" {
   expect broken_in("cooling", "ann", load => { load.entries[0] = struck(load.entries[0]) }) == rule
 }
 
-test "only a technician starts or opens an oven" {
-  rule = "only a technician starts or opens an oven"
+test "only a technician starts, opens or resizes an oven" {
+  rule = "only a technician starts, opens or resizes an oven"
   expect broken_in("waiting", "tess", load => { load.run = run_by("tess", :b) }) == ""
   expect broken_in("waiting", "ann", load => { load.run = run_by("ann", :b) }) == rule
+  expect broken_in("waiting", "ann", load => { load.limits.places = 99 }) == rule
   expect broken_in("cooling", "ann", midnight + 12h, load => open(edit load, "ann", 12h)) == rule
 }
 

@@ -4,6 +4,7 @@ import ./account { joined, sign_in_by_form, signed_in }
 import ./load { piece_of }
 import ./main { play }
 import ./studio { correct, in_studio, log, march }
+import ./sample_day
 
 with scenarios, test_tabs
 
@@ -107,5 +108,14 @@ test "each link in the header opens its screen, and a blower isn't offered the t
       tab.click(label)
       expect tab.texts(css("nav [aria-current=page]")) == [label]
     }
+  })
+}
+
+test "no screen panics under random clicks and typing" {
+  set_time_limit(2m)
+  play(() => {
+    admin = signed_in("admin")
+    admin.send(Server.sample_day.fill())
+    admin.open_tab(each("/", "/log", "/daybook", "/setup")).run_random_steps(40)
   })
 }
