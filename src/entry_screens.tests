@@ -174,3 +174,15 @@ test "the form for a correction is only shown while it could be made" {
     expect not ann.is_visible("Write the correction")
   })
 }
+
+test "a correction's forecast for another oven counts every piece that's in it" {
+  in_studio(studio => {
+    log(studio.ann, studio.bertha, piece_of("Vase", 5, :medium))
+    log(studio.bo, studio.ember, piece_of("Dome", 20))
+    tab = studio.ann.open_tab("/loads/{studio.bertha}/entries/0")
+    expect tab.texts(css(".choice small")) == ["2 of 12 places taken", "1 of 4 places taken"]
+    expect tab.texts(css(".outlook > p"))[1] == "Would open tomorrow at 12:00 PM, on cycle D, 20 h."
+    tab.click("Ember")
+    expect tab.texts(css(".choice:has(.badge) label b")) == ["Bertha"]
+  })
+}

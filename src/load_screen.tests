@@ -92,3 +92,17 @@ test "a piece that's logged while the technician is confirming stops the start" 
     expect studio.sheet(studio.bertha).stage is :cooling
   })
 }
+
+test "dates are spelled out wherever a time or a weekday alone would mislead" {
+  in_studio(studio => {
+    log(studio.ann, studio.bertha, piece_of("Vase", 5, pickup: march(8, "10:00")))
+    wait(24h)
+    correct(studio.ann, studio.bertha, 0, piece_of("Vase", 5, pickup: march(9, "10:00")))
+    tab = studio.ann.open_tab("/loads/{studio.bertha}")
+    expect tab.texts(css(".margin small")) == ["Mar 1"]
+    expect tab.texts(css(".words")) == [
+      "Vase, 5 mm by Ann, small, promised for Monday at 10:00 AM corrected on Mar 2 at 9:00 AM",
+      "Vase, 5 mm by Ann, small, promised for Mar 9 at 10:00 AM",
+    ]
+  })
+}

@@ -2,6 +2,7 @@ import test_tabs { css }
 import server/scenarios { becomes_true, wait }
 import ./load { piece_of }
 import ./studio { correct, in_studio, log, march }
+import ./runs
 
 test "a blower's list has their own standing pieces, and says when another's makes one late"
     with scenarios, test_tabs {
@@ -36,5 +37,18 @@ test "a blower's list has their own standing pieces, and says when another's mak
       "today at 9:01 PM",
       "",
     ]
+  })
+}
+
+test "a late piece is no longer warned of once its oven has been opened" with scenarios, test_tabs {
+  in_studio(studio => {
+    log(studio.ann, studio.ember, piece_of("Bead", 3, pickup: march(1, "12:00")))
+    studio.start(studio.ember)
+    wait(9h)
+    tab = studio.ann.open_tab("/mine")
+    expect tab.count(css(".caution")) == 1
+    studio.tess.send(Server.runs.open(studio.ember))
+    expect becomes_true(3s, () => tab.texts(css(".stamp")) == ["Opened"])
+    expect tab.count(css(".caution")) == 0
   })
 }
