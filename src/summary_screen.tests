@@ -96,6 +96,8 @@ test "the timeline draws each oven's cycle and pickups in their places" {
     expect tab.attribute(css(".lane .forecast"), "width") == "61.1%"
     expect tab.attribute(css(".lane .late"), "cx") == "50%"
     expect tab.attribute(css(".lane .pickup"), "cx") == "91.7%"
+    expect tab.attribute(css(".lane .late"), "data-tip")
+      == "your Early, promised for tomorrow at 12:00 PM"
   })
 }
 

@@ -84,9 +84,8 @@ view Cooling(sheet: Sheet, schedule: Schedule, span: Span, now: Moment) {
     width="{@width}%"
     height="50%"
     rx="5"
-  >
-    <title>"Opens {wording.when(schedule.ready_at, now)}"</title>
-  </rect>
+    data-tip="Opens {wording.when(schedule.ready_at, now)}"
+  />
   for line in sheet.standing() {
     pickup = line.piece.pickup else continue
     if pickup >= span.end { continue }
@@ -96,8 +95,7 @@ view Cooling(sheet: Sheet, schedule: Schedule, span: Span, now: Moment) {
       cx="{span.across(pickup)}%"
       cy="50%"
       r={if is_missed { 6 } else { 5 }}
-    >
-      <title>"{wording.whose(line)}, promised for {wording.when(pickup, now)}"</title>
-    </circle>
+      data-tip="{wording.whose(line)}, promised for {wording.when(pickup, now)}"
+    />
   }
 }
