@@ -27,10 +27,12 @@
 5. Only a technician starts or opens an oven, or changes how one is set up.
 6. An oven isn't marked as opened until its whole cycle has run, and a start is never undone.
 7. A load never takes more shelf than its oven has, or a piece thicker than the oven can anneal.
-8. Nobody delays a promised pickup without first being shown whose it is.
+8. Nobody logs or corrects a piece so that it delays a promised pickup without first being shown
+   whose that is.
 
 ## Other rules that a user would notice
 - Thickness is in whole millimetres, from 1 to 100. A piece takes 1, 2 or 4 shelf places.
+- An opening time is rounded up to a whole minute, and is fixed when the load starts.
 - An oven has one load at a time. Opening it begins the next.
 - Until a load is started, its times assume the oven's usual start time today. Once that has passed
   they assume the next quarter of an hour, and from midnight the usual time again.
@@ -47,6 +49,9 @@
   saw it.
 - An oven can't be made too small for the pieces that are waiting in it, and can only be taken out
   of service while it's empty.
+- No two ovens have the same name. An oven that's out of service takes no pieces.
+- People can change their own name, and their old entries then show the new one.
+- A blower's own list covers the loads that their last 100 entries are in.
 - The sample day's blowers are made up and can't sign in. Its entries stay in the book like any other.
 - Usual start times and the daybook's days go by the server's time zone. Times are shown and typed
   in the device's.
