@@ -7,7 +7,7 @@ It needs Stet, and Node 22.15 or later.
 
     ADMIN_EMAIL=you@example.com ADMIN_PASSWORD=a-long-password stet run --watch
 
-Open http://127.0.0.1:8081, sign in, and set up your ovens or press **Load a sample day**. Nothing in the book can be erased, so try the sample in a data folder that you won't keep. Invite blowers and technicians from **People**. On your own machine the invitations are printed, and not mailed. The server also starts with no settings, but then there's nobody who can sign in.
+Open http://127.0.0.1:8081, sign in, and set up your ovens or press **Load a sample day**. Nothing in the book can be erased, so try the sample in a folder that you won't keep, as with `DATA=tmp/trial`. Invite blowers and technicians from **People**. On your own machine the invitations are printed, and not mailed. The server also starts with no settings, but then there's nobody who can sign in.
 
 Admins can demote or disable each other. [NOTES.md](NOTES.md) says what each role may do, and has the book's rules and the open questions.
 
@@ -22,7 +22,7 @@ Admins can demote or disable each other. [NOTES.md](NOTES.md) says what each rol
 
 These are proved of the functions that work them out. That the screens are given the right load, and show the answer, is only tested.
 - The piece that's named as setting the cycle is a thickest one that isn't struck through.
-- A forecast's cycle is safe for the new piece and for all that stay. Its warning has every pickup that's on time now and wouldn't be, and none that would still be kept.
+- A forecast's cycle is safe for the new piece and for all that stay. Of those that stay, it warns of each whose pickup is on time now and wouldn't be, and of none whose pickup would still be kept.
 - No oven that was compared delays fewer pickups than the one that's suggested.
 
 ## What's only tested
