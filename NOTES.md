@@ -8,6 +8,9 @@
   can't. The technician is asked first.
 - **Is the cooling table right for the studio's glass?** It's made up, as the brief asks. Check it
   against the glass maker's figures before trusting real work to it.
+- **May someone take a name that another has given up?** They may. If Ann becomes Ann Lee, her
+  entries all say so, and Bo can then be Ann. Names that are merely similar, such as Ann and Anne,
+  are allowed too. If that's too trusting, only a technician should change names.
 
 ## Rules that always hold
 
@@ -29,6 +32,7 @@
 7. A load never takes more shelf than its oven has, or a piece thicker than the oven can anneal.
 8. Nobody logs or corrects a piece so that it delays a promised pickup without first being shown
    whose that is.
+9. Nobody is given a name that reads like someone else's.
 
 ## Other rules that a user would notice
 - Thickness is in whole millimetres, from 1 to 100. A piece takes 1, 2 or 4 shelf places.
@@ -51,6 +55,13 @@
   of service while it's empty.
 - No two ovens have the same name. An oven that's out of service takes no pieces.
 - People can change their own name, and their old entries then show the new one.
+- Names of people, and of ovens, are the same if they differ only in case, in the amount of space
+  between words, in characters that don't show or in how a letter is encoded. Accents count.
+- Someone who is invited or disabled holds their name too, as do the sample day's people once it's
+  loaded. The sample day is refused if a member has one of its names.
+- A person's name can't be invisible, have characters that control or reorder text, or mix Latin
+  with Greek or Cyrillic in one word.
+- An admin who is added by ADMIN_EMAIL is called Admin, or Admin 2 and so on if that's taken.
 - A blower's own list covers the loads that their last 100 entries are in.
 - The sample day's blowers are made up and can't sign in. Its entries stay in the book like any other.
 - Usual start times and the daybook's days go by the server's time zone. Times are shown and typed

@@ -1,9 +1,11 @@
 // Joining, signing in, and a user's own account.
 import calls { Edit }
+import error
 import server/backend { Password, Session, User }
 import ../share/joining { anyone_may_join }
 import ./access
 import ./account_mail
+import ./names
 import ./roles { Role }
 import ./state { database, State }
 
@@ -11,12 +13,25 @@ pub type UserName = state.UserName
 
 pub fn name_of(db: State, user_id: Str) -> Text { db.names.get(user_id) else "" }
 
+// People know whose piece is whose only by its name, so no two may read alike.
+pub fn give_name(edit db: State, member_id: Str, name: UserName) {
+  if names.is_disguised(name) {
+    fail calls.invalid("Write the name in plain letters, with one alphabet to a word.")
+  }
+
+  if not db.is_name_free(member_id, name) {
+    fail calls.invalid("Someone else in the book has that name. Add an initial or a surname.")
+  }
+
+  db.names.put(member_id, name)
+}
+
 export query my_name(user: User, db: State) -> Text { name_of(db, user.id) }
 
 // The book is signed with this name, on old entries as well as new ones.
 export mutation rename(user: User, edit db: State, name: Edit<UserName>) -> UserName {
   renamed = name.over(db.names.get(user.id) else fail calls.not_found())
-  db.names.put(user.id, renamed)
+  give_name(edit db, user.id, renamed)
   renamed
 }
 
@@ -39,7 +54,9 @@ export mutation join(
   if not anyone_may_join { fail calls.forbidden("You need an invitation to join.") }
   account_mail.check_can_send()
   backend.sign_up_with_code(edit session, email, password, code, database, (draft, user) => {
-    draft.state.names.insert(user.id, name)
+    give_name(edit draft.state, user.id, name) catch _ {
+      fail error.conflict("Choose another name.")
+    }
   })
 }
 

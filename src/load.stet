@@ -3,6 +3,7 @@
 import ../share/cycles { Cycle }
 import ../share/oven { Limits }
 import ../share/piece { Piece, all_fit, cycle_for }
+import ./names
 
 // The sample day's people have a name and no account, so nobody can act as one of them.
 pub type Person = member(id: Text) | made_up(name: Text)
@@ -80,6 +81,18 @@ pub fn Load.is_made_up(self) -> Bool {
   @entries.all(entry => entry.written.by is :made_up(_))
     and @run?.started.by is not some(:member(_))
     and @run?.opened?.by is not some(:member(_))
+}
+
+// Whether one of the sample day's people has signed it in a name that has this key.
+pub fn Load.has_made_up_name(self, name_key: Str) -> Bool {
+  if @entries.any(entry => entry.written.is_made_up_as(name_key)) { return true }
+  run = @run else return false
+  run.started.is_made_up_as(name_key)
+    or (run.opened is some(opened) and opened.is_made_up_as(name_key))
+}
+
+fn Signature.is_made_up_as(self, name_key: Str) -> Bool {
+  @by is :made_up(name) and names.key(name) == name_key
 }
 
 pub fn Load.strike(edit self, position: Size, strike: Strike) {

@@ -1,10 +1,10 @@
 // Setting up the studio's ovens, which is a technician's job.
 import calls { Edit }
-import unicode
 import server/backend { ServerZone, Tx, User }
 import ../share/oven { Limits, Setup }
 import ./access
 import ./load { Load }
+import ./names
 import ./state { Oven, State }
 
 pub data ListedOven { key id: Text, setup: Setup }
@@ -60,7 +60,7 @@ fn resize_load(edit db: State, user: User, load_id: Str, limits: Limits) {
 // one.
 fn check_name_is_free(db: State, user: User, id: Str, name: Str) {
   is_taken = access.ovens(db, user).any((other_id, other) => {
-    other_id != id and unicode.name_key(other.setup.name) == unicode.name_key(name)
+    other_id != id and names.key(other.setup.name) == names.key(name)
   })
 
   if is_taken { fail calls.invalid("Another oven already has that name.") }

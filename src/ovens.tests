@@ -39,7 +39,7 @@ test "two ovens can't have the same name" with scenarios {
     (tess, ember) = (signed_in("admin"), setup_of("Ember", 4, 25, 16))
     _ = tess.send(Server.ovens.add(bertha()))
     id = tess.send(Server.ovens.add(ember))
-    twin = setup_of("BERTHA ", 4, 25, 16)
+    twin = setup_of(each("BERTHA ", "Ber\u{200b}tha"), 4, 25, 16)
     expect tess.send(Server.ovens.add(twin)) fails e
       and e.message == "Another oven already has that name."
     expect tess.send(Server.ovens.change(id, Edit.of(ember, twin))) fails e

@@ -22,8 +22,23 @@ pub fn add_first_admin() {
     "ADMIN_PASSWORD",
     database,
     Role.admin.rank(),
-    (draft, admin) => { draft.state.names.insert(admin.id, "Admin") },
+    (draft, admin) => {
+      draft.state.names.insert(admin.id, name_for_admin(draft.state, admin.id))
+    },
   )
+}
+
+// "Admin" may be taken, and that mustn't stop a studio from getting back in.
+fn name_for_admin(db: State, id: Str) -> UserName {
+  claim db.is_name_free(id, result)
+
+  var name: UserName = "Admin", number = 1
+  while not db.is_name_free(id, name) {
+    number += 1
+    name = "Admin {number}"
+  }
+
+  name
 }
 
 pub data Person {
@@ -64,7 +79,7 @@ Invitation is backend.Change {
     if @role is not :blower { roles.check_at_least(staff.role, :admin) }
     member = password_reset.invite(edit tx, @email, members.as_staff(staff), database)
     members.set_role(edit tx, member.id, @role.rank(), members.as_staff(staff), database)
-    db.names.put(member.id, @name)
+    account.give_name(edit db, member.id, @name)
   }
 }
 

@@ -58,3 +58,11 @@ test "an admin can disable another, even the first, but not themselves" with sce
     expect ann.send(Server.people.set_disabled(ann_id, true)) fails e and e.kind is :forbidden
   })
 }
+
+test "an admin who is added by the settings gets a name that nobody has" {
+  var db = State {}
+  expect name_for_admin(db, "new") == "Admin"
+  db.names.put("first", "Admin")
+  db.names.put("bo", "admin 2")
+  expect name_for_admin(db, "new") == "Admin 3"
+}

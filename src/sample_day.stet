@@ -1,5 +1,6 @@
 // A busy day at a made-up studio, for a technician to try the book with. Its times are worked out
 // from the moment that it's loaded.
+import calls
 import time
 import zone { Zone }
 import server/backend { ServerZone, Tx, User }
@@ -155,6 +156,10 @@ fn save_oven(edit db: State, new: NewOven, load: Load) {
 fn save_load(edit db: State, id: Str, load: Load) {
   if not (load.is_made_up() and load.fits_oven() and load.runs_needed_cycle()) {
     panic("the sample day has to keep the book's rules")
+  }
+
+  if db.is_mimicked_in(load) {
+    fail calls.invalid("Someone here has the same name as one of the sample day's people.")
   }
 
   db.loads.insert(id, load)

@@ -6,6 +6,7 @@ import server/store
 import ../share/oven { Setup }
 import ./load { Load, Signature }
 import ./load_rules
+import ./names
 import ./roles { Role }
 
 // A form shows the message that follows each `where`.
@@ -44,6 +45,31 @@ pub State is store.Tables
 
 pub fn State.is_blank(self) -> Bool { @loads.size() == 0 }
 
+// Whether a reader would take `name` for nobody but this member. This reads the whole book, which
+// is only done when a name is given.
+pub fn State.is_name_free(self, member_id: Str, name: Str) -> Bool {
+  spec is_a_members = any id, other in @names.contents() {
+    id != member_id and names.key(other) == names.key(name)
+  }
+
+  spec is_made_up = any _, load in @loads.contents() { load.has_made_up_name(names.key(name)) }
+  claim result == (not is_a_members and not is_made_up)
+
+  key = names.key(name)
+  for row in @loads.all() {
+    if row.value().has_made_up_name(key) { return false }
+  }
+
+  @names.all().to_list().all(((id, other)) => id == member_id or names.key(other) != key)
+}
+
+// Whether one of the load's made-up people would be taken for a member.
+pub fn State.is_mimicked_in(self, load: Load) -> Bool {
+  claim result == any _, name in @names.contents() { load.has_made_up_name(names.key(name)) }
+
+  @names.all().values().any(name => load.has_made_up_name(names.key(name)))
+}
+
 pub const database = saved_state.Database<State>.new()
 
 // Users sign in with an email address that they've shown is theirs. Their session is in a cookie.
@@ -64,11 +90,25 @@ pub State is saved_state.Stored {
   // This runs after every change, whichever mutation, job or sign-up made it. If a rule is broken,
   // nothing is saved. Each `proved require` has `stet prove` show that no mutation breaks its rule.
   fn rules(before: State, after: State, edit tx: saved_state.Tx) {
-    State { names, ovens, loads: _ } = after
+    State { names: _, ovens, loads: _ } = after
     is_technician = tx.role >= Role.technician.rank()
 
-    only_own_name = names.all_changes(before.names, (member_id, _, _) => member_id == tx.user_id)
-    tx.guard_rule("only staff can set someone else's name", only_own_name or is_technician)
+    only_own_name =
+      after.names.all_changes(before.names, (member_id, _, _) => member_id == tx.user_id)
+    kept_own_name =
+      tx.keeps_rule("only staff can set someone else's name", only_own_name or is_technician)
+    proved require kept_own_name
+
+    // Made-up people only come into a blank book.
+    names_differ = after.names.all_changes(before.names, (member_id, _, new_name) => {
+      name = new_name else return true
+      after.is_name_free(member_id, name)
+    })
+      and (not before.is_blank()
+        or all_loads(before, after, (_, load) => not after.is_mimicked_in(load)))
+
+    kept_names = tx.keeps_rule("nobody is given a name that's someone else's", names_differ)
+    proved require kept_names
 
     set_up_by_technician = ovens.all_changes(before.ovens, (_, _, _) => is_technician)
     kept_setup = tx.keeps_rule("only a technician sets up an oven", set_up_by_technician)

@@ -49,6 +49,26 @@ test "only staff can set someone else's name" {
     == "only staff can set someone else's name"
 }
 
+test "nobody is given a name that's someone else's" {
+  rule = "nobody is given a name that's someone else's"
+  var made_up = entry_by("ann", 5), with_ann = State {}, with_sample = State {}
+  made_up.written.by = :made_up("Ann")
+  with_ann.names.put("ann", "Ann")
+  with_sample.loads.put("sample", load_of([made_up]))
+  expect broken_by("ann", before: with_ann, db => db.names.put("ann", "ANN")) == ""
+  expect broken_by(each("bo", "tess"), before: with_ann, db => db.names.put("bo", "ANN")) == rule
+  expect broken_by("bo", before: with_sample, db => db.names.put("bo", "Ann")) == rule
+  expect broken_by("tess", before: with_ann, db => db.loads.put("sample", load_of([made_up])))
+    == rule
+}
+
+test "two people who already share a name don't stop the book" {
+  var twins = sample_state()
+  for id in ["ann", "bo"] { twins.names.put(id, "Ann") }
+  expect broken_by("cy", before: twins, db => db.names.put("cy", "Cy")) == ""
+  expect broken_by("bo", before: twins, db => db.names.put("bo", "Bo")) == ""
+}
+
 test "only a technician sets up an oven" {
   (rule, oven) = ("only a technician sets up an oven", Oven { setup: bertha(), load_id: "new" })
   expect broken_by("tess", db => db.ovens.put("new", oven)) == ""

@@ -1,0 +1,108 @@
+import calls { Edit }
+import tasks
+import server/scenarios { TestClient, kill, start }
+import ./account { joined, signed_in }
+import ./load { piece_of }
+import ./main { play }
+import ./people { invited }
+import ./sample_day
+import ./studio { in_studio, log }
+
+const taken = "Someone else in the book has that name. Add an initial or a surname."
+
+fn rename(person: TestClient, name: Text) {
+  _ = person.send(Server.account.rename(Edit.of(person.send(Server.account.my_name()), name)))
+}
+
+test "names that read alike have the same key" {
+  alike =
+    each("ZOË LI", " Zoë  Li ", "Zoe\u{308} Li", "Zoë\u{a0}Li", "Zo\u{200b}ë Li", "\u{ff3a}oë Li")
+  expect key(alike) == key("Zoë Li")
+}
+
+expect ["Zoe Li", "Zoë L", "ZoëLi"].all(other => key(other) != key("Zoë Li"))
+
+test is_disguised {
+  "Inês O'Neil-Duarte"  => false
+  "Анна Smith"          => false
+  "森 健二"             => false
+  "علی\u{200c}رضا"      => false
+  "\u{410}nn"           => true
+  "B\u{3bf}"            => true
+  "\u{202e}nnA\u{202c}" => true
+  "An\u{1}n"            => true
+  "\u{200b}"            => true
+}
+
+test "Bo can't pass his piece off as Ann's by taking her name" with scenarios {
+  in_studio(studio => {
+    log(studio.bo, studio.bertha, piece_of("Weight", 60))
+    for name in ["Ann", "ann ", "A\u{200b}nn"] {
+      expect rename(studio.bo, name) fails e and e.message == taken
+    }
+
+    expect rename(studio.bo, "\u{410}nn") fails e and e.message.contains("plain letters")
+    expect studio.sheet(studio.bertha).thickest()?.written.name == "Bo"
+    rename(studio.bo, "BO")
+    expect studio.sheet(studio.bertha).thickest()?.written.name == "BO"
+  })
+}
+
+test "of three people who ask for one name at once, just one gets it" with scenarios {
+  play(() => {
+    names = ["ann", "bo", "cy"]
+    askers = names.map(name => joined(name))
+    simulate(only: [], () => {
+      replies = tasks.map_index(
+        3,
+        i => askers[i].post_call(Server.account.rename(Edit.of(names[i], "Dee"))),
+      )
+      expect replies.count(reply => reply.status() == 200) == 1
+      expect replies.count(reply => reply.contains(taken)) == 2
+      expect askers.count(asker => asker.send(Server.account.my_name()) == "Dee") == 1
+    })
+  })
+}
+
+test "an invitation can't take a name, even a leaver's, or rename someone who has joined"
+    with scenarios {
+  play(() => {
+    (admin, (_, ann_id), bo) = (signed_in("admin"), invited("ann"), joined("bo"))
+    admin.send(Server.people.set_disabled(ann_id, true))
+    expect admin.send(Server.people.invite("Ann", "cy@example.com", :blower)) fails e
+      and e.message == taken
+    expect admin.send(Server.people.list()).size == 3
+
+    expect admin.send(Server.people.invite("Cy", "bo@example.com", :blower)) fails _
+    expect bo.send(Server.account.my_name()) == "bo"
+  })
+}
+
+test "an invitation can be sent again, and withdrawing it frees its name" with scenarios {
+  play(() => {
+    admin = signed_in("admin")
+    for _ in 0..2 {
+      admin.send(Server.people.invite("Cy", "cy@example.com", :blower))
+    }
+
+    for person in admin.send(Server.people.list()).filter(it => it.is_invited) {
+      admin.send(Server.people.withdraw(person.id))
+    }
+
+    admin.send(Server.people.invite("Cy", "cyril@example.com", :blower))
+    expect admin.send(Server.people.list()).map(it => it.name).sorted() == ["Admin", "Cy"]
+  })
+}
+
+test "nobody shares a name with one of the sample day's people, whichever came first"
+    with scenarios {
+  play(() => {
+    (admin, name) = (signed_in("admin"), each("Priya Nair", "Ruth Abel"))
+    rename(admin, name)
+    expect admin.send(Server.sample_day.fill()) fails e
+      and e.message == "Someone here has the same name as one of the sample day's people."
+    rename(admin, "Admin")
+    admin.send(Server.sample_day.fill())
+    expect rename(admin, name) fails e and e.message == taken
+  })
+}
