@@ -33,11 +33,12 @@
 8. Nobody logs or corrects a piece so that it delays a promised pickup without first being shown
    whose that is.
 9. Nobody is given a name that reads like someone else's.
+10. An oven holds one load until that's opened, and then the next by number. A load never changes
+    its oven or its number, and until it starts it has its oven's limits.
 
 ## Other rules that a user would notice
 - Thickness is in whole millimetres, from 1 to 100. A piece takes 1, 2 or 4 shelf places.
 - An opening time is rounded up to a whole minute, and is fixed when the load starts.
-- An oven has one load at a time. Opening it begins the next.
 - Until a load is started, its times assume the oven's usual start time today. Once that has passed
   they assume the next quarter of an hour, and from midnight the usual time again.
 - A pickup is late if it's before the oven can be opened. One at that very minute is on time.

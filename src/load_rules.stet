@@ -6,6 +6,13 @@ pub fn blank_like(load: Load) -> Load {
   Load { oven_id: load.oven_id, number: load.number, limits: load.limits }
 }
 
+// It keeps its oven and its number, and once it has started, the limits that it was filled under.
+pub fn keeps_heading(before: Load, after: Load) -> Bool {
+  after.oven_id == before.oven_id
+    and after.number == before.number
+    and (before.run is none or after.limits == before.limits)
+}
+
 // Every entry is still there, in the same words. One that was standing may have been struck
 // through.
 pub fn keeps_wording(before: Load, after: Load) -> Bool {

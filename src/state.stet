@@ -7,6 +7,7 @@ import ../share/oven { Setup }
 import ./load { Load, Signature }
 import ./load_rules
 import ./names
+import ./oven_rules
 import ./roles { Role }
 
 // A form shows the message that follows each `where`.
@@ -162,6 +163,26 @@ pub State is saved_state.Stored {
     fits = all_loads(before, after, load_rules.still_fits_oven)
     kept_fit = tx.keeps_rule("a load fits its oven", fits)
     proved require kept_fit
+
+    same_heading = all_loads(before, after, load_rules.keeps_heading)
+    kept_heading = tx.keeps_rule("a load's heading isn't rewritten", same_heading)
+    proved require kept_heading
+
+    in_turn = oven_rules.loads_are_numbered_in_turn(before, after)
+    tx.guard_rule("an oven's loads are numbered in turn", in_turn)
+
+    // These proofs rest on rows that a change may not have read. Only a test can skip them.
+    if not tx.skips_proof {
+      proved require if oven_rules.are_tied(before) { in_turn and oven_rules.are_tied(after) }
+    }
+  }
+
+  // This runs after every change too, and on all the rows when a new release starts.
+  fn invariants(before: State, after: State, edit checks: saved_state.Checks) {
+    checks.guard_rule("an oven and its load agree", oven_rules.stay_tied(before, after))
+    proved require if oven_rules.are_tied(before) and checks.have_passed() {
+      oven_rules.are_tied(after)
+    }
   }
 }
 

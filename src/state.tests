@@ -2,7 +2,7 @@
 // would notice if a rule were weakened or removed.
 import ../share/cycles { Cycle }
 import ./load { Run, entry_by, load_of, struck }
-import ./ovens { bertha }
+import ./ovens { setup_of }
 
 const midnight = Moment.epoch()
 
@@ -11,10 +11,19 @@ const midnight = Moment.epoch()
 fn sample_state() -> State {
   var sample = State {}
   waiting = load_of([entry_by("ann", 10), struck(entry_by("ann", 45))])
-  sample.ovens.insert("bertha", Oven { setup: bertha(), load_id: "waiting" })
-  sample.loads.insert("waiting", waiting)
-  sample.loads.insert("cooling", Load { ..waiting, run: run_by("tess", :b) })
+  put_in_new_oven(edit sample, "waiting", waiting)
+  put_in_new_oven(edit sample, "cooling", Load { ..waiting, run: run_by("tess", :b) })
   sample
+}
+
+// The oven and its load both get this id.
+fn put_in_new_oven(edit db: State, id: Str, load: Load) {
+  db.ovens.insert(id, Oven {
+    setup: setup_of(id, load.limits.places, load.limits.thickness, 18),
+    load_id: id,
+  })
+
+  db.loads.insert(id, Load { ..load, oven_id: id })
 }
 
 fn run_by(id: Str, cycle: Cycle) -> Run {
@@ -54,12 +63,13 @@ test "nobody is given a name that's someone else's" {
   var made_up = entry_by("ann", 5), with_ann = State {}, with_sample = State {}
   made_up.written.by = :made_up("Ann")
   with_ann.names.put("ann", "Ann")
-  with_sample.loads.put("sample", load_of([made_up]))
+  put_in_new_oven(edit with_sample, "sample", load_of([made_up]))
   expect broken_by("ann", before: with_ann, db => db.names.put("ann", "ANN")) == ""
   expect broken_by(each("bo", "tess"), before: with_ann, db => db.names.put("bo", "ANN")) == rule
   expect broken_by("bo", before: with_sample, db => db.names.put("bo", "Ann")) == rule
-  expect broken_by("tess", before: with_ann, db => db.loads.put("sample", load_of([made_up])))
-    == rule
+  expect broken_by("tess", before: with_ann, db => put_in_new_oven(edit db, "sample", load_of([
+    made_up,
+  ]))) == rule
 }
 
 test "two people who already share a name don't stop the book" {
@@ -70,10 +80,10 @@ test "two people who already share a name don't stop the book" {
 }
 
 test "only a technician sets up an oven" {
-  (rule, oven) = ("only a technician sets up an oven", Oven { setup: bertha(), load_id: "new" })
-  expect broken_by("tess", db => db.ovens.put("new", oven)) == ""
-  expect broken_by("ann", db => db.ovens.put("new", oven)) == rule
-  expect broken_by("ann", db => db.ovens.remove("bertha")) == rule
+  rule = "only a technician sets up an oven"
+  expect broken_by("tess", db => put_in_new_oven(edit db, "new", load_of([]))) == ""
+  expect broken_by("ann", db => put_in_new_oven(edit db, "new", load_of([]))) == rule
+  expect broken_by("ann", db => db.ovens.remove("waiting")) == rule
 }
 
 test "nothing in the book is erased or reworded" {
@@ -132,7 +142,7 @@ test "a start is signed by whoever makes it, as they do" {
 
 test "an oven stays shut until its cycle has ended" {
   rule = "an oven stays shut until its cycle has ended"
-  expect broken_in("cooling", "tess", midnight + 12h, load => open(edit load, "tess", 12h)) == ""
+  expect broken_by("tess", midnight + 12h, db => open_and_reload(edit db, 2)) == ""
   expect broken_in("cooling", "tess", midnight + 719m, load => open(edit load, "tess", 719m))
     == rule
   expect broken_in("cooling", "tess", load => { load.run = none }) == rule
@@ -154,8 +164,60 @@ test "only a technician writes made-up entries, and only in a blank book" {
   var made_up = entry_by("ann", 5)
   made_up.written.by = :made_up("Mara")
   (sample, forged) = (load_of([made_up]), load_of([made_up, entry_by("ann", 5)]))
-  expect broken_by("tess", before: State {}, db => db.loads.put("new", sample)) == ""
-  expect broken_by("tess", before: State {}, db => db.loads.put("new", forged)) == rule
+  expect broken_by("tess", before: State {}, db => put_in_new_oven(edit db, "new", sample)) == ""
+  expect broken_by("tess", before: State {}, db => put_in_new_oven(edit db, "new", forged)) == rule
   expect broken_by("bo", before: State {}, db => db.loads.put("new", sample)) == rule
-  expect broken_by("tess", db => db.loads.put("new", sample)) == rule
+  expect broken_by("tess", db => put_in_new_oven(edit db, "new", sample)) == rule
+}
+
+// ## Ovens and their loads
+
+const untied = "an oven and its load agree"
+
+fn give_fresh_load(edit db: State, oven_id: Str, number: Int = 2) {
+  db.loads.insert("fresh", Load { ..load_of([]), oven_id, number })
+  _ = db.ovens.update(oven_id, oven => { oven.load_id = "fresh" })
+}
+
+test "an oven gets a fresh load when it's opened, and only then" {
+  noon = midnight + 12h
+  expect broken_by("tess", noon, db => open_and_reload(edit db, 2)) == ""
+  expect broken_by("tess", noon, db => give_fresh_load(edit db, each("cooling", "waiting")))
+    == untied
+  expect broken_in("cooling", "tess", noon, load => open(edit load, "tess", 12h)) == untied
+}
+
+fn open_and_reload(edit db: State, number: Int) {
+  _ = db.loads.update("cooling", load => open(edit load, "tess", 12h))
+  give_fresh_load(edit db, "cooling", number)
+}
+
+test "an oven's loads are numbered in turn" {
+  expect broken_by("tess", midnight + 12h, db => open_and_reload(edit db, each(1, 3)))
+    == "an oven's loads are numbered in turn"
+}
+
+test "no load is left without an oven, or shared between two" {
+  stray = Load { ..load_of([]), oven_id: each("waiting", "nowhere") }
+  twin = Oven { setup: setup_of("Twin", 4, 50, 18), load_id: each("waiting", "nowhere") }
+  expect broken_by("tess", db => db.loads.put("stray", stray)) == untied
+  expect broken_by("tess", db => db.ovens.put("twin", twin)) == untied
+  expect broken_by("tess", db => db.ovens.remove("cooling")) == untied
+}
+
+test "a waiting load has its oven's limits" {
+  expect broken_in("waiting", "tess", load => { load.limits.places = 9 }) == untied
+  expect broken_by("tess", db => lower_thickness(edit db, "waiting")) == untied
+  expect broken_by("tess", db => lower_thickness(edit db, "cooling")) == ""
+}
+
+fn lower_thickness(edit db: State, oven_id: Str) {
+  _ = db.ovens.update(oven_id, oven => { oven.setup.limits.thickness = 5 })
+}
+
+test "a load's heading isn't rewritten" {
+  (rule, id) = ("a load's heading isn't rewritten", each("waiting", "cooling"))
+  expect broken_in(id, "ann", load => { load.number = 2 }) == rule
+  expect broken_in(id, "tess", load => { load.oven_id = "other" }) == rule
+  expect broken_in("cooling", "tess", load => { load.limits.places = 9 }) == rule
 }
