@@ -26,7 +26,8 @@
    screen that was opened earlier.
 3. Nobody writes in someone else's name, or corrects or strikes out someone else's entry.
 4. Nothing in the book is erased or reworded. A correction strikes the old wording through, and it
-   stays on the page.
+   stays on the page. An entry that's marked as corrected or moved has another written in its place,
+   and every entry and strike has the time at which it was made.
 5. Only a technician starts or opens an oven, or changes how one is set up.
 6. An oven isn't marked as opened until its whole cycle has run, and a start is never undone.
 7. A load never takes more shelf than its oven has, or a piece thicker than the oven can anneal.

@@ -1,6 +1,6 @@
 // How a load may change. `State.rules` asks these about every load that a change touches. A load
 // that's new is compared with a blank one.
-import ./load { Entry, Load, Person, Run, Signature }
+import ./load { Entry, Load, Person, Run, Signature, Strike }
 
 pub fn blank_like(load: Load) -> Load {
   Load { oven_id: load.oven_id, number: load.number, limits: load.limits }
@@ -27,6 +27,62 @@ pub fn only_touches_own(before: Load, after: Load, person: Person) -> Bool {
   every i in 0..after.entries.size {
     before.entries.get(i) == after.entries[i] or after.entries[i].written.by == person
   }
+}
+
+// The strike that this change has given the entry at `position`, if any.
+fn new_strike(before: Load, after: Load, position: Int) -> Strike? {
+  if before.entries.get(position)?.strike is none {
+    after.entries.get(position)?.strike
+  } else {
+    none
+  }
+}
+
+pub fn is_dated_now(before: Load, after: Load, now: Moment) -> Bool {
+  every i in 0..after.entries.size {
+    (i < before.entries.size or after.entries[i].written.at == now)
+      and (new_strike(before, after, i)?.at else now) == now
+  }
+}
+
+// An entry that's marked as corrected gets a new one in its place. A new one only says that it
+// corrects an earlier one that's marked with it, and no two say so of the same.
+pub fn corrections_pair_up(before: Load, after: Load) -> Bool {
+  (first_new, entries) = (before.entries.size, after.entries[..])
+  are_replaced = every i in 0..entries.size {
+    new_strike(before, after, i)?.reason is not some(:corrected)
+      or any j in first_new..entries.size { entries[j].corrects == i }
+  }
+
+  are_marked = every j in first_new..entries.size {
+    if entries[j].corrects is some(i) {
+      i < j
+        and new_strike(before, after, i)?.reason is some(:corrected)
+        and every k in first_new..j { entries[k].corrects != i }
+    } else {
+      true
+    }
+  }
+
+  are_replaced and are_marked
+}
+
+// Each entry that has just been marked as moved names a load where something has arrived.
+pub fn moves_arrive(before: Load, after: Load, has_arrived_in: fn(Str) -> Bool) -> Bool {
+  every i in 0..after.entries.size {
+    if new_strike(before, after, i)?.reason is some(:moved(to)) { has_arrived_in(to) } else { true }
+  }
+}
+
+// Whether it has a new entry that isn't a correction of one of its own.
+pub fn has_arrival(before: Load, after: Load) -> Bool {
+  any j in before.entries.size..after.entries.size { after.entries[j].corrects is none }
+}
+
+// How many pieces end their story here, by standing or by being struck out. If two are moved and
+// only one is written, the book's total falls.
+pub fn pieces_accounted_for(load: Load) -> Int {
+  load.entries.count(entry => entry.strike?.reason is none | some(:withdrawn))
 }
 
 pub fn is_closed_once_started(before: Load, after: Load) -> Bool {

@@ -131,6 +131,28 @@ pub State is saved_state.Stored {
     kept_own = tx.keeps_rule("a blower writes and strikes only their own entries", only_own)
     proved require kept_own
 
+    is_dated = all_loads(before, after, (was, load) => {
+      load_rules.is_dated_now(was, load, signature.at) or (may_be_sample and load.is_made_up())
+    })
+
+    kept_dated = tx.keeps_rule("an entry or a strike has the time that it's made", is_dated)
+    proved require kept_dated
+
+    are_paired = all_loads(before, after, (was, load) => {
+      (may_be_sample and load.is_made_up()) or load_rules.corrections_pair_up(was, load)
+    })
+
+    kept_paired = tx.keeps_rule("a corrected entry has another in its place", are_paired)
+    proved require kept_paired
+
+    have_arrived = all_moves_arrive(before, after, may_be_sample)
+    kept_moves = tx.keeps_rule("a moved entry is written where it went", have_arrived)
+    proved require kept_moves
+
+    none_vanish = after.loads.total_change(before.loads, load_rules.pieces_accounted_for) >= 0
+    kept_pieces = tx.keeps_rule("a piece only leaves the book by being struck out", none_vanish)
+    proved require kept_pieces
+
     is_closed = all_loads(before, after, load_rules.is_closed_once_started)
     kept_closed = tx.keeps_rule("a load's entries don't change once it has started", is_closed)
     proved require kept_closed
@@ -197,4 +219,21 @@ fn all_loads(before: State, after: State, rule: fn(Load, Load) -> Bool) -> Bool 
     load = new_load else return false
     if old_load is some(was) { rule(was, load) } else { rule(load_rules.blank_like(load), load) }
   })
+}
+
+fn all_moves_arrive(before: State, after: State, may_be_sample: Bool) -> Bool {
+  after.loads.all_changes(before.loads, (id, old_load, new_load) => {
+    load = new_load else return false
+    (may_be_sample and load.is_made_up())
+      or load_rules.moves_arrive(
+        old_load else load_rules.blank_like(load),
+        load,
+        to => to != id and has_arrival(before, after, to),
+      )
+  })
+}
+
+fn has_arrival(before: State, after: State, load_id: Str) -> Bool {
+  load = after.loads.get(load_id) else return false
+  load_rules.has_arrival(before.loads.get(load_id) else load_rules.blank_like(load), load)
 }

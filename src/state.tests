@@ -1,7 +1,7 @@
 // These tests break each rule in `State.rules` on purpose. The mutations never do, so nothing else
 // would notice if a rule were weakened or removed.
 import ../share/cycles { Cycle }
-import ./load { Run, entry_by, load_of, struck }
+import ./load { Entry, Run, Strike, StrikeReason, entry_by, load_of, struck }
 import ./ovens { setup_of }
 
 const midnight = Moment.epoch()
@@ -101,6 +101,57 @@ test "a blower writes and strikes only their own entries" {
   expect broken_in("waiting", other, load => load.entries.push(entry_by("ann", 5))) == rule
   expect broken_in("waiting", other, load => { load.entries[0] = struck(load.entries[0]) }) == rule
   expect broken_by(other, db => db.loads.put("new", load_of([entry_by("ann", 5)]))) == rule
+}
+
+test "an entry or a strike has the time that it's made" {
+  (rule, now) =
+    ("an entry or a strike has the time that it's made", each(midnight - 1s, midnight + 1s))
+  expect broken_in("waiting", "ann", now, load => load.entries.push(entry_by("ann", 5))) == rule
+  expect broken_in("waiting", "ann", now, load => { load.entries[0] = struck(load.entries[0]) })
+    == rule
+
+  var on_time = entry_by("ann", 5)
+  on_time.written.at = now
+  expect broken_in("waiting", "ann", now, load => load.entries.push(on_time)) == ""
+  expect broken_in("waiting", "ann", now, load => load.entries.push(struck(on_time))) == rule
+}
+
+// Ann has two pieces "here". She strikes the first of them for these reasons, and writes an entry
+// in each of these loads, with the position that it says it corrects.
+fn broken_by_rewriting(reasons: [StrikeReason], writes: [(Text, Size?)]) -> Text {
+  var before = State {}
+  put_in_new_oven(edit before, "here", load_of([entry_by("ann", 10), entry_by("ann", 10)]))
+  put_in_new_oven(edit before, "there", load_of([entry_by("ann", 10)]))
+  put_in_new_oven(edit before, "elsewhere", load_of([]))
+  broken_by("ann", before: before, db => {
+    for position, reason in reasons {
+      _ = db.loads.update("here", load => load.strike(position, Strike { reason, at: midnight }))
+    }
+
+    for (id, corrects) in writes {
+      _ = db.loads.update(id, load => load.entries.push(Entry { ..entry_by("ann", 5), corrects }))
+    }
+  })
+}
+
+const unreplaced = "a corrected entry has another in its place"
+const lost = "a moved entry is written where it went"
+
+test broken_by_rewriting {
+  [:corrected], [("here", 0)]                           => ""
+  [:corrected], []                                      => unreplaced
+  [:corrected], [("here", none)]                        => unreplaced
+  [:corrected], [("there", 0)]                          => unreplaced
+  [:corrected], [("here", 0), ("here", 0)]              => unreplaced
+  [:withdrawn], [("here", 0)]                           => unreplaced
+  [], [("here", 0)]                                     => unreplaced
+  [], [("here", 9)]                                     => unreplaced
+  [:moved("there")], [("there", none)]                  => ""
+  [:moved("there")], []                                 => lost
+  [:moved("there")], [("elsewhere", none)]              => lost
+  [:moved("nowhere")], [("there", none)]                => lost
+  [:moved("here")], [("here", none)]                    => lost
+  [:moved("there"), :moved("there")], [("there", none)] => "a piece only leaves the book by being struck out"
 }
 
 test "a load's entries don't change once it has started" {
