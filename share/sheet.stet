@@ -39,6 +39,24 @@ pub data Sheet {
   opened: Signed? = none,
 }
 
+// Its cycle is the shortest that's safe for every line that isn't struck through, and it opens when
+// that cycle ends.
+pub spec fn Sheet.schedule_fits(self) -> Bool {
+  schedule = @schedule else return @lines.all(line => line.struck is not none)
+  (any line in @lines { line.struck is none })
+    and @is_safe_on(schedule.cycle)
+    and (every shorter: Cycle {
+      if shorter.hours() < schedule.cycle.hours() { not @is_safe_on(shorter) }
+    })
+    and schedule.ready_at == schedule.cycle.ends(@starts_at)
+}
+
+spec fn Sheet.is_safe_on(self, cycle: Cycle) -> Bool {
+  every line in @lines {
+    line.struck is not none or line.piece.thickness <= cycle.up_to
+  }
+}
+
 // The lines that aren't struck through.
 pub fn Sheet.standing(self) -> List<Line> { @lines.filter(line => line.struck is none) }
 
@@ -53,6 +71,19 @@ pub fn Sheet.thickest(self) -> Line? {
     }
   }
 
+  claim if result is some(found) {
+    @lines.has(found) and every line in @lines {
+      if line.struck is none and line.piece.thickness == found.piece.thickness {
+        found.position <= line.position
+      }
+    }
+  }
+
+  // The piece that's blamed would need the whole of that cycle by itself.
+  claim if @schedule_fits() and result is some(found) {
+    @schedule?.cycle == cycles.for_thickness(found.piece.thickness)
+  }
+
   @standing().min_by(line => (-line.piece.thickness, line.position))
 }
 
@@ -65,6 +96,14 @@ pub fn is_late(piece: Piece, ready_at: Moment) -> Bool {
 
 // The lines whose pickups come before the oven can be opened.
 pub fn Sheet.late(self) -> List<Line> {
+  claim every line: Line {
+    result.has(line)
+      == (@lines.has(line)
+        and line.struck is none
+        and (line.piece.pickup, @schedule) is (some(pickup), some(shown))
+        and pickup < shown.ready_at)
+  }
+
   schedule = @schedule else return []
   @standing().filter(line => is_late(line.piece, schedule.ready_at))
 }

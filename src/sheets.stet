@@ -16,6 +16,21 @@ pub data Summary { now: Moment, sheets: List<Sheet> }
 pub data OneSheet { now: Moment, sheet: Sheet }
 
 export query summary(user: User, db: State, now: Now, zone: ServerZone) -> Summary {
+  claim if succeeds and db.runs_needed_cycles() {
+    every sheet in result.sheets { sheet.schedule_fits() }
+  }
+
+  // It has the load that's in each oven, and no other.
+  claim if succeeds {
+    result.sheets.size == db.ovens.size() and every _, oven in db.ovens.contents() {
+      any sheet in result.sheets { sheet.id == oven.load_id }
+    }
+  }
+
+  claim if succeeds {
+    every sheet in result.sheets { is_true_to_book(sheet, db) }
+  }
+
   Summary {
     now: now.round_down(1m),
     sheets: access.ovens(db, user).map((_, oven) => sheet_of(db, user, oven.load_id, now, zone)),
@@ -23,27 +38,64 @@ export query summary(user: User, db: State, now: Now, zone: ServerZone) -> Summa
 }
 
 export query one(user: User, db: State, now: Now, zone: ServerZone, id: Text) -> OneSheet {
+  claim if succeeds { result.sheet.id == id and is_true_to_book(result.sheet, db) }
+  claim if succeeds and db.runs_needed_cycles() { result.sheet.schedule_fits() }
+
   OneSheet { now: now.round_down(1m), sheet: sheet_of(db, user, id, now, zone) }
 }
 
+// The sheet has its load's limits and a line for each of its entries, and no other lines.
+pub spec fn is_true_to_book(sheet: Sheet, db: State) -> Bool {
+  load = db.loads.row(sheet.id) else return false
+  sheet.limits == load.limits and are_lines_for(sheet.lines, load, db)
+}
+
+spec fn are_lines_for(lines: [Line], load: Load, db: State) -> Bool {
+  lines.size == load.entries.size
+    and (every position in 0..load.entries.size {
+      any line in lines { line.position == position }
+    })
+    and every line in lines {
+      line.position < load.entries.size and is_line_for(line, load.entries[line.position], db)
+    }
+}
+
+spec fn is_line_for(line: Line, entry: Entry, db: State) -> Bool {
+  line.piece == entry.piece
+    and (line.struck is none) == (entry.strike is none)
+    and if entry.written.by is :member(id) and db.names.row(id) is some(name) {
+      line.written.name == name
+    }
+}
+
 pub fn sheet_of(db: State, user: User, id: Str, now: Moment, zone: Zone) -> Sheet {
+  claim if succeeds { result.id == id and is_true_to_book(result, db) }
+
+  // The condition is true of any load that hasn't started, and `State.rules` proves it of the rest.
+  claim if succeeds and db.loads.row(id) is some(saved) and saved.runs_needed_cycle() {
+    result.schedule_fits()
+  }
+
+  // The cycle is counted from the real start, or else from one that's still to come.
+  claim if succeeds {
+    if db.loads.row(id)?.run is some(run) {
+      result.starts_at == run.started.at
+        and result.schedule == Schedule { cycle: run.cycle, ready_at: run.ready_at }
+    } else {
+      result.starts_at >= now
+    }
+  }
+
   load = access.load(db, user, id)
   setup = access.oven(db, user, load.oven_id).setup
   starts_at = load.run?.started.at else expected_start(setup.usual_start, now, zone)
-  var lines = List<Line>()
-  for position, entry in load.entries { lines.push(line_of(db, user, load, position, entry)) }
-
-  // Each correction goes just beneath the words that it replaced.
-  first_positions = load.first_positions()
-  lines.sort_by(line => first_positions[line.position])
-
   Sheet {
     id,
     oven: setup.name,
     number: load.number,
     limits: load.limits,
     stage: stage_of(load, setup, now),
-    lines,
+    lines: lines_of(db, user, load),
     starts_at,
     schedule: schedule_of(load, starts_at),
     started: load.run.map(run => signed(db, run.started)),
@@ -53,6 +105,8 @@ pub fn sheet_of(db: State, user: User, id: Str, now: Moment, zone: Zone) -> Shee
 
 // Today's usual time, or if the technician is running late, the next quarter of an hour.
 fn expected_start(usual: time.TimeOfDay, now: Moment, zone: Zone) -> Moment {
+  claim result >= now
+
   today = studio_clock.moment(studio_clock.date(now, zone), usual, zone)
   if now <= today { today } else { now.round_up(15m) }
 }
@@ -60,15 +114,41 @@ fn expected_start(usual: time.TimeOfDay, now: Moment, zone: Zone) -> Moment {
 fn stage_of(load: Load, setup: Setup, now: Moment) -> Stage {
   // Nobody is told that an oven can be opened before its cycle has ended.
   claim if result is :cooled { load.run is some(run) and run.ready_at <= now }
+  claim (result is :cooling)
+    == (load.run is some(run) and run.opened is none and now < run.ready_at)
+  claim (result is :loading) == (load.run is none and setup.is_in_service)
 
   run = load.run else return if setup.is_in_service { :loading } else { :out_of_service }
   if run.opened is not none { :opened } else if now < run.ready_at { :cooling } else { :cooled }
 }
 
 fn schedule_of(load: Load, starts_at: Moment) -> Schedule? {
+  claim if load.runs_needed_cycle() { result?.cycle == load.needed_cycle() }
+  claim if result is some(schedule) {
+    schedule.ready_at == (load.run?.ready_at else schedule.cycle.ends(starts_at))
+  }
+
   if load.run is some(run) { return Schedule { cycle: run.cycle, ready_at: run.ready_at } }
   cycle = try load.needed_cycle()
   Schedule { cycle, ready_at: cycle.ends(starts_at) }
+}
+
+fn lines_of(db: State, user: User, load: Load) -> List<Line> {
+  claim if succeeds { are_lines_for(result, load, db) }
+
+  var lines = List<Line>()
+  for position, entry in load.entries {
+    invariant lines.size == position and every i in 0..position {
+      lines[i].position == i and is_line_for(lines[i], load.entries[i], db)
+    }
+
+    lines.push(line_of(db, user, load, position, entry))
+  }
+
+  // Each correction goes just beneath the words that it replaced.
+  first_positions = load.first_positions()
+  lines.sort_by(line => first_positions[line.position])
+  lines
 }
 
 fn line_of(db: State, user: User, load: Load, position: Size, entry: Entry) -> Line {

@@ -46,6 +46,16 @@ pub State is store.Tables
 
 pub fn State.is_blank(self) -> Bool { @loads.size() == 0 }
 
+// Every load that has started is on the cycle that its pieces need. This isn't an invariant, since
+// the server has to start on old loads after the cooling table has been changed.
+pub spec fn State.runs_needed_cycles(self) -> Bool {
+  every id: Text {
+    if @loads.row(id) is some(load) { load.runs_needed_cycle() }
+  }
+}
+
+pub proof fn blank_book_runs_needed_cycles() { claim State {}.runs_needed_cycles() }
+
 // Whether a reader would take `name` for nobody but this member. This reads the whole book, which
 // is only done when a name is given.
 pub fn State.is_name_free(self, member_id: Str, name: Str) -> Bool {
@@ -196,6 +206,7 @@ pub State is saved_state.Stored {
     // These proofs rest on rows that a change may not have read. Only a test can skip them.
     if not tx.skips_proof {
       proved require if oven_rules.are_tied(before) { in_turn and oven_rules.are_tied(after) }
+      proved require if before.runs_needed_cycles() { after.runs_needed_cycles() }
     }
   }
 
