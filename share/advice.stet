@@ -1,6 +1,6 @@
 // What a piece would do to an oven, and which oven suits it best. The page shows this as a blower
 // types, and the server works it out again before it writes anything.
-import ./cycles
+import ./cycles { Cycle }
 import ./piece { Piece, misfit }
 import ./sheet { Line, Schedule, Sheet, Stage, is_late }
 
@@ -21,6 +21,17 @@ pub fn effect_on(sheet: Sheet, piece: Piece, replacing: Size?) -> Effect {
     }
   }
 
+  // It's no longer than they need, and the oven opens when it ends.
+  claim every shorter: Cycle {
+    if shorter.hours() < result.schedule.cycle.hours() and piece.thickness <= shorter.up_to {
+      any line in sheet.lines {
+        line.struck is none and replacing != line.position and line.piece.thickness > shorter.up_to
+      }
+    }
+  }
+
+  claim result.schedule.ready_at == result.schedule.cycle.ends(sheet.starts_at)
+
   // A pickup that's on time now, and wouldn't be, is never left out.
   claim every line in sheet.lines {
     if line.struck is none
@@ -31,7 +42,25 @@ pub fn effect_on(sheet: Sheet, piece: Piece, replacing: Size?) -> Effect {
     }
   }
 
+  // Nor is one that's late already, and would be later still.
+  claim every line in sheet.lines {
+    if line.struck is none
+        and replacing != line.position
+        and (line.piece.pickup, sheet.schedule) is (some(pickup), some(current))
+        and pickup < current.ready_at < result.schedule.ready_at {
+      result.delayed.has(line)
+    }
+  }
+
+  // A piece that's no thicker than one that's there delays nobody.
+  claim if sheet.schedule_fits() and any line in sheet.lines {
+    line.struck is none and piece.thickness <= line.piece.thickness
+  } {
+    result.delayed.is_empty() and result.added_wait == 0s
+  }
+
   // There are no false alarms.
+  claim every line in result.delayed { sheet.lines.has(line) and replacing != line.position }
   claim every line in result.delayed {
     line.struck is none
       and line.piece.pickup is some(pickup)
@@ -39,6 +68,17 @@ pub fn effect_on(sheet: Sheet, piece: Piece, replacing: Size?) -> Effect {
       and sheet.schedule is some(current)
       and current.ready_at < result.schedule.ready_at
   }
+
+  claim result.misses_own_pickup
+    == (piece.pickup is some(pickup) and pickup < result.schedule.ready_at)
+  claim result.added_wait
+    == if sheet.schedule is some(current)
+        and current.ready_at < result.schedule.ready_at
+        and any line in sheet.lines { line.struck is none and replacing != line.position } {
+          result.schedule.ready_at - current.ready_at
+        } else {
+          0s
+        }
 
   others = staying(sheet, replacing)
   thickest = others.map(line => line.piece.thickness).max() else piece.thickness

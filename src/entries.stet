@@ -5,6 +5,7 @@ import ../share/advice
 import ../share/piece { Piece, misfit }
 import ../share/sheet { Sheet }
 import ./access
+import ./delays { delays_nobody_unseen }
 import ./load { Entry, Load, Strike, StrikeReason }
 import ./sheets
 import ./state { State }
@@ -21,10 +22,15 @@ export mutation log(
   to: Placing,
   piece: Piece,
 ) {
+  claim if succeeds { delays_nobody_unseen(old db, db, to, tx.now, zone) }
+
   var load = access.load_to_fill(db, user, to.load_id)
   check_pickup(piece, tx.now)
+  spec unwritten = load
   add_entry(edit load, Entry { piece, written: state.signature_of(tx) })
-  check_warned(sheets.sheet_of(db, user, to.load_id, tx.now, zone), piece, none, to.warned_of)
+  sheet = sheets.sheet_of(db, user, to.load_id, tx.now, zone)
+  check_warned(sheet, piece, none, to.warned_of)
+  proof delays.forecast_comes_true(db, sheet, unwritten, load, piece, none, to.warned_of)
   db.loads.put(to.load_id, load)
 }
 
@@ -42,6 +48,8 @@ export mutation correct(
   to: Placing,
   piece: Piece,
 ) {
+  claim if succeeds { delays_nobody_unseen(old db, db, to, tx.now, zone) }
+
   var source = access.load(db, user, id.load_id)
   was = access.entry_to_correct(user, source, id.position).piece
   is_moving = to.load_id != id.load_id
@@ -51,13 +59,19 @@ export mutation correct(
   sheet = sheets.sheet_of(db, user, to.load_id, tx.now, zone)
   written = state.signature_of(tx)
   reason = if is_moving { StrikeReason.moved(to.load_id) } else { :corrected }
+  spec uncorrected = source
   source.strike(id.position, Strike { reason, at: tx.now })
   if is_moving {
     var target = access.load_to_fill(db, user, to.load_id)
+    spec unwritten = target
     add_entry(edit target, Entry { piece, written })
+    proof delays.forecast_comes_true(db, sheet, unwritten, target, piece, none, to.warned_of)
     db.loads.put(to.load_id, target)
   } else {
     add_entry(edit source, Entry { piece, written, corrects: id.position })
+    proof delays.forecast_comes_true(
+      db, sheet, uncorrected, source, piece, id.position, to.warned_of,
+    )
   }
 
   check_warned(sheet, piece, if is_moving { none } else { id.position }, to.warned_of)
@@ -81,6 +95,10 @@ fn add_entry(edit load: Load, entry: Entry) {
 
 // Someone may have promised a pickup since the blower's screen was drawn.
 fn check_warned(sheet: Sheet, piece: Piece, replacing: Size?, warned_of: [Size]) {
+  claim succeeds == every line in advice.effect_on(sheet, piece, replacing).delayed {
+    warned_of.has(line.position)
+  }
+
   delayed = advice.effect_on(sheet, piece, replacing).delayed
   if delayed.first_where(line => not warned_of.has(line.position)) is some(unseen) {
     fail calls.invalid(

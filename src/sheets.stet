@@ -50,7 +50,7 @@ pub spec fn is_true_to_book(sheet: Sheet, db: State) -> Bool {
   sheet.limits == load.limits and are_lines_for(sheet.lines, load, db)
 }
 
-spec fn are_lines_for(lines: [Line], load: Load, db: State) -> Bool {
+pub spec fn are_lines_for(lines: [Line], load: Load, db: State) -> Bool {
   lines.size == load.entries.size
     and (every position in 0..load.entries.size {
       any line in lines { line.position == position }
@@ -86,6 +86,12 @@ pub fn sheet_of(db: State, user: User, id: Str, now: Moment, zone: Zone) -> Shee
     }
   }
 
+  claim if succeeds and db.loads.row(id) is some(saved) and saved.run is none {
+    db.ovens.row(saved.oven_id) is some(oven)
+      and result.starts_at == expected_start(oven.setup.usual_start, now, zone)
+      and result.schedule?.cycle == saved.needed_cycle()
+  }
+
   load = access.load(db, user, id)
   setup = access.oven(db, user, load.oven_id).setup
   starts_at = load.run?.started.at else expected_start(setup.usual_start, now, zone)
@@ -104,7 +110,7 @@ pub fn sheet_of(db: State, user: User, id: Str, now: Moment, zone: Zone) -> Shee
 }
 
 // Today's usual time, or if the technician is running late, the next quarter of an hour.
-fn expected_start(usual: time.TimeOfDay, now: Moment, zone: Zone) -> Moment {
+pub fn expected_start(usual: time.TimeOfDay, now: Moment, zone: Zone) -> Moment {
   claim result >= now
 
   today = studio_clock.moment(studio_clock.date(now, zone), usual, zone)
