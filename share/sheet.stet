@@ -113,5 +113,11 @@ pub fn Sheet.late(self) -> List<Line> {
 pub data Contents { load_id: Text, positions: List<Int> }
 
 pub fn Sheet.contents(self) -> Contents {
+  claim result.load_id == @id
+  claim every position: Int {
+    result.positions.has(position)
+      == any line in @lines { line.position == position and line.struck is none }
+  }
+
   Contents { load_id: @id, positions: @standing().map(line => line.position).sorted() }
 }

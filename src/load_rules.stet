@@ -22,6 +22,13 @@ pub fn keeps_wording(before: Load, after: Load) -> Bool {
   }
 }
 
+// So the wording is kept over any number of changes.
+pub proof fn wording_lasts(first: Load, second: Load, third: Load) {
+  claim if keeps_wording(first, second) and keeps_wording(second, third) {
+    keeps_wording(first, third)
+  }
+}
+
 // Each entry that's new or has changed is in this person's name.
 pub fn only_touches_own(before: Load, after: Load, person: Person) -> Bool {
   every i in 0..after.entries.size {

@@ -1,9 +1,10 @@
 // Starting a load's cooling, and opening the oven afterwards. Both are a technician's job.
 import calls { Seen }
 import server/backend { ServerZone, Tx, User }
-import ../share/sheet { Contents }
+import ../share/sheet { Contents, Sheet }
 import ./access
 import ./load { Load, Run }
+import ./load_rules
 import ./sheets
 import ./state { Oven, State }
 
@@ -16,6 +17,13 @@ export mutation start(
   zone: ServerZone,
   seen: Seen<Contents>,
 ) {
+  claim if succeeds {
+    db.loads.row(seen.value.load_id) is some(started)
+      and started.run is not none
+      and is_as_seen(started, seen.value)
+      and db.loads.differs_only_at((old db).loads, seen.value.load_id)
+  }
+
   access.check_technician(user)
   id = seen.value.load_id
   var load = access.load(db, user, id)
@@ -29,6 +37,45 @@ export mutation start(
   cycle = load.needed_cycle() else fail calls.invalid("There's nothing in that oven to cool.")
   load.run = Run { cycle, ready_at: cycle.ends(tx.now), started: state.signature_of(tx) }
   db.loads.put(id, load)
+}
+
+// The pieces in the load are just those that the technician saw.
+spec fn is_as_seen(load: Load, seen: Contents) -> Bool {
+  every position: Int {
+    seen.positions.has(position)
+      == (load.entries.get(position) is some(entry) and entry.strike is none)
+  }
+}
+
+// The controller is never set to the wrong cycle. However old the technician's sheet is, if its
+// start is accepted then it shows the cycle that the load needs now.
+pub proof fn starts_on_cycle_shown(earlier_db: State, earlier: Load, sheet: Sheet, load: Load) {
+  require sheets.are_lines_for(sheet.lines, earlier, earlier_db) and sheet.schedule_fits()
+  require load_rules.keeps_wording(earlier, load)
+  require is_as_seen(load, sheet.contents())
+  claim sheet.schedule?.cycle == load.needed_cycle()
+
+  prove every line in sheet.lines {
+    if line.struck is none { sheet.contents().positions.has(line.position) }
+  }
+
+  prove every line in sheet.lines {
+    if line.struck is none {
+      load.entries.get(line.position) is some(entry)
+        and entry.strike is none
+        and entry.piece == line.piece
+    }
+  }
+
+  prove every i in 0..load.entries.size {
+    if load.entries[i].strike is none { sheet.contents().positions.has(i) }
+  }
+
+  prove every i in 0..load.entries.size {
+    if load.entries[i].strike is none {
+      any line in sheet.lines { line.struck is none and line.piece == load.entries[i].piece }
+    }
+  }
 }
 
 // Records that the oven has been opened, and begins its next load.

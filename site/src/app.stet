@@ -2,6 +2,10 @@
 // import that file here.
 import calls { CallError }
 import site
+import widgets/dialog
+import ../../src/entries
+import ../../src/runs
+import ../../src/sample_day
 import ./layout { Layout }
 import ./account_screen
 import ./cycles_screen
@@ -14,6 +18,19 @@ import ./reset_screens
 import ./setup_screen
 import ./summary_screen
 import ./sign_in { SignInForm }
+
+// The server takes the page's word that a blower was warned, so no screen says so without asking.
+claim before Server.entries.log(to, _) { to.warned_of.is_empty() or dialog.confirm returned true }
+
+claim before Server.entries.correct(_, to, _) {
+  to.warned_of.is_empty() or dialog.confirm returned true
+}
+
+// None of these can be undone, so every screen asks first.
+claim before Server.runs.start(_) { dialog.confirm returned true }
+claim before Server.runs.open(_) { dialog.confirm returned true }
+claim before Server.entries.strike_out(_) { dialog.confirm returned true }
+claim before Server.sample_day.fill() { dialog.confirm returned true }
 
 // The page's settings, which an ordinary app leaves as they are.
 const config = site.Config {}
