@@ -2,7 +2,7 @@
 // types, and the server works it out again before it writes anything.
 import ./cycles { Cycle }
 import ./piece { Piece, misfit }
-import ./sheet { Line, Schedule, Sheet, Stage, is_late }
+import ./sheet { EntryId, Line, Schedule, Sheet, Stage, is_late }
 
 pub data Effect {
   schedule: Schedule,
@@ -106,8 +106,19 @@ pub table why_closed(stage: Stage) -> Str? {
   :out_of_service                => "It's out of service."
 }
 
+// The load is being filled, and its oven has the shelf and the slow cooling that the piece needs.
+spec fn can_take(sheet: Sheet, piece: Piece, replacing: Size?) -> Bool {
+  others = sheet.lines.filter(line => line.struck is none and replacing != line.position)
+  sheet.stage is :loading
+    and piece.thickness <= sheet.limits.thickness
+    and others.sum(line => line.piece.footprint.places) + piece.footprint.places
+      <= sheet.limits.places
+}
+
 // Why the piece can't go in this load, or none if it can.
 pub fn obstacle(sheet: Sheet, piece: Piece, replacing: Size?) -> Text? {
+  claim (result is none) == can_take(sheet, piece, replacing)
+
   if why_closed(sheet.stage) is some(reason) { return reason }
   misfit(piece, staying(sheet, replacing).map(line => line.piece), sheet.limits)
 }
@@ -120,13 +131,74 @@ fn Effect.cost(self) -> (Int, Bool, Duration, Moment) {
 // An oven that could take the piece.
 pub data Choice { load_id: Text, oven: Text, effect: Effect }
 
+pub fn open_to(piece: Piece, sheets: [Sheet], correcting: EntryId?) -> List<Choice> {
+  sheets
+    .filter(sheet => obstacle(sheet, piece, sheet.position_of(correcting)) is none)
+    .map(sheet => Choice {
+      load_id: sheet.id,
+      oven: sheet.oven,
+      effect: effect_on(sheet, piece, sheet.position_of(correcting)),
+    })
+}
+
+// The studio's order, as NOTES.md words it. It's what `cost` is checked against.
+spec fn suits_better(one: Effect, other: Effect) -> Bool {
+  if one.delayed.size != other.delayed.size { return one.delayed.size < other.delayed.size }
+  if one.misses_own_pickup != other.misses_own_pickup { return other.misses_own_pickup }
+  if one.added_wait != other.added_wait { return one.added_wait < other.added_wait }
+  one.schedule.ready_at < other.schedule.ready_at
+}
+
 // The best of `choices`, unless the one that the blower has chosen is as good.
 pub fn better_choice(choices: [Choice], chosen_id: Str) -> Choice? {
   claim if result is some(best) {
     every other in choices { best.effect.delayed.size <= other.effect.delayed.size }
   }
 
+  claim if result is some(best) {
+    choices.has(best) and every other in choices { not suits_better(other.effect, best.effect) }
+  }
+
+  // There's a suggestion just when an oven is better than the chosen one, or that can't be used.
+  claim (result is not none) == match choices.first_where(choice => choice.load_id == chosen_id) {
+    some(own) => any other in choices { suits_better(other.effect, own.effect) }
+    none => not choices.is_empty()
+  }
+
   best = try choices.min_by(choice => choice.effect.cost())
   chosen = choices.first_where(choice => choice.load_id == chosen_id) else return best
   if best.effect.cost() < chosen.effect.cost() { best } else { none }
+}
+
+// A blower is never sent to an oven that would refuse the piece, or left in one that would while
+// another has room.
+pub proof fn suggests_an_oven_with_room(
+  piece: Piece,
+  sheets: [Sheet],
+  correcting: EntryId?,
+  chosen_id: Str,
+) {
+  spec suggested = better_choice(open_to(piece, sheets, correcting), chosen_id)
+  claim if suggested is some(best) {
+    any sheet in sheets {
+      sheet.id == best.load_id
+        and sheet.oven == best.oven
+        and can_take(sheet, piece, sheet.position_of(correcting))
+        and best.effect == effect_on(sheet, piece, sheet.position_of(correcting))
+    }
+  }
+
+  claim every sheet in sheets {
+    if can_take(sheet, piece, sheet.position_of(correcting)) {
+      effect = effect_on(sheet, piece, sheet.position_of(correcting))
+      match suggested {
+        some(best) => not suits_better(effect, best.effect)
+        none => any own in sheets {
+          own.id == chosen_id
+            and can_take(own, piece, own.position_of(correcting))
+            and not suits_better(effect, effect_on(own, piece, own.position_of(correcting)))
+        }
+      }
+    }
+  }
 }

@@ -108,6 +108,16 @@ pub fn Sheet.late(self) -> List<Line> {
   @standing().filter(line => is_late(line.piece, schedule.ready_at))
 }
 
+// An entry's words never change, so its place in the book says exactly what the blower was looking
+// at. If they've corrected it from another screen since, it's struck through, and this is refused.
+pub data EntryId { load_id: Text, position: Size }
+
+// The position of the line that a correction would strike through, if it's on this sheet.
+pub fn Sheet.position_of(self, correcting: EntryId?) -> Size? {
+  id = try correcting
+  if id.load_id == @id { id.position } else { none }
+}
+
 // What a technician is looking at when they start a load. An entry's words never change, so the
 // positions of those that are standing say everything about what's in it.
 pub data Contents { load_id: Text, positions: List<Int> }

@@ -3,7 +3,7 @@ import calls
 import server/backend { ServerZone, Tx, User }
 import ../share/advice
 import ../share/piece { Piece, misfit }
-import ../share/sheet { Sheet }
+import ../share/sheet { EntryId, Sheet }
 import ./access
 import ./delays { delays_nobody_unseen }
 import ./load { Entry, Load, Strike, StrikeReason }
@@ -33,10 +33,6 @@ export mutation log(
   proof delays.forecast_comes_true(db, sheet, unwritten, load, piece, none, to.warned_of)
   db.loads.put(to.load_id, load)
 }
-
-// An entry's words never change, so its place in the book says exactly what the blower was looking
-// at. If they've corrected it from another screen since, it's struck through, and this is refused.
-pub data EntryId { load_id: Text, position: Size }
 
 // Strikes an entry through and writes `piece` in its place, in the same load or in another.
 export mutation correct(

@@ -3,13 +3,13 @@ import calls { Seen }
 import time
 import server/scenarios { TestClient }
 import ../share/piece { Piece }
-import ../share/sheet { Sheet }
+import ../share/sheet { EntryId, Sheet }
 import ./main { play_with }
 import ./ovens { bertha, setup_of }
 import ./people { invited }
 import ./runs
 import ./sheets
-import ./entries { EntryId, Placing }
+import ./entries { Placing }
 
 // Tess is the technician, and Ann and Bo are blowers. `bertha` and `ember` are the ids of the
 // ovens' first loads. Bertha has 12 places, takes 100 mm and starts at 18:00. Ember has 4, takes 25

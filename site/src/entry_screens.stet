@@ -7,10 +7,11 @@ import widgets/dialog
 import widgets/toasts
 import ../../share/advice
 import ../../share/piece { Footprint, Piece }
-import ../../src/entries { EntryId, Placing }
+import ../../share/sheet { EntryId }
+import ../../src/entries { Placing }
 import ../../src/sheets
 import ./layout { Field, Shell }
-import ./oven_choices { OvenChoices, replacing }
+import ./oven_choices { OvenChoices }
 import ./wording
 
 view LogScreen(load: Text = "") at "/log" in Shell {
@@ -170,9 +171,9 @@ fn agree_placing(
   placing = Placing { load_id: sheet.id }
 
   // The server will say why it can't go in, so there's nothing to ask.
-  if advice.obstacle(sheet, piece, replacing(sheet, correcting)) is not none { return placing }
+  if advice.obstacle(sheet, piece, sheet.position_of(correcting)) is not none { return placing }
 
-  effect = advice.effect_on(sheet, piece, replacing(sheet, correcting))
+  effect = advice.effect_on(sheet, piece, sheet.position_of(correcting))
   if effect.delayed.is_empty() { return placing }
 
   is_agreed = await dialog.confirm(

@@ -1,8 +1,8 @@
 // One load's page of the book, with every entry that has been written for it.
 import widgets/dialog
-import ../../share/sheet { Line, Sheet, is_late }
+import ../../share/sheet { EntryId, Line, Sheet, is_late }
 import ../../src/account
-import ../../src/entries { EntryId }
+import ../../src/entries
 import ../../src/sheets
 import ./cooling_curve { CoolingCurve }
 import ./layout { Shell }

@@ -2,26 +2,9 @@
 import icons { Icon }
 import ../../share/advice { Choice, Effect }
 import ../../share/piece { Piece, places_taken }
-import ../../share/sheet { Sheet }
-import ../../src/entries { EntryId }
+import ../../share/sheet { EntryId, Sheet }
 import ./load_facts { PickupList }
 import ./wording
-
-// The position of the line that a correction would strike through, if it's on this sheet.
-pub fn replacing(sheet: Sheet, correcting: EntryId?) -> Size? {
-  id = try correcting
-  if id.load_id == sheet.id { id.position } else { none }
-}
-
-fn open_to(piece: Piece, sheets: [Sheet], correcting: EntryId?) -> List<Choice> {
-  sheets
-    .filter(sheet => advice.obstacle(sheet, piece, replacing(sheet, correcting)) is none)
-    .map(sheet => Choice {
-      load_id: sheet.id,
-      oven: sheet.oven,
-      effect: advice.effect_on(sheet, piece, replacing(sheet, correcting)),
-    })
-}
 
 // `piece` is none until its thickness has been typed.
 pub view OvenChoices(
@@ -31,7 +14,7 @@ pub view OvenChoices(
   now: Moment,
   edit chosen_id: Text,
 ) {
-  live choices = if piece is some(known) { open_to(known, sheets, correcting) } else { [] }
+  live choices = if piece is some(known) { advice.open_to(known, sheets, correcting) } else { [] }
   live better = advice.better_choice(@choices, @chosen_id)
 
   <fieldset class="choices">
@@ -52,7 +35,7 @@ pub view OvenChoices(
           if @better?.load_id == sheet.id { <span class="badge success">"Suits it best"</span> }
           <small>"{places_taken(sheet.pieces())} of {sheet.limits.places} places taken"</small>
         </label>
-        <Outlook sheet={sheet} piece={piece} replacing={replacing(sheet, correcting)} now={now}/>
+        <Outlook sheet={sheet} piece={piece} replacing={sheet.position_of(correcting)} now={now}/>
       </div>
     }
   </fieldset>
