@@ -1,0 +1,237 @@
+// Random days at the studio, on the real server and on a plain model of NOTES.md. A server that
+// refused everything would keep every rule, so this says exactly which calls have to be accepted.
+// The model shares no arithmetic with the app. Its times are minutes since Monday's midnight.
+import calls { CallError, Edit, Seen }
+import random
+import server/scenarios { kill, wait }
+import ../share/oven { Setup }
+import ../share/piece { Footprint, Piece }
+import ../share/sheet { Contents, Stage }
+import ./load { piece_of }
+import ./ovens { setup_of }
+import ./runs
+import ./sheets
+import ./studio { Studio, correct, in_studio, log, march, strike_out }
+
+data Glass { owner: Int, mm: Int, places: Int, pickup: Int?, is_struck: Bool = false }
+
+data Page {
+  id: Text,
+  places: Int,
+  most_mm: Int,
+  start_hour: Int,
+  number: Int = 1,
+  is_in_service: Bool = true,
+  glass: List<Glass> = [],
+  ready: Int? = none,    // once it has started
+  seen: List<Int> = [],  // what the technician last saw standing
+}
+
+fn moment(minutes: Int) -> Moment { march(1, "00:00") + 1m * minutes }
+
+fn Glass.piece(self) -> Piece {
+  footprint = match @places {
+    1 => Footprint.small
+    2 => :medium
+    else => :large
+  }
+
+  piece_of("Vase", @mm, footprint, @pickup.map(minutes => moment(minutes)))
+}
+
+fn Page.standing(self) -> List<Int> {
+  List.filled_by(@glass.size, i => Int(i)).filter(i => not @glass[i].is_struck)
+}
+
+fn Page.fits(self) -> Bool {
+  @standing().sum(i => @glass[i].places) <= @places
+    and @standing().all(i => @glass[i].mm <= @most_mm)
+}
+
+fn Page.cycle_minutes(self) -> Int? {
+  mm = try @standing().map(i => @glass[i].mm).max()
+  rows = [(6, 8), (12, 12), (19, 16), (25, 20), (38, 30), (50, 44), (75, 72), (100, 108)]
+  60 * (try rows.first_where(row => mm <= row.0)).1
+}
+
+// The clock is always just past an hour.
+fn Page.opens(self, now: Int) -> Int? {
+  if @ready is not none { return @ready }
+  usual = now / 1440 * 1440 + @start_hour * 60
+  (if now < usual { usual } else { now + 15 }) + try @cycle_minutes()
+}
+
+fn Page.stage(self, now: Int) -> Stage {
+  ready = @ready else return if @is_in_service { :loading } else { :out_of_service }
+  if now < ready { :cooling } else { :cooled }
+}
+
+// A refusal has to be one that the server meant, and not a broken rule or a panic.
+fn is_accepted(call: fn() fails CallError) -> Bool {
+  call() catch e {
+    expect e.kind is not :failed
+    return false
+  }
+
+  true
+}
+
+// `pages` has each oven's load.
+data Model { studio: Studio, pages: List<Page>, dice: random.Rng, now: Int = 540 }
+
+fn Model.pick(edit self, choices: [Int]) -> Int { choices[@dice.below(choices.size)] }
+
+// Logs a piece in oven `to`, or corrects the entry that `replacing` gives the oven and position of.
+fn Model.write(edit self, who: Int, to: Int, replacing: (Int, Int)?) {
+  pickup = @now + @pick([60, 480, 495, 1020, 1260, 3000])
+  new = Glass {
+    owner: who,
+    mm: @pick([1, 6, 6, 7, 12, 13, 19, 20, 25, 26, 39, 76]),
+    places: @pick([1, 1, 1, 2, 4]),
+    pickup: if @dice.below(4) > 0 { pickup } else { none },
+  }
+
+  var after = copy @pages, is_fair = @pages[to].stage(@now) is :loading
+  if replacing is some((oven, position)) {
+    was = @pages[oven].glass[position]
+    is_fair = is_fair and @may_strike(who, oven, position) and (oven != to or was != new)
+    after[oven].glass[position].is_struck = true
+  }
+
+  after[to].glass.push(new)
+  opens = after[to].opens(@now) else panic("it has a piece")
+  var warned_of = List<Size>()
+  for i in after[to].standing() {
+    is_late = after[to].glass[i].pickup is some(promised) and promised < opens
+    if is_late and i < @pages[to].glass.size and (@pages[to].opens(@now) else opens) < opens {
+      warned_of.push(i)
+    }
+  }
+
+  if not warned_of.is_empty() and @dice.below(2) == 0 {
+    _ = warned_of.remove(@dice.below(warned_of.size))
+    is_fair = false
+  }
+
+  blower = if who == 0 { @studio.ann } else { @studio.bo }
+  accepted = is_accepted(() => match replacing {
+    some((oven, position)) =>
+      correct(blower, @pages[oven].id, position, new.piece(), @pages[to].id, warned_of)
+    none => log(blower, @pages[to].id, new.piece(), warned_of)
+  })
+
+  expect accepted == (is_fair and after[to].fits())
+  if accepted { @pages = after }
+}
+
+fn Model.may_strike(self, who: Int, oven: Int, position: Int) -> Bool {
+  glass = @pages[oven].glass[position]
+  glass.owner == who and not glass.is_struck and @pages[oven].ready is none
+}
+
+fn Model.strike(edit self, who: Int, oven: Int, position: Int) {
+  blower = if who == 0 { @studio.ann } else { @studio.bo }
+  accepted = is_accepted(() => strike_out(blower, @pages[oven].id, position))
+  expect accepted == @may_strike(who, oven, position)
+  if accepted { @pages[oven].glass[position].is_struck = true }
+}
+
+// The technician starts from what they saw last time, and then looks again.
+fn Model.start(edit self, oven: Int) {
+  edit page = @pages[oven]
+  seen = Seen.of(Contents { load_id: page.id, positions: page.seen })
+  accepted = is_accepted(() => @studio.tess.send(Server.runs.start(seen)))
+  expect accepted == (page.ready is none and page.seen == page.standing() and page.seen.size > 0)
+  if accepted {
+    page.ready = page.cycle_minutes().map(minutes => @now + 1 + minutes)
+  }
+
+  page.seen = page.standing()
+}
+
+fn Model.open(edit self, oven: Int, setup: Setup) {
+  edit page = @pages[oven]
+  accepted = is_accepted(() => @studio.tess.send(Server.runs.open(page.id)))
+  expect accepted == (page.stage(@now) is :cooled)
+  if not accepted { return }
+  page = Page {
+    id: @studio.tess.send(Server.sheets.summary()).sheets[oven].id,
+    places: setup.limits.places,
+    most_mm: setup.limits.thickness,
+    start_hour: page.start_hour,
+    number: page.number + 1,
+  }
+}
+
+fn Model.set_up(edit self, oven: Int, listed: ovens.ListedOven) {
+  (places, most_mm, is_in_service) = (@pick([3, 8, 12]), @pick([12, 25, 100]), @dice.below(6) > 0)
+  changed = Page { ..@pages[oven], places, most_mm, is_in_service }
+  setup = Setup {
+    ..setup_of(listed.setup.name, changed.places, changed.most_mm, changed.start_hour),
+    is_in_service: changed.is_in_service,
+  }
+
+  accepted = is_accepted(() => {
+    _ = @studio.tess.send(Server.ovens.change(listed.id, Edit.of(listed.setup, setup)))
+  })
+
+  expect accepted
+    == ((changed.is_in_service or changed.standing().is_empty())
+      and (changed.ready is not none or changed.fits()))
+  if accepted and changed.ready is none { @pages[oven] = changed }
+}
+
+fn Model.step(edit self) {
+  (who, oven) = (@pick([0, 1]), @pick([0, 1]))
+  written = @pages[oven].glass.size
+  position = @dice.below(max(written, 1))
+  match @dice.below(20) {
+    0..=2 if written > 0 => @write(who, oven, (oven, position))
+    3 | 4 if written > 0 => @write(who, 1 - oven, (oven, position))
+    5 if written > 0 => @strike(who, oven, position)
+    6 | 7 => for _ in 0..@pick([1, 1, 2]) { @start(oven) }
+    8..=10 => @open(oven, @studio.tess.send(Server.ovens.studio()).ovens[oven].setup)
+    11 => @set_up(oven, @studio.tess.send(Server.ovens.studio()).ovens[oven])
+    12 | 13 => {
+      hours = @pick([1, 8, 12, 21])
+      kill()
+      wait(1h * hours)
+      scenarios.start([])
+      @now += 60 * hours
+    }
+    else => @write(who, oven, none)
+  }
+}
+
+fn Model.compare_with_summary(self) {
+  for oven, sheet in @studio.bo.send(Server.sheets.summary()).sheets {
+    page = @pages[oven]
+    expect (sheet.id, sheet.number, sheet.stage) == (page.id, page.number, page.stage(@now))
+    expect sheet.limits.places == page.places and sheet.limits.thickness == page.most_mm
+    expect sheet.schedule?.ready_at == page.opens(@now).map(minutes => moment(minutes))
+    expect sheet.lines.size == page.glass.size
+    for line in sheet.lines {
+      glass = page.glass[line.position]
+      expect line.piece == glass.piece() and (line.struck is not none) == glass.is_struck
+      expect line.written.name == ["Ann", "Bo"][glass.owner] and line.is_mine == (glass.owner == 1)
+      expect line.may_correct() == @may_strike(1, oven, line.position)
+    }
+  }
+}
+
+test "the server accepts, refuses and shows just what a plain model does" (seed: u32)
+    with scenarios {
+  set_time_limit(5m)
+  in_studio(studio => {
+    pages: List<Page> = [
+      Page { id: studio.bertha, places: 12, most_mm: 100, start_hour: 18 },
+      Page { id: studio.ember, places: 4, most_mm: 25, start_hour: 16 },
+    ]
+
+    var model = Model { studio, pages, dice: random.new(seed) }
+    for _ in 0..80 {
+      model.step()
+      model.compare_with_summary()
+    }
+  })
+}
