@@ -23,6 +23,10 @@ export mutation log(
   piece: Piece,
 ) {
   claim if succeeds { delays_nobody_unseen(old db, db, to, tx.now, zone) }
+  claim if succeeds {
+    has_gained(old db, db, to.load_id, piece)
+      and db.loads.differs_only_at((old db).loads, to.load_id)
+  }
 
   var load = access.load_to_fill(db, user, to.load_id)
   check_pickup(piece, tx.now)
@@ -45,6 +49,9 @@ export mutation correct(
   piece: Piece,
 ) {
   claim if succeeds { delays_nobody_unseen(old db, db, to, tx.now, zone) }
+  claim if succeeds {
+    has_gained(old db, db, to.load_id, piece) and is_struck(db, id)
+  }
 
   var source = access.load(db, user, id.load_id)
   was = access.entry_to_correct(user, source, id.position).piece
@@ -76,10 +83,25 @@ export mutation correct(
 
 // For a piece that has broken, or never went in.
 export mutation strike_out(user: User, edit db: State, edit tx: Tx, id: EntryId) {
+  claim if succeeds { is_struck(db, id) }
+
   var load = access.load(db, user, id.load_id)
   _ = access.entry_to_correct(user, load, id.position)
   load.strike(id.position, Strike { reason: :withdrawn, at: tx.now })
   db.loads.put(id.load_id, load)
+}
+
+// The load has one more entry, which is standing and has the piece just as it was sent.
+spec fn has_gained(before: State, after: State, load_id: Str, piece: Piece) -> Bool {
+  (some(was), some(load)) = (before.loads.row(load_id), after.loads.row(load_id)) else return false
+  load.entries.size == was.entries.size + 1
+    and load.entries.last() is some(entry)
+    and entry.piece == piece
+    and entry.strike is none
+}
+
+spec fn is_struck(db: State, id: EntryId) -> Bool {
+  db.loads.row(id.load_id) is some(load) and load.entries.get(id.position)?.strike is not none
 }
 
 fn add_entry(edit load: Load, entry: Entry) {
