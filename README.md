@@ -12,32 +12,57 @@ Open http://127.0.0.1:8081, sign in, and set up your ovens or press **Load a sam
 Admins can demote or disable each other. [NOTES.md](NOTES.md) says what each role may do, and has the book's rules and the open questions.
 
 ## What's proved
-`stet prove --thorough` shows that no call to the server can break these. They're also checked before each change is saved.
+`stet prove --thorough` proves all of this. It takes Stet's store and sign-in on trust.
+
+### Of every change
+No call to the server can break these, nor can one that's added later. They're also checked before each change is saved.
 - A load starts on the shortest cycle in the table that's safe for every piece still logged in it.
 - Once a load has started, none of its entries is added, changed or struck out.
-- Nobody writes in another's name or strikes out another's entry. The exception is the sample day, which a technician may write into a blank book, in made-up names only.
-- No entry is erased or reworded, and a strike isn't undone.
-- Only a technician or an admin starts, opens or sets up an oven. Outside the sample day, a start can't be backdated or undone, and an oven isn't marked as opened before its whole cycle has run.
-- No change takes a load over its shelf places or its greatest thickness. That those are its oven's is only tested.
+- No account writes an entry as another account, or strikes out another's entry.
+- Nobody is given a name that matches another member's or a made-up person's, and a blower sets only their own. Which spellings match is only tested. Names that are merely alike are allowed, and two people who shared a name before this rule keep it until one changes theirs.
+- No entry is erased or reworded, and a strike isn't undone. Each entry and strike has the time at which it was made.
+- An entry that's marked as corrected gets just one in its place. One that's marked as moved gets a new entry in the other load that it names. The book never has fewer pieces, apart from those that are struck out.
+- Only a technician or an admin starts, opens or sets up an oven. A start can't be backdated or undone, and an oven isn't marked as opened before its whole cycle has run.
+- An oven holds one load until that's opened, and then the next by number. A load never changes its oven or its number.
+- A load has its oven's limits until it starts, and keeps them after that. No change takes it over its shelf places or its greatest thickness.
 
-These are proved of the functions that work them out. That the screens are given the right load, and show the answer, is only tested.
-- The piece that's named as setting the cycle is a thickest one that isn't struck through.
-- A forecast's cycle is safe for the new piece and for all that stay. Of those that stay, it warns of each whose pickup is on time now and wouldn't be, and of none whose pickup would still be kept.
-- No oven that was compared delays fewer pickups than the one that's suggested.
+The sample day is the exception. A technician may write it into a blank book, in made-up names only, and the rules on times, corrections and moves don't apply to it. That its loads fit and are on the right cycles is checked each time that it's loaded.
+
+A new release also checks that the saved ovens and loads agree, and doesn't start if they don't.
+
+### Of today's queries and mutations
+A new one would need these claims too.
+- The summary has each oven's load. It and a load's own page have one line for each saved entry, with its piece, its member's name and whether it's struck through.
+- The cycle that they give is the shortest that's safe for the pieces still logged, and the opening time is that cycle's end. It's counted from the real start, or else from one that isn't in the past. If you change the cooling table, a load that has already started goes on showing the cycle and time that it started with, and the proof about the summary's cycles no longer applies to that book.
+- A piece is only logged, corrected or moved if the call lists every pickup that it delays, including one that's late already. Delays are reckoned from the expected start, so a technician who starts late can still make a pickup late.
+- An entry or a correction that's accepted is saved as it was sent, in the load that was asked for.
+- A load only starts if its standing entries are just those that the technician's screen sent. So however old their sheet was, it showed the cycle that's started.
+
+### Of the functions that the page calls
+That the screens give them the right load, and show the answer, is only tested.
+- The piece that's named as setting the cycle is the first of the thickest that aren't struck through, and needs that cycle by itself.
+- The pickups that are listed as late are just those that come before the opening time.
+- A forecast's cycle is the shortest that's safe for the new piece and for all that stay, and is the one that the load needs once the piece is written. If the oven would open later, it warns of each of those whose pickup would then be late, and otherwise of none.
+- An oven that's suggested is being filled and can take the piece, and no other such oven suits it better, by the order in NOTES.md. One is suggested just when it beats the chosen oven, or that can't take the piece.
+
+### Of every screen
+These rest on Stet's experimental model of pages. What each question says is only tested.
+- No screen tells the server that a blower was warned of a pickup, unless they were asked a question and agreed.
+- None starts or opens an oven, strikes out an entry or loads the sample day without asking first.
 
 ## What's only tested
 `stet test --thorough --scripts` runs the real page against the real server, with stale screens, races, lost replies, crashes and strangers. Some of its tests need Chromium.
-- That a proper entry, correction or start is accepted, and is saved as it was sent.
-- That the server refuses a piece until its blower has been warned of each pickup that it delays.
-- That a start is refused if the load has changed since the technician looked.
+- That a proper call is accepted, since a server that refused everything would keep all the rules above. src/whole_studio.tests plays random days on the server and on a plain model, and compares what they accept and show.
+- That a disguised name is refused, such as "Ann" with a Cyrillic A. A word that's wholly in another alphabet's look-alike letters isn't caught.
+- That ovens have different names, that one that's out of service takes no pieces, and that a pickup's time is sensible.
 - Who may read what. The book is open to everyone who has been invited, so no table is private. Only technicians and admins see email addresses.
-- Expected start times, the other reasons for suggesting an oven, and what the screens show and draw.
+- Expected start times, the order of a page's lines, the daybook, a blower's own list, and what the screens show and draw.
 
 The cooling table is made up, and nothing here says that it's right for your glass.
 
 ## Reading the code
 - share/ has what the page and the server both work out: the cooling table in cycles.stet, and the forecasts in advice.stet.
-- src/ is the server. Start with load.stet for the data, state.stet and load_rules.stet for its rules, and access.stet for who may do what.
+- src/ is the server. Start with load.stet for the data, state.stet, load_rules.stet and oven_rules.stet for its rules, and access.stet for who may do what.
 - site/src/ is the page, with a file for each screen. The .tests files are the tests.
 
 The page uses Stet's look, icons, avatar, dialogs, toasts, tooltips and data table. It leaves extra/data_table for the ruled pages, which are read in the order that they were written and have lines of several kinds, and widgets/relative_time, since a pickup needs a time of day and not "in 3 hours".
