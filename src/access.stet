@@ -22,7 +22,11 @@ pub fn check_may_fill_with_sample(db: State, user: User) {
 }
 
 // The ovens and their ids, in the order that they were added.
-pub fn ovens(db: State, _user: User) -> Map<Text, Oven> { db.ovens.all().to_map() }
+pub fn ovens(db: State, _user: User) -> Map<Text, Oven> {
+  claim result.size == db.ovens.size()
+
+  db.ovens.all().to_map()
+}
 
 pub fn oven(db: State, _user: User, id: Str) -> Oven {
   db.ovens.get(id) else fail calls.not_found("There's no such oven.")

@@ -21,8 +21,9 @@ export query summary(user: User, db: State, now: Now, zone: ServerZone) -> Summa
   }
 
   // It has the load that's in each oven, and no other.
+  claim if succeeds { result.sheets.size == db.ovens.size() }
   claim if succeeds {
-    result.sheets.size == db.ovens.size() and every _, oven in db.ovens.contents() {
+    every _, oven in db.ovens.contents() {
       any sheet in result.sheets { sheet.id == oven.load_id }
     }
   }
