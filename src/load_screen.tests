@@ -93,6 +93,19 @@ test "a piece that's logged while the technician is confirming stops the start" 
   })
 }
 
+test "a technician who has watched the oven fill all day starts it at the first try" {
+  in_studio(studio => {
+    log(studio.ann, studio.bertha, piece_of("Cup", 4))
+    tess = studio.tess.open_tab("/")
+    log(studio.bo, studio.bertha, piece_of("Weight", 60))
+    wait(20m)
+    tess.click("Start cooling Bertha")
+    expect tess.has_text(css("dialog"), "cycle G, 72 h")
+    tess.click(css("dialog .primary"))
+    expect studio.sheet(studio.bertha).stage is :cooling
+  })
+}
+
 test "dates are spelled out wherever a time or a weekday alone would mislead" {
   in_studio(studio => {
     log(studio.ann, studio.bertha, piece_of("Vase", 5, pickup: march(8, "10:00")))
