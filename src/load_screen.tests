@@ -1,7 +1,8 @@
 import test_tabs { css }
 import server/scenarios { becomes_true, wait }
+import ../share/oven { Thickness }
 import ./load { piece_of }
-import ./studio { correct, in_studio, log, march }
+import ./studio { Studio, correct, in_studio, log, march, strike_out }
 
 with scenarios, test_tabs
 
@@ -103,6 +104,52 @@ test "a technician who has watched the oven fill all day starts it at the first 
     expect tess.has_text(css("dialog"), "cycle G, 72 h")
     tess.click(css("dialog .primary"))
     expect studio.sheet(studio.bertha).stage is :cooling
+  })
+}
+
+// Ann logs a piece, or corrects or strikes out the last that she logged.
+type Change = logs(Thickness) | corrects(Thickness) | strikes_out
+
+// Returns whether there was anything to change.
+fn make(change: Change, studio: Studio) -> Bool {
+  sheet = studio.sheet(studio.bertha)
+  title: Text = "No. {sheet.lines.size}"
+  last = sheet.standing().last_where(line => line.written.name == "Ann")?.position
+  match (change, last) {
+    (:logs(mm), _) => log(studio.ann, sheet.id, piece_of(title, mm))
+    (:corrects(mm), some(position)) => correct(studio.ann, sheet.id, position, piece_of(title, mm))
+    (:strikes_out, some(position)) => strike_out(studio.ann, sheet.id, position)
+    else => return false
+  }
+
+  true
+}
+
+test "a start goes through just when the load is as it was when the technician was asked" (
+  before_asking: [Change?; 3],
+  while_asking: Change?,
+  is_on_summary: Bool,
+  is_hasty: Bool,
+) {
+  set_time_limit(2m)
+  in_studio(studio => {
+    log(studio.bo, studio.bertha, piece_of("Cup", 4))
+    tess = studio.tess.open_tab(if is_on_summary { "/" } else { "/loads/{studio.bertha}" })
+    for change in before_asking.filter_map(it => it) { _ = make(change, studio) }
+    wait(5s)
+    tess.click("Start cooling Bertha")
+    question = tess.texts(css("dialog"))[0]
+    has_changed = while_asking is some(change) and make(change, studio)
+    if not is_hasty { wait(5s) }
+    tess.click(css("dialog .primary"))
+
+    sheet = studio.sheet(studio.bertha)
+    if has_changed {
+      expect sheet.stage is :loading and tess.has_text(css("body"), "changed since")
+    } else {
+      expect sheet.stage is :cooling
+      expect sheet.schedule is some(run) and question.contains("cycle {run.cycle.label},")
+    }
   })
 }
 
