@@ -1,5 +1,5 @@
 // The technician's button for a load, which starts its cooling or marks it as opened.
-import calls
+import calls { Seen }
 import widgets/dialog
 import widgets/toasts
 import ../../share/sheet { Sheet, is_late }
@@ -7,18 +7,18 @@ import ../../src/runs
 import ./wording
 
 pub view RunButton(sheet: Sheet, now: Moment) {
-  live decision = calls.deciding_on(sheet.contents())
-
   if sheet.stage is :loading and sheet.schedule is not none {
     <button
       aria-label="Start cooling {sheet.oven}"
       on.click={
+        // The question names the cycle, so only a change from now on should stop the start.
+        seen = Seen.of(sheet.contents())
         if await dialog.confirm(
           "Start cooling {sheet.oven}?",
           detail: what_starting_does(sheet, now),
           accept: "Start cooling",
         ) {
-          await Server.runs.start(@decision.seen)
+          await Server.runs.start(seen)
           toasts.show("{sheet.oven} is cooling.", kind: :success)
         }
       }
