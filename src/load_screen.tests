@@ -56,6 +56,18 @@ test "the technician starts a load, which closes it on every screen" {
   })
 }
 
+test "the technician is told the opening time that the book then gives, and who it's late for" {
+  in_studio(studio => {
+    log(studio.ann, studio.bertha, piece_of("Vase", 10, pickup: march(1, "21:00")))
+    wait(20s)
+    tess = studio.tess.open_tab("/loads/{studio.bertha}")
+    tess.click("Start cooling Bertha")
+    expect tess.has_text(css("dialog"), "open today at 9:01 PM, too late for 1 pickup.")
+    tess.click(css("dialog .primary"))
+    expect tess.is_visible("Opens today at 9:01 PM") and tess.is_visible("Late for pickup")
+  })
+}
+
 test "a cooling load's curve marks how far it has come, and the technician opens it at the end" {
   in_studio(studio => {
     log(studio.ann, studio.bertha, piece_of("Vase", 10))
