@@ -53,6 +53,16 @@ pub fn Cycle.ends(self, start: Moment) -> Moment {
   (start + 1h * @hours()).round_up(1m)
 }
 
+// When an oven can be opened if it's started during `minute`. A page only knows the time to the
+// minute, so this is what it can promise.
+pub fn Cycle.ends_from_minute(self, minute: Moment) -> Moment {
+  claim every start: Moment {
+    if minute == minute.round_down(1m) and minute < start < minute + 1m { result == @ends(start) }
+  }
+
+  @ends(minute)
+}
+
 expect [1, 6, 7, 12, 13, 75, 76, 100].map(mm => for_thickness(mm).hours())
   == [8, 8, 12, 12, 16, 72, 108, 108]
 

@@ -47,7 +47,7 @@ pub view RunButton(sheet: Sheet, now: Moment) {
 // The sheet's forecast is for the usual start time, so this works out its own from now.
 fn what_starting_does(sheet: Sheet, now: Moment) -> Text {
   schedule = sheet.schedule else return ""
-  ready_at = schedule.cycle.ends(now)
+  ready_at = schedule.cycle.ends_from_minute(now)
   late = sheet.pieces().count(piece => is_late(piece, ready_at))
   warning = if late == 0 { "" } else { ", too late for {late.with_noun("pickup", "pickups")}" }
   "Set the controller to {wording.cycle(schedule.cycle)}. It will open {wording.when(ready_at, now)}{warning}. "
