@@ -57,10 +57,10 @@ pub fn Cycle.ends(self, start: Moment) -> Moment {
 // minute, so this is what it can promise.
 pub fn Cycle.ends_from_minute(self, minute: Moment) -> Moment {
   claim every start: Moment {
-    if minute == minute.round_down(1m) and minute < start < minute + 1m { result == @ends(start) }
+    if minute.micros() % 60_000_000 == 0 and minute < start < minute + 1m { result == @ends(start) }
   }
 
-  @ends(minute)
+  @ends(minute + 1m)
 }
 
 expect [1, 6, 7, 12, 13, 75, 76, 100].map(mm => for_thickness(mm).hours())

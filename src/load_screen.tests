@@ -45,7 +45,7 @@ test "the technician starts a load, which closes it on every screen" {
     tess.click("Start cooling Bertha")
     expect tess.has_text(
       css("dialog"),
-      "cycle B, 12 h. It will open today at 9:00 PM, too late for 1 pickup.",
+      "cycle B, 12 h. If you start it now, it will open today at 9:01 PM, too late for 1 pickup.",
     )
     tess.click(css("dialog .primary"))
     expect becomes_true(

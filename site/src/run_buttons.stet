@@ -2,12 +2,13 @@
 import calls { Seen }
 import widgets/dialog
 import widgets/toasts
+import ../../share/cycles { Cycle }
 import ../../share/sheet { Sheet, is_late }
 import ../../src/runs
 import ./wording
 
 pub view RunButton(sheet: Sheet, now: Moment) {
-  if sheet.stage is :loading and sheet.schedule is not none {
+  if sheet.stage is :loading and sheet.schedule is some(schedule) {
     <button
       aria-label="Start cooling {sheet.oven}"
       on.click={
@@ -15,7 +16,7 @@ pub view RunButton(sheet: Sheet, now: Moment) {
         seen = Seen.of(sheet.contents())
         if await dialog.confirm(
           "Start cooling {sheet.oven}?",
-          detail: what_starting_does(sheet, now),
+          detail: what_starting_does(sheet, schedule.cycle, now),
           accept: "Start cooling",
         ) {
           await Server.runs.start(seen)
@@ -45,11 +46,11 @@ pub view RunButton(sheet: Sheet, now: Moment) {
 }
 
 // The sheet's forecast is for the usual start time, so this works out its own from now.
-fn what_starting_does(sheet: Sheet, now: Moment) -> Text {
-  schedule = sheet.schedule else return ""
-  ready_at = schedule.cycle.ends_from_minute(now)
+fn what_starting_does(sheet: Sheet, cycle: Cycle, now: Moment) -> Text {
+  ready_at = cycle.ends_from_minute(now)
   late = sheet.pieces().count(piece => is_late(piece, ready_at))
   warning = if late == 0 { "" } else { ", too late for {late.with_noun("pickup", "pickups")}" }
-  "Set the controller to {wording.cycle(schedule.cycle)}. It will open {wording.when(ready_at, now)}{warning}. "
+  "Set the controller to {wording.cycle(cycle)}. "
+    + "If you start it now, it will open {wording.when(ready_at, now)}{warning}. "
     + "Nobody can add or correct an entry after this, and it can't be undone."
 }
