@@ -12,7 +12,7 @@ pub view RunButton(sheet: Sheet, now: Moment) {
     <button
       aria-label="Start cooling {sheet.oven}"
       on.click={
-        // The question names the cycle, so only a change from now on should stop the start.
+        // allow(unchecked-edit): The question names the cycle, so only a later change matters.
         seen = Seen.of(sheet.contents())
         if await dialog.confirm(
           "Start cooling {sheet.oven}?",
