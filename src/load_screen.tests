@@ -178,3 +178,12 @@ test "dates are spelled out wherever a time or a weekday alone would mislead" {
     ]
   })
 }
+
+test "a title that's written from right to left doesn't part a thickness from its unit" {
+  in_studio(studio => {
+    for title in ["Vase", "אגרטל"] { log(studio.ann, studio.bertha, piece_of(title, 12)) }
+    tab = studio.ann.open_tab("/loads/{studio.bertha}")
+    widths = tab.bounding_boxes(css(".pen b")).map(box => box.width.round())
+    expect widths.size == 2 and widths[0] == widths[1]
+  })
+}
