@@ -1,6 +1,7 @@
 // How a load may change. `State.rules` asks these about every load that a change touches. A load
 // that's new is compared with a blank one.
 import ./load { Entry, Load, Person, Run, Signature, Strike }
+import ./names
 
 pub fn blank_like(load: Load) -> Load {
   Load { oven_id: load.oven_id, number: load.number, limits: load.limits }
@@ -33,6 +34,12 @@ pub proof fn wording_lasts(first: Load, second: Load, third: Load) {
 pub fn only_touches_own(before: Load, after: Load, person: Person) -> Bool {
   every i in 0..after.entries.size {
     before.entries.get(i) == after.entries[i] or after.entries[i].written.by == person
+  }
+}
+
+pub fn adds_legible_titles(before: Load, after: Load) -> Bool {
+  every i in before.entries.size..after.entries.size {
+    not names.reorders_text(after.entries[i].piece.title)
   }
 }
 

@@ -12,17 +12,24 @@ pub fn key(name: Str) -> Text {
   unicode.name_key(unicode.words(unicode.nfkc(shown)).join(" "))
 }
 
+// Whether it has a hidden character that changes the direction of what follows. One of those in a
+// title or a name would also turn round the figures that the page puts after it.
+pub fn reorders_text(text: Str) -> Bool {
+  for char in text.chars {
+    if char is '\u{202a}'..='\u{202e}' | '\u{2066}'..='\u{2069}' { return true }
+  }
+
+  false
+}
+
 // Whether a name could pass for one that has a different key. It could if it's drawn backwards, if
 // it has a control character, or if a Latin word has a Greek or Cyrillic letter in it.
 pub fn is_disguised(name: Str) -> Bool {
   for char in name.chars {
-    if char is '\u{0}'..='\u{1f}' | '\u{7f}'..='\u{9f}' | '\u{202a}'..='\u{202e}'
-        | '\u{2066}'..='\u{2069}' {
-      return true
-    }
+    if char is '\u{0}'..='\u{1f}' | '\u{7f}'..='\u{9f}' { return true }
   }
 
-  key(name).is_empty() or unicode.words(key(name)).any(word => mixes_alphabets(word))
+  reorders_text(name) or key(name).is_empty() or unicode.words(key(name)).any(word => mixes_alphabets(word))
 }
 
 fn mixes_alphabets(word: Str) -> Bool {

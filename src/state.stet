@@ -134,6 +134,15 @@ pub State is saved_state.Stored {
     kept_wording = tx.keeps_rule("nothing in the book is erased or reworded", nothing_erased)
     proved require kept_wording
 
+    is_legible = all_loads(before, after, load_rules.adds_legible_titles)
+      and ovens.all_changes(before.ovens, (_, old_oven, new_oven) => {
+        oven = new_oven else return true
+        old_oven?.setup.name == oven.setup.name or not names.reorders_text(oven.setup.name)
+      })
+
+    kept_legible = tx.keeps_rule("no title or oven's name reorders what follows it", is_legible)
+    proved require kept_legible
+
     only_own = all_loads(before, after, (was, load) => {
       load_rules.only_touches_own(was, load, signature.by) or (may_be_sample and load.is_made_up())
     })

@@ -95,6 +95,22 @@ test "nothing in the book is erased or reworded" {
   expect broken_by("tess", db => db.loads.remove("waiting")) == rule
 }
 
+test "no title or oven's name reorders what follows it, though an old one may stay" {
+  rule = "no title or oven's name reorders what follows it"
+  hidden = each("\u{202b}", "\u{202e}", "\u{2067}", "\u{2069}")
+  var reversing = entry_by("ann", 5), old_book = State {}
+  reversing.piece.title = "Vase{hidden}"
+  expect broken_in("waiting", "ann", load => load.entries.push(reversing)) == rule
+  expect broken_by("tess", db => put_in_new_oven(edit db, "new{hidden}", load_of([]))) == rule
+
+  id: Text = "old{hidden}"
+  put_in_new_oven(edit old_book, id, load_of([reversing]))
+  expect broken_by("tess", before: old_book, db => {
+    _ = db.loads.update(id, load => load.entries.push(entry_by("tess", 5)))
+    _ = db.ovens.update(id, oven => { oven.setup.is_in_service = false })
+  }) == ""
+}
+
 test "a blower writes and strikes only their own entries" {
   (rule, other) = ("a blower writes and strikes only their own entries", each("bo", "tess"))
   expect broken_in("waiting", other, load => load.entries.push(entry_by(other, 5))) == ""
