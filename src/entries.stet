@@ -7,6 +7,7 @@ import ../share/sheet { EntryId, Sheet }
 import ./access
 import ./delays { delays_nobody_unseen }
 import ./load { Entry, Load, Strike, StrikeReason }
+import ./names
 import ./sheets
 import ./state { State }
 
@@ -107,6 +108,7 @@ spec fn is_struck(db: State, id: EntryId) -> Bool {
 fn add_entry(edit load: Load, entry: Entry) {
   claim if succeeds and (old load).fits_oven() { load.fits_oven() }
 
+  names.check_legible(entry.piece.title)
   if misfit(entry.piece, load.pieces(), load.limits) is some(reason) { fail calls.invalid(reason) }
   load.entries.push(entry)
 }

@@ -1,4 +1,5 @@
 // Comparing names as a reader would, and not by how they're spelled.
+import calls
 import unicode
 
 // Two names have the same key if they differ only in case, in spacing, in characters that don't
@@ -22,6 +23,16 @@ pub fn reorders_text(text: Str) -> Bool {
   false
 }
 
+pub fn check_legible(text: Str) {
+  claim fails == reorders_text(text)
+
+  if reorders_text(text) {
+    fail calls.invalid(
+      "That has a hidden character that reorders text. Clear it, and type it again."
+    )
+  }
+}
+
 // Whether a name could pass for one that has a different key. It could if it's drawn backwards, if
 // it has a control character, or if a Latin word has a Greek or Cyrillic letter in it.
 pub fn is_disguised(name: Str) -> Bool {
@@ -29,7 +40,9 @@ pub fn is_disguised(name: Str) -> Bool {
     if char is '\u{0}'..='\u{1f}' | '\u{7f}'..='\u{9f}' { return true }
   }
 
-  reorders_text(name) or key(name).is_empty() or unicode.words(key(name)).any(word => mixes_alphabets(word))
+  reorders_text(name)
+    or key(name).is_empty()
+    or unicode.words(key(name)).any(word => mixes_alphabets(word))
 }
 
 fn mixes_alphabets(word: Str) -> Bool {

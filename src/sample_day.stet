@@ -8,6 +8,8 @@ import ../share/oven { Limits, OvenName, Places, Setup, Thickness }
 import ../share/piece { Footprint, Piece, Title }
 import ./access
 import ./load { Entry, Load, Run, Signature, Strike, StrikeReason }
+import ./load_rules
+import ./names
 import ./state { Oven, State }
 import ./studio_clock
 
@@ -149,12 +151,14 @@ fn NewOven.load(self, number: Int, entries: List<Entry>) -> Load {
 }
 
 fn save_oven(edit db: State, new: NewOven, load: Load) {
+  names.check_legible(new.oven.setup.name)
   db.ovens.insert(new.id, new.oven)
   save_load(edit db, new.oven.load_id, load)
 }
 
 fn save_load(edit db: State, id: Str, load: Load) {
-  if not (load.is_made_up() and load.fits_oven() and load.runs_needed_cycle()) {
+  is_legible = load_rules.adds_legible_titles(load_rules.blank_like(load), load)
+  if not (is_legible and load.is_made_up() and load.fits_oven() and load.runs_needed_cycle()) {
     panic("the sample day has to keep the book's rules")
   }
 

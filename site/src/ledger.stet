@@ -38,7 +38,7 @@ pub view EntryRow(line: Line, page_day: time.Date, now: Moment, children: view()
 view EntryWords(line: Line, now: Moment) {
   live piece = line.piece
 
-  <span class="pen">"{@piece.title}, " <b>"{@piece.thickness} mm"</b></span>
+  <span class="pen"><bdi>{@piece.title}</bdi> ", " <b>"{@piece.thickness} mm"</b></span>
   " "
   <span class="details">
     "by {line.written.name}, {@piece.footprint.name}"

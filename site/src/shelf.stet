@@ -15,7 +15,7 @@ pub view Shelf(sheet: Sheet) {
           class="glass {line.piece.footprint.name}-piece"
           class.thickest={@thickest == line.position}
           style.background-color="hsl({hue_of(line.written.name)} 60% 78%)"
-          data-tip="{wording.whose(line)}, {line.piece.thickness} mm"
+          data-tip="{line.piece.thickness} mm: {wording.whose(line)}"
         >
           "{line.piece.thickness}"
         </span>
