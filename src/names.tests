@@ -48,6 +48,20 @@ test "Bo can't pass his piece off as Ann's by taking her name" with scenarios {
   })
 }
 
+test "nor by a name that's drawn like someone else's, or that isn't drawn at all" with scenarios {
+  in_studio(studio => {
+    rename(studio.tess, "Tess O'Neil")
+    for name in ["\u{412}\u{43e}", "Tess O\u{2019}Neil"] {
+      expect rename(studio.ann, name) fails e and e.message == taken
+    }
+
+    // These are a Braille blank, an Armenian o, a Cherokee B and an accent by itself.
+    for name in ["Bo\u{2800}", "\u{2800}", "B\u{585}", "\u{13f4}o", "\u{301}"] {
+      expect rename(studio.ann, name) fails e and e.message.contains("plain letters")
+    }
+  })
+}
+
 test "of three people who ask for one name at once, just one gets it" with scenarios {
   play(() => {
     names = ["ann", "bo", "cy"]
