@@ -22,6 +22,60 @@ test "names that read alike have the same key" {
 
 expect ["Zoe Li", "Zoë L", "ZoëLi"].all(other => key(other) != key("Zoë Li"))
 
+// The characters that `is_wrong` is true of, as far as the tenth. The planes that are left out have
+// only Chinese characters, or private ones, or none.
+fn characters_where(is_wrong: fn(Char) -> Bool) -> List<Text> {
+  var found = List<Text>()
+  for (first, last) in [(0, 0x20100), (0xe0000, 0xe1000), (0xf0000, 0xf0100)] {
+    for code in first..last {
+      char = Char.of(u32(code)) else continue
+      if found.size < 10 and is_wrong(char) { found.push("U+{code.hex(4)}") }
+    }
+  }
+
+  found
+}
+
+// A character such as ™ stands for letters.
+fn spells_something(char: Char) -> Bool {
+  unicode.nfkc("{char}").chars.list().any(it => unicode.is_letter(it) or unicode.is_digit(it))
+}
+
+test "only a letter, a digit or an accent makes one person's name differ from another's" {
+  set_time_limit(2m)
+  expect characters_where(char => {
+    if spells_something(char) { return false }
+    is_accent = unicode.mark_category(char) is not none
+    not is_disguised("{char}")
+      or (not is_accent and not is_disguised("Bo{char}") and key("Bo{char}") != key("Bo"))
+  }) == []
+}
+
+test "a word in Latin letters can't borrow one from another alphabet" {
+  set_time_limit(2m)
+  expect characters_where(char => {
+    is_foreign = unicode.nfkc("{char}").chars.list().any(it => {
+      unicode.is_letter(it)
+        and not unicode.is_default_ignorable(it)
+        and unicode.script(it) is not :latin | :common | :han | :hiragana | :katakana | :hangul
+          | :bopomofo
+    })
+
+    is_foreign and not is_disguised("B{char}")
+  }) == []
+}
+
+test "a whole word of Greek or Cyrillic letters has the key of the Latin one that it's drawn like" {
+  (foreign, latin) = each(
+    ("АВЕІЈКМНОРСЅТХ", "ABEIJKMHOPCSTX"),
+    ("аеіјорсѕух", "aeijopcsyx"),
+    ("ΑΒΕΖΗΙΚΜΝΟΡΤΥΧο", "ABEZHIKMNOPTYXo"),
+    ("Јоёʼѕ", "Joë's"),
+  )
+
+  expect key(foreign) == key(latin)
+}
+
 test is_disguised {
   "Inês O'Neil-Duarte"  => false
   "Анна Smith"          => false
