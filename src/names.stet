@@ -2,15 +2,53 @@
 import calls
 import unicode
 
-// Two names have the same key if they differ only in case, in spacing, in characters that don't
-// show, or in how a letter is encoded.
+// Two names have the same key if they differ only in case, in what's between their words, in
+// characters that don't show, or in how a letter is encoded. A Greek or Cyrillic letter counts as
+// the Latin one that it's drawn like.
 pub fn key(name: Str) -> Text {
-  var shown = ""
-  for char in name.chars {
-    if not unicode.is_default_ignorable(char) { shown.push_char(char) }
+  var read = ""
+  for char in unicode.nfd(unicode.name_key(shown(name))).chars {
+    read.push_char(if is_punctuation(char) { ' ' } else { latin_twin(char) })
   }
 
-  unicode.name_key(unicode.words(unicode.nfkc(shown)).join(" "))
+  unicode.words(read).join(" ")
+}
+
+// The characters that are drawn, each in its plainest form.
+fn shown(name: Str) -> Text {
+  var drawn = ""
+  for char in name.chars {
+    if not unicode.is_default_ignorable(char) { drawn.push_char(char) }
+  }
+
+  unicode.nfkc(drawn)
+}
+
+// Unicode counts some apostrophes as letters.
+fn is_punctuation(char: Char) -> Bool {
+  unicode.category(char).label.starts_with("P") or char is '\u{2b9}'..='\u{2bf}'
+}
+
+// Case is ignored, so most of these go by how the capital looks. Cyrillic comes before Greek.
+table latin_twin(char: Char) -> Char {
+  'а' or 'α' => 'a'
+  'в' or 'β' => 'b'
+  'с'        => 'c'
+  'е' or 'ε' => 'e'
+  'н' or 'η' => 'h'
+  'і' or 'ι' => 'i'
+  'ј'        => 'j'
+  'к' or 'κ' => 'k'
+  'м' or 'μ' => 'm'
+  'п' or 'ν' => 'n'
+  'о' or 'ο' => 'o'
+  'р' or 'ρ' => 'p'
+  'ѕ'        => 's'
+  'т' or 'τ' => 't'
+  'х' or 'χ' => 'x'
+  'у' or 'υ' => 'y'
+  'ζ'        => 'z'
+  else       => char
 }
 
 // Whether it has a hidden character that changes the direction of what follows. One of those in a
@@ -33,24 +71,35 @@ pub fn check_legible(text: Str) {
   }
 }
 
-// Whether a name could pass for one that has a different key. It could if it's drawn backwards, if
-// it has a control character, or if a Latin word has a Greek or Cyrillic letter in it.
+// Whether a person's name could pass for one that has a different key, or for none.
 pub fn is_disguised(name: Str) -> Bool {
-  for char in name.chars {
-    if char is '\u{0}'..='\u{1f}' | '\u{7f}'..='\u{9f}' { return true }
-  }
-
+  drawn = shown(name)
   reorders_text(name)
     or key(name).is_empty()
-    or unicode.words(key(name)).any(word => mixes_alphabets(word))
+    or drawn.split(' ').list().any(word => not is_plainly_spelled(word) or mixes_alphabets(word))
 }
 
-fn mixes_alphabets(word: Str) -> Bool {
-  var has_latin = false, has_look_alike = false
+// Some symbols are drawn as blanks and others as letters, so this lists what a word may have.
+fn is_plainly_spelled(word: Str) -> Bool {
+  var follows_letter = false
   for char in word.chars {
-    if unicode.script(char) is :latin { has_latin = true }
-    if unicode.script(char) is :greek | :cyrillic { has_look_alike = true }
+    if is_punctuation(char) or unicode.is_digit(char) {
+      follows_letter = false
+    } else if unicode.is_letter(char) {
+      follows_letter = true
+    } else if not follows_letter or unicode.mark_category(char) is none {
+      return false
+    }
   }
 
-  has_latin and has_look_alike
+  true
+}
+
+// Chinese, Japanese and Korean need no space before a Latin word, and can't be taken for one.
+fn mixes_alphabets(word: Str) -> Bool {
+  alphabets = word.chars.list().map(char => unicode.script(char)).filter(script => {
+    script is not :common | :inherited | :han | :hiragana | :katakana | :hangul | :bopomofo
+  })
+
+  alphabets.any(alphabet => alphabet != alphabets[0])
 }

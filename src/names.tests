@@ -45,7 +45,7 @@ test "only a letter, a digit or an accent makes one person's name differ from an
   set_time_limit(2m)
   expect characters_where(char => {
     if spells_something(char) { return false }
-    is_accent = unicode.mark_category(char) is not none
+    is_accent = unicode.nfkc("{char}").chars.list().all(it => unicode.mark_category(it) is not none)
     not is_disguised("{char}")
       or (not is_accent and not is_disguised("Bo{char}") and key("Bo{char}") != key("Bo"))
   }) == []
@@ -76,11 +76,19 @@ test "a whole word of Greek or Cyrillic letters has the key of the Latin one tha
   expect key(foreign) == key(latin)
 }
 
+expect key("Нина") != key("Nina") and key("Kiln 🔴") != key("Kiln 🔵")
+
 test is_disguised {
   "Inês O'Neil-Duarte"  => false
   "Анна Smith"          => false
   "森 健二"             => false
   "علی\u{200c}رضا"      => false
+  "山田たろうJr."       => false
+  "Kaʻiulani (2)"       => false
+  "Наталʼя Κωστή"       => false
+  "प्रिया नायर"          => false
+  "Nguyễn\u{a0}Thị Hoa" => false
+  "Ann ⭐"              => true
   "\u{410}nn"           => true
   "B\u{3bf}"            => true
   "\u{202e}nnA\u{202c}" => true
