@@ -1,6 +1,7 @@
 import test_tabs { BrowserTab, css }
 import server/scenarios { becomes_true, wait }
 import ./load { piece_of }
+import ./runs
 import ./studio { Studio, in_studio, log, march }
 
 with scenarios, test_tabs
@@ -124,6 +125,20 @@ test "a form that was opened before the cooling started is refused, and keeps wh
     expect becomes_true(10s, () => tab.is_visible(refusal))
     expect tab.value("What is it?") == "Bead" and tab.is_disabled("Bertha")
     expect studio.sheet(studio.bertha).lines.size == 2
+  })
+}
+
+test "a form from yesterday doesn't say that an empty oven can't take the piece" {
+  in_studio(studio => {
+    log(studio.ann, studio.ember, piece_of("Bead", 4))
+    studio.start(studio.ember)
+    wait(9h)
+    studio.tess.send(Server.runs.open(studio.ember))
+    tab = studio.ann.open_tab("/log?load={studio.ember}")
+    describe(tab, "Jug", "8")
+    expect not tab.is_visible("Bertha suits it better: it can take this piece.")
+    tab.click("Write it in the book")
+    expect tab.is_visible("Choose an oven.")
   })
 }
 
