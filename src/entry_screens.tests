@@ -1,5 +1,6 @@
 import test_tabs { BrowserTab, css }
 import server/scenarios { becomes_true, wait }
+import ../share/sheet { Stage }
 import ./load { piece_of }
 import ./runs
 import ./studio { Studio, in_studio, log, march }
@@ -139,6 +140,34 @@ test "a form from yesterday doesn't say that an empty oven can't take the piece"
     expect not tab.is_visible("Bertha suits it better: it can take this piece.")
     tab.click("Write it in the book")
     expect tab.is_visible("Choose an oven.")
+  })
+}
+
+test "whatever becomes of the chosen load, the suggestion only compares with an oven that's ticked" {
+  in_studio(studio => {
+    log(studio.ann, studio.ember, piece_of("Dome", 20))
+    address = each("/log", "/log?load=nonsense", "/log?load={studio.ember}")
+    tab = studio.ann.open_tab(address)
+    describe(tab, "Jug", "8")
+    for stage in [Stage.loading, :cooling, :cooled, :opened] {
+      match stage {
+        :cooling => studio.start(studio.ember)
+        :cooled => {
+          tab.hide()
+          wait(21h)
+          tab.show()
+        }
+        :opened => studio.tess.send(Server.runs.open(studio.ember))
+        else => {}
+      }
+
+      wait(5s)
+      is_ticked = tab.is_checked("Ember")
+      expect is_ticked == (address.ends_with(studio.ember) and stage is not :opened)
+      expect tab.count(css(".suggestion")) == if is_ticked { 1 } else { 0 }
+      expect tab.is_visible("Bertha suits it better: it can take this piece.")
+        == (is_ticked and tab.is_disabled("Ember"))
+    }
   })
 }
 
