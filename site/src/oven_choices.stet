@@ -40,7 +40,7 @@ pub view OvenChoices(
     }
   </fieldset>
   <div role="status">
-    if @better is some(best) and not @chosen_id.is_empty() {
+    if @better is some(best) and sheets.any(sheet => sheet.id == @chosen_id) {
       <p class="suggestion">
         <Icon name={icons.lightbulb}/>
         <span>"{best.oven} suits it better: {advantage(best.effect, @choices, @chosen_id)}."</span>
