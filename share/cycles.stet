@@ -50,6 +50,11 @@ pub fn Cycle.ends(self, start: Moment) -> Moment {
     0 <= result.micros() - start.micros() - @hours() * 3_600_000_000 < 60_000_000
   }
 
+  // The door stays shut through all three steps that the controller is set to.
+  claim if start.micros() <= 1 << 58 {
+    result.micros() - start.micros() >= (@soak + @slow_cool + @final_cool) * 3_600_000_000
+  }
+
   (start + 1h * @hours()).round_up(1m)
 }
 

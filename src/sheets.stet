@@ -32,6 +32,10 @@ export query summary(user: User, db: State, now: Now, zone: ServerZone) -> Summa
     every sheet in result.sheets { is_true_to_book(sheet, db) }
   }
 
+  claim if succeeds {
+    every sheet in result.sheets { is_true_to_clock(sheet, db, now) }
+  }
+
   Summary {
     now: now.round_down(1m),
     sheets: access.ovens(db, user).map((_, oven) => sheet_of(db, user, oven.load_id, now, zone)),
@@ -40,15 +44,35 @@ export query summary(user: User, db: State, now: Now, zone: ServerZone) -> Summa
 
 export query one(user: User, db: State, now: Now, zone: ServerZone, id: Text) -> OneSheet {
   claim if succeeds { result.sheet.id == id and is_true_to_book(result.sheet, db) }
+  claim if succeeds { is_true_to_clock(result.sheet, db, now) }
   claim if succeeds and db.runs_needed_cycles() { result.sheet.schedule_fits() }
 
   OneSheet { now: now.round_down(1m), sheet: sheet_of(db, user, id, now, zone) }
 }
 
-// The sheet has its load's limits and a line for each of its entries, and no other lines.
+// The sheet has its load's heading and a line for each of its entries, and no other lines.
 pub spec fn is_true_to_book(sheet: Sheet, db: State) -> Bool {
   load = db.loads.row(sheet.id) else return false
-  sheet.limits == load.limits and are_lines_for(sheet.lines, load, db)
+  oven = db.ovens.row(load.oven_id) else return false
+  sheet.oven == oven.setup.name
+    and sheet.number == load.number
+    and sheet.limits == load.limits
+    and are_lines_for(sheet.lines, load, db)
+}
+
+// The cycle is counted from the real start, or else from one that's still to come. A load that has
+// started is shown as cooling until its cycle has ended, and no longer.
+spec fn is_true_to_clock(sheet: Sheet, db: State, now: Moment) -> Bool {
+  load = db.loads.row(sheet.id) else return false
+  run = load.run else return sheet.starts_at >= now and sheet.stage is :loading | :out_of_service
+  sheet.starts_at == run.started.at
+    and sheet.schedule == Schedule { cycle: run.cycle, ready_at: run.ready_at }
+    and match sheet.stage {
+      :cooling => run.opened is none and now < run.ready_at
+      :cooled => run.opened is none and now >= run.ready_at
+      :opened => run.opened is not none
+      :loading | :out_of_service => false
+    }
 }
 
 pub spec fn are_lines_for(lines: [Line], load: Load, db: State) -> Bool {
@@ -71,20 +95,11 @@ spec fn is_line_for(line: Line, entry: Entry, db: State) -> Bool {
 
 pub fn sheet_of(db: State, user: User, id: Str, now: Moment, zone: Zone) -> Sheet {
   claim if succeeds { result.id == id and is_true_to_book(result, db) }
+  claim if succeeds { is_true_to_clock(result, db, now) }
 
   // The condition is true of any load that hasn't started, and `State.rules` proves it of the rest.
   claim if succeeds and db.loads.row(id) is some(saved) and saved.runs_needed_cycle() {
     result.schedule_fits()
-  }
-
-  // The cycle is counted from the real start, or else from one that's still to come.
-  claim if succeeds {
-    if db.loads.row(id)?.run is some(run) {
-      result.starts_at == run.started.at
-        and result.schedule == Schedule { cycle: run.cycle, ready_at: run.ready_at }
-    } else {
-      result.starts_at >= now
-    }
   }
 
   claim if succeeds and db.loads.row(id) is some(saved) and saved.run is none {
@@ -123,6 +138,8 @@ fn stage_of(load: Load, setup: Setup, now: Moment) -> Stage {
   claim if result is :cooled { load.run is some(run) and run.ready_at <= now }
   claim (result is :cooling)
     == (load.run is some(run) and run.opened is none and now < run.ready_at)
+  claim (result is :opened) == (load.run?.opened is not none)
+  claim (result is :out_of_service) == (load.run is none and not setup.is_in_service)
   claim (result is :loading) == (load.run is none and setup.is_in_service)
 
   run = load.run else return if setup.is_in_service { :loading } else { :out_of_service }
