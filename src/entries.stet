@@ -29,6 +29,8 @@ export mutation log(
       and db.loads.differs_only_at((old db).loads, to.load_id)
   }
 
+  claim if succeeds { strikes_only(old db, db, none) }
+
   var load = access.load_to_fill(db, user, to.load_id)
   check_pickup(piece, tx.now)
   spec unwritten = load
@@ -53,6 +55,8 @@ export mutation correct(
   claim if succeeds {
     has_gained(old db, db, to.load_id, piece) and is_struck(db, id)
   }
+
+  claim if succeeds { strikes_only(old db, db, id) }
 
   var source = access.load(db, user, id.load_id)
   was = access.entry_to_correct(user, source, id.position).piece
@@ -84,7 +88,7 @@ export mutation correct(
 
 // For a piece that has broken, or never went in.
 export mutation strike_out(user: User, edit db: State, edit tx: Tx, id: EntryId) {
-  claim if succeeds { is_struck(db, id) }
+  claim if succeeds { is_struck(db, id) and strikes_only(old db, db, id) }
 
   var load = access.load(db, user, id.load_id)
   _ = access.entry_to_correct(user, load, id.position)
@@ -103,6 +107,18 @@ spec fn has_gained(before: State, after: State, load_id: Str, piece: Piece) -> B
 
 spec fn is_struck(db: State, id: EntryId) -> Bool {
   db.loads.row(id.load_id) is some(load) and load.entries.get(id.position)?.strike is not none
+}
+
+// Every other entry in the book is as it was, so no piece drops out of a cycle unasked.
+spec fn strikes_only(before: State, after: State, struck: EntryId?) -> Bool {
+  every load_id: Text {
+    if before.loads.row(load_id) is some(was) {
+      after.loads.row(load_id) is some(load) and every position in 0..was.entries.size {
+        load.entries.get(position) == was.entries[position]
+          or (struck is some(id) and id.load_id == load_id and id.position == position)
+      }
+    }
+  }
 }
 
 fn add_entry(edit load: Load, entry: Entry) {
