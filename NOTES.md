@@ -4,13 +4,31 @@
 - **Who mends an entry whose blower has gone home?** The brief lets blowers correct only their own,
   and gives the technician no exception, so there is none. A wrong entry stays until its blower
   strikes it out, and the technician can't choose a different cycle from the one that it calls for.
+  If the blower has been disabled, or the oven has broken down, the oven can't even be taken out of
+  service until that load has been run. The alternative is to let a technician strike out or move
+  any entry, in their own name.
 - **Can a start be taken back?** The brief says that entries are refused once cooling starts, so it
   can't. The technician is asked first.
 - **Is the cooling table right for the studio's glass?** It's made up, as the brief asks. Check it
   against the glass maker's figures before trusting real work to it.
+- **Will the table change once real loads are in the book?** A started load keeps its cycle's letter
+  and its opening time, but its hours, steps and curve are drawn from today's table. So after a
+  change, a load that ran for 30 h can say "cycle E, 40 h". The alternative is to save the steps
+  with each start. Until then, change the table only while no oven is cooling.
 - **May someone take a name that another has given up?** They may. If Ann becomes Ann Lee, her
-  entries all say so, and Bo can then be Ann. Names that are merely similar, such as Ann and Anne,
-  are allowed too. If that's too trusting, only a technician should change names.
+  entries all say so, even in closed loads, and Bo can then be Ann. Names that are merely similar,
+  such as Ann and Anne or Ian and lan, are allowed too, and so are rare look-alikes, such as a
+  small capital for an o. If that's too trusting, only a technician should change names.
+- **Should anyone be warned when a late start makes a pickup late?** Blowers are warned by the
+  expected start. The technician is told how many pickups would be late if they started at the
+  moment of pressing Start, but not whose, and isn't asked again if they take a while. The
+  alternative is to refuse a start until they've seen each one, as for a heavy piece.
+- **Should there be a limit on corrections?** There's none, since one could stop a blower from
+  putting a thickness right. A member with a script can write 6,000 in a minute. Everyone's summary
+  is then 3 MB until that oven is opened, and the lines stay for good. A technician can disable them.
+- **Should a blower's own list keep every piece that's still in an oven?** It goes by their last 100
+  entries, so after that many, a piece on a long cycle drops off it, along with its late warning.
+  The summary still has both.
 
 ## Rules that always hold
 
@@ -36,6 +54,7 @@
 9. Nobody is given a name that reads like someone else's.
 10. An oven holds one load until that's opened, and then the next by number. A load never changes
     its oven or its number, and until it starts it has its oven's limits.
+11. No new title or name has a hidden character that reorders the words and figures after it.
 
 ## Other rules that a user would notice
 - Thickness is in whole millimetres, from 1 to 100. A piece takes 1, 2 or 4 shelf places.
@@ -52,17 +71,19 @@
 - A new pickup time has to be in the future, and within a year.
 - A correction can move a piece to another oven, if neither has started cooling.
 - An empty oven can't be started. A start is refused if the load has changed since the technician
-  saw it.
+  was asked, and told its cycle.
 - An oven can't be made too small for the pieces that are waiting in it, and can only be taken out
   of service while it's empty.
 - No two ovens have the same name. An oven that's out of service takes no pieces.
-- People can change their own name, and their old entries then show the new one.
-- Names of people, and of ovens, are the same if they differ only in case, in the amount of space
-  between words, in characters that don't show or in how a letter is encoded. Accents count.
+- People can change their own name, and their old entries then show the new one. So do an oven's old
+  loads when it's renamed.
+- Names of people, and of ovens, are the same if they differ only in case, in the spaces and
+  punctuation round their words, in characters that don't show or in how a letter is encoded. A
+  Greek or Cyrillic letter counts as the Latin one that it's drawn like. Accents count.
 - Someone who is invited or disabled holds their name too, as do the sample day's people once it's
   loaded. The sample day is refused if a member has one of its names.
-- A person's name can't be invisible, have characters that control or reorder text, or mix Latin
-  with Greek or Cyrillic in one word.
+- A person's name needs a letter or a digit, and may also have accents and punctuation, but no
+  symbols or emoji. A word can't mix alphabets, though Chinese, Japanese and Korean go with any.
 - An admin who is added by ADMIN_EMAIL is called Admin, or Admin 2 and so on if that's taken.
 - A blower's own list covers the loads that their last 100 entries are in.
 - The sample day's blowers are made up and can't sign in. Its entries stay in the book like any other.

@@ -20,6 +20,7 @@ No call to the server can break these, nor can one that's added later. They're a
 - Once a load has started, none of its entries is added, changed or struck out.
 - No account writes an entry as another account, or strikes out another's entry.
 - Nobody is given a name that matches another member's or a made-up person's, and a blower sets only their own. Which spellings match is only tested. Names that are merely alike are allowed, and two people who shared a name before this rule keep it until one changes theirs.
+- No new title or oven's name has a hidden character that reorders the text after it. Which characters those are is only tested.
 - No entry is erased or reworded, and a strike isn't undone. Each entry and strike has the time at which it was made.
 - An entry that's marked as corrected gets just one in its place. One that's marked as moved gets a new entry in the other load that it names. The book never has fewer pieces, apart from those that are struck out.
 - Only a technician or an admin starts, opens or sets up an oven. A start can't be backdated or undone, and an oven isn't marked as opened before its whole cycle has run.
@@ -32,16 +33,18 @@ A new release also checks that the saved ovens and loads agree, and doesn't star
 
 ### Of today's queries and mutations
 A new one would need these claims too.
-- The summary has each oven's load. It and a load's own page have one line for each saved entry, with its piece, its member's name and whether it's struck through.
-- The cycle that they give is the shortest that's safe for the pieces still logged, and the opening time is that cycle's end. It's counted from the real start, or else from one that isn't in the past. If you change the cooling table, a load that has already started goes on showing the cycle and time that it started with, and the proof about the summary's cycles no longer applies to that book.
+- The summary has each oven's load. It and a load's own page have the oven's name, the load's number and one line for each saved entry, with its piece, its member's name and whether it's struck through.
+- The cycle that they give is the shortest that's safe for the pieces still logged, and the opening time is that cycle's end, after all three of its steps. It's counted from the real start, or else from one that isn't in the past. If you change the cooling table, a load that has already started keeps its cycle's letter and its opening time, but is drawn with the new table's hours and steps. The proof about the summary's cycles then no longer applies to that book.
+- A load that has started is given as cooling until its opening time, and only then as ready to open.
 - A piece is only logged, corrected or moved if the call lists every pickup that it delays, including one that's late already. Delays are reckoned from the expected start, so a technician who starts late can still make a pickup late.
-- An entry or a correction that's accepted is saved as it was sent, in the load that was asked for.
-- A load only starts if its standing entries are just those that the technician's screen sent. So however old their sheet was, it showed the cycle that's started.
+- An entry or a correction that's accepted is saved as it was sent, in the load that was asked for. Neither they nor a strike-out change any old entry but the one that's named.
+- A load only starts if its standing entries are just those that the technician's screen sent. So however old their sheet was, it showed the cycle that's started, unless the cooling table was changed in between.
 
 ### Of the functions that the page calls
 That the screens give them the right load, and show the answer, is only tested.
 - The piece that's named as setting the cycle is the first of the thickest that aren't struck through, and needs that cycle by itself.
 - The pickups that are listed as late are just those that come before the opening time.
+- The opening time that a technician is told before a start is the one that the load gets, if it's started later in that minute.
 - A forecast's cycle is the shortest that's safe for the new piece and for all that stay, and is the one that the load needs once the piece is written. If the oven would open later, it warns of each of those whose pickup would then be late, and otherwise of none.
 - An oven that's suggested is being filled and can take the piece, and no other such oven suits it better, by the order in NOTES.md. One is suggested just when it beats the chosen oven, or that can't take the piece.
 
@@ -53,7 +56,8 @@ These rest on Stet's experimental model of pages. What each question says is onl
 ## What's only tested
 `stet test --thorough --scripts` runs the real page against the real server, with stale screens, races, lost replies, crashes and strangers. Some of its tests need Chromium.
 - That a proper call is accepted, since a server that refused everything would keep all the rules above. src/whole_studio.tests plays random days on the server and on a plain model, and compares what they accept and show.
-- That a disguised name is refused, such as "Ann" with a Cyrillic A. A word that's wholly in another alphabet's look-alike letters isn't caught.
+- That a technician's screen sends the load as it was when they were asked, so that only a later change stops the start.
+- That a disguised name is refused, such as "Ann" with a Cyrillic A or a blank symbol after it. A whole word of look-alikes is only caught if they're common Greek or Cyrillic letters, and look-alikes within the Latin alphabet aren't.
 - That ovens have different names, that one that's out of service takes no pieces, and that a pickup's time is sensible.
 - Who may read what. The book is open to everyone who has been invited, so no table is private. Only technicians and admins see email addresses.
 - Expected start times, the order of a page's lines, the daybook, a blower's own list, and what the screens show and draw.
