@@ -37,14 +37,14 @@ A new one would need these claims too.
 - The cycle that they give is the shortest that's safe for the pieces still logged, and the opening time is that cycle's end, after all three of its steps. It's counted from the real start, or else from one that isn't in the past. If you change the cooling table, a load that has already started keeps its cycle's letter and its opening time, but is drawn with the new table's hours and steps. The proof about the summary's cycles then no longer applies to that book.
 - A load that has started is given as cooling until its opening time, and only then as ready to open.
 - A piece is only logged, corrected or moved if the call lists every pickup that it delays, including one that's late already. Delays are reckoned from the expected start, so a technician who starts late can still make a pickup late.
-- An entry or a correction that's accepted is saved as it was sent, in the load that was asked for. Neither they nor a strike-out change any old entry but the one that's named.
+- An entry or a correction that's accepted is saved as it was sent, in the load that was asked for. Logging changes no old entry, and a correction or a strike-out changes only the one that it names.
 - A load only starts if its standing entries are just those that the technician's screen sent. So however old their sheet was, it showed the cycle that's started, unless the cooling table was changed in between.
 
 ### Of the functions that the page calls
 That the screens give them the right load, and show the answer, is only tested.
 - The piece that's named as setting the cycle is the first of the thickest that aren't struck through, and needs that cycle by itself.
 - The pickups that are listed as late are just those that come before the opening time.
-- The opening time that a technician is told before a start is the one that the load gets, if it's started later in that minute.
+- The opening time that a technician is told before a start is the one that the load gets, if it's started during the minute that their screen showed.
 - A forecast's cycle is the shortest that's safe for the new piece and for all that stay, and is the one that the load needs once the piece is written. If the oven would open later, it warns of each of those whose pickup would then be late, and otherwise of none.
 - An oven that's suggested is being filled and can take the piece, and no other such oven suits it better, by the order in NOTES.md. One is suggested just when it beats the chosen oven, or that can't take the piece.
 
