@@ -52,3 +52,21 @@ test "a late piece is no longer warned of once its oven has been opened" with sc
     expect tab.count(css(".caution")) == 0
   })
 }
+
+test "a piece that's still cooling stays on the list, however much is written after it"
+    with scenarios, test_tabs {
+  set_time_limit(2m)
+  in_studio(studio => {
+    log(studio.ann, studio.bertha, piece_of("Doorstop", 80, pickup: march(3, "10:00")))
+    studio.start(studio.bertha)
+    log(studio.ann, studio.ember, piece_of("Cup 0", 3))
+    for i in 0..150 {
+      correct(studio.ann, studio.ember, i, piece_of("Cup {i + 1}", 3))
+    }
+
+    tab = studio.ann.open_tab("/mine")
+    expect tab.texts(css("tbody a")) == ["Cup 150", "Doorstop"]
+    expect tab.texts(css("tbody td:last-child")) == ["", "Wednesday at 10:00 AM Late"]
+    expect tab.is_visible("1 piece won't be cool in time for pickup.")
+  })
+}
