@@ -3,6 +3,8 @@ import fields
 import server/backend { Now, ServerZone, User }
 import ../share/sheet { Stage, is_late }
 import ./access
+import ./load { Load }
+import ./oven_rules
 import ./sheets
 import ./state { State }
 
@@ -28,6 +30,15 @@ pub data MyPieces { now: Moment, pieces: List<MyPiece> }
 const entries_to_look_back = 100
 
 export query recent(user: User, db: State, now: Now, zone: ServerZone) -> MyPieces {
+  // It has every standing piece of theirs whose oven hasn't been opened.
+  claim if succeeds and oven_rules.are_tied(db) {
+    every load_id: Text {
+      if db.loads.row(load_id) is some(load) and load.run?.opened is none {
+        lists_own(result.pieces, user, load_id, load)
+      }
+    }
+  }
+
   var pieces = List<MyPiece>()
   for load_id in access.loads_of_own_entries(db, user, entries_to_look_back) {
     sheet = sheets.sheet_of(db, user, load_id, now, zone)
@@ -49,4 +60,19 @@ export query recent(user: User, db: State, now: Now, zone: ServerZone) -> MyPiec
   }
 
   MyPieces { now: now.round_down(1m), pieces }
+}
+
+// Each of the user's standing entries in this load has a row. Once the load has started, that's
+// marked as late just if its pickup comes before the opening time.
+spec fn lists_own(pieces: [MyPiece], user: User, load_id: Str, load: Load) -> Bool {
+  every position in 0..load.entries.size {
+    entry = load.entries[position]
+    if entry.written.by == :member(user.id) and entry.strike is none {
+      any row in pieces {
+        row.id == "{load_id} {position}"
+          and row.title == entry.piece.title
+          and if load.run is some(run) { row.is_late == is_late(entry.piece, run.ready_at) }
+      }
+    }
+  }
 }
