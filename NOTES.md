@@ -5,9 +5,6 @@
   and its opening time, but its hours, steps and curve are drawn from today's table. So after a
   change, a load that ran for 30 h can say "cycle E, 40 h". The alternative is to save the steps
   with each start. Until then, change the table only while no oven is cooling.
-- **Should a blower's own list keep every piece that's still in an oven?** It goes by their last 100
-  entries, so after that many, a piece on a long cycle drops off it, along with its late warning.
-  The summary still has both.
 
 ## Rules that always hold
 
@@ -80,7 +77,8 @@
 - A person's name needs a letter or a digit, and may also have accents and punctuation, but no
   symbols or emoji. A word can't mix alphabets, though Chinese, Japanese and Korean go with any.
 - An admin who is added by ADMIN_EMAIL is called Admin, or Admin 2 and so on if that's taken.
-- A blower's own list covers the loads that their last 100 entries are in.
+- A blower's own list has every standing piece of theirs whose oven hasn't been opened. It has those
+  in an opened load while one of their last 100 entries is in that load.
 - That list has a piece that was taken out as "Taken out", with who and why, and with no cooling time
   or late warning. It drops off as a piece in an opened load does, even if its load is still waiting.
 - The sample day's blowers are made up and can't sign in. Its entries stay in the book like any other.

@@ -36,6 +36,7 @@ A new one would need these claims too.
 - The summary has each oven's load. It and a load's own page have the oven's name, the load's number and one line for each saved entry, with its piece, its member's name and whether it's struck through.
 - The cycle that they give is the shortest that's safe for the pieces still logged, and the opening time is that cycle's end, after all three of its steps. It's counted from the real start, or else from one that isn't in the past. If you change the cooling table, a load that has already started keeps its cycle's letter and its opening time, but is drawn with the new table's hours and steps. The proof about the summary's cycles then no longer applies to that book.
 - A load that has started is given as cooling until its opening time, and only then as ready to open.
+- A blower's own list has every standing piece of theirs whose oven hasn't been opened. Once its load has started, it's marked as late just if its pickup comes before the opening time.
 - A piece is only logged, corrected or moved if the call lists every pickup that it delays, including one that's late already. Delays are reckoned from the expected start, so a technician who starts late can still make a pickup late.
 - An entry or a correction that's accepted is saved as it was sent, in the load that was asked for. Logging changes no old entry, and a correction or a strike-out changes only the one that it names.
 - A load only starts if its standing entries are just those that the technician's screen sent. So however old their sheet was, it showed the cycle that's started, unless the cooling table was changed in between.
@@ -60,7 +61,7 @@ These rest on Stet's experimental model of pages. What each question says is onl
 - That a disguised name is refused, such as "Ann" with a Cyrillic A or a blank symbol after it. A whole word of look-alikes is only caught if they're common Greek or Cyrillic letters, and look-alikes within the Latin alphabet aren't.
 - That ovens have different names, that one that's out of service takes no pieces, and that a pickup's time is sensible.
 - Who may read what. The book is open to everyone who has been invited, so no table is private. Only technicians and admins see email addresses.
-- Expected start times, the order of a page's lines, the daybook, a blower's own list, and what the screens show and draw.
+- Expected start times, the order of a page's lines, the daybook, the rest of a blower's own list, and what the screens show and draw.
 
 The cooling table is made up, and nothing here says that it's right for your glass.
 

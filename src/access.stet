@@ -4,6 +4,7 @@
 import calls
 import server/backend { User }
 import ./load { Entry, Load }
+import ./oven_rules
 import ./roles { Role }
 import ./state { Oven, State }
 
@@ -44,6 +45,28 @@ pub fn loads_written_in(db: State, _user: User, start: Moment, end: Moment) -> S
 // The ids of the loads that the user's latest `count` entries are in.
 pub fn loads_of_own_entries(db: State, user: User, count: Int) -> Set<Text> {
   Set.of(db.loads.all_by(it => it.blower).under(user.id).reversed().limit(count).keys())
+}
+
+// The ids of the loads that are in the ovens now, and have a standing entry of the user's.
+pub fn unopened_loads_of_own_pieces(db: State, user: User) -> List<Text> {
+  claim if oven_rules.are_tied(db) {
+    every id: Text {
+      result.has(id)
+        == (db.loads.row(id)?.run?.opened is none and has_own_piece(user, db.loads.row(id)))
+    }
+  }
+
+  in_ovens = db.ovens.all().values().map(it => it.load_id)
+  prove every id in in_ovens {
+    any _, it in db.ovens.contents() { it.load_id == id }
+  }
+
+  prove every _, it in db.ovens.contents() { in_ovens.has(it.load_id) }
+  in_ovens.filter(id => has_own_piece(user, db.loads.get(id)))
+}
+
+fn has_own_piece(user: User, found: Load?) -> Bool {
+  found is some(it) and it.entries.any(entry => entry.strike is none and is_own(user, entry))
 }
 
 // Returns the load if more can still be written in it.

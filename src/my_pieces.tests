@@ -53,7 +53,7 @@ test "a late piece is no longer warned of once its oven has been opened" with sc
   })
 }
 
-test "a piece that's still cooling stays on the list, however much is written after it"
+test "a piece stays on the list until its oven is opened, however much is written after it"
     with scenarios, test_tabs {
   set_time_limit(2m)
   in_studio(studio => {
@@ -68,5 +68,10 @@ test "a piece that's still cooling stays on the list, however much is written af
     expect tab.texts(css("tbody a")) == ["Cup 150", "Doorstop"]
     expect tab.texts(css("tbody td:last-child")) == ["", "Wednesday at 10:00 AM Late"]
     expect tab.is_visible("1 piece won't be cool in time for pickup.")
+
+    tab.close()
+    wait(109h)
+    studio.tess.send(Server.runs.open(studio.bertha))
+    expect studio.ann.open_tab("/mine").texts(css("tbody a")) == ["Cup 150"]
   })
 }

@@ -93,9 +93,17 @@ spec fn is_line_for(line: Line, entry: Entry, db: State) -> Bool {
     }
 }
 
+// The lines that are marked as the reader's are just those that they wrote.
+spec fn marks_own(lines: [Line], load: Load, user: User) -> Bool {
+  every line in lines {
+    line.is_mine == (load.entries.get(line.position)?.written.by == some(:member(user.id)))
+  }
+}
+
 pub fn sheet_of(db: State, user: User, id: Str, now: Moment, zone: Zone) -> Sheet {
   claim if succeeds { result.id == id and is_true_to_book(result, db) }
   claim if succeeds { is_true_to_clock(result, db, now) }
+  claim if succeeds and db.loads.row(id) is some(saved) { marks_own(result.lines, saved, user) }
 
   // The condition is true of any load that hasn't started, and `State.rules` proves it of the rest.
   claim if succeeds and db.loads.row(id) is some(saved) and saved.runs_needed_cycle() {
@@ -158,10 +166,13 @@ fn schedule_of(load: Load, starts_at: Moment) -> Schedule? {
 }
 
 fn lines_of(db: State, user: User, load: Load) -> List<Line> {
-  claim if succeeds { are_lines_for(result, load, db) }
+  claim if succeeds {
+    are_lines_for(result, load, db) and marks_own(result, load, user)
+  }
 
   var lines = List<Line>()
   for position, entry in load.entries {
+    invariant marks_own(lines, load, user)
     invariant lines.size == position and every i in 0..position {
       lines[i].position == i and is_line_for(lines[i], load.entries[i], db)
     }

@@ -24,7 +24,7 @@ view MyPiecesScreen() at "/mine" in Shell {
   <header>
     <hgroup>
       <h1>"Your pieces"</h1>
-      <p>"These are your latest. The daybook has the older ones."</p>
+      <p>"These are your latest, and all that are still in an oven. The daybook has the rest."</p>
     </hgroup>
     <a class="button primary" href="/log">"Log a piece"</a>
   </header>
