@@ -6,13 +6,15 @@ import ./account { joined, signed_in }  // so that stet eval has them
 pub fn play(scene: fn()) { play_with([], scene) }
 
 pub fn play_with(settings: [Text], scene: fn()) {
-  usual: List<Text> = [
+  scenarios.run(main, settings: usual_settings() + settings, scene)
+}
+
+pub fn usual_settings() -> List<Text> {
+  [
     "ADMIN_EMAIL=admin@example.com",
     "ADMIN_PASSWORD=a-password",
     "SMTP={scenarios.mail_relay_address("smtp")}",
     "MAIL_FROM=app@example.com",
     "SITE_URL=https://app.example",
   ]
-
-  scenarios.run(main, settings: usual + settings, scene)
 }

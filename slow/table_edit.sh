@@ -1,0 +1,29 @@
+#!/bin/sh
+# Starts loads on one build, edits the cooling table, and reads the book back on the new build.
+# The table is compiled in, so this runs the scenes in slow/table_edit.scenes on a copy of the project.
+set -eu
+cd "$(dirname "$0")/.."
+work=$(mktemp -d)
+trap 'rm -rf "$work"' EXIT
+
+# The last commit whose loads were saved with only their cycle's letter.
+letters_only=da9f9d9
+
+# Runs the scenes that have $2 in their title. The first build is commit $1, and the second is the
+# working files, with the sed script $3 applied to the table.
+run_scenes() {
+  copy=$(mktemp -d "$work/XXXXXX")
+  git ls-files --cached --others --exclude-standard | tar -cf - -T - | tar -xf - -C "$copy"
+  mkdir "$copy/was"
+  git archive "$1" src share | tar -xf - -C "$copy/was" --exclude '*.tests'
+  cp slow/table_edit.scenes "$copy/src/table_edit.tests"
+  sed -i 's|^shared share/|shared share/, was/share/|' "$copy/package.stet"
+  sed -i -E "$3" "$copy/share/cycles.stet"
+  (cd "$copy" && stet test src/table_edit.tests --only "$2")
+}
+
+longer_e='s/^(  e +\| "E" +\| 38 +)\|.*/\1| 7 | 18 | 15/'
+
+for first_build in HEAD $letters_only; do
+  run_scenes "$first_build" "made longer" "$longer_e"
+done
