@@ -2,7 +2,7 @@
 import calls { Seen }
 import system
 import test_tabs { css }
-import server/scenarios { kill, start }
+import server/scenarios { kill, start, wait }
 import ../share/sheet { Contents }
 import ../was/src/main as was
 import ./load { piece_of }
@@ -58,5 +58,54 @@ test "when cycle E is made longer, only a load that's waiting follows it" {
     expect tab.texts(css(".setter")) == ["At 30 mm, your Dome sets cycle E, 30 h."]
     expect tab.texts(css(".steps li"))
       == ["Soak at 510 °C for 6 h", "Cool to 370 °C over 12 h", "Cool to 30 °C over 12 h"]
+  })
+}
+
+// Each row of the first build's table: its letter, its thickest glass and its three steps.
+const first_table: List<(Text, Int, Int, Int, Int)> = [
+  ("A", 6, 1, 2, 5),
+  ("B", 12, 2, 3, 7),
+  ("C", 19, 3, 5, 8),
+  ("D", 25, 4, 7, 9),
+  ("E", 38, 6, 12, 12),
+  ("F", 50, 8, 20, 16),
+  ("G", 75, 12, 36, 24),
+  ("H", 100, 16, 60, 32),
+]
+
+test "when every figure in the table changes, each started load is drawn as it ran" {
+  set_time_limit(2m)
+  on_first_build(studio => {
+    ids = first_table.map(row => studio.fill_oven("Oven {row.0}", row.1))
+    for id in ids { studio.start_with_one_piece(id) }
+    waiting = studio.fill_oven("Waiting", 7)
+
+    // The loads are then at every stage: A is opened, B is cool, and the rest are cooling.
+    wait(13h)
+    studio.tess.send(Server.runs.open(ids[0]))
+    edit_the_table()
+
+    tab = studio.ann.open_tab("/loads/{waiting}")
+    expect tab.texts(css(".setter")) == ["At 7 mm, your Dome sets cycle A2, 80 h."]
+    expect tab.texts(css(".steps li"))
+      == ["Soak at 500 °C for 10 h", "Cool to 360 °C over 20 h", "Cool to 20 °C over 50 h"]
+
+    for i, row in first_table {
+      (letter, mm, soak, slow, last) = row
+      hours = soak + slow + last
+      setter: Text = "At {mm} mm, your Dome sets cycle {letter}, {hours} h."
+      tab.visit("/")
+      expect tab.is_visible(setter) == (i > 0)
+
+      tab.visit("/loads/{ids[i]}")
+      expect tab.texts(css(".setter")) == [setter]
+      expect tab.texts(css(".steps li")) == [
+        "Soak at 510 °C for {soak} h",
+        "Cool to 370 °C over {slow} h",
+        "Cool to 30 °C over {last} h",
+      ]
+      expect tab.attribute(css(".curve"), "points")
+        == "0,8 {300 * soak / hours},8 {300 * (soak + slow) / hours},36 300,104"
+    }
   })
 }

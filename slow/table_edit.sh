@@ -24,6 +24,12 @@ run_scenes() {
 
 longer_e='s/^(  e +\| "E" +\| 38 +)\|.*/\1| 7 | 18 | 15/'
 
+# Every letter, thickness, step and temperature changes, apart from the last row's 100 mm.
+all_new='s/^(  [a-h] +\| "[A-H])" +\| ([0-9]+) +\| ([0-9]+) +\| ([0-9]+) +\| ([0-9]+)$/\12" | \2 | \30 | \40 | \50/
+  s/(2" \| )([0-9]{1,2}) /\1\2 + 1 /
+  s/(annealing_point|strain_point|room_heat) = [0-9]+$/& - 10/'
+
 for first_build in HEAD $letters_only; do
   run_scenes "$first_build" "made longer" "$longer_e"
+  run_scenes "$first_build" "every figure" "$all_new"
 done
