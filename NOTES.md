@@ -1,10 +1,7 @@
 # Notes
 
 ## Open questions
-- **Will the table change once real loads are in the book?** A started load keeps its cycle's letter
-  and its opening time, but its hours, steps and curve are drawn from today's table. So after a
-  change, a load that ran for 30 h can say "cycle E, 40 h". The alternative is to save the steps
-  with each start. Until then, change the table only while no oven is cooling.
+None.
 
 ## Rules that always hold
 
@@ -16,6 +13,8 @@
 | An admin | The same | Also give roles |
 
 1. A load's cycle is the shortest one in the table that fits the thickest piece still logged in it.
+   It follows the table until the start. After that, what the book says of it never changes: its
+   letter, hours, steps, temperatures and curve are those that it was started with.
 2. Once cooling has started, nothing in that load is added, corrected, struck out or taken out, even
    from a screen that was opened earlier.
 3. Nobody writes in someone else's name, or rewords or moves someone else's entry. Nobody but its

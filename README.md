@@ -17,7 +17,7 @@ Admins can demote or disable each other. [NOTES.md](NOTES.md) says what each rol
 ### Of every change
 No call to the server can break these, nor can one that's added later. They're also checked before each change is saved.
 - A load starts on the shortest cycle in the table that's safe for every piece still logged in it.
-- Once a load has started, none of its entries is added, changed or struck out.
+- Once a load has started, none of its entries is added, changed or struck out. Nor do its cycle's letter, steps and temperatures change, which are saved with the start.
 - No account writes an entry as another account, or strikes out another's entry.
 - Nobody is given a name that matches another member's or a made-up person's, and a blower sets only their own. Which spellings match is only tested. Names that are merely alike are allowed, and two people who shared a name before this rule keep it until one changes theirs.
 - No new title or oven's name has a hidden character that reorders the text after it. Which characters those are is only tested.
@@ -34,7 +34,7 @@ A new release also checks that the saved ovens and loads agree, and doesn't star
 ### Of today's queries and mutations
 A new one would need these claims too.
 - The summary has each oven's load. It and a load's own page have the oven's name, the load's number and one line for each saved entry, with its piece, its member's name and whether it's struck through.
-- The cycle that they give is the shortest that's safe for the pieces still logged, and the opening time is that cycle's end, after all three of its steps. It's counted from the real start, or else from one that isn't in the past. If you change the cooling table, a load that has already started keeps its cycle's letter and its opening time, but is drawn with the new table's hours and steps. The proof about the summary's cycles then no longer applies to that book.
+- The cycle that they give is the shortest that's safe for the pieces still logged, and the opening time is that cycle's end, after all three of its steps. It's counted from the real start, or else from one that isn't in the past. If you edit the cooling table, that still holds of the loads that haven't started. One that has is given the cycle and the opening time that were saved with its start.
 - A load that has started is given as cooling until its opening time, and only then as ready to open.
 - A blower's own list has every standing piece of theirs whose oven hasn't been opened. Once its load has started, it's marked as late just if its pickup comes before the opening time.
 - A piece is only logged, corrected or moved if the call lists every pickup that it delays, including one that's late already. Delays are reckoned from the expected start, so a technician who starts late can still make a pickup late.
@@ -61,9 +61,10 @@ These rest on Stet's experimental model of pages. What each question says is onl
 - That a disguised name is refused, such as "Ann" with a Cyrillic A or a blank symbol after it. A whole word of look-alikes is only caught if they're common Greek or Cyrillic letters, and look-alikes within the Latin alphabet aren't.
 - That ovens have different names, that one that's out of service takes no pieces, and that a pickup's time is sensible.
 - Who may read what. The book is open to everyone who has been invited, so no table is private. Only technicians and admins see email addresses.
+- That a started load is drawn the same after the cooling table is edited, even one that was saved with only its cycle's letter. That takes two builds, so it's in slow/table_edit.sh, which you run by hand.
 - Expected start times, the order of a page's lines, the daybook, the rest of a blower's own list, and what the screens show and draw.
 
-The cooling table is made up, and nothing here says that it's right for your glass.
+The cooling table is made up, and nothing here says that it's right for your glass. To change it, edit share/cycles.stet and the tests that quote its figures, and release again. Leave src/old_runs.stet as it is, since that has the figures that the oldest loads ran on.
 
 ## Reading the code
 - share/ has what the page and the server both work out: the cooling table in cycles.stet, and the forecasts in advice.stet.

@@ -1,6 +1,6 @@
 // What a piece would do to an oven, and which oven suits it best. The page shows this as a blower
 // types, and the server works it out again before it writes anything.
-import ./cycles { Cycle }
+import ./cycles
 import ./piece { Piece, misfit }
 import ./sheet { EntryId, Line, Schedule, Sheet, Stage, is_late }
 
@@ -14,7 +14,7 @@ pub data Effect {
 // `replacing` is the position of the line that a correction would strike through.
 pub fn effect_on(sheet: Sheet, piece: Piece, replacing: Size?) -> Effect {
   // The forecast is safe for the new piece and for every one that stays.
-  claim piece.thickness <= result.schedule.cycle.up_to
+  claim cycles.all.has(result.schedule.cycle) and piece.thickness <= result.schedule.cycle.up_to
   claim every line in sheet.lines {
     if line.struck is none and replacing != line.position {
       line.piece.thickness <= result.schedule.cycle.up_to
@@ -22,7 +22,7 @@ pub fn effect_on(sheet: Sheet, piece: Piece, replacing: Size?) -> Effect {
   }
 
   // It's no longer than they need, and the oven opens when it ends.
-  claim every shorter: Cycle {
+  claim every shorter in cycles.all {
     if shorter.hours() < result.schedule.cycle.hours() and piece.thickness <= shorter.up_to {
       any line in sheet.lines {
         line.struck is none and replacing != line.position and line.piece.thickness > shorter.up_to

@@ -1,4 +1,4 @@
-import ./cycles { Cycle }
+import ./cycles { lettered }
 
 const start = Moment.epoch()
 
@@ -7,7 +7,7 @@ fn choice(
   delayed: Int = 0,
   misses_own: Bool = false,
   added: Duration = 0s,
-  cycle: Cycle = :a,
+  letter: Str = "A",
 ) -> Choice {
   line = Line {
     position: 0,
@@ -15,6 +15,7 @@ fn choice(
     written: sheet.Signed { name: "Ann", at: start },
   }
 
+  cycle = lettered(letter)
   effect = Effect {
     schedule: Schedule { cycle, ready_at: cycle.ends(start) },
     added_wait: added,
@@ -28,7 +29,7 @@ fn choice(
 test "others' pickups count most, then the piece's own, then others' wait, and then its own" {
   best_first = [
     choice("quick"),
-    choice("slow", cycle: :g),
+    choice("slow", letter: "G"),
     choice("holds up others", added: 4h),
     choice("misses its own", misses_own: true),
     choice("delays one", delayed: 1, misses_own: true, added: 9h),
@@ -44,6 +45,6 @@ test "others' pickups count most, then the piece's own, then others' wait, and t
 
 test "an oven that's only as good isn't suggested, unless the chosen one can't take the piece" {
   expect better_choice([choice("one"), choice("two")], "two") is none
-  expect better_choice([choice("one", cycle: :h)], "full")?.oven == "one"
+  expect better_choice([choice("one", letter: "H")], "full")?.oven == "one"
   expect better_choice([], "full") is none
 }

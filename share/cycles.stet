@@ -3,27 +3,48 @@
 // thicker it is, the longer each step takes.
 import ./oven { Thickness }
 
-pub table Cycle | label: Str | up_to: Thickness | soak: Int | slow_cool: Int | final_cool: Int {
-  a             | "A"        | 6                | 1         | 2              | 5
-  b             | "B"        | 12               | 2         | 3              | 7
-  c             | "C"        | 19               | 3         | 5              | 8
-  d             | "D"        | 25               | 4         | 7              | 9
-  e             | "E"        | 38               | 6         | 12             | 12
-  f             | "F"        | 50               | 8         | 20             | 16
-  g             | "G"        | 75               | 12        | 36             | 24
-  h             | "H"        | 100              | 16        | 60             | 32
+table Row | label: Str | up_to: Thickness | soak: u16 | slow_cool: u16 | final_cool: u16 {
+  a       | "A"        | 6                | 1         | 2              | 5
+  b       | "B"        | 12               | 2         | 3              | 7
+  c       | "C"        | 19               | 3         | 5              | 8
+  d       | "D"        | 25               | 4         | 7              | 9
+  e       | "E"        | 38               | 6         | 12             | 12
+  f       | "F"        | 50               | 8         | 20             | 16
+  g       | "G"        | 75               | 12        | 36             | 24
+  h       | "H"        | 100              | 16        | 60             | 32
 }
 
 // In degrees Celsius.
-pub const annealing_point = 510
-pub const strain_point = 370
-pub const room_heat = 30
+pub data Heats { annealing_point: Int, strain_point: Int, room_heat: Int }
 
-pub fn Cycle.hours(self) -> Int { @soak + @slow_cool + @final_cool }
+pub const heats = Heats { annealing_point: 510, strain_point: 370, room_heat: 30 }
+
+// A cycle carries its own figures, and doesn't point to a row. So one that a start has saved stays
+// as it was when the table is edited. Its steps are in hours.
+pub data Cycle {
+  label: Text,
+  up_to: Thickness,
+  soak: u16,
+  slow_cool: u16,
+  final_cool: u16,
+  heats: Heats,
+}
+
+// The cycles that a load may start on today.
+pub const all: List<Cycle> = Row.all.map(row => Cycle {
+  label: row.label,
+  up_to: row.up_to,
+  soak: row.soak,
+  slow_cool: row.slow_cool,
+  final_cool: row.final_cool,
+  heats,
+})
+
+pub fn Cycle.hours(self) -> Int { Int(@soak) + @slow_cool + @final_cool }
 
 // Thicker glass is never hurried through any step.
-claim every thinner: Cycle {
-  every thicker: Cycle {
+claim every thinner in all {
+  every thicker in all {
     if thinner.up_to < thicker.up_to {
       thinner.soak < thicker.soak
         and thinner.slow_cool < thicker.slow_cool
@@ -34,12 +55,12 @@ claim every thinner: Cycle {
 
 // The shortest cycle that's safe for glass of this thickness.
 pub fn for_thickness(thickness: Thickness) -> Cycle {
-  claim thickness <= result.up_to
-  claim every other: Cycle {
+  claim all.has(result) and thickness <= result.up_to
+  claim every other in all {
     if thickness <= other.up_to { result.hours() <= other.hours() }
   }
 
-  Cycle.all.first_where(cycle => thickness <= cycle.up_to) else panic("the last row fits any glass")
+  all.first_where(cycle => thickness <= cycle.up_to) else panic("the last row fits any glass")
 }
 
 // When an oven can be opened. It's rounded up, so that a clock that shows minutes never says "now"
@@ -71,5 +92,5 @@ pub fn Cycle.ends_from_minute(self, minute: Moment) -> Moment {
 expect [1, 6, 7, 12, 13, 75, 76, 100].map(mm => for_thickness(mm).hours())
   == [8, 8, 12, 12, 16, 72, 108, 108]
 
-expect Cycle.a.ends(Moment.epoch()) == Moment.epoch() + 8h
-expect Cycle.a.ends(Moment.epoch() + 1s) == Moment.epoch() + 8h + 1m
+expect for_thickness(1).ends(Moment.epoch()) == Moment.epoch() + 8h
+expect for_thickness(1).ends(Moment.epoch() + 1s) == Moment.epoch() + 8h + 1m

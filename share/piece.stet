@@ -36,12 +36,12 @@ pub fn cycle_for(pieces: [Piece]) -> Cycle? {
 
   // No piece is cooled too fast for its thickness.
   claim if result is some(cycle) {
-    every piece in pieces { piece.thickness <= cycle.up_to }
+    cycles.all.has(cycle) and every piece in pieces { piece.thickness <= cycle.up_to }
   }
 
   // Nobody waits for a longer cycle than the glass needs.
   claim if result is some(cycle) {
-    every other: Cycle {
+    every other in cycles.all {
       if pieces.all(piece => piece.thickness <= other.up_to) { cycle.hours() <= other.hours() }
     }
   }

@@ -39,13 +39,14 @@ pub data Sheet {
   opened: Signed? = none,
 }
 
-// Its cycle is the shortest that's safe for every line that isn't struck through, and it opens when
-// that cycle ends.
+// Its cycle is the table's shortest that's safe for every line that isn't struck through, and it
+// opens when that cycle ends.
 pub spec fn Sheet.schedule_fits(self) -> Bool {
   schedule = @schedule else return @lines.all(line => line.struck is not none)
   (any line in @lines { line.struck is none })
+    and cycles.all.has(schedule.cycle)
     and @is_safe_on(schedule.cycle)
-    and (every shorter: Cycle {
+    and (every shorter in cycles.all {
       if shorter.hours() < schedule.cycle.hours() { not @is_safe_on(shorter) }
     })
     and schedule.ready_at == schedule.cycle.ends(@starts_at)

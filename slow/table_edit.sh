@@ -17,6 +17,7 @@ run_scenes() {
   mkdir "$copy/was"
   git archive "$1" src share | tar -xf - -C "$copy/was" --exclude '*.tests'
   cp slow/table_edit.scenes "$copy/src/table_edit.tests"
+  rm "$copy/src/state.tests"  # It only compiles with today's letters.
   sed -i 's|^shared share/|shared share/, was/share/|' "$copy/package.stet"
   sed -i -E "$3" "$copy/share/cycles.stet"
   (cd "$copy" && stet test src/table_edit.tests --only "$2")
@@ -27,7 +28,7 @@ longer_e='s/^(  e +\| "E" +\| 38 +)\|.*/\1| 7 | 18 | 15/'
 # Every letter, thickness, step and temperature changes, apart from the last row's 100 mm.
 all_new='s/^(  [a-h] +\| "[A-H])" +\| ([0-9]+) +\| ([0-9]+) +\| ([0-9]+) +\| ([0-9]+)$/\12" | \2 | \30 | \40 | \50/
   s/(2" \| )([0-9]{1,2}) /\1\2 + 1 /
-  s/(annealing_point|strain_point|room_heat) = [0-9]+$/& - 10/'
+  s/(annealing_point|strain_point|room_heat)(:| =) [0-9]+/& - 10/g'
 
 for first_build in HEAD $letters_only; do
   run_scenes "$first_build" "made longer" "$longer_e"

@@ -67,4 +67,6 @@ pub proof fn forecast_comes_true(
   claim if every line in effect.delayed { warned_of.has(line.position) } {
     warns_of_delays(was, load, sheet.starts_at, warned_of)
   }
+
+  prove load.needed_cycle() is some(cycle) and cycle.hours() == effect.schedule.cycle.hours()
 }

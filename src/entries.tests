@@ -18,7 +18,7 @@ test "the cycle follows the thickest piece, whoever logs it and in whatever orde
     log(studio.ann, studio.bertha, piece_of("Jug", 12))
 
     sheet = studio.sheet(studio.bertha)
-    expect sheet.schedule?.cycle == some(:f) and sheet.schedule?.ready_at == march(3, "14:00")
+    expect sheet.schedule?.cycle.label == "F" and sheet.schedule?.ready_at == march(3, "14:00")
     expect sheet.thickest()?.written.name == "Bo"
     expect studio.sheet(studio.ember).schedule is none
   })
@@ -97,13 +97,13 @@ test "a correction keeps the old words above it, and the cycle follows the new o
     log(ann, bertha, piece_of("Vase", 80))
     log(studio.bo, bertha, piece_of("Cup", 13))
     correct(ann, bertha, 0, piece_of("Vase", 8))
-    expect studio.sheet(bertha).schedule?.cycle == some(:c)
+    expect studio.sheet(bertha).schedule?.cycle.label == "C"
     correct(ann, bertha, 2, piece_of("Urn", 28))
     expect wording(studio.sheet(bertha)) == ["[Vase 80]", "[Vase 8]", "Urn 28", "Cup 13"]
-    expect studio.sheet(bertha).schedule?.cycle == some(:e)
+    expect studio.sheet(bertha).schedule?.cycle.label == "E"
     strike_out(ann, bertha, 3)
     expect wording(studio.sheet(bertha)) == ["[Vase 80]", "[Vase 8]", "[Urn 28]", "Cup 13"]
-    expect studio.sheet(bertha).schedule?.cycle == some(:c)
+    expect studio.sheet(bertha).schedule?.cycle.label == "C"
   })
 }
 

@@ -1,9 +1,11 @@
 // A load is what goes through one oven in one cycle. Its entries are a page of the book: new ones
 // go at the end, and an old one is only ever struck through. So an entry's position is its id.
+import server/store
 import ../share/cycles { Cycle }
 import ../share/oven { Limits }
 import ../share/piece { Piece, all_fit, cycle_for }
 import ./names
+import ./old_runs { RunV1 }
 
 // The sample day's people have a name and no account, so nobody can act as one of them.
 pub type Person = member(id: Text) | made_up(name: Text)
@@ -16,8 +18,13 @@ pub data Strike { reason: StrikeReason, at: Moment }
 // `corrects` is the position of the entry that this one replaced, if that's in the same load.
 pub data Entry { piece: Piece, written: Signature, corrects: Size? = none, strike: Strike? = none }
 
-// The cycle and its end are saved, so that a later change to the cooling table can't move them.
+// The cycle's figures and its end are saved, so that a later change to the table can't move them.
 pub data Run { cycle: Cycle, ready_at: Moment, started: Signature, opened: Signature? = none }
+
+pub Run is store.Row {
+  version = 2
+  fn upgrade(take old: RunV1) -> Run { old.with_figures() }
+}
 
 // `number` counts the oven's loads. `limits` is the oven's, as they were while this was loaded.
 // `run` is none until the cooling starts.
@@ -51,14 +58,14 @@ pub fn Load.needed_cycle(self) -> Cycle? {
   claim (result is none) == @entries.all(entry => entry.strike is not none)
 
   claim if result is some(cycle) {
-    every entry in @entries {
+    cycles.all.has(cycle) and every entry in @entries {
       entry.strike is not none or entry.piece.thickness <= cycle.up_to
     }
   }
 
   // A shorter cycle would be too fast for some piece that isn't struck through.
   claim if result is some(cycle) {
-    every shorter: Cycle {
+    every shorter in cycles.all {
       if shorter.hours() < cycle.hours() {
         any entry in @entries {
           entry.strike is none and entry.piece.thickness > shorter.up_to

@@ -26,7 +26,7 @@ pub fn load_of(entries: List<Entry>) -> Load {
 
 test "a struck entry no longer sets the cycle" {
   (cup, weight) = (entry_by("ann", 5), entry_by("bo", 45))
-  expect load_of([cup, weight]).needed_cycle() == some(:f)
-  expect load_of([cup, struck(weight)]).needed_cycle() == some(:a)
+  expect load_of([cup, weight]).needed_cycle()?.label == "F"
+  expect load_of([cup, struck(weight)]).needed_cycle()?.label == "A"
   expect load_of([struck(weight)]).needed_cycle() is none
 }

@@ -52,8 +52,11 @@ test "of a start and a thick piece that come at once, just one goes through" {
 
       sheet = studio.sheet(studio.bertha)
       expect replies.count(reply => reply.status() == 200) == 1
-      expect (sheet.stage, sheet.lines.size, sheet.schedule?.cycle) is (:cooling, 1, some(:a))
-        | (:loading, 2, some(:g))
+      expect (sheet.stage, sheet.lines.size, sheet.schedule?.cycle.label) is (
+        :cooling,
+        1,
+        some("A"),
+      ) | (:loading, 2, some("G"))
     })
   })
 }

@@ -15,7 +15,8 @@ test "the sample day loads at any hour, and nobody can change its entries" {
     sheets = admin.send(Server.sheets.summary()).sheets
     expect sheets.map(sheet => sheet.oven)
       == ["Big Bertha", "The Vault", "Little Ember", "Old Faithful"]
-    expect sheets.map(sheet => sheet.schedule?.cycle) == [some(:c), some(:g), some(:b), some(:e)]
+    expect sheets.map(sheet => sheet.schedule?.cycle.label)
+      == [some("C"), some("G"), some("B"), some("E")]
     expect sheets[3].stage is :cooling
     expect strike_out(admin, sheets[0].id, 0) fails e and e.kind is :forbidden
   })

@@ -20,6 +20,11 @@ export query summary(user: User, db: State, now: Now, zone: ServerZone) -> Summa
     every sheet in result.sheets { sheet.schedule_fits() }
   }
 
+  // A load that's waiting follows today's table, whatever the others were started on.
+  claim if succeeds {
+    every sheet in result.sheets { sheet.started is not none or sheet.schedule_fits() }
+  }
+
   // It has the load that's in each oven, and no other.
   claim if succeeds { result.sheets.size == db.ovens.size() }
   claim if succeeds {
@@ -45,7 +50,9 @@ export query summary(user: User, db: State, now: Now, zone: ServerZone) -> Summa
 export query one(user: User, db: State, now: Now, zone: ServerZone, id: Text) -> OneSheet {
   claim if succeeds { result.sheet.id == id and is_true_to_book(result.sheet, db) }
   claim if succeeds { is_true_to_clock(result.sheet, db, now) }
-  claim if succeeds and db.runs_needed_cycles() { result.sheet.schedule_fits() }
+  claim if succeeds and (db.runs_needed_cycles() or result.sheet.started is none) {
+    result.sheet.schedule_fits()
+  }
 
   OneSheet { now: now.round_down(1m), sheet: sheet_of(db, user, id, now, zone) }
 }
@@ -61,11 +68,16 @@ pub spec fn is_true_to_book(sheet: Sheet, db: State) -> Bool {
 }
 
 // The cycle is counted from the real start, or else from one that's still to come. A load that has
-// started is shown as cooling until its cycle has ended, and no longer.
+// started has the figures that were saved then, and is shown as cooling until its cycle has ended,
+// and no longer.
 spec fn is_true_to_clock(sheet: Sheet, db: State, now: Moment) -> Bool {
   load = db.loads.row(sheet.id) else return false
-  run = load.run else return sheet.starts_at >= now and sheet.stage is :loading | :out_of_service
-  sheet.starts_at == run.started.at
+  run = load.run
+    else return sheet.started is none
+      and sheet.starts_at >= now
+      and sheet.stage is :loading | :out_of_service
+  sheet.started is not none
+    and sheet.starts_at == run.started.at
     and sheet.schedule == Schedule { cycle: run.cycle, ready_at: run.ready_at }
     and match sheet.stage {
       :cooling => run.opened is none and now < run.ready_at

@@ -1,6 +1,6 @@
 // These tests break each rule in `State.rules` on purpose. The mutations never do, so nothing else
 // would notice if a rule were weakened or removed.
-import ../share/cycles { Cycle }
+import ../share/cycles { Cycle, lettered }
 import ./load { Entry, Run, Strike, StrikeReason, entry_by, load_of, struck }
 import ./ovens { setup_of }
 
@@ -12,7 +12,7 @@ fn sample_state() -> State {
   var sample = State {}
   waiting = load_of([entry_by("ann", 10), struck(entry_by("ann", 45))])
   put_in_new_oven(edit sample, "waiting", waiting)
-  put_in_new_oven(edit sample, "cooling", Load { ..waiting, run: run_by("tess", :b) })
+  put_in_new_oven(edit sample, "cooling", Load { ..waiting, run: run_by("tess", "B") })
   sample
 }
 
@@ -26,7 +26,8 @@ fn put_in_new_oven(edit db: State, id: Str, load: Load) {
   db.loads.insert(id, Load { ..load, oven_id: id })
 }
 
-fn run_by(id: Str, cycle: Cycle) -> Run {
+fn run_by(id: Str, letter: Str) -> Run {
+  cycle = lettered(letter)
   Run {
     cycle,
     ready_at: cycle.ends(midnight),
@@ -178,15 +179,15 @@ test "a load's entries don't change once it has started" {
 
 test "only a technician starts, opens or resizes an oven" {
   rule = "only a technician starts, opens or resizes an oven"
-  expect broken_in("waiting", "tess", load => { load.run = run_by("tess", :b) }) == ""
-  expect broken_in("waiting", "ann", load => { load.run = run_by("ann", :b) }) == rule
+  expect broken_in("waiting", "tess", load => { load.run = run_by("tess", "B") }) == ""
+  expect broken_in("waiting", "ann", load => { load.run = run_by("ann", "B") }) == rule
   expect broken_in("waiting", "ann", load => { load.limits.places = 99 }) == rule
   expect broken_in("cooling", "ann", midnight + 12h, load => open(edit load, "ann", 12h)) == rule
 }
 
 fn open(edit load: Load, id: Str, after: Duration) {
   load.run = Run {
-    ..run_by("tess", :b),
+    ..run_by("tess", "B"),
     opened: Signature { by: :member(id), at: midnight + after },
   }
 }
@@ -194,16 +195,16 @@ fn open(edit load: Load, id: Str, after: Duration) {
 test "a load starts on the cycle for its thickest piece" {
   rule = "a load starts on the cycle for its thickest piece"
   (wrong, cut_short) =
-    (run_by("tess", each(:a, :c, :f)), Run { ..run_by("tess", :b), ready_at: midnight + 8h })
+    (run_by("tess", each("A", "C", "F")), Run { ..run_by("tess", "B"), ready_at: midnight + 8h })
   expect broken_in("waiting", "tess", load => { load.run = wrong }) == rule
   expect broken_in("waiting", "tess", load => { load.run = cut_short }) == rule
 }
 
 test "a start is signed by whoever makes it, as they do" {
   rule = "a start is signed by whoever makes it, as they do"
-  expect broken_in("waiting", "tess", midnight + 1h, load => { load.run = run_by("tess", :b) })
+  expect broken_in("waiting", "tess", midnight + 1h, load => { load.run = run_by("tess", "B") })
     == rule
-  expect broken_in("waiting", "tess", load => { load.run = run_by("ann", :b) }) == rule
+  expect broken_in("waiting", "tess", load => { load.run = run_by("ann", "B") }) == rule
   expect broken_in("waiting", "tess", load => open(edit load, "tess", 12h)) == rule
 }
 
@@ -213,7 +214,22 @@ test "an oven stays shut until its cycle has ended" {
   expect broken_in("cooling", "tess", midnight + 719m, load => open(edit load, "tess", 719m))
     == rule
   expect broken_in("cooling", "tess", load => { load.run = none }) == rule
-  expect broken_in("cooling", "tess", load => { load.run = run_by("tess", :a) }) == rule
+  expect broken_in("cooling", "tess", load => { load.run = run_by("tess", "A") }) == rule
+}
+
+test "a load starts on the table's own figures, and they're never rewritten" {
+  var altered = run_by("tess", "B")
+  match each(0..4) {
+    0 => altered.cycle.label = "C"
+    1 => altered.cycle.up_to = 13
+    2 => altered.cycle = Cycle { ..altered.cycle, soak: 3, slow_cool: 2 }
+    else => altered.cycle.heats.strain_point = 360
+  }
+
+  expect broken_in("waiting", "tess", load => { load.run = altered })
+    == "a load starts on the cycle for its thickest piece"
+  expect broken_in("cooling", "tess", load => { load.run = altered })
+    == "an oven stays shut until its cycle has ended"
 }
 
 test "a load fits its oven" {

@@ -1,14 +1,15 @@
 // A drawing of the oven's temperature through a cycle, with the steps to set on its controller.
-import ../../share/cycles { Cycle, annealing_point, room_heat, strain_point }
+import ../../share/cycles { Cycle }
 
 const width = 300
 const height = 110
 
 // `elapsed` is how long it has been cooling, if it's cooling now.
 pub view CoolingCurve(cycle: Cycle, elapsed: Duration?) {
+  live heats = cycle.heats
   live soaked = x_at(cycle, 1h * cycle.soak)
-  live strained = x_at(cycle, 1h * (cycle.soak + cycle.slow_cool))
-  live corners = "0,{y_at(annealing_point)} {@soaked},{y_at(annealing_point)} {@strained},{y_at(strain_point)} {width},{y_at(room_heat)}"
+  live strained = x_at(cycle, 1h * cycle.soak + 1h * cycle.slow_cool)
+  live corners = "0,{y_at(@heats.annealing_point)} {@soaked},{y_at(@heats.annealing_point)} {@strained},{y_at(@heats.strain_point)} {width},{y_at(@heats.room_heat)}"
 
   <svg
     viewBox="0 0 {width} {height}"
@@ -24,9 +25,9 @@ pub view CoolingCurve(cycle: Cycle, elapsed: Duration?) {
     }
   </svg>
   <ol class="steps">
-    <li>"Soak at {annealing_point} °C for {cycle.soak} h"</li>
-    <li>"Cool to {strain_point} °C over {cycle.slow_cool} h"</li>
-    <li>"Cool to {room_heat} °C over {cycle.final_cool} h"</li>
+    <li>"Soak at {@heats.annealing_point} °C for {cycle.soak} h"</li>
+    <li>"Cool to {@heats.strain_point} °C over {cycle.slow_cool} h"</li>
+    <li>"Cool to {@heats.room_heat} °C over {cycle.final_cool} h"</li>
   </ol>
 }
 

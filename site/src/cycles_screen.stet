@@ -1,7 +1,7 @@
 // The studio's cooling table, as it hangs on the wall.
 import fields
 import extra/data_table
-import ../../share/cycles { Cycle, annealing_point, room_heat, strain_point }
+import ../../share/cycles { Cycle, heats }
 import ./layout { Shell }
 
 data CycleRow {
@@ -16,7 +16,7 @@ data CycleRow {
 CycleRow is fields.Fields
 
 fn row_for(cycle: Cycle) -> CycleRow {
-  thinner = Cycle.all.last_where(other => other.up_to < cycle.up_to)
+  thinner = cycles.all.last_where(other => other.up_to < cycle.up_to)
   CycleRow {
     cycle: "Cycle {cycle.label}",
     thickness: "{(thinner?.up_to else 0) + 1} to {cycle.up_to} mm",
@@ -31,9 +31,14 @@ view CyclesScreen() at "/cycles" in Shell {
   live columns = [
     data_table.column("cycle", "Cycle", sortable: false),
     data_table.column("thickness", "Thickest part", sortable: false),
-    data_table.column("soak", "Soak at {annealing_point} °C", sortable: false, numeric: true),
-    data_table.column("slow_cool", "Down to {strain_point} °C", sortable: false, numeric: true),
-    data_table.column("final_cool", "Down to {room_heat} °C", sortable: false, numeric: true),
+    data_table.column("soak", "Soak at {heats.annealing_point} °C", sortable: false, numeric: true),
+    data_table.column(
+      "slow_cool",
+      "Down to {heats.strain_point} °C",
+      sortable: false,
+      numeric: true,
+    ),
+    data_table.column("final_cool", "Down to {heats.room_heat} °C", sortable: false, numeric: true),
     data_table.column(
       "total",
       "Door shut for",
@@ -42,7 +47,7 @@ view CyclesScreen() at "/cycles" in Shell {
       cell_class: "total",
     ),
   ]
-  live table = data_table.table(Cycle.all.map(row_for), row => row.cycle, @columns)
+  live table = data_table.table(cycles.all.map(row_for), row => row.cycle, @columns)
 
   <title>"The cooling table"</title>
   <hgroup>
