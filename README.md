@@ -44,7 +44,7 @@ A new one would need these claims too.
 ### Of the functions that the page calls
 That the screens give them the right load, and show the answer, is only tested.
 - The piece that's named as setting the cycle is the first of the thickest that aren't struck through, and needs that cycle by itself.
-- The pickups that are listed as late are just those that come before the opening time.
+- The pickups that are listed as late are just those that come before the opening time, on the summary and in the start's question.
 - The opening time that a technician is told before a start is the one that the load gets, if it's started during the minute that their screen showed.
 - A forecast's cycle is the shortest that's safe for the new piece and for all that stay, and is the one that the load needs once the piece is written. If the oven would open later, it warns of each of those whose pickup would then be late, and otherwise of none.
 - An oven that's suggested is being filled and can take the piece, and no other such oven suits it better, by the order in NOTES.md. One is suggested just when it beats the chosen oven, or that can't take the piece.

@@ -106,7 +106,17 @@ pub fn Sheet.late(self) -> List<Line> {
   }
 
   schedule = @schedule else return []
-  @standing().filter(line => is_late(line.piece, schedule.ready_at))
+  @late_for(schedule.ready_at)
+}
+
+// The lines whose pickups would be late if the oven opened at `ready_at`.
+pub fn Sheet.late_for(self, ready_at: Moment) -> List<Line> {
+  claim every line: Line {
+    result.has(line)
+      == (@lines.has(line) and line.struck is none and line.piece.pickup is some(pickup) and pickup < ready_at)
+  }
+
+  @standing().filter(line => is_late(line.piece, ready_at))
 }
 
 // An entry's words never change, so its place in the book says exactly what the blower was looking

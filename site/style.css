@@ -61,6 +61,9 @@ fieldset[name=code] { display: contents }
 .paper-table .wrap { min-width: 7rem; overflow-wrap: anywhere }
 .paper-table .total { font-weight: 700 }
 
+/* A question may list pickups, one to a line. A long list scrolls, and leaves the cycle in view. */
+dialog.confirm p { white-space: pre-line; overflow-wrap: anywhere; max-height: 55dvh; overflow-y: auto }
+
 .sentence::first-letter { text-transform: uppercase }
 
 /* A warning in the margin's red, as for a pickup that will be late. */

@@ -45,7 +45,7 @@ test "the technician starts a load, which closes it on every screen" {
     tess.click("Start cooling Bertha")
     expect tess.has_text(
       css("dialog"),
-      "cycle B, 12 h. If you start it now, it will open today at 9:01 PM, too late for 1 pickup.",
+      "cycle B, 12 h. If you start it now, it will open today at 9:01 PM, too late for 1 pickup:\n• Ann's Vase, promised for today at 8:00 PM\nNobody",
     )
     tess.click(css("dialog .primary"))
     expect becomes_true(
@@ -62,9 +62,63 @@ test "the technician is told the opening time that the book then gives, and who 
     wait(20s)
     tess = studio.tess.open_tab("/loads/{studio.bertha}")
     tess.click("Start cooling Bertha")
-    expect tess.has_text(css("dialog"), "open today at 9:01 PM, too late for 1 pickup.")
+    expect tess.has_text(
+      css("dialog"),
+      "open today at 9:01 PM, too late for 1 pickup:\n• Ann's Vase, promised for today at 9:00 PM\nNobody",
+    )
     tess.click(css("dialog .primary"))
     expect tess.is_visible("Opens today at 9:01 PM") and tess.is_visible("Late for pickup")
+  })
+}
+
+test "the start's question names each late pickup, and isn't asked again as time passes" {
+  in_studio(studio => {
+    log(studio.ann, studio.bertha, piece_of("Tumbler", 4, pickup: march(2, "03:00")))
+    log(studio.bo, studio.bertha, piece_of("Jug", 5, pickup: march(2, "12:00")))
+    wait(10h + 10m + 20s)
+    tess = studio.tess.open_tab("/")
+    tess.click("Start cooling Bertha")
+    expect tess.texts(css("dialog p")) == [
+      "Set the controller to cycle A, 8 h. If you start it now, it will open tomorrow at 3:11 AM, too late for 1 pickup: "
+        + "• Ann's Tumbler, promised for tomorrow at 3:00 AM "
+        + "Nobody can add or correct an entry after this, and it can't be undone.",
+    ]
+    wait(each(0s, 20m))
+    tess.click(css("dialog .primary"))
+    expect studio.sheet(studio.bertha).stage is :cooling and tess.count(css("dialog")) == 0
+  })
+}
+
+test "the question's late pickups go by a start now, and not by the summary's forecast" {
+  in_studio(studio => {
+    (ann, bertha) = (studio.ann, studio.bertha)
+    log(ann, bertha, piece_of("Struck", 4, pickup: march(1, "12:00")))
+    strike_out(ann, bertha, 0)
+    log(studio.bo, bertha, piece_of("Jug", 4, pickup: march(1, "17:00")))
+    log(ann, bertha, piece_of("Just in time", 4, pickup: march(1, "17:01")))
+    log(studio.tess, bertha, piece_of("Dish", 4, pickup: march(1, "15:00")))
+    tess = studio.tess.open_tab("/loads/{bertha}")
+    expect tess.count(css(".late-pickups li")) == 3
+    tess.click("Start cooling Bertha")
+    expect tess.has_text(
+      css("dialog"),
+      "open today at 5:01 PM, too late for 2 pickups:\n• Bo's Jug, promised for today at 5:00 PM\n• your Dish, promised for today at 3:00 PM\nNobody",
+    )
+  })
+}
+
+test "on a phone, a full oven of late pickups leaves the start's cycle and buttons in view" {
+  in_studio(studio => {
+    for _ in 0..12 {
+      log(studio.ann, studio.bertha, piece_of("Tumbler ".repeat(7), 4, pickup: march(1, "12:00")))
+    }
+
+    tess = studio.tess.open_tab("/")
+    tess.resize(390, 600)
+    tess.click("Start cooling Bertha")
+    (words, button) =
+      (tess.bounding_box(css("dialog p")), tess.bounding_box(css("dialog .primary")))
+    expect words.y > 0.0 and button.y + button.height < 600.0
   })
 }
 
@@ -113,7 +167,10 @@ test "a technician who has watched the oven fill all day starts it at the first 
     log(studio.bo, studio.bertha, piece_of("Weight", 60))
     wait(20m)
     tess.click("Start cooling Bertha")
-    expect tess.has_text(css("dialog"), "cycle G, 72 h")
+    expect tess.has_text(
+      css("dialog"),
+      "cycle G, 72 h. If you start it now, it will open Thursday at 9:21 AM. Nobody",
+    )
     tess.click(css("dialog .primary"))
     expect studio.sheet(studio.bertha).stage is :cooling
   })

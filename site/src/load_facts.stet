@@ -72,8 +72,8 @@ pub view LatePickups(sheet: Sheet, now: Moment) {
 pub view PickupList(lines: [Line], now: Moment) {
   <ul>
     for line in lines {
-      pickup = line.piece.pickup else continue
-      <li class="sentence">"{wording.whose(line)}, promised for {wording.when(pickup, now)}"</li>
+      promise = wording.promise(line, now) else continue
+      <li class="sentence">{promise}</li>
     }
   </ul>
 }

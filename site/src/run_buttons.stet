@@ -3,7 +3,7 @@ import calls { Seen }
 import widgets/dialog
 import widgets/toasts
 import ../../share/cycles { Cycle }
-import ../../share/sheet { Sheet, is_late }
+import ../../share/sheet { Sheet }
 import ../../src/runs
 import ./wording
 
@@ -48,9 +48,14 @@ pub view RunButton(sheet: Sheet, now: Moment) {
 // The sheet's forecast is for the usual start time, so this works out its own from now.
 fn what_starting_does(sheet: Sheet, cycle: Cycle, now: Moment) -> Text {
   ready_at = cycle.ends_from_minute(now)
-  late = sheet.pieces().count(piece => is_late(piece, ready_at))
-  warning = if late == 0 { "" } else { ", too late for {late.with_noun("pickup", "pickups")}" }
+  late = sheet.late_for(ready_at).filter_map(line => wording.promise(line, now))
+  ending = if late.is_empty() {
+    ". "
+  } else {
+    ", too late for {late.size.with_noun("pickup", "pickups")}:\n• {late.join("\n• ")}\n"
+  }
+
   "Set the controller to {wording.cycle(cycle)}. "
-    + "If you start it now, it will open {wording.when(ready_at, now)}{warning}. "
+    + "If you start it now, it will open {wording.when(ready_at, now)}{ending}"
     + "Nobody can add or correct an entry after this, and it can't be undone."
 }

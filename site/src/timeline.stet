@@ -95,7 +95,7 @@ view Cooling(sheet: Sheet, schedule: Schedule, span: Span, now: Moment) {
       cx="{span.across(pickup)}%"
       cy="50%"
       r={if is_missed { 6 } else { 5 }}
-      data-tip="{wording.whose(line)}, promised for {wording.when(pickup, now)}"
+      data-tip={wording.promise(line, now)}
     />
   }
 }

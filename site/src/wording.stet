@@ -27,6 +27,11 @@ pub fn whose(line: Line) -> Text {
   "{owner} {line.piece.title}"
 }
 
+// As in "Ann's Tumbler, promised for tomorrow at 3:00 AM", or none if it hasn't been promised.
+pub fn promise(line: Line, now: Moment) -> Text? {
+  "{whose(line)}, promised for {when(try line.piece.pickup, now)}"
+}
+
 // As in "cycle C, 16 h".
 pub fn cycle(cycle: Cycle) -> Text { "cycle {cycle.label}, {cycle.hours()} h" }
 
