@@ -17,12 +17,12 @@ Admins can demote or disable each other. [NOTES.md](NOTES.md) says what each rol
 ### Of every change
 No call to the server can break these, nor can one that's added later. They're also checked before each change is saved.
 - A load starts on the shortest cycle in the table that's safe for every piece still logged in it.
-- Once a load has started, none of its entries is added, changed or struck out. Nor do its cycle's letter, steps and temperatures change, which are saved with the start.
-- No account writes an entry as another account, or strikes out another's entry.
+- Once a load has started, none of its entries is added, changed, struck out or taken out. Nor do its cycle's letter, steps and temperatures change, which are saved with the start.
+- No account writes an entry as another account. None strikes through another's entry, except that a technician or an admin may take it out, in their own name and with a reason.
 - Nobody is given a name that matches another member's or a made-up person's, and a blower sets only their own. Which spellings match is only tested. Names that are merely alike are allowed, and two people who shared a name before this rule keep it until one changes theirs.
-- No new title or oven's name has a hidden character that reorders the text after it. Which characters those are is only tested.
+- No new title, reason or oven's name has a hidden character that reorders the text after it. Which characters those are is only tested.
 - No entry is erased or reworded, and a strike isn't undone. Each entry and strike has the time at which it was made.
-- An entry that's marked as corrected gets just one in its place. One that's marked as moved gets a new entry in the other load that it names. The book never has fewer pieces, apart from those that are struck out.
+- An entry that's marked as corrected gets just one in its place. One that's marked as moved gets a new entry in the other load that it names. The book never has fewer pieces, apart from those that are struck out or taken out.
 - Only a technician or an admin starts, opens or sets up an oven. A start can't be backdated or undone, and an oven isn't marked as opened before its whole cycle has run.
 - An oven holds one load until that's opened, and then the next by number. A load never changes its oven or its number.
 - A load has its oven's limits until it starts, and keeps them after that. No change takes it over its shelf places or its greatest thickness.
@@ -33,12 +33,12 @@ A new release also checks that the saved ovens and loads agree, and doesn't star
 
 ### Of today's queries and mutations
 A new one would need these claims too.
-- The summary has each oven's load. It and a load's own page have the oven's name, the load's number and one line for each saved entry, with its piece, its member's name and whether it's struck through.
+- The summary has each oven's load. It and a load's own page have the oven's name, the load's number and one line for each saved entry, with its piece, its member's name and whether it's struck through. One that was taken out has who did that, when and why.
 - The cycle that they give is the shortest that's safe for the pieces still logged, and the opening time is that cycle's end, after all three of its steps. It's counted from the real start, or else from one that isn't in the past. If you edit the cooling table, that still holds of the loads that haven't started. One that has is given the cycle and the opening time that were saved with its start.
 - A load that has started is given as cooling until its opening time, and only then as ready to open.
 - A blower's own list has every standing piece of theirs whose oven hasn't been opened. Once its load has started, it's marked as late just if its pickup comes before the opening time.
 - A piece is only logged, corrected or moved if the call lists every pickup that it delays, including one that's late already. Delays are reckoned from the expected start, so a technician who starts late can still make a pickup late.
-- An entry or a correction that's accepted is saved as it was sent, in the load that was asked for. Logging changes no old entry, and a correction or a strike-out changes only the one that it names.
+- An entry or a correction that's accepted is saved as it was sent, in the load that was asked for. Logging changes no old entry, and a correction, a strike-out or a take-out changes only the one that it names. A take-out is saved with the reason that was sent.
 - A load only starts if its standing entries are just those that the technician's screen sent. So however old their sheet was, it showed the cycle that's started, unless the cooling table was changed in between.
 
 ### Of the functions that the page calls

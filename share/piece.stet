@@ -5,6 +5,9 @@ import ./oven { Limits, Thickness }
 pub type Title = Text
   where not it.is_blank() and it.char_count() <= 60, "Say what it is, in up to 60 characters."
 
+// Why a technician has taken a piece out.
+pub type Reason = Text where Title.of(it) is not none, "Say why, in up to 60 characters."
+
 // How much shelf a piece needs.
 pub table Footprint | label: Str | example: Str             | places: Int {
   small             | "Small"    | "a cup or a paperweight" | 1

@@ -6,7 +6,7 @@ import ./piece { Piece }
 // A load is `cooled` once its cycle has ended, until a technician marks it as opened.
 pub type Stage = loading | cooling | cooled | opened | out_of_service
 
-pub type Fate = withdrawn | corrected | moved(to_oven: Text)
+pub type Fate = withdrawn | corrected | moved(to_oven: Text) | taken_out(by: Text, why: Text)
 pub data Struck { fate: Fate, at: Moment }
 
 pub data Signed { name: Text, at: Moment }
@@ -113,7 +113,10 @@ pub fn Sheet.late(self) -> List<Line> {
 pub fn Sheet.late_for(self, ready_at: Moment) -> List<Line> {
   claim every line: Line {
     result.has(line)
-      == (@lines.has(line) and line.struck is none and line.piece.pickup is some(pickup) and pickup < ready_at)
+      == (@lines.has(line)
+        and line.struck is none
+        and line.piece.pickup is some(pickup)
+        and pickup < ready_at)
   }
 
   @standing().filter(line => is_late(line.piece, ready_at))

@@ -92,6 +92,24 @@ pub fn correction_refusal(user: User, load: Load, entry: Entry) -> Str? {
     == (entry.written.by == :member(user.id) and load.run is none and entry.strike is none)
 
   if not is_own(user, entry) { return "Only the blower who wrote an entry can change it." }
+  why_fixed(load, entry)
+}
+
+// Returns why `user` may not take this entry's piece out, or none if they may.
+pub fn take_out_refusal(user: User, load: Load, entry: Entry) -> Str? {
+  claim (result is none)
+    == (user.role >= Role.technician.rank()
+      and entry.written.by != :member(user.id)
+      and load.run is none
+      and entry.strike is none)
+
+  if not is_technician(user) { return "Only a technician can do that." }
+  if is_own(user, entry) { return "That entry is your own, so strike it out instead." }
+  why_fixed(load, entry)
+}
+
+// Why nobody at all may strike this entry through, or none if someone may.
+fn why_fixed(load: Load, entry: Entry) -> Str? {
   if load.run is not none {
     return "That load's cooling has started, so its entries can't change."
   }
@@ -105,4 +123,9 @@ pub fn entry_to_correct(user: User, load: Load, position: Int) -> Entry {
   entry = load.entries.get(position) else fail calls.not_found("There's no such entry.")
   if correction_refusal(user, load, entry) is some(reason) { fail calls.forbidden(reason) }
   entry
+}
+
+pub fn check_may_take_out(user: User, load: Load, position: Int) {
+  entry = load.entries.get(position) else fail calls.not_found("There's no such entry.")
+  if take_out_refusal(user, load, entry) is some(reason) { fail calls.forbidden(reason) }
 }

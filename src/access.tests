@@ -8,7 +8,7 @@ import ./main { play }
 import ./ovens { setup_of }
 import ./people { invited }
 import ./sheets
-import ./studio { correct, log, strike_out }
+import ./studio { correct, log, strike_out, take_out }
 import ./sample_day
 
 // This fails if a user can see or change what's another's, or use what's only for staff. It finds
@@ -70,10 +70,15 @@ fn set_up_users(name: Str) -> Customer {
   correct(user, load_id, 0, piece_of(name, 6))
   log(user, load_id, piece_of(name, 7))
   strike_out(user, load_id, 2)
+  log(user, load_id, piece_of(name, 8))
+  take_out(clerk, load_id, 3)
   Customer {
     people: [user],
     staff: [copy admin, copy clerk],  // They may see every user's data.
-    staff_only: ["/_calls/people/*", "/_calls/ovens/*", "/_calls/runs/*", "/_calls/sample_day/*"],
+    staff_only: [
+      "/_calls/people/*", "/_calls/ovens/*", "/_calls/runs/*", "/_calls/sample_day/*",
+      "/_calls/entries/take_out",
+    ],
     refused: [(signed_out, "/_calls/account/my_name"), (clerk, only_for_admins)],
     leavers: [(leaver, admin.new_call(Server.people.set_disabled(leaver_id, true)))],
   }

@@ -2,7 +2,7 @@
 import calls
 import server/backend { ServerZone, Tx, User }
 import ../share/advice
-import ../share/piece { Piece, misfit }
+import ../share/piece { Piece, Reason, misfit }
 import ../share/sheet { EntryId, Sheet }
 import ./access
 import ./delays { delays_nobody_unseen }
@@ -93,6 +93,26 @@ export mutation strike_out(user: User, edit db: State, edit tx: Tx, id: EntryId)
   var load = access.load(db, user, id.load_id)
   _ = access.entry_to_correct(user, load, id.position)
   load.strike(id.position, Strike { reason: :withdrawn, at: tx.now })
+  db.loads.put(id.load_id, load)
+}
+
+// A technician clears someone else's entry. This is the one exception to "only your own entries".
+export mutation take_out(user: User, edit db: State, edit tx: Tx, id: EntryId, why: Reason) {
+  claim if succeeds { strikes_only(old db, db, id) }
+  claim if succeeds {
+    db.loads.row(id.load_id) is some(saved)
+      and saved.entries.get(id.position)?.strike
+        == Strike { reason: :taken_out(:member(tx.user_id), why), at: tx.now }
+  }
+
+  var load = access.load(db, user, id.load_id)
+  access.check_may_take_out(user, load, id.position)
+  names.check_legible(why)
+  load.strike(id.position, Strike {
+    reason: :taken_out(state.signature_of(tx).by, why),
+    at: tx.now,
+  })
+
   db.loads.put(id.load_id, load)
 }
 

@@ -134,7 +134,7 @@ test "a piece can be corrected in a full oven, and after its pickup has passed" 
   })
 }
 
-test "nobody changes another blower's entry, not even the technician" {
+test "nobody corrects or strikes out another blower's entry, not even the technician" {
   in_studio(studio => {
     log(studio.ann, studio.bertha, piece_of("Vase", 30))
     for other in [studio.bo, studio.tess] {

@@ -3,7 +3,7 @@
 import server/store
 import ../share/cycles { Cycle }
 import ../share/oven { Limits }
-import ../share/piece { Piece, all_fit, cycle_for }
+import ../share/piece { Piece, Reason, all_fit, cycle_for }
 import ./names
 import ./old_runs { RunV1 }
 
@@ -12,7 +12,13 @@ pub type Person = member(id: Text) | made_up(name: Text)
 
 pub data Signature { by: Person, at: Moment }
 
-pub type StrikeReason = withdrawn | corrected | moved(load_id: Text)
+// An entry is struck through by its own blower, unless it's `taken_out`.
+pub type StrikeReason =
+  | withdrawn
+  | corrected
+  | moved(load_id: Text)
+  | taken_out(by: Person, why: Reason)
+
 pub data Strike { reason: StrikeReason, at: Moment }
 
 // `corrects` is the position of the entry that this one replaced, if that's in the same load.
@@ -86,6 +92,7 @@ pub fn Load.runs_needed_cycle(self) -> Bool {
 // Whether no real person's name is anywhere in it.
 pub fn Load.is_made_up(self) -> Bool {
   @entries.all(entry => entry.written.by is :made_up(_))
+    and @entries.all(entry => entry.strike?.reason is not some(:taken_out(_, _)))
     and @run?.started.by is not some(:member(_))
     and @run?.opened?.by is not some(:member(_))
 }

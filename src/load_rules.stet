@@ -30,17 +30,47 @@ pub proof fn wording_lasts(first: Load, second: Load, third: Load) {
   }
 }
 
-// Each entry that's new or has changed is in this person's name.
+// Each entry that's new or has changed is in this person's name, unless it has just been taken out.
 pub fn only_touches_own(before: Load, after: Load, person: Person) -> Bool {
   every i in 0..after.entries.size {
-    before.entries.get(i) == after.entries[i] or after.entries[i].written.by == person
+    before.entries.get(i) == after.entries[i]
+      or after.entries[i].written.by == person
+      or (i < before.entries.size
+        and new_strike(before, after, i)?.reason is some(:taken_out(_, _)))
   }
 }
 
-pub fn adds_legible_titles(before: Load, after: Load) -> Bool {
-  every i in before.entries.size..after.entries.size {
+// Each entry that has just been taken out is someone else's, and names this person as the one who
+// did it. They have to be a technician.
+pub fn takes_out_in_own_name(
+  before: Load,
+  after: Load,
+  person: Person,
+  is_technician: Bool,
+) -> Bool {
+  every i in 0..after.entries.size {
+    if new_strike(before, after, i)?.reason is some(:taken_out(by, _)) {
+      is_technician and by == person and after.entries[i].written.by != person
+    } else {
+      true
+    }
+  }
+}
+
+pub fn adds_legible_words(before: Load, after: Load) -> Bool {
+  titles = every i in before.entries.size..after.entries.size {
     not names.reorders_text(after.entries[i].piece.title)
   }
+
+  reasons = every i in 0..after.entries.size {
+    if new_strike(before, after, i)?.reason is some(:taken_out(_, why)) {
+      not names.reorders_text(why)
+    } else {
+      true
+    }
+  }
+
+  titles and reasons
 }
 
 // The strike that this change has given the entry at `position`, if any.
@@ -93,10 +123,10 @@ pub fn has_arrival(before: Load, after: Load) -> Bool {
   any j in before.entries.size..after.entries.size { after.entries[j].corrects is none }
 }
 
-// How many pieces end their story here, by standing or by being struck out. If two are moved and
-// only one is written, the book's total falls.
+// How many pieces end their story here, by standing or by being struck or taken out. If two are
+// moved and only one is written, the book's total falls.
 pub fn pieces_accounted_for(load: Load) -> Int {
-  load.entries.count(entry => entry.strike?.reason is none | some(:withdrawn))
+  load.entries.count(entry => entry.strike?.reason is none | some(:withdrawn | :taken_out(_, _)))
 }
 
 pub fn is_closed_once_started(before: Load, after: Load) -> Bool {

@@ -157,7 +157,7 @@ fn save_oven(edit db: State, new: NewOven, load: Load) {
 }
 
 fn save_load(edit db: State, id: Str, load: Load) {
-  is_legible = load_rules.adds_legible_titles(load_rules.blank_like(load), load)
+  is_legible = load_rules.adds_legible_words(load_rules.blank_like(load), load)
   if not (is_legible and load.is_made_up() and load.fits_oven() and load.runs_needed_cycle()) {
     panic("the sample day has to keep the book's rules")
   }

@@ -7,7 +7,7 @@ import ./studio { strike_out }
 
 with scenarios
 
-test "the sample day loads at any hour, and nobody can change its entries" {
+test "the sample day loads at any hour, and nobody can strike out its entries as their own" {
   play(() => {
     admin = signed_in("admin")
     wait(each(0h, 14h, 16h))

@@ -6,7 +6,7 @@ import ../share/oven { Setup }
 import ../share/sheet { Line, Schedule, Sheet, Signed, Stage, Struck }
 import ./access
 import ./account
-import ./load { Entry, Load, Signature, Strike }
+import ./load { Entry, Load, Person, Signature, Strike }
 import ./state { State }
 import ./studio_clock
 
@@ -100,9 +100,21 @@ pub spec fn are_lines_for(lines: [Line], load: Load, db: State) -> Bool {
 spec fn is_line_for(line: Line, entry: Entry, db: State) -> Bool {
   line.piece == entry.piece
     and (line.struck is none) == (entry.strike is none)
+    and credits_take_out(line, entry, db)
     and if entry.written.by is :member(id) and db.names.row(id) is some(name) {
       line.written.name == name
     }
+}
+
+// A line is given as taken out just if its entry was, and then with who did that, when and why.
+spec fn credits_take_out(line: Line, entry: Entry, db: State) -> Bool {
+  match (entry.strike?.reason, line.struck?.fate) {
+    (some(:taken_out(person, reason)), some(:taken_out(by, why))) => why == reason
+      and line.struck?.at == entry.strike?.at
+      and if person is :member(id) and db.names.row(id) is some(name) { by == name }
+    (some(:taken_out(_, _)), _) | (_, some(:taken_out(_, _))) => false
+    else => true
+  }
 }
 
 // The lines that are marked as the reader's are just those that they wrote.
@@ -216,16 +228,18 @@ fn struck(db: State, user: User, strike: Strike) -> Struck {
       :withdrawn => :withdrawn
       :corrected => :corrected
       :moved(id) => :moved(access.oven(db, user, access.load(db, user, id).oven_id).setup.name)
+      :taken_out(by, why) => :taken_out(name_of(db, by), why)
     },
   }
 }
 
 fn signed(db: State, signature: Signature) -> Signed {
-  Signed {
-    at: signature.at,
-    name: match signature.by {
-      :member(id) => account.name_of(db, id)
-      :made_up(name) => name
-    },
+  Signed { at: signature.at, name: name_of(db, signature.by) }
+}
+
+fn name_of(db: State, person: Person) -> Text {
+  match person {
+    :member(id) => account.name_of(db, id)
+    :made_up(name) => name
   }
 }

@@ -134,13 +134,14 @@ pub State is saved_state.Stored {
     kept_wording = tx.keeps_rule("nothing in the book is erased or reworded", nothing_erased)
     proved require kept_wording
 
-    is_legible = all_loads(before, after, load_rules.adds_legible_titles)
+    is_legible = all_loads(before, after, load_rules.adds_legible_words)
       and ovens.all_changes(before.ovens, (_, old_oven, new_oven) => {
         oven = new_oven else return true
         old_oven?.setup.name == oven.setup.name or not names.reorders_text(oven.setup.name)
       })
 
-    kept_legible = tx.keeps_rule("no title or oven's name reorders what follows it", is_legible)
+    kept_legible =
+      tx.keeps_rule("no title, reason or oven's name reorders what follows it", is_legible)
     proved require kept_legible
 
     only_own = all_loads(before, after, (was, load) => {
@@ -149,6 +150,16 @@ pub State is saved_state.Stored {
 
     kept_own = tx.keeps_rule("a blower writes and strikes only their own entries", only_own)
     proved require kept_own
+
+    // A load that's all made up has had nothing taken out.
+    are_signed = all_loads(before, after, (was, load) => {
+      (may_be_sample and load.is_made_up())
+        or load_rules.takes_out_in_own_name(was, load, signature.by, is_technician)
+    })
+
+    kept_take_outs =
+      tx.keeps_rule("only a technician takes out another's piece, in their own name", are_signed)
+    proved require kept_take_outs
 
     is_dated = all_loads(before, after, (was, load) => {
       load_rules.is_dated_now(was, load, signature.at) or (may_be_sample and load.is_made_up())

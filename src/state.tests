@@ -1,6 +1,7 @@
 // These tests break each rule in `State.rules` on purpose. The mutations never do, so nothing else
 // would notice if a rule were weakened or removed.
 import ../share/cycles { Cycle, lettered }
+import ../share/piece { Reason }
 import ./load { Entry, Run, Strike, StrikeReason, entry_by, load_of, struck }
 import ./ovens { setup_of }
 
@@ -96,13 +97,14 @@ test "nothing in the book is erased or reworded" {
   expect broken_by("tess", db => db.loads.remove("waiting")) == rule
 }
 
-test "no title or oven's name reorders what follows it, though an old one may stay" {
-  rule = "no title or oven's name reorders what follows it"
+test "no title, reason or oven's name reorders what follows it, though an old one may stay" {
+  rule = "no title, reason or oven's name reorders what follows it"
   hidden = each("\u{202b}", "\u{202e}", "\u{2067}", "\u{2069}")
   var reversing = entry_by("ann", 5), old_book = State {}
   reversing.piece.title = "Vase{hidden}"
   expect broken_in("waiting", "ann", load => load.entries.push(reversing)) == rule
   expect broken_by("tess", db => put_in_new_oven(edit db, "new{hidden}", load_of([]))) == rule
+  expect broken_in("waiting", "tess", load => take_out(edit load, 0, "tess", "Why{hidden}")) == rule
 
   id: Text = "old{hidden}"
   put_in_new_oven(edit old_book, id, load_of([reversing]))
@@ -118,6 +120,46 @@ test "a blower writes and strikes only their own entries" {
   expect broken_in("waiting", other, load => load.entries.push(entry_by("ann", 5))) == rule
   expect broken_in("waiting", other, load => { load.entries[0] = struck(load.entries[0]) }) == rule
   expect broken_by(other, db => db.loads.put("new", load_of([entry_by("ann", 5)]))) == rule
+}
+
+fn take_out(edit load: Load, position: Size, by: Str, why: Reason = "It's broken") {
+  load.strike(position, Strike { reason: :taken_out(:member(by), why), at: midnight })
+}
+
+test "only a technician takes out another's piece, in their own name" {
+  rule = "only a technician takes out another's piece, in their own name"
+  expect broken_in("waiting", "tess", load => take_out(edit load, 0, "tess")) == ""
+  expect broken_in("waiting", "tess", load => take_out(edit load, 0, each("ann", "ruth"))) == rule
+  expect broken_in(
+    "waiting",
+    each("ann", "bo"),
+    load => take_out(edit load, 0, each("ann", "bo", "tess")),
+  ) == rule
+
+  var with_own = State {}
+  put_in_new_oven(edit with_own, "own", load_of([entry_by("tess", 10)]))
+  expect broken_by("tess", before: with_own, db => {
+    _ = db.loads.update("own", load => take_out(edit load, 0, "tess"))
+  }) == rule
+}
+
+test "taking a piece out lets a technician past none of the other rules" {
+  expect broken_in("cooling", "tess", load => take_out(edit load, 0, "tess"))
+    == "a load's entries don't change once it has started"
+  expect broken_in("waiting", "tess", midnight + 1s, load => take_out(edit load, 0, "tess"))
+    == "an entry or a strike has the time that it's made"
+
+  reworded = "nothing in the book is erased or reworded"
+  expect broken_in("waiting", "tess", load => take_out(edit load, 1, "tess")) == reworded
+  expect broken_in("waiting", "tess", load => {
+    take_out(edit load, 0, "tess")
+    load.entries[0].piece.thickness = 9
+  }) == reworded
+
+  expect broken_in("waiting", "tess", load => {
+    load.entries.push(entry_by("ann", 5))
+    take_out(edit load, 2, "tess")
+  }) == "a blower writes and strikes only their own entries"
 }
 
 test "an entry or a strike has the time that it's made" {

@@ -2,7 +2,7 @@
 import calls { Seen }
 import time
 import server/scenarios { TestClient }
-import ../share/piece { Piece }
+import ../share/piece { Piece, Reason }
 import ../share/sheet { EntryId, Sheet }
 import ./main { play_with }
 import ./ovens { bertha, setup_of }
@@ -57,6 +57,10 @@ pub fn correct(
 
 pub fn strike_out(blower: TestClient, load_id: Str, position: Int) {
   blower.send(Server.entries.strike_out(EntryId { load_id, position }))
+}
+
+pub fn take_out(technician: TestClient, load_id: Str, position: Int, why: Reason = "It's broken") {
+  technician.send(Server.entries.take_out(EntryId { load_id, position }, why))
 }
 
 pub fn Studio.sheet(self, load_id: Str) -> Sheet { @tess.send(Server.sheets.one(load_id)).sheet }

@@ -55,5 +55,6 @@ fn strike_note(struck: Struck, written_at: Moment) -> Text {
     :withdrawn => "struck out{when}"
     :corrected => "corrected{when}"
     :moved(oven) => "moved to {oven}{when}"
+    :taken_out(by, why) => "taken out by {by}{when}: {why}"
   }
 }

@@ -1,0 +1,132 @@
+import calls { Seen }
+import json
+import tasks
+import server/scenarios { anonymous, kill, start, wait }
+import ../share/sheet { EntryId }
+import ./account { signed_in }
+import ./entries
+import ./load { piece_of }
+import ./runs
+import ./studio { Studio, correct, in_studio, log, march, strike_out, take_out }
+
+with scenarios
+
+// Bertha has Ann's Tumbler, and then Bo's Weight, which makes it late.
+pub fn with_mistyped_weight(scene: fn(Studio)) {
+  in_studio(studio => {
+    log(studio.ann, studio.bertha, piece_of("Tumbler", 4, pickup: march(2, "10:00")))
+    log(studio.bo, studio.bertha, piece_of("Weight", 81), warned_of: [0])
+    scene(studio)
+  })
+}
+
+test "a technician or an admin takes a piece out, and the cycle follows what's left" {
+  with_mistyped_weight(studio => {
+    (staff, name) = each((studio.tess, "Tess"), (signed_in("admin"), "Admin"))
+    expect studio.sheet(studio.bertha).schedule?.ready_at == march(6, "06:00")
+    wait(5m)
+    take_out(staff, studio.bertha, 1, "Measures 18 mm, not 81")
+    kill()
+    start([])
+
+    sheet = studio.sheet(studio.bertha)
+    weight = sheet.lines[1]
+    expect weight.piece == piece_of("Weight", 81) and weight.written.name == "Bo"
+    expect weight.struck?.fate == some(:taken_out(name, "Measures 18 mm, not 81"))
+    expect weight.struck?.at.round_down(1m) == march(1, "09:05")
+    expect sheet.schedule?.ready_at == march(2, "02:00")
+    expect sheet.standing().size == 1 and sheet.late().is_empty()
+
+    // Bo can't bring it back, and Tess puts it back in her own name.
+    expect correct(studio.bo, studio.bertha, 1, piece_of("Weight", 18)) fails e
+      and e.message == "That entry has already been struck through."
+    log(studio.tess, studio.bertha, piece_of("Weight", 18))
+    expect studio.sheet(studio.bertha).thickest()?.written.name == "Tess"
+  })
+}
+
+test "a blower can't take a piece out, and a technician can't correct or move another's" {
+  with_mistyped_weight(studio => {
+    (tess, bertha, before) = (studio.tess, studio.bertha, studio.sheet(studio.bertha))
+    for blower in [studio.ann, studio.bo] {
+      expect take_out(blower, bertha, 1) fails e and e.message == "Only a technician can do that."
+    }
+
+    expect take_out(anonymous(), bertha, 1) fails e and e.kind is :signed_out
+    expect take_out(tess, bertha, 2) fails e and e.kind is :not_found
+    for to in [bertha, studio.ember] {
+      expect correct(tess, bertha, 1, piece_of("Weight", 18), to: to) fails e
+        and e.message == "Only the blower who wrote an entry can change it."
+    }
+
+    expect studio.sheet(bertha) == before and studio.sheet(studio.ember).lines.is_empty()
+  })
+}
+
+test "a technician's own piece is struck out, and not taken out" {
+  in_studio(studio => {
+    log(studio.tess, studio.bertha, piece_of("Cup", 3))
+    expect take_out(studio.tess, studio.bertha, 0) fails e
+      and e.message == "That entry is your own, so strike it out instead."
+  })
+}
+
+test "a reason follows the rules for a title" {
+  with_mistyped_weight(studio => {
+    before = studio.sheet(studio.bertha)
+    for why in ["", "   ", "é".repeat(61), "Too thick\u{202e}"] {
+      reply = studio.send_reason(why)
+      expect reply.status() == 400 and studio.sheet(studio.bertha) == before
+    }
+
+    expect studio.send_reason("é".repeat(60)).status() == 200
+  })
+}
+
+// A typed call can't hold a reason that breaks its `where`.
+fn Studio.send_reason(self, why: Str) -> scenarios.Reply {
+  body = json.fill(`{"id": {"load_id": ?, "position": 1}, "why": ?}`, @bertha, why)
+  @tess.post("/_calls/entries/take_out", body)
+}
+
+test "a piece isn't taken out once its entry has been struck through in any way" {
+  with_mistyped_weight(studio => {
+    (bo, bertha) = (studio.bo, studio.bertha)
+    match each(0..4) {
+      0 => correct(bo, bertha, 1, piece_of("Weight", 18))
+      1 => correct(bo, bertha, 1, piece_of("Weight", 18), to: studio.ember)
+      2 => strike_out(bo, bertha, 1)
+      else => take_out(signed_in("admin"), bertha, 1)
+    }
+
+    before = studio.sheet(bertha)
+    expect take_out(studio.tess, bertha, 1) fails e
+      and e.message == "That entry has already been struck through."
+    expect studio.sheet(bertha) == before
+  })
+}
+
+test "of a take-out, a correction and a start that come at once, just one goes through" {
+  with_mistyped_weight(studio => {
+    (weight, admin) = (EntryId { load_id: studio.bertha, position: 1 }, signed_in("admin"))
+    placing = entries.Placing { load_id: studio.bertha }
+    racers = [
+      studio.tess.new_call(Server.entries.take_out(weight, "Too thick")),
+      studio.bo.new_call(Server.entries.correct(weight, placing, piece_of("Weight", 18))),
+      admin.new_call(Server.runs.start(Seen.of(studio.sheet(studio.bertha).contents()))),
+    ]
+
+    simulate(only: [], () => {
+      statuses = tasks.map_index(3, i => racers[i].send().status())
+      sheet = studio.sheet(studio.bertha)
+      expect statuses.count(status => status == 200) == 1 and statuses.all(status => status < 500)
+      expect (statuses.find(200), sheet.stage, sheet.schedule?.cycle.label) is (
+        some(0),
+        :loading,
+        some("A"),
+      )
+        | (some(1), :loading, some("C"))
+        | (some(2), :cooling, some("H"))
+    })
+  })
+}
