@@ -47,12 +47,13 @@ That the screens give them the right load, and show the answer, is only tested.
 - The pickups that are listed as late are just those that come before the opening time, on the summary and in the start's question.
 - The opening time that a technician is told before a start is the one that the load gets, if it's started during the minute that their screen showed.
 - A forecast's cycle is the shortest that's safe for the new piece and for all that stay, and is the one that the load needs once the piece is written. If the oven would open later, it warns of each of those whose pickup would then be late, and otherwise of none.
+- The cycle that a technician is told before a take-out is the shortest that's safe for the other pieces on their sheet. They're told that the oven will be empty just if there are none.
 - An oven that's suggested is being filled and can take the piece, and no other such oven suits it better, by the order in NOTES.md. One is suggested just when it beats the chosen oven, or that can't take the piece.
 
 ### Of every screen
 These rest on Stet's experimental model of pages. What each question says is only tested.
 - No screen tells the server that a blower was warned of a pickup, unless they were asked a question and agreed.
-- None starts or opens an oven, strikes out an entry or loads the sample day without asking first.
+- None starts or opens an oven, strikes out an entry, takes a piece out or loads the sample day without asking first.
 
 ## What's only tested
 `stet test --thorough --scripts` runs the real page against the real server, with stale screens, races, lost replies, crashes and strangers. Some of its tests need Chromium.

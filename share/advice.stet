@@ -1,7 +1,7 @@
 // What a piece would do to an oven, and which oven suits it best. The page shows this as a blower
 // types, and the server works it out again before it writes anything.
-import ./cycles
-import ./piece { Piece, misfit }
+import ./cycles { Cycle }
+import ./piece { Piece, cycle_for, misfit }
 import ./sheet { EntryId, Line, Schedule, Sheet, Stage, is_late }
 
 pub data Effect {
@@ -93,6 +93,23 @@ pub fn effect_on(sheet: Sheet, piece: Piece, replacing: Size?) -> Effect {
     delayed: others.filter(line => holds_up_others and is_late(line.piece, ready_at)),
     misses_own_pickup: is_late(piece, ready_at),
   }
+}
+
+// The cycle that the load would need if this line's piece left it, or none if it would be empty.
+pub fn cycle_without(sheet: Sheet, position: Size) -> Cycle? {
+  claim (result is none)
+    == every line in sheet.lines { line.struck is not none or line.position == position }
+
+  // It's the table's shortest that's safe for every piece that stays.
+  claim if result is some(cycle) {
+    cycles.all.has(cycle) and every other in cycles.all {
+      (cycle.hours() <= other.hours()) == every line in sheet.lines {
+        line.struck is not none or line.position == position or line.piece.thickness <= other.up_to
+      }
+    }
+  }
+
+  cycle_for(staying(sheet, position).map(line => line.piece))
 }
 
 fn staying(sheet: Sheet, replacing: Size?) -> List<Line> {

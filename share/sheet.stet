@@ -18,6 +18,7 @@ pub data Line {
   struck: Struck? = none,
   is_mine: Bool = false,
   refusal: Text? = none,  // why the reader may not correct it
+  may_take_out: Bool = false,
 }
 
 pub fn Line.may_correct(self) -> Bool { @refusal is none }

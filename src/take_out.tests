@@ -1,11 +1,15 @@
-import calls { Seen }
+import calls { Edit, Seen }
 import json
 import tasks
-import server/scenarios { anonymous, kill, start, wait }
+import test_tabs { BrowserTab, css }
+import server/scenarios { anonymous, becomes_true, kill, start, wait }
+import ../share/oven { Setup }
 import ../share/sheet { EntryId }
 import ./account { signed_in }
 import ./entries
 import ./load { piece_of }
+import ./ovens
+import ./people
 import ./runs
 import ./studio { Studio, correct, in_studio, log, march, strike_out, take_out }
 
@@ -128,5 +132,119 @@ test "of a take-out, a correction and a start that come at once, just one goes t
         | (some(1), :loading, some("C"))
         | (some(2), :cooling, some("H"))
     })
+  })
+}
+
+// ## On the page
+
+fn ask_to_take_out(tab: BrowserTab, whose: Str, why: Str) {
+  tab.click("Take out {whose}")
+  tab.type("Why is it coming out?", why)
+  tab.click("Take it out")
+}
+
+test "the technician gives a reason and is told the new cycle, and everyone then sees why"
+    with test_tabs {
+  with_mistyped_weight(studio => {
+    ann = studio.ann.open_tab("/loads/{studio.bertha}")
+    expect ann.is_visible("Opens Saturday at 6:00 AM") and ann.count(css(".late-pickups li")) == 1
+    wait(5m)
+    tess = studio.tess.open_tab("/loads/{studio.bertha}")
+    ask_to_take_out(tess, "Bo's Weight", "Measures 18 mm, not 81")
+    expect tess.has_text(css("dialog"), "Take out Bo's Weight?")
+    expect tess.has_text(
+      css("dialog"),
+      "The piece must really leave the oven. The load will then need cycle A, 8 h.",
+    )
+    tess.click(css("dialog .danger"))
+    expect tess.texts(css(".ledger button")) == ["Take out"]
+    expect not tess.has_text(css("body"), "may not have been saved")
+
+    struck_words = "Weight, 81 mm by Bo, small taken out by Tess at 9:05 AM: Measures 18 mm, not 81"
+    expect becomes_true(3s, () => ann.texts(css(".words"))[1] == struck_words)
+    expect ann.texts(css("del")) == ["Weight, 81 mm by Bo, small"]
+    expect ann.is_visible("Opens tomorrow at 2:00 AM") and ann.is_visible("1 of 12 places taken")
+    expect ann.count(css(".late-pickups")) == 0 and not ann.is_visible("Late for pickup")
+    ann.click("Daybook")
+    expect ann.texts(css(".words"))[1] == struck_words
+  })
+}
+
+test "only a technician is offered Take out, on others' standing entries, until the start"
+    with test_tabs {
+  with_mistyped_weight(studio => {
+    log(studio.tess, studio.bertha, piece_of("Dish", 3))
+    strike_out(studio.ann, studio.bertha, 0)
+    expect studio.ann.open_tab("/loads/{studio.bertha}").count(css(".ledger button")) == 0
+    tess = studio.tess.open_tab("/loads/{studio.bertha}")
+    expect tess.texts(css(".ledger :is(a, button)")) == ["Take out", "Correct", "Strike out"]
+    expect tess.is_visible("Take out Bo's Weight")
+    studio.start(studio.bertha)
+    expect becomes_true(3s, () => tess.count(css(".ledger button")) == 0)
+  })
+}
+
+test "nothing is taken out without a proper reason, or if the technician declines" with test_tabs {
+  with_mistyped_weight(studio => {
+    (tess, before) = (studio.tess.open_tab("/loads/{studio.bertha}"), studio.sheet(studio.bertha))
+    ask_to_take_out(tess, "Bo's Weight", each("  ", "x".repeat(61)))
+    expect tess.is_visible("Say why, in up to 60 characters.") and tess.count(css("dialog")) == 0
+
+    tess.type("Why is it coming out?", "Too thick")
+    tess.click("Take it out")
+    tess.click("Cancel")
+    expect tess.value("Why is it coming out?") == "Too thick"
+    tess.click("Leave it in")
+    expect tess.is_visible("Take out Bo's Weight") and studio.sheet(studio.bertha) == before
+  })
+}
+
+test "a correction or a start that comes while the technician is being asked stops the take-out"
+    with test_tabs {
+  with_mistyped_weight(studio => {
+    tess = studio.tess.open_tab("/loads/{studio.bertha}")
+    ask_to_take_out(tess, "Bo's Weight", "Measures 18 mm, not 81")
+    (refusal, setter) = if each(true, false) {
+      correct(studio.bo, studio.bertha, 1, piece_of("Weight", 18))
+      ("That entry has already been struck through.", "At 18 mm, Bo's Weight sets cycle C, 16 h.")
+    } else {
+      signed_in("admin").send(Server.runs.start(Seen.of(studio.sheet(studio.bertha).contents())))
+      (
+        "That load's cooling has started, so its entries can't change.",
+        "At 81 mm, Bo's Weight sets cycle H, 108 h.",
+      )
+    }
+
+    // Her screen may or may not have heard of it by the time that she agrees.
+    before = studio.sheet(studio.bertha)
+    wait(each(0s, 5s))
+    tess.click(css("dialog .danger"))
+    wait(2s)
+    expect tess.has_text(css("body"), refusal)
+    expect tess.is_visible(setter) and studio.sheet(studio.bertha) == before
+  })
+}
+
+test "a disabled blower's piece is taken out of a broken oven, which can then leave service"
+    with test_tabs {
+  in_studio(studio => {
+    log(studio.bo, studio.ember, piece_of("Cup", 3))
+    bo = studio.tess.send(Server.people.list()).first_where(it => it.name == "Bo")?.id
+      else panic("Bo isn't listed")
+    studio.tess.send(Server.people.set_disabled(bo, true))
+    ember = copy studio.tess.send(Server.ovens.studio()).ovens[1]
+    closing = Server.ovens.change(ember.id, Edit.of(ember.setup, Setup {
+      ..ember.setup,
+      is_in_service: false,
+    }))
+
+    expect studio.tess.send(closing) fails e and e.message.contains("while it's empty")
+
+    tess = studio.tess.open_tab("/loads/{studio.ember}")
+    ask_to_take_out(tess, "Bo's Cup", "Ember's element has failed")
+    expect tess.has_text(css("dialog"), "The oven will then be empty.")
+    tess.click(css("dialog .danger"))
+    _ = studio.tess.send(closing)
+    expect becomes_true(3s, () => tess.is_visible("Out of service"))
   })
 }

@@ -30,6 +30,7 @@ claim before Server.entries.correct(_, to, _) {
 claim before Server.runs.start(_) { dialog.confirm returned true }
 claim before Server.runs.open(_) { dialog.confirm returned true }
 claim before Server.entries.strike_out(_) { dialog.confirm returned true }
+claim before Server.entries.take_out(_, _) { dialog.confirm returned true }
 claim before Server.sample_day.fill() { dialog.confirm returned true }
 
 // The page's settings, which an ordinary app leaves as they are.

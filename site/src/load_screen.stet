@@ -10,6 +10,7 @@ import ./ledger { EntryRow, Ledger, LedgerRow }
 import ./load_facts { CycleSetter, LatePickups, Opening, Stamp }
 import ./run_buttons { RunButton }
 import ./shelf { Shelf }
+import ./take_out { TakeOut }
 import ./wording
 
 view LoadScreen(id: Text) at "/loads/{id}" in Shell {
@@ -45,6 +46,7 @@ view Entries(sheet: Sheet, now: Moment) {
         <EntryRow line={line} page_day={@today} now={now}>
           if line.struck is none { <Remarks sheet={sheet} line={line}/> }
           if line.may_correct() { <OwnButtons load_id={sheet.id} line={line}/> }
+          <TakeOut sheet={sheet} line={line}/>
         </EntryRow>
       }
       if sheet.started is some(started) {
