@@ -1,32 +1,37 @@
 // A blower's own pieces, wherever they are.
 import fields
 import server/backend { Now, ServerZone, User }
-import ../share/sheet { Sheet, Stage, is_late }
+import ../share/sheet { Line, Sheet, Stage, is_late }
 import ./access
 import ./load { Load }
 import ./oven_rules
 import ./sheets
 import ./state { State }
 
+pub data TakenOut { by: Text, why: Text }
+pub TakenOut is fields.Fields
+
+// A piece that has been taken out has no stage or cooling time, and is never late.
 pub data MyPiece {
   id: Text,
   title: Text,
   thickness: Int,
   load_id: Text,
   oven: Text,
-  stage: Stage,
+  stage: Stage? = none,
   logged_at: Moment,
-  ready_at: Moment,
+  ready_at: Moment? = none,
   pickup: Moment?,
-  is_late: Bool,
+  is_late: Bool = false,
+  taken_out: TakenOut? = none,
 }
 
 pub MyPiece is fields.Fields
 
 pub data MyPieces { now: Moment, pieces: List<MyPiece> }
 
-// This query runs every few seconds while it's shown, so it only goes this far back for the loads
-// that have been opened. The daybook has the rest.
+// This query runs every few seconds while it's shown, so it only goes this far back for the pieces
+// that have left their ovens. The daybook has the rest.
 const entries_to_look_back = 100
 
 export query recent(user: User, db: State, now: Now, zone: ServerZone) -> MyPieces {
@@ -49,9 +54,11 @@ export query recent(user: User, db: State, now: Now, zone: ServerZone) -> MyPiec
       db.loads.row(earlier) is some(load) and lists_own(pieces, user, earlier, load)
     }
 
-    more = own_pieces(sheets.sheet_of(db, user, id, now, zone))
+    sheet = sheets.sheet_of(db, user, id, now, zone)
+    more = own_pieces(sheet)
     prove db.loads.row(id) is some(load) and lists_own(more, user, id, load)
     pieces += more
+    if latest.has(id) { pieces += own_pieces_taken_out(sheet) }
   }
 
   MyPieces { now: now.round_down(1m), pieces }
@@ -70,17 +77,30 @@ fn own_pieces(sheet: Sheet) -> List<MyPiece> {
 
   schedule = sheet.schedule else return []
   sheet.standing().filter(line => line.is_mine).map(line => MyPiece {
+    ..row_for(sheet, line),
+    stage: sheet.stage,
+    ready_at: schedule.ready_at,
+    is_late: is_late(line.piece, schedule.ready_at),
+  })
+}
+
+fn own_pieces_taken_out(sheet: Sheet) -> List<MyPiece> {
+  sheet.lines.filter(line => line.is_mine).filter_map(line => {
+    :taken_out(by, why) = try line.struck?.fate else return none
+    MyPiece { ..row_for(sheet, line), taken_out: TakenOut { by, why } }
+  })
+}
+
+fn row_for(sheet: Sheet, line: Line) -> MyPiece {
+  MyPiece {
     id: "{sheet.id} {line.position}",
     title: line.piece.title,
     thickness: line.piece.thickness,
     load_id: sheet.id,
     oven: sheet.oven,
-    stage: sheet.stage,
     logged_at: line.written.at,
-    ready_at: schedule.ready_at,
     pickup: line.piece.pickup,
-    is_late: is_late(line.piece, schedule.ready_at),
-  })
+  }
 }
 
 // Each of the user's standing entries in this load has a row. Once the load has started, that's

@@ -1,7 +1,7 @@
 import test_tabs { css }
-import server/scenarios { becomes_true, wait }
+import server/scenarios { TestClient, becomes_true, wait }
 import ./load { piece_of }
-import ./studio { correct, in_studio, log, march }
+import ./studio { correct, in_studio, log, march, strike_out, take_out }
 import ./runs
 
 test "a blower's list has their own standing pieces, and says when another's makes one late"
@@ -74,4 +74,52 @@ test "a piece stays on the list until its oven is opened, however much is writte
     studio.tess.send(Server.runs.open(studio.bertha))
     expect studio.ann.open_tab("/mine").texts(css("tbody a")) == ["Cup 150"]
   })
+}
+
+test "a piece that was taken out says by whom and why, with no cooling time or late warning"
+    with scenarios, test_tabs {
+  in_studio(studio => {
+    log(studio.bo, studio.bertha, piece_of("Weight", 81, pickup: march(1, "12:00")))
+    log(studio.bo, studio.bertha, piece_of("Broken", 4))
+    strike_out(studio.bo, studio.bertha, 1)
+    tab = studio.bo.open_tab("/mine")
+    expect tab.count(css(".caution")) == 1
+
+    // It's listed whether or not it leaves the oven empty.
+    if each(true, false) { log(studio.ann, studio.bertha, piece_of("Tumbler", 4)) }
+    take_out(studio.tess, studio.bertha, 0, "Measures 18 mm, not 81")
+    expect becomes_true(3s, () => tab.count(css(".caution")) == 0)
+    expect tab.texts(css("tbody td")) == [
+      "Weight",
+      "81 mm",
+      "Bertha",
+      "Taken out by Tess: Measures 18 mm, not 81",
+      "today",
+      "",
+      "today at 12:00 PM",
+    ]
+    expect studio.ann.send(Server.my_pieces.recent()).pieces.all(piece => piece.title == "Tumbler")
+  })
+}
+
+test "a piece that was taken out drops off after 100 entries elsewhere, but one beside it stays"
+    with scenarios {
+  set_time_limit(2m)
+  in_studio(studio => {
+    log(studio.bo, studio.bertha, piece_of("Weight", 81))
+    log(studio.bo, studio.bertha, piece_of("Jug", 5))
+    take_out(studio.tess, studio.bertha, 0)
+    log(studio.bo, studio.ember, piece_of("Cup 0", 3))
+    for i in 0..98 {
+      correct(studio.bo, studio.ember, i, piece_of("Cup {i + 1}", 3))
+    }
+
+    expect titles_for(studio.bo) == ["Cup 98", "Jug", "Weight"]
+    correct(studio.bo, studio.ember, 98, piece_of("Cup 99", 3))
+    expect titles_for(studio.bo) == ["Cup 99", "Jug"]
+  })
+}
+
+fn titles_for(blower: TestClient) -> List<Text> {
+  blower.send(Server.my_pieces.recent()).pieces.map(piece => piece.title).sorted()
 }

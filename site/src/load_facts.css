@@ -3,6 +3,8 @@
 .stamp-cooling { color: var(--pen) }
 .stamp-cooled { color: var(--success) }
 .stamp-opened, .stamp-out_of_service { color: var(--muted-foreground) }
+.stamp-taken-out { color: #9c2317 }
+.why { display: block; margin-top: 0.25rem }
 .headline { font-size: 1.45rem; line-height: 1.25 }
 .basis { font-size: 0.925rem }
 .setter { overflow-wrap: anywhere }

@@ -15,6 +15,14 @@ pub view Stamp(stage: Stage) {
   <span class="stamp stamp-{stage.name}">{stage_label(stage)}</span>
 }
 
+pub view TakenOutStamp(by: Str, why: Str) {
+  <div>
+    <span class="stamp stamp-taken-out">"Taken out"</span>
+    " "
+    <small class="why">"by {by}: {why}"</small>
+  </div>
+}
+
 // When the oven can be opened, and what that rests on.
 pub view Opening(sheet: Sheet, now: Moment) {
   <div class="opening">

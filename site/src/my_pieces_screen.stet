@@ -2,7 +2,7 @@
 import extra/data_table
 import ../../src/my_pieces { MyPiece }
 import ./layout { Shell }
-import ./load_facts { Stamp }
+import ./load_facts { Stamp, TakenOutStamp }
 import ./wording
 
 view MyPiecesScreen() at "/mine" in Shell {
@@ -11,14 +11,14 @@ view MyPiecesScreen() at "/mine" in Shell {
     data_table.column("title", "Piece", cell_class: "wrap"),
     data_table.column("thickness", "Thickest"),
     data_table.column("oven", "Oven"),
-    data_table.column("stage", "Stage"),
+    data_table.column("stage", "Stage", cell_class: "wrap"),
     data_table.column("logged_at", "Logged"),
     data_table.column("ready_at", "Cool", cell_class: "wrap"),
     data_table.column("pickup", "Promised", cell_class: "wrap"),
   ]
   live table =
     data_table.table(@mine.pieces, piece => piece.id, @columns, default_sort: "-logged_at")
-  live late = @mine.pieces.count(piece => piece.is_late and piece.stage is not :opened)
+  live late = @mine.pieces.count(piece => piece.is_late and piece.stage is not some(:opened))
 
   <title>"Your pieces"</title>
   <header>
@@ -49,9 +49,12 @@ view Cell(piece: MyPiece, field: Str, now: Moment) {
     "title" => <a class="row-link" href="/loads/{piece.load_id}">{piece.title}</a>
     "thickness" => "{piece.thickness} mm"
     "oven" => "{piece.oven}"
-    "stage" => <Stamp stage={piece.stage}/>
+    "stage" => {
+      if piece.stage is some(stage) { <Stamp stage={stage}/> }
+      if piece.taken_out is some(it) { <TakenOutStamp by={it.by} why={it.why}/> }
+    }
     "logged_at" => "{wording.day(piece.logged_at, now)}"
-    "ready_at" => "{wording.when(piece.ready_at, now)}"
+    "ready_at" => if piece.ready_at is some(ready_at) { "{wording.when(ready_at, now)}" }
     else => {
       if piece.pickup is some(pickup) { "{wording.when(pickup, now)} " }
       if piece.is_late { <span class="badge danger">"Late"</span> }
