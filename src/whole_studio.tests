@@ -8,12 +8,20 @@ import ../share/oven { Setup }
 import ../share/piece { Footprint, Piece }
 import ../share/sheet { Contents, Stage }
 import ./load { piece_of }
+import ./my_pieces
 import ./ovens { setup_of }
 import ./runs
 import ./sheets
-import ./studio { Studio, correct, in_studio, log, march, strike_out }
+import ./studio { Studio, correct, in_studio, log, march, strike_out, take_out }
 
-data Glass { owner: Int, mm: Int, places: Int, pickup: Int?, is_struck: Bool = false }
+data Glass {
+  owner: Int,
+  mm: Int,
+  places: Int,
+  pickup: Int?,
+  is_struck: Bool = false,
+  is_taken_out: Bool = false,
+}
 
 data Page {
   id: Text,
@@ -136,6 +144,18 @@ fn Model.strike(edit self, who: Int, oven: Int, position: Int) {
   if accepted { @pages[oven].glass[position].is_struck = true }
 }
 
+// Either blower may try it, and not just the technician.
+fn Model.take_out(edit self, oven: Int, position: Int) {
+  who = @pick([0, 1, 2, 2, 2])
+  caller = [@studio.ann, @studio.bo, @studio.tess][who]
+  edit page = @pages[oven]
+  accepted = is_accepted(() => take_out(caller, page.id, position, "Cracked"))
+  expect accepted == (who == 2 and page.ready is none and not page.glass[position].is_struck)
+  if accepted {
+    page.glass[position] = Glass { ..page.glass[position], is_struck: true, is_taken_out: true }
+  }
+}
+
 // The technician starts from what they saw last time, and then looks again.
 fn Model.start(edit self, oven: Int) {
   edit page = @pages[oven]
@@ -185,7 +205,7 @@ fn Model.step(edit self) {
   (who, oven) = (@pick([0, 1]), @pick([0, 1]))
   written = @pages[oven].glass.size
   position = @dice.below(max(written, 1))
-  match @dice.below(20) {
+  match @dice.below(22) {
     0..=2 if written > 0 => @write(who, oven, (oven, position))
     3 | 4 if written > 0 => @write(who, 1 - oven, (oven, position))
     5 if written > 0 => @strike(who, oven, position)
@@ -199,6 +219,7 @@ fn Model.step(edit self) {
       scenarios.start([])
       @now += 60 * hours
     }
+    14 | 15 if written > 0 => @take_out(oven, position)
     else => @write(who, oven, none)
   }
 }
@@ -214,7 +235,26 @@ fn Model.compare_with_summary(self) {
       glass = page.glass[line.position]
       expect line.piece == glass.piece() and (line.struck is not none) == glass.is_struck
       expect line.written.name == ["Ann", "Bo"][glass.owner] and line.is_mine == (glass.owner == 1)
-      expect line.may_correct() == @may_strike(1, oven, line.position)
+      expect line.may_correct() == @may_strike(1, oven, line.position) and not line.may_take_out
+      expect (line.struck?.fate == some(:taken_out("Tess", "Cracked"))) == glass.is_taken_out
+    }
+  }
+}
+
+// Nobody writes 100 entries in these few days, so nothing has dropped off Bo's list.
+fn Model.compare_with_own_list(self) {
+  listed = @studio.bo.send(Server.my_pieces.recent()).pieces
+  for page in @pages {
+    for position, glass in page.glass {
+      rows = listed.filter(row => row.id == "{page.id} {position}")
+      expect rows.size
+        == if glass.owner == 1 and (glass.is_taken_out or not glass.is_struck) { 1 } else { 0 }
+      row = rows.first() else continue
+      opens = if glass.is_taken_out { none } else { page.opens(@now) }
+      expect (row.taken_out is not none) == glass.is_taken_out
+      expect row.ready_at == opens.map(minutes => moment(minutes))
+      expect row.is_late
+        == ((glass.pickup, opens) is (some(promised), some(cool)) and promised < cool)
     }
   }
 }
@@ -232,6 +272,7 @@ test "the server accepts, refuses and shows just what a plain model does" (seed:
     for _ in 0..80 {
       model.step()
       model.compare_with_summary()
+      model.compare_with_own_list()
     }
   })
 }
