@@ -1,6 +1,6 @@
 # The Shared Annealer Book
 
-A glass studio's shared log of what went into each cooling oven. Blowers log each piece and its thickest part. Everyone sees, as it's written, how full each oven is, whose piece sets the cycle and when it can be opened. Before adding something heavy, a blower sees whose promised pickups it would delay, and whether another oven suits it better. The technician starts the cooling, which closes that load's page.
+A glass studio's shared log of what went into each cooling oven. Blowers log each piece and its thickest part. Everyone sees, as it's written, how full each oven is, whose piece sets the cycle and when it can be opened. Before adding something heavy, a blower sees whose promised pickups it would delay, and whether another oven suits it better. The technician can take out a piece whose entry is wrong, and starts the cooling, which closes that load's page.
 
 ## Starting it
 It needs Stet, and Node 22.15 or later.
@@ -59,10 +59,12 @@ These rest on Stet's experimental model of pages. What each question says is onl
 `stet test --thorough --scripts` runs the real page against the real server, with stale screens, races, lost replies, crashes and strangers. Some of its tests need Chromium.
 - That a proper call is accepted, since a server that refused everything would keep all the rules above. src/whole_studio.tests plays random days on the server and on a plain model, and compares what they accept and show.
 - That a technician's screen sends the load as it was when they were asked, so that only a later change stops the start.
+- Who is offered "Take out". What a technician is told of the cycle goes by their sheet when they're asked, and another entry may change it before they agree.
 - That a disguised name is refused, such as "Ann" with a Cyrillic A or a blank symbol after it. A whole word of look-alikes is only caught if they're common Greek or Cyrillic letters, and look-alikes within the Latin alphabet aren't.
 - That ovens have different names, that one that's out of service takes no pieces, and that a pickup's time is sensible.
 - Who may read what. The book is open to everyone who has been invited, so no table is private. Only technicians and admins see email addresses.
 - That a started load is drawn the same after the cooling table is edited, even one that was saved with only its cycle's letter. That takes two builds, so it's in slow/table_edit.sh, which you run by hand.
+- That each cycle has the figures in its row of the table.
 - Expected start times, the order of a page's lines, the daybook, the rest of a blower's own list, and what the screens show and draw.
 
 The cooling table is made up, and nothing here says that it's right for your glass. To change it, edit share/cycles.stet and the tests that quote its figures, and release again. Leave src/old_runs.stet as it is, since that has the figures that the oldest loads ran on.

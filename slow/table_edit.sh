@@ -1,6 +1,7 @@
 #!/bin/sh
 # Starts loads on one build, edits the cooling table, and reads the book back on the new build.
 # The table is compiled in, so this runs the scenes in slow/table_edit.scenes on a copy of the project.
+# Like the other tests, they quote the figures that the table has today.
 set -eu
 cd "$(dirname "$0")/.."
 work=$(mktemp -d)
