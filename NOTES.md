@@ -8,8 +8,8 @@ None.
 | Who | May see | May do |
 |-|-|-|
 | A visitor | The sign-in form | Nothing. People join by invitation |
-| A blower | The whole book, and everyone's names | Log a piece, and correct or strike out their own entries |
-| A technician | Email addresses too | Also take someone else's piece out, start and open ovens, set ovens up, invite or disable blowers, and fill a blank book with the sample day |
+| A blower | The whole book, and everyone's names | Log a piece, correct or strike out their own entries, and write notes on their own pieces |
+| A technician | Email addresses too | Also take someone else's piece out, write a note on any piece, start and open ovens, set ovens up, invite or disable blowers, and fill a blank book with the sample day |
 | An admin | The same | Also give roles |
 
 1. A load's cycle is the shortest one in the table that fits the thickest piece still logged in it.
@@ -33,6 +33,12 @@ None.
     its oven or its number, and until it starts it has its oven's limits.
 11. No new title, reason or name has a hidden character that reorders the words and figures after
     it.
+12. Every promise is on Pickups, once, until its piece is collected, it's dropped, or its blower
+    strikes the entry through before the start. A load that was opened before the book had notes is
+    left out: it takes none, and has nothing on the rack or on Pickups.
+13. No piece is marked collected or cracked before its oven has been opened, or is both at once.
+14. A note is by the piece's blower, a technician or an admin, in their own name. It's never erased
+    or reworded, and changes no entry, cycle or opening time.
 
 ## Other rules that a user would notice
 - Thickness is in whole millimetres, from 1 to 100. A piece takes 1, 2 or 4 shelf places.
@@ -44,7 +50,8 @@ None.
   late already. The blower may go ahead once they've been shown.
 - Another oven suits a piece better if it delays fewer pickups. Ties go to the one that keeps the
   piece's own pickup, then to the one that adds least to other pieces' wait, then to the one that
-  opens first.
+  opens first. "Suits it best" is green only if the piece would delay no pickup there, and is
+  otherwise plain.
 - Of equally thick pieces, the one that was written first is said to set the cycle.
 - A new pickup time has to be in the future, and within a year.
 - A correction can move a piece to another oven, if neither has started cooling.
@@ -76,10 +83,47 @@ None.
 - A person's name needs a letter or a digit, and may also have accents and punctuation, but no
   symbols or emoji. A word can't mix alphabets, though Chinese, Japanese and Korean go with any.
 - An admin who is added by ADMIN_EMAIL is called Admin, or Admin 2 and so on if that's taken.
-- A blower's own list has every standing piece of theirs whose oven hasn't been opened. It has those
-  in an opened load while one of their last 100 entries is in that load.
+- A blower's own list has every standing piece of theirs whose oven hasn't been opened, and every
+  one that's on Pickups. It has the others in an opened load while one of their last 100 entries is
+  in that load. It says On the rack, Collected or Cracked, and Opened only for a load from before
+  notes.
 - That list has a piece that was taken out as "Taken out", with who and why, and with no cooling time
   or late warning. It drops off as a piece in an opened load does, even if its load is still waiting.
+- The sample day has a collected piece, a cracked one with a promise, and one on the rack.
 - The sample day's blowers are made up and can't sign in. Its entries stay in the book like any other.
 - Usual start times and the daybook's days go by the server's time zone. Times are shown and typed
   in the device's.
+- A figure stays on one line with its unit.
+
+### Notes on a piece
+Opening an oven puts its standing pieces on the rack. Any note that isn't in this table is refused.
+
+| Note | For a piece that's |
+|-|-|
+| New promise | in a started oven, or on the rack |
+| Drop the promise | promised, and in a started oven, on the rack, cracked or taken out |
+| Collected, or Cracked | on the rack |
+| Back on the rack | collected or cracked |
+
+- A new promise has a pickup's usual limits, and can't be the present promise or before the load's
+  opening time. It may be one that the piece had earlier. Cracked has a reason, which follows the
+  rules for a title. A piece that's put back keeps its promise, unless that was dropped.
+- A note is refused if that piece has had another since the writer pressed its button, even if the
+  piece is back as it was. They then have to close the form and begin again. A note on another piece
+  doesn't matter.
+- Dropping a promise asks first. Collected and Back on the rack don't, since each undoes the other.
+- Notes have no limit. They're shown beneath the entry on its load's page, and in the daybook on
+  their own day, with who wrote them and when.
+- The entry keeps its own wording. All else that shows a pickup or its lateness goes by the latest
+  promise. A load's page and Your pieces call a promise late if it's before the opening time, even
+  once the oven has been opened.
+
+### Pickups
+- Promises are listed earliest first. Ties go by when the entry was written, which for a corrected
+  or moved piece is when its latest entry was.
+- A row has the first of these marks that applies: Cracked or Taken out, with the reason; Late, if
+  its oven hasn't been opened and the promise is before the opening time; Overdue, if the promised
+  time has passed. Until the start, the opening time is the expected one.
+- The Mine link counts the reader's own rows that are Cracked, Taken out or Late, if there are any.
+- A promise on a piece that was taken out stays until it's dropped, even if the piece has been
+  logged again.
