@@ -1,5 +1,6 @@
 // A load as it's shown: its page of the book, with names and times filled in.
 import ./cycles { Cycle }
+import ./note { Place }
 import ./oven { Limits }
 import ./piece { Piece }
 
@@ -16,6 +17,7 @@ pub data Line {
   piece: Piece,
   written: Signed,
   struck: Struck? = none,
+  place: Place? = none,  // none if the book doesn't follow its piece
   is_mine: Bool = false,
   refusal: Text? = none,  // why the reader may not correct it
   may_take_out: Bool = false,

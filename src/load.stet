@@ -2,6 +2,7 @@
 // go at the end, and an old one is only ever struck through. So an entry's position is its id.
 import server/store
 import ../share/cycles { Cycle }
+import ../share/note { Place }
 import ../share/oven { Limits }
 import ../share/piece { Piece, Reason, all_fit, cycle_for }
 import ./names
@@ -33,18 +34,33 @@ pub Run is store.Row {
 }
 
 // `number` counts the oven's loads. `limits` is the oven's, as they were while this was loaded.
-// `run` is none until the cooling starts.
+// `run` is none until the cooling starts. `is_racked` is set as the oven is opened, so it's false
+// of a load that was opened before the book followed pieces any further.
 pub data Load {
   oven_id: Text,
   number: Int,
   limits: Limits,
   entries: List<Entry> = [],
   run: Run? = none,
+  is_racked: Bool = false,
 }
 
 // The pieces that are still logged, which are those that aren't struck through.
 pub fn Load.pieces(self) -> List<Piece> {
   @entries.filter(entry => entry.strike is none).map(entry => entry.piece)
+}
+
+// Where an entry's piece is. It's none if the book doesn't follow it: its blower has struck the
+// entry through, or its load was opened before there was a rack.
+pub fn Load.place_of(self, position: Size) -> Place? {
+  entry = try @entries.get(position)
+  is_opened = @run?.opened is not none
+  if is_opened and not @is_racked { return none }
+  if entry.strike is some(strike) {
+    return if strike.reason is :taken_out(_, why) { :taken_out(why) } else { none }
+  }
+
+  if @run is none { :waiting } else if is_opened { :on_rack } else { :in_oven }
 }
 
 // For each entry, the position at which its piece was first written, before any corrections.

@@ -153,6 +153,12 @@ pub fn runs_to_its_end(before: Load, after: Load, signature: Signature) -> Bool 
       and after.run == Run { ..run, opened: signature })
 }
 
+// Its pieces go on the rack just as it's opened. So a load from before the rack never gets there.
+pub fn is_racked_as_opened(before: Load, after: Load) -> Bool {
+  is_being_opened = before.run?.opened is none and after.run?.opened is not none
+  after.is_racked == (before.is_racked or is_being_opened)
+}
+
 pub fn still_fits_oven(before: Load, after: Load) -> Bool {
   after.fits_oven() or not before.fits_oven()
 }

@@ -138,6 +138,7 @@ test "a cooling load's curve marks how far it has come, and the technician opens
     expect tess.is_visible("Load 2")
     tess.visit("/loads/{studio.bertha}")
     expect tess.is_visible("Opened today at 10:01 PM") and tess.is_visible("Tess opened the oven.")
+    expect tess.texts(css(".ledger .stamp")) == ["On the rack"]
   })
 }
 

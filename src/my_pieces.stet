@@ -1,6 +1,7 @@
 // A blower's own pieces, wherever they are.
 import fields
 import server/backend { Now, ServerZone, User }
+import ../share/note { Place }
 import ../share/sheet { Line, Sheet, Stage, is_late }
 import ./access
 import ./load { Load }
@@ -19,6 +20,7 @@ pub data MyPiece {
   load_id: Text,
   oven: Text,
   stage: Stage? = none,
+  place: Place?,
   logged_at: Moment,
   ready_at: Moment? = none,
   pickup: Moment?,
@@ -98,6 +100,7 @@ fn row_for(sheet: Sheet, line: Line) -> MyPiece {
     thickness: line.piece.thickness,
     load_id: sheet.id,
     oven: sheet.oven,
+    place: line.place,
     logged_at: line.written.at,
     pickup: line.piece.pickup,
   }

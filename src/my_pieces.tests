@@ -48,7 +48,7 @@ test "a late piece is no longer warned of once its oven has been opened" with sc
     tab = studio.ann.open_tab("/mine")
     expect tab.count(css(".caution")) == 1
     studio.tess.send(Server.runs.open(studio.ember))
-    expect becomes_true(3s, () => tab.texts(css(".stamp")) == ["Opened"])
+    expect becomes_true(3s, () => tab.texts(css(".stamp")) == ["On the rack"])
     expect tab.count(css(".caution")) == 0
   })
 }

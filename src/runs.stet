@@ -78,7 +78,8 @@ pub proof fn starts_on_cycle_shown(earlier_db: State, earlier: Load, sheet: Shee
   }
 }
 
-// Records that the oven has been opened, and begins its next load.
+// Records that the oven has been opened, which puts its pieces on the rack, and begins its next
+// load.
 export mutation open(user: User, edit db: State, edit tx: Tx, load_id: Text) {
   access.check_technician(user)
   var load = access.load(db, user, load_id)
@@ -89,6 +90,7 @@ export mutation open(user: User, edit db: State, edit tx: Tx, load_id: Text) {
   }
 
   load.run = Run { ..run, opened: state.signature_of(tx) }
+  load.is_racked = true
   db.loads.put(load_id, load)
 
   (oven, next_id) = (access.oven(db, user, load.oven_id), tx.new_id())

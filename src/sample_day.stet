@@ -130,6 +130,7 @@ fn started(load: Load, at: Moment, opened_at: Moment? = none) -> Load {
   Load {
     ..load,
     run: Run { cycle, ready_at: cycle.ends(at), started: signed(technician, at), opened },
+    is_racked: opened is not none,
   }
 }
 

@@ -216,6 +216,7 @@ fn line_of(db: State, user: User, load: Load, position: Size, entry: Entry) -> L
     piece: entry.piece,
     written: signed(db, entry.written),
     struck: entry.strike.map(strike => struck(db, user, strike)),
+    place: load.place_of(position),
     is_mine: access.is_own(user, entry),
     refusal: access.correction_refusal(user, load, entry).map(reason => Text(reason)),
     may_take_out: access.take_out_refusal(user, load, entry) is none,

@@ -212,6 +212,10 @@ pub State is saved_state.Stored {
     kept_shut = tx.keeps_rule("an oven stays shut until its cycle has ended", runs_out)
     proved require kept_shut
 
+    is_racked = all_loads(before, after, load_rules.is_racked_as_opened)
+    kept_rack = tx.keeps_rule("pieces go on the rack just as their oven is opened", is_racked)
+    proved require kept_rack
+
     fits = all_loads(before, after, load_rules.still_fits_oven)
     kept_fit = tx.keeps_rule("a load fits its oven", fits)
     proved require kept_fit

@@ -232,6 +232,8 @@ fn open(edit load: Load, id: Str, after: Duration) {
     ..run_by("tess", "B"),
     opened: Signature { by: :member(id), at: midnight + after },
   }
+
+  load.is_racked = true
 }
 
 test "a load starts on the cycle for its thickest piece" {
@@ -257,6 +259,24 @@ test "an oven stays shut until its cycle has ended" {
     == rule
   expect broken_in("cooling", "tess", load => { load.run = none }) == rule
   expect broken_in("cooling", "tess", load => { load.run = run_by("tess", "A") }) == rule
+}
+
+// The load "cooling" was opened at noon, and its pieces are on the rack if `is_racked`.
+fn opened_state(is_racked: Bool = true) -> State {
+  var opened = sample_state()
+  open_and_reload(edit opened, 2)
+  _ = opened.loads.update("cooling", load => { load.is_racked = is_racked })
+  opened
+}
+
+test "pieces go on the rack just as their oven is opened" {
+  (rule, noon) = ("pieces go on the rack just as their oven is opened", midnight + 12h)
+  expect broken_in(each("waiting", "cooling"), "tess", load => { load.is_racked = true }) == rule
+  expect broken_by("tess", noon, db => { db = opened_state(is_racked: false) }) == rule
+  was_racked = each(true, false)
+  expect broken_by("tess", noon, before: opened_state(was_racked), db => {
+    _ = db.loads.update("cooling", load => { load.is_racked = not was_racked })
+  }) == rule
 }
 
 test "a load starts on the table's own figures, and they're never rewritten" {

@@ -1,5 +1,6 @@
 // What the summary and a load's own page both say about it.
 import icons { Icon }
+import ../../share/note { Place }
 import ../../share/sheet { Line, Schedule, Sheet, Stage }
 import ./wording
 
@@ -13,6 +14,16 @@ table stage_label(stage: Stage) -> Str {
 
 pub view Stamp(stage: Stage) {
   <span class="stamp stamp-{stage.name}">{stage_label(stage)}</span>
+}
+
+// What has become of a piece since its oven was opened. It's blank for any other.
+pub view PlaceStamp(place: Place) {
+  match place {
+    :on_rack => <span class="stamp stamp-on-rack">"On the rack"</span>
+    :collected => <span class="stamp stamp-collected">"Collected"</span>
+    :cracked(_) => <span class="stamp stamp-cracked">"Cracked"</span>
+    :waiting | :in_oven | :taken_out(_) => {}
+  }
 }
 
 pub view TakenOutStamp(by: Str, why: Str) {

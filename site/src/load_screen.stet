@@ -7,7 +7,7 @@ import ../../src/sheets
 import ./cooling_curve { CoolingCurve }
 import ./layout { Shell }
 import ./ledger { EntryRow, Ledger, LedgerRow }
-import ./load_facts { CycleSetter, LatePickups, Opening, Stamp }
+import ./load_facts { CycleSetter, LatePickups, Opening, PlaceStamp, Stamp }
 import ./run_buttons { RunButton }
 import ./shelf { Shelf }
 import ./take_out { TakeOut }
@@ -70,6 +70,7 @@ view Remarks(sheet: Sheet, line: Line) {
   if sheet.schedule is some(schedule) and is_late(line.piece, schedule.ready_at) {
     <span class="badge danger">"Late for pickup"</span>
   }
+  if line.place is some(place) { <PlaceStamp place={place}/> }
 }
 
 view OwnButtons(load_id: Text, line: Line) {

@@ -2,7 +2,7 @@
 import extra/data_table
 import ../../src/my_pieces { MyPiece }
 import ./layout { Shell }
-import ./load_facts { Stamp, TakenOutStamp }
+import ./load_facts { PlaceStamp, Stamp, TakenOutStamp }
 import ./wording
 
 view MyPiecesScreen() at "/mine" in Shell {
@@ -50,7 +50,11 @@ view Cell(piece: MyPiece, field: Str, now: Moment) {
     "thickness" => "{piece.thickness} mm"
     "oven" => "{piece.oven}"
     "stage" => {
-      if piece.stage is some(stage) { <Stamp stage={stage}/> }
+      if (piece.stage, piece.place) is (some(:opened), some(place)) {
+        <PlaceStamp place={place}/>
+      } else if piece.stage is some(stage) {
+        <Stamp stage={stage}/>
+      }
       if piece.taken_out is some(it) { <TakenOutStamp by={it.by} why={it.why}/> }
     }
     "logged_at" => "{wording.day(piece.logged_at, now)}"
