@@ -1,6 +1,6 @@
 // A load as it's shown: its page of the book, with names and times filled in.
 import ./cycles { Cycle }
-import ./note { Place }
+import ./note { News, NoteKind, Place }
 import ./oven { Limits }
 import ./piece { Piece }
 
@@ -12,15 +12,21 @@ pub data Struck { fate: Fate, at: Moment }
 
 pub data Signed { name: Text, at: Moment }
 
+pub data SignedNote { news: News, written: Signed }
+
+// `piece` is the entry's own wording, and `promise` is the latest, which a note may have changed.
 pub data Line {
   key position: Size,
   piece: Piece,
   written: Signed,
   struck: Struck? = none,
   place: Place? = none,  // none if the book doesn't follow its piece
+  promise: Moment? = none,
+  notes: List<SignedNote> = [],
   is_mine: Bool = false,
   refusal: Text? = none,  // why the reader may not correct it
   may_take_out: Bool = false,
+  may_note: List<NoteKind> = [],
 }
 
 pub fn Line.may_correct(self) -> Bool { @refusal is none }
@@ -128,6 +134,10 @@ pub fn Sheet.late_for(self, ready_at: Moment) -> List<Line> {
 // An entry's words never change, so its place in the book says exactly what the blower was looking
 // at. If they've corrected it from another screen since, it's struck through, and this is refused.
 pub data EntryId { load_id: Text, position: Size }
+
+// What the writer of a note was looking at when they began. Notes are only ever added, so their
+// count tells whether there has been another, even one that left the piece as it was.
+pub data NotesSoFar { id: EntryId, count: Size }
 
 // The position of the line that a correction would strike through, if it's on this sheet.
 pub fn Sheet.position_of(self, correcting: EntryId?) -> Size? {

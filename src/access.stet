@@ -3,6 +3,7 @@
 
 import calls
 import server/backend { User }
+import ../share/note { NoteKind }
 import ./load { Entry, Load }
 import ./oven_rules
 import ./roles { Role }
@@ -128,4 +129,19 @@ pub fn entry_to_correct(user: User, load: Load, position: Int) -> Entry {
 pub fn check_may_take_out(user: User, load: Load, position: Int) {
   entry = load.entries.get(position) else fail calls.not_found("There's no such entry.")
   if take_out_refusal(user, load, entry) is some(reason) { fail calls.forbidden(reason) }
+}
+
+fn may_note(user: User, entry: Entry) -> Bool { is_own(user, entry) or is_technician(user) }
+
+pub fn check_may_note(user: User, load: Load, position: Int) {
+  entry = load.entries.get(position) else fail calls.not_found("There's no such entry.")
+  if not may_note(user, entry) {
+    fail calls.forbidden("Only its blower or a technician can write a note on a piece.")
+  }
+}
+
+// The notes that `user` may write on the piece at `position`, which are all that a page offers.
+pub fn notes_offered(user: User, load: Load, position: Size) -> List<NoteKind> {
+  if not may_note(user, load.entries[position]) { return [] }
+  NoteKind.all.filter(kind => load.kind_refusal(position, kind) is none)
 }

@@ -8,7 +8,7 @@ import ./main { play }
 import ./ovens { setup_of }
 import ./people { invited }
 import ./sheets
-import ./studio { correct, log, strike_out, take_out }
+import ./studio { correct, log, march, strike_out, take_out, write_note }
 import ./sample_day
 
 // This fails if a user can see or change what's another's, or use what's only for staff. It finds
@@ -70,8 +70,12 @@ fn set_up_users(name: Str) -> Customer {
   correct(user, load_id, 0, piece_of(name, 6))
   log(user, load_id, piece_of(name, 7))
   strike_out(user, load_id, 2)
-  log(user, load_id, piece_of(name, 8))
-  take_out(clerk, load_id, 3)
+  for position in 3..5 {
+    log(user, load_id, piece_of(name, 8, pickup: march(9, "12:00")))
+    take_out(clerk, load_id, position)
+  }
+
+  write_note(user, load_id, 3, :dropped)
   Customer {
     people: [user],
     staff: [copy admin, copy clerk],  // They may see every user's data.

@@ -32,7 +32,7 @@ export mutation log(
   claim if succeeds { strikes_only(old db, db, none) }
 
   var load = access.load_to_fill(db, user, to.load_id)
-  check_pickup(piece, tx.now)
+  if piece.pickup is some(pickup) { check_pickup(pickup, tx.now) }
   spec unwritten = load
   add_entry(edit load, Entry { piece, written: state.signature_of(tx) })
   sheet = sheets.sheet_of(db, user, to.load_id, tx.now, zone)
@@ -62,7 +62,7 @@ export mutation correct(
   was = access.entry_to_correct(user, source, id.position).piece
   is_moving = to.load_id != id.load_id
   if piece == was and not is_moving { fail calls.invalid("You haven't changed anything.") }
-  if piece.pickup != was.pickup { check_pickup(piece, tx.now) }
+  if piece.pickup is some(pickup) and pickup != was.pickup { check_pickup(pickup, tx.now) }
 
   sheet = sheets.sheet_of(db, user, to.load_id, tx.now, zone)
   written = state.signature_of(tx)
@@ -166,8 +166,7 @@ fn check_warned(sheet: Sheet, piece: Piece, replacing: Size?, warned_of: [Size])
 const year = 24h * 366
 
 // This catches a slip in the date, which would otherwise warn everyone of a pickup that isn't real.
-fn check_pickup(piece: Piece, now: Moment) {
-  pickup = piece.pickup else return
+pub fn check_pickup(pickup: Moment, now: Moment) {
   if pickup < now { fail calls.invalid("That pickup time has already passed.") }
   if pickup > now + year {
     fail calls.invalid("That pickup is over a year away. Check the date.")

@@ -2,7 +2,7 @@
 // go at the end, and an old one is only ever struck through. So an entry's position is its id.
 import server/store
 import ../share/cycles { Cycle }
-import ../share/note { Place }
+import ../share/note { News, NoteKind, Place }
 import ../share/oven { Limits }
 import ../share/piece { Piece, Reason, all_fit, cycle_for }
 import ./names
@@ -25,6 +25,9 @@ pub data Strike { reason: StrikeReason, at: Moment }
 // `corrects` is the position of the entry that this one replaced, if that's in the same load.
 pub data Entry { piece: Piece, written: Signature, corrects: Size? = none, strike: Strike? = none }
 
+// What has happened to the piece whose entry is at `position`. Like entries, notes are only added.
+pub data Note { position: Size, news: News, written: Signature }
+
 // The cycle's figures and its end are saved, so that a later change to the table can't move them.
 pub data Run { cycle: Cycle, ready_at: Moment, started: Signature, opened: Signature? = none }
 
@@ -43,6 +46,7 @@ pub data Load {
   entries: List<Entry> = [],
   run: Run? = none,
   is_racked: Bool = false,
+  notes: List<Note> = [],
 }
 
 // The pieces that are still logged, which are those that aren't struck through.
@@ -60,7 +64,45 @@ pub fn Load.place_of(self, position: Size) -> Place? {
     return if strike.reason is :taken_out(_, why) { :taken_out(why) } else { none }
   }
 
-  if @run is none { :waiting } else if is_opened { :on_rack } else { :in_oven }
+  if @run is none { return :waiting }
+  if not is_opened { return :in_oven }
+  latest = @notes.last_where(it => {
+    it.position == position and it.news is :collected | :cracked(_) | :put_back
+  })
+
+  match latest?.news {
+    some(:collected) => :collected
+    some(:cracked(why)) => :cracked(why)
+    else => :on_rack
+  }
+}
+
+// The latest promise for an entry's piece, which is the entry's own until a note changes it.
+pub fn Load.promise_of(self, position: Size) -> Moment? {
+  latest = @notes.last_where(it => it.position == position and it.news is :promised(_) | :dropped)
+    else return @entries.get(position)?.piece.pickup
+  if latest.news is :promised(at) { at } else { none }
+}
+
+pub fn Load.notes_on(self, position: Size) -> List<Note> {
+  @notes.filter(it => it.position == position)
+}
+
+// Why an entry's piece takes no note of this kind from anyone, or none if it does.
+pub fn Load.kind_refusal(self, position: Size, kind: NoteKind) -> Literal? {
+  place = @place_of(position) else return "That entry takes no notes."
+  if note.why_not(place, kind) is some(reason) { return reason }
+  if kind is :drop and @promise_of(position) is none { return "That piece has no promise to drop." }
+  none
+}
+
+// Why it doesn't take this very note, or none if it does.
+pub fn Load.note_refusal(self, position: Size, news: News) -> Literal? {
+  if @kind_refusal(position, news.kind()) is some(reason) { return reason }
+  :promised(at) = news else return none
+  if @promise_of(position) == at { return "That's the time that it's promised for already." }
+  if @run is some(run) and at < run.ready_at { return "That's before its oven can be opened." }
+  none
 }
 
 // For each entry, the position at which its piece was first written, before any corrections.
@@ -109,6 +151,7 @@ pub fn Load.runs_needed_cycle(self) -> Bool {
 pub fn Load.is_made_up(self) -> Bool {
   @entries.all(entry => entry.written.by is :made_up(_))
     and @entries.all(entry => entry.strike?.reason is not some(:taken_out(_, _)))
+    and @notes.all(it => it.written.by is :made_up(_))
     and @run?.started.by is not some(:member(_))
     and @run?.opened?.by is not some(:member(_))
 }
@@ -116,6 +159,7 @@ pub fn Load.is_made_up(self) -> Bool {
 // Whether one of the sample day's people has signed it in a name that has this key.
 pub fn Load.has_made_up_name(self, name_key: Str) -> Bool {
   if @entries.any(entry => entry.written.is_made_up_as(name_key)) { return true }
+  if @notes.any(it => it.written.is_made_up_as(name_key)) { return true }
   run = @run else return false
   run.started.is_made_up_as(name_key)
     or (run.opened is some(opened) and opened.is_made_up_as(name_key))

@@ -6,6 +6,7 @@ import ./account_mail
 import ./daybook
 import ./entries
 import ./my_pieces
+import ./notes
 import ./ovens
 import ./people
 import ./reset
@@ -27,6 +28,7 @@ pub fn add(edit router: backend.Router) {
   daybook.add_routes(edit router)
   entries.add_routes(edit router)
   my_pieces.add_routes(edit router)
+  notes.add_routes(edit router)
   ovens.add_routes(edit router)
   people.add_routes(edit router)
   reset.add_routes(edit router)

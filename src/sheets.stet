@@ -3,7 +3,7 @@ import time
 import zone { Zone }
 import server/backend { Now, ServerZone, User }
 import ../share/oven { Setup }
-import ../share/sheet { Line, Schedule, Sheet, Signed, Stage, Struck }
+import ../share/sheet { Line, Schedule, Sheet, Signed, SignedNote, Stage, Struck }
 import ./access
 import ./account
 import ./load { Entry, Load, Person, Signature, Strike }
@@ -217,9 +217,13 @@ fn line_of(db: State, user: User, load: Load, position: Size, entry: Entry) -> L
     written: signed(db, entry.written),
     struck: entry.strike.map(strike => struck(db, user, strike)),
     place: load.place_of(position),
+    promise: load.promise_of(position),
+    notes: load.notes_on(position)
+      .map(it => SignedNote { news: it.news, written: signed(db, it.written) }),
     is_mine: access.is_own(user, entry),
     refusal: access.correction_refusal(user, load, entry).map(reason => Text(reason)),
     may_take_out: access.take_out_refusal(user, load, entry) is none,
+    may_note: access.notes_offered(user, load, position),
   }
 }
 

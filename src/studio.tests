@@ -1,10 +1,13 @@
 // The studio in which most scenes are set. A scene begins on Monday just after 09:00.
 import calls { Seen }
 import time
-import server/scenarios { TestClient }
+import server/scenarios { TestClient, wait }
+import ../share/note { News }
 import ../share/piece { Piece, Reason }
-import ../share/sheet { EntryId, Sheet }
+import ../share/sheet { EntryId, NotesSoFar, Sheet }
+import ./load { piece_of }
 import ./main { play_with }
+import ./notes
 import ./ovens { bertha, setup_of }
 import ./people { invited }
 import ./runs
@@ -63,10 +66,54 @@ pub fn take_out(technician: TestClient, load_id: Str, position: Int, why: Reason
   technician.send(Server.entries.take_out(EntryId { load_id, position }, why))
 }
 
+// The writer has just looked at the piece, so they've seen all of its notes.
+pub fn write_note(writer: TestClient, load_id: Str, position: Int, news: News) {
+  lines = writer.send(Server.sheets.one(load_id)).sheet.lines
+  count = lines.first_where(line => line.position == position)?.notes.size else 0
+  writer.send(
+    Server.notes.write(Seen.of(NotesSoFar { id: EntryId { load_id, position }, count }), news)
+  )
+}
+
 pub fn Studio.sheet(self, load_id: Str) -> Sheet { @tess.send(Server.sheets.one(load_id)).sheet }
 
 pub fn Studio.start(self, load_id: Str) {
   @tess.send(Server.runs.start(Seen.of(@sheet(load_id).contents())))
+}
+
+// Waits until just after that minute has begun.
+pub fn Studio.wait_until(self, minute: Moment) {
+  wait(minute - @tess.send(Server.sheets.summary()).now)
+}
+
+// The positions of the pieces that `on_monday_evening` logs.
+pub const tumbler = 0
+pub const vase = 1
+pub const weight = 2
+
+// Bertha is started as 18:00 comes, on cycle E, and opens at the midnight that begins Wednesday.
+// That's too late for the Tumbler. If Bo has a piece `in_ember`, that's started as 16:00 comes.
+pub fn on_monday_evening(in_ember: Piece? = none, scene: fn(Studio)) {
+  in_studio(studio => {
+    log(studio.ann, studio.bertha, piece_of("Tumbler", 4, pickup: march(2, "10:00")))
+    log(studio.ann, studio.bertha, piece_of("Vase", 5, pickup: march(4, "10:00")))
+    log(studio.bo, studio.bertha, piece_of("Weight", 30), warned_of: [tumbler])
+    if in_ember is some(piece) {
+      log(studio.bo, studio.ember, piece)
+      studio.wait_until(march(1, "15:59"))
+      studio.start(studio.ember)
+    }
+
+    studio.wait_until(march(1, "17:59"))
+    studio.start(studio.bertha)
+    wait(1m)
+    scene(studio)
+  })
+}
+
+pub fn Studio.open_on_wednesday(self) {
+  @wait_until(march(3, "09:00"))
+  @tess.send(Server.runs.open(@bertha))
 }
 
 // A time in the scene's month. Monday is the 1st.
