@@ -1,12 +1,15 @@
-import calls { Edit }
+import calls { Edit, Seen }
 import server/access_test { Customer }
-import server/scenarios { anonymous }
+import server/scenarios { TestClient, anonymous, wait }
 import server/two_worlds
+import ../share/note { News }
+import ../share/sheet { Sheet }
 import ./account { joined, signed_in }
 import ./load { piece_of }
 import ./main { play }
 import ./ovens { setup_of }
 import ./people { invited }
+import ./runs
 import ./sheets
 import ./studio { correct, log, march, strike_out, take_out, write_note }
 import ./sample_day
@@ -65,17 +68,14 @@ fn set_up_users(name: Str) -> Customer {
   setup = setup_of(name, 12, 100, 18)
   oven_id = admin.send(Server.ovens.add(setup))
   _ = admin.send(Server.ovens.change(oven_id, Edit.of(setup, setup_of(name, 16, 100, 18))))
-  load_id = user.send(Server.sheets.summary()).sheets.last()?.id else panic("there's no oven")
+  follow_to_the_rack(user, clerk, name)
+  load_id = newest_sheet(user).id
   log(user, load_id, piece_of(name, 5))
   correct(user, load_id, 0, piece_of(name, 6))
   log(user, load_id, piece_of(name, 7))
   strike_out(user, load_id, 2)
-  for position in 3..5 {
-    log(user, load_id, piece_of(name, 8, pickup: march(9, "12:00")))
-    take_out(clerk, load_id, position)
-  }
-
-  write_note(user, load_id, 3, :dropped)
+  log(user, load_id, piece_of(name, 8))
+  take_out(clerk, load_id, 3)
   Customer {
     people: [user],
     staff: [copy admin, copy clerk],  // They may see every user's data.
@@ -85,5 +85,28 @@ fn set_up_users(name: Str) -> Customer {
     ],
     refused: [(signed_out, "/_calls/account/my_name"), (clerk, only_for_admins)],
     leavers: [(leaver, admin.new_call(Server.people.set_disabled(leaver_id, true)))],
+  }
+}
+
+fn newest_sheet(user: TestClient) -> Sheet {
+  user.send(Server.sheets.summary()).sheets.last() else panic("there's no oven")
+}
+
+// Runs the newest oven with a piece of the user's, and writes every kind of note on that.
+fn follow_to_the_rack(user: TestClient, technician: TestClient, name: Str) {
+  load_id = newest_sheet(user).id
+  log(user, load_id, piece_of(name, 5, pickup: march(9, "12:00")))
+  technician.send(Server.runs.start(Seen.of(newest_sheet(user).contents())))
+  wait(9h)
+  technician.send(Server.runs.open(load_id))
+  for news in [
+    News.dropped,
+    :promised(march(8, "12:00")),
+    :collected,
+    :put_back,
+    :cracked(name),
+    :put_back,
+  ] {
+    write_note(user, load_id, 0, news)
   }
 }

@@ -7,6 +7,7 @@ import ../share/oven { Setup }
 import ./load { Load, Signature }
 import ./load_rules
 import ./names
+import ./note_rules
 import ./oven_rules
 import ./roles { Role }
 
@@ -135,6 +136,7 @@ pub State is saved_state.Stored {
     proved require kept_wording
 
     is_legible = all_loads(before, after, load_rules.adds_legible_words)
+      and all_loads(before, after, note_rules.add_legible_words)
       and ovens.all_changes(before.ovens, (_, old_oven, new_oven) => {
         oven = new_oven else return true
         old_oven?.setup.name == oven.setup.name or not names.reorders_text(oven.setup.name)
@@ -223,6 +225,40 @@ pub State is saved_state.Stored {
     same_heading = all_loads(before, after, load_rules.keeps_heading)
     kept_heading = tx.keeps_rule("a load's heading isn't rewritten", same_heading)
     proved require kept_heading
+
+    notes_last = all_loads(before, after, note_rules.keeps_notes)
+    kept_notes = tx.keeps_rule("a note is never erased or reworded", notes_last)
+    proved require kept_notes
+
+    notes_signed = all_loads(before, after, (was, load) => {
+      (may_be_sample and load.is_made_up())
+        or note_rules.are_signed(was, load, signature, is_technician)
+    })
+
+    kept_writers = tx.keeps_rule(
+      "a note is signed by the piece's blower or a technician, as they write it",
+      notes_signed,
+    )
+    proved require kept_writers
+
+    notes_wait = all_loads(before, after, note_rules.wait_for_opening)
+    kept_waiting =
+      tx.keeps_rule("nothing is collected or cracked until its oven is opened", notes_wait)
+    proved require kept_waiting
+
+    notes_suit = all_loads(before, after, (was, load) => {
+      (may_be_sample and load.is_made_up()) or note_rules.suit_their_pieces(was, load)
+    })
+
+    kept_suited = tx.keeps_rule("a note suits where its piece is", notes_suit)
+    proved require kept_suited
+
+    notes_alone = all_loads(before, after, (was, load) => {
+      (may_be_sample and load.is_made_up()) or note_rules.change_nothing_else(was, load)
+    })
+
+    kept_alone = tx.keeps_rule("a note changes no entry, cycle or opening time", notes_alone)
+    proved require kept_alone
 
     in_turn = oven_rules.loads_are_numbered_in_turn(before, after)
     tx.guard_rule("an oven's loads are numbered in turn", in_turn)

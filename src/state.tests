@@ -1,8 +1,9 @@
 // These tests break each rule in `State.rules` on purpose. The mutations never do, so nothing else
 // would notice if a rule were weakened or removed.
 import ../share/cycles { Cycle, lettered }
+import ../share/note { News }
 import ../share/piece { Reason }
-import ./load { Entry, Run, Strike, StrikeReason, entry_by, load_of, struck }
+import ./load { Entry, Note, Run, Strike, StrikeReason, entry_by, load_of, struck }
 import ./ovens { setup_of }
 
 const midnight = Moment.epoch()
@@ -365,4 +366,97 @@ test "a load's heading isn't rewritten" {
   expect broken_in(id, "ann", load => { load.number = 2 }) == rule
   expect broken_in(id, "tess", load => { load.oven_id = "other" }) == rule
   expect broken_in("cooling", "tess", load => { load.limits.places = 9 }) == rule
+}
+
+// ## Notes
+
+const next_week = midnight + 168h
+
+fn note_by(id: Str, news: News, position: Size = 0) -> Note {
+  Note { position, news, written: Signature { by: :member(id), at: midnight } }
+}
+
+// The load has been opened, and Ann has promised her vase for next week.
+fn broken_on_rack(user_id: Str, is_racked: Bool = true, make_edit: fn(edit Load)) -> Text {
+  var before = opened_state(is_racked)
+  _ = before.loads.update("cooling", load => load.notes.push(note_by("ann", :promised(next_week))))
+  broken_by(user_id, before: before, db => {
+    _ = db.loads.update("cooling", load => make_edit(edit load))
+  })
+}
+
+test "a note is never erased or reworded" {
+  (rule, user) = ("a note is never erased or reworded", each("ann", "tess"))
+  expect broken_on_rack(user, load => load.notes.push(note_by(user, :dropped))) == ""
+  expect broken_on_rack(user, load => load.notes.clear()) == rule
+  expect broken_on_rack(user, load => { load.notes[0].news = :dropped }) == rule
+  expect broken_on_rack(user, load => load.notes.insert(0, note_by(user, :dropped))) == rule
+}
+
+test "a note is signed by the piece's blower or a technician, as they write it" {
+  rule = "a note is signed by the piece's blower or a technician, as they write it"
+  var backdated = note_by("ann", :collected), made_up = note_by("tess", :collected)
+  backdated.written.at = midnight - 1s
+  made_up.written.by = :made_up("Mara")
+  expect broken_on_rack("bo", load => load.notes.push(note_by(each("ann", "bo"), :collected)))
+    == rule
+  expect broken_on_rack("tess", load => load.notes.push(each(note_by("ann", :collected), made_up)))
+    == rule
+  expect broken_on_rack("ann", load => load.notes.push(backdated)) == rule
+}
+
+test "nothing is collected or cracked until its oven is opened" {
+  early = note_by("tess", each(:collected, :cracked("Dropped")))
+  expect broken_in(each("waiting", "cooling"), "tess", load => load.notes.push(early))
+    == "nothing is collected or cracked until its oven is opened"
+}
+
+test "a note suits where its piece is, and a load from before the rack takes none" {
+  (rule, collected) = ("a note suits where its piece is", note_by("tess", :collected))
+  promised = note_by("tess", :promised(next_week))
+  expect broken_in("cooling", "tess", load => load.notes.push(promised)) == ""
+  expect broken_in("waiting", "tess", load => load.notes.push(promised)) == rule
+  expect broken_on_rack("tess", is_racked: false, load => load.notes.push(collected)) == rule
+  for notes in [
+    List.filled(1, promised),
+    [note_by("tess", :put_back)],
+    [note_by("tess", :collected, position: 1)],
+    [note_by("tess", :collected, position: 2)],
+    [collected, note_by("tess", :cracked("Dropped"))],
+  ] {
+    expect broken_on_rack("tess", load => load.notes.extend(notes)) == rule
+  }
+}
+
+test "a note changes no entry, cycle or opening time" {
+  var before = sample_state()
+  _ = before.loads.update("waiting", load => {
+    load.entries.push(entry_by("bo", 5))
+    load.entries[2].piece.pickup = next_week
+    take_out(edit load, 2, "tess")
+  })
+
+  expect broken_by("tess", before: before, db => {
+    _ = db.loads.update("waiting", load => {
+      load.notes.push(note_by("tess", :dropped, position: 2))
+      if each(true, false) {
+        load.run = run_by("tess", "B")
+      } else {
+        take_out(edit load, 0, "tess")
+      }
+    })
+  }) == "a note changes no entry, cycle or opening time"
+}
+
+test "the reason for a crack doesn't reorder what follows it" {
+  expect broken_on_rack("ann", load => load.notes.push(note_by("ann", :cracked("Why\u{202e}"))))
+    == "no title, reason or oven's name reorders what follows it"
+}
+
+test "the sample day has no note in a real person's name" {
+  var made_up = entry_by("ann", 5)
+  made_up.written.by = :made_up("Mara")
+  forged = Load { ..load_of([made_up]), notes: [note_by("ann", :dropped)] }
+  expect broken_by("tess", before: State {}, db => put_in_new_oven(edit db, "new", forged))
+    == "a blower writes and strikes only their own entries"
 }

@@ -1,0 +1,42 @@
+// How a load's notes may change. `State.rules` asks these as it does those in load_rules.stet.
+import ./load { Load, Signature }
+import ./names
+
+// Every note is still there, in the same words and the same order.
+pub fn keeps_notes(before: Load, after: Load) -> Bool {
+  every i in 0..before.notes.size { after.notes.get(i) == before.notes[i] }
+}
+
+// Each new note has this name and time, and is on this person's piece unless they're a technician.
+pub fn are_signed(before: Load, after: Load, signature: Signature, is_technician: Bool) -> Bool {
+  every i in before.notes.size..after.notes.size {
+    after.notes[i].written == signature
+      and (is_technician or after.entries.get(after.notes[i].position)?.written.by == signature.by)
+  }
+}
+
+// Each new note is one that its piece could take as it was, and no piece gets two at once.
+pub fn suit_their_pieces(before: Load, after: Load) -> Bool {
+  every i in before.notes.size..after.notes.size {
+    before.note_refusal(after.notes[i].position, after.notes[i].news) is none
+      and every j in before.notes.size..i { after.notes[j].position != after.notes[i].position }
+  }
+}
+
+// Whatever the table of notes allows, nobody is told that a piece has gone while its oven is shut.
+pub fn wait_for_opening(before: Load, after: Load) -> Bool {
+  after.run?.opened is not none or every i in before.notes.size..after.notes.size {
+    after.notes[i].news is not :collected | :cracked(_)
+  }
+}
+
+pub fn change_nothing_else(before: Load, after: Load) -> Bool {
+  after.notes.size == before.notes.size
+    or (after.entries, after.run) == (before.entries, before.run)
+}
+
+pub fn add_legible_words(before: Load, after: Load) -> Bool {
+  every i in before.notes.size..after.notes.size {
+    if after.notes[i].news is :cracked(why) { not names.reorders_text(why) } else { true }
+  }
+}
