@@ -11,7 +11,8 @@ pub data Effect {
   misses_own_pickup: Bool,
 }
 
-// `replacing` is the position of the line that a correction would strike through.
+// `replacing` is the position of the line that a correction would strike through. A piece that's
+// waiting takes no notes, so its promise is still the entry's own.
 pub fn effect_on(sheet: Sheet, piece: Piece, replacing: Size?) -> Effect {
   // The forecast is safe for the new piece and for every one that stays.
   claim cycles.all.has(result.schedule.cycle) and piece.thickness <= result.schedule.cycle.up_to
@@ -90,8 +91,8 @@ pub fn effect_on(sheet: Sheet, piece: Piece, replacing: Size?) -> Effect {
   Effect {
     schedule: Schedule { cycle, ready_at },
     added_wait: if holds_up_others { ready_at - was_ready_at } else { 0s },
-    delayed: others.filter(line => holds_up_others and is_late(line.piece, ready_at)),
-    misses_own_pickup: is_late(piece, ready_at),
+    delayed: others.filter(line => holds_up_others and is_late(line.piece.pickup, ready_at)),
+    misses_own_pickup: is_late(piece.pickup, ready_at),
   }
 }
 

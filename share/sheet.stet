@@ -97,10 +97,10 @@ pub fn Sheet.thickest(self) -> Line? {
   @standing().min_by(line => (-line.piece.thickness, line.position))
 }
 
-pub fn is_late(piece: Piece, ready_at: Moment) -> Bool {
-  claim result == (piece.pickup is some(pickup) and pickup < ready_at)
+pub fn is_late(promise: Moment?, ready_at: Moment) -> Bool {
+  claim result == (promise is some(pickup) and pickup < ready_at)
 
-  pickup = piece.pickup else return false
+  pickup = promise else return false
   pickup < ready_at
 }
 
@@ -110,7 +110,7 @@ pub fn Sheet.late(self) -> List<Line> {
     result.has(line)
       == (@lines.has(line)
         and line.struck is none
-        and (line.piece.pickup, @schedule) is (some(pickup), some(shown))
+        and (line.promise, @schedule) is (some(pickup), some(shown))
         and pickup < shown.ready_at)
   }
 
@@ -124,11 +124,11 @@ pub fn Sheet.late_for(self, ready_at: Moment) -> List<Line> {
     result.has(line)
       == (@lines.has(line)
         and line.struck is none
-        and line.piece.pickup is some(pickup)
+        and line.promise is some(pickup)
         and pickup < ready_at)
   }
 
-  @standing().filter(line => is_late(line.piece, ready_at))
+  @standing().filter(line => is_late(line.promise, ready_at))
 }
 
 // An entry's words never change, so its place in the book says exactly what the blower was looking

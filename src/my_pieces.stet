@@ -72,7 +72,7 @@ fn own_pieces(sheet: Sheet) -> List<MyPiece> {
       any row in result {
         row.id == "{sheet.id} {line.position}"
           and row.title == line.piece.title
-          and row.is_late == is_late(line.piece, shown.ready_at)
+          and row.is_late == is_late(line.promise, shown.ready_at)
       }
     }
   }
@@ -82,7 +82,7 @@ fn own_pieces(sheet: Sheet) -> List<MyPiece> {
     ..row_for(sheet, line),
     stage: sheet.stage,
     ready_at: schedule.ready_at,
-    is_late: is_late(line.piece, schedule.ready_at),
+    is_late: is_late(line.promise, schedule.ready_at),
   })
 }
 
@@ -102,12 +102,12 @@ fn row_for(sheet: Sheet, line: Line) -> MyPiece {
     oven: sheet.oven,
     place: line.place,
     logged_at: line.written.at,
-    pickup: line.piece.pickup,
+    pickup: line.promise,
   }
 }
 
 // Each of the user's standing entries in this load has a row. Once the load has started, that's
-// marked as late just if its pickup comes before the opening time.
+// marked as late just if its latest promise comes before the opening time.
 spec fn lists_own(pieces: [MyPiece], user: User, load_id: Str, load: Load) -> Bool {
   every position in 0..load.entries.size {
     entry = load.entries[position]
@@ -115,7 +115,9 @@ spec fn lists_own(pieces: [MyPiece], user: User, load_id: Str, load: Load) -> Bo
       any row in pieces {
         row.id == "{load_id} {position}"
           and row.title == entry.piece.title
-          and if load.run is some(run) { row.is_late == is_late(entry.piece, run.ready_at) }
+          and if load.run is some(run) {
+            row.is_late == is_late(load.promise_of(position), run.ready_at)
+          }
       }
     }
   }

@@ -1,6 +1,7 @@
 import json
 import tasks
-import server/scenarios { anonymous, kill, start }
+import test_tabs { css }
+import server/scenarios { anonymous, kill, start, wait }
 import ../share/note { NoteKind, Place }
 import ../share/sheet { EntryId }
 import ./account { signed_in }
@@ -179,5 +180,28 @@ test "of three notes on a piece that come at once, just one goes through" {
         | (some(1), some(:cracked(_)), some(_))
         | (some(2), some(:on_rack), none)
     })
+  })
+}
+
+test "all that shows a pickup goes by the latest promise, but the entry keeps its words"
+    with test_tabs {
+  on_monday_evening(studio => {
+    (summary, mine) = (studio.ann.open_tab("/"), studio.ann.open_tab("/mine"))
+    page = studio.ann.open_tab("/loads/{studio.bertha}")
+    expect summary.count(css(".late-pickups li, .lane .late")) == 2
+    expect page.is_visible("Late for pickup") and mine.is_visible("Late")
+
+    (news, shown): (News, Text) =
+      each((:promised(march(3, "00:00")), "Wednesday at 12:00 AM"), (:dropped, ""))
+    write_note(studio.ann, studio.bertha, tumbler, news)
+    wait(3s)
+    expect summary.count(css(".late-pickups, .lane .late")) == 0
+    expect summary.count(css(".lane .pickup[cx='66.7%']")) == if news is :dropped { 0 } else { 1 }
+    expect page.count(css(".late-pickups, .badge.danger")) == 0
+    expect page.texts(css(".words"))[0]
+      == "Tumbler, 4 mm by Ann, small, promised for tomorrow at 10:00 AM"
+    expect mine.count(css(".caution, .badge.danger")) == 0
+    expect mine.texts(css("tbody td:last-child")).sorted()
+      == [shown, "Thursday at 10:00 AM"].sorted()
   })
 }

@@ -65,6 +65,7 @@ pub spec fn is_true_to_book(sheet: Sheet, db: State) -> Bool {
     and sheet.number == load.number
     and sheet.limits == load.limits
     and are_lines_for(sheet.lines, load, db)
+    and every line in sheet.lines { follows_notes(line, load) }
 }
 
 // The cycle is counted from the real start, or else from one that's still to come. A load that has
@@ -95,6 +96,13 @@ pub spec fn are_lines_for(lines: [Line], load: Load, db: State) -> Bool {
     and every line in lines {
       line.position < load.entries.size and is_line_for(line, load.entries[line.position], db)
     }
+}
+
+// Each line has its piece's place and latest promise, and all of its notes in order.
+spec fn follows_notes(line: Line, load: Load) -> Bool {
+  line.place == load.place_of(line.position)
+    and line.promise == load.promise_of(line.position)
+    and line.notes.map(it => it.news) == load.notes_on(line.position).map(it => it.news)
 }
 
 spec fn is_line_for(line: Line, entry: Entry, db: State) -> Bool {
@@ -194,9 +202,13 @@ fn lines_of(db: State, user: User, load: Load) -> List<Line> {
     are_lines_for(result, load, db) and marks_own(result, load, user)
   }
 
+  claim if succeeds {
+    every line in result { follows_notes(line, load) }
+  }
+
   var lines = List<Line>()
   for position, entry in load.entries {
-    invariant marks_own(lines, load, user)
+    invariant marks_own(lines, load, user) and every line in lines { follows_notes(line, load) }
     invariant lines.size == position and every i in 0..position {
       lines[i].position == i and is_line_for(lines[i], load.entries[i], db)
     }

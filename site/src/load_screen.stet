@@ -67,7 +67,7 @@ view Remarks(sheet: Sheet, line: Line) {
   if sheet.thickest()?.position == line.position {
     <span class="badge warning">"Sets the cycle"</span>
   }
-  if sheet.schedule is some(schedule) and is_late(line.piece, schedule.ready_at) {
+  if sheet.schedule is some(schedule) and is_late(line.promise, schedule.ready_at) {
     <span class="badge danger">"Late for pickup"</span>
   }
   if line.place is some(place) { <PlaceStamp place={place}/> }

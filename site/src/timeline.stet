@@ -87,9 +87,9 @@ view Cooling(sheet: Sheet, schedule: Schedule, span: Span, now: Moment) {
     data-tip="Opens {wording.when(schedule.ready_at, now)}"
   />
   for line in sheet.standing() {
-    pickup = line.piece.pickup else continue
+    pickup = line.promise else continue
     if pickup >= span.end { continue }
-    is_missed = is_late(line.piece, schedule.ready_at)
+    is_missed = is_late(pickup, schedule.ready_at)
     <circle
       class={if is_missed { "late" } else { "pickup" }}
       cx="{span.across(pickup)}%"

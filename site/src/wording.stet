@@ -29,7 +29,7 @@ pub fn whose(line: Line) -> Text {
 
 // As in "Ann's Tumbler, promised for tomorrow at 3:00 AM", or none if it hasn't been promised.
 pub fn promise(line: Line, now: Moment) -> Text? {
-  "{whose(line)}, promised for {when(try line.piece.pickup, now)}"
+  "{whose(line)}, promised for {when(try line.promise, now)}"
 }
 
 // As in "cycle C, 16 h".
