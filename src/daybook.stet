@@ -2,13 +2,17 @@
 import calls
 import time
 import server/backend { Now, ServerZone, User }
-import ../share/sheet { Line, Sheet, Signed }
+import ../share/sheet { Line, Sheet, Signed, SignedNote }
 import ./access
 import ./sheets
 import ./state { State }
 import ./studio_clock
 
-pub type Happening = logged(Line) | started(Signed) | opened(Signed)
+pub type Happening =
+  | logged(Line)
+  | started(Signed)
+  | opened(Signed)
+  | noted(title: Text, blower: Text, note: SignedNote)
 
 pub data Event { key id: Text, at: Moment, load_id: Text, oven: Text, what: Happening }
 
@@ -36,6 +40,13 @@ fn events_of(sheet: Sheet) -> List<Event> {
     sheet.lines.map(line => event(sheet, "{line.position}", line.written.at, :logged(line)))
   if sheet.started is some(by) { events.push(event(sheet, "started", by.at, :started(by))) }
   if sheet.opened is some(by) { events.push(event(sheet, "opened", by.at, :opened(by))) }
+  for line in sheet.lines {
+    for i, note in line.notes {
+      what = Happening.noted(line.piece.title, line.written.name, note)
+      events.push(event(sheet, "{line.position} note {i}", note.written.at, what))
+    }
+  }
+
   events
 }
 

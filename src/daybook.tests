@@ -2,7 +2,7 @@ import test_tabs { css }
 import server/scenarios { wait }
 import ./load { piece_of }
 import ./runs
-import ./studio { correct, in_studio, log }
+import ./studio { correct, in_studio, log, march, on_monday_evening, tumbler, vase, write_note }
 
 with scenarios
 
@@ -46,5 +46,35 @@ test "a day ends at the studio's midnight" {
     page = studio.ann.send(Server.daybook.page(none))
     expect "{page.day}" == "2027-03-02" and page.events.size == 1
     expect studio.ann.send(Server.daybook.page(page.day.plus_days(-1))).events.size == 1
+  })
+}
+
+test "a note is beneath its entry, and in the daybook on its own day" with test_tabs {
+  on_monday_evening(studio => {
+    // Nothing else is written on Tuesday.
+    studio.wait_until(march(2, "11:00"))
+    write_note(studio.ann, studio.bertha, vase, :promised(march(5, "12:00")))
+    studio.open_on_wednesday()
+    wait(5m)
+    write_note(studio.tess, studio.bertha, vase, :cracked("Checked at the punty"))
+    wait(5m)
+    write_note(studio.ann, studio.bertha, tumbler, :collected)
+
+    tab = studio.bo.open_tab("/daybook")
+    expect tab.texts(css(".margin")) == ["9:00 AM", "9:05 AM", "9:10 AM"]
+    expect tab.texts(css(".day-note"))
+      == ["Ann's Vase: Cracked: Checked at the punty by Tess", "Ann's Tumbler: Collected by Ann"]
+    tab.click("The day before")
+    expect tab.texts(css(".margin")) == ["11:00 AM"]
+    expect tab.texts(css(".day-note")) == ["Ann's Vase: New promise for Friday at 12:00 PM by Ann"]
+    tab.click("The day before")
+    expect tab.count(css(".day-note, .later-notes")) == 0
+
+    tab.visit("/loads/{studio.bertha}")
+    expect tab.texts(css(".ledger .stamp")) == ["Collected", "Cracked", "On the rack"]
+    expect tab.texts(css(".ledger li:nth-child(2) .later-notes p")) == [
+      "New promise for Friday at 12:00 PM by Ann, yesterday at 11:00 AM",
+      "Cracked: Checked at the punty by Tess, today at 9:05 AM",
+    ]
   })
 }

@@ -29,6 +29,7 @@ pub LoadIndexes is store.Indexes<Text, Load> {
       if entry.written.by is :member(id) { @blower.add((id, entry.written.at)) }
     }
 
+    for it in load.notes { @written.add(it.written.at) }
     run = load.run else return
     @written.add(run.started.at)
     if run.opened is some(opened) { @written.add(opened.at) }

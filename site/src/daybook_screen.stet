@@ -6,6 +6,7 @@ import time
 import ../../src/daybook { Event }
 import ./layout { Shell }
 import ./ledger { EntryRow, Ledger, LedgerRow }
+import ./note_words { NoteOfTheDay }
 
 view DaybookScreen(day: time.Date? = none) at "/daybook" in Shell {
   live page = await Server.daybook.page(day)
@@ -53,6 +54,10 @@ view EventRow(event: Event, day: time.Date, now: Moment) {
     :logged(line) => <EntryRow line={line} page_day={day} now={now}>
       <OvenLink event={event}/>
     </EntryRow>
+    :noted(title, blower, signed) => <LedgerRow at={event.at} page_day={day}>
+      <NoteOfTheDay title={title} blower={blower} signed={signed} now={now}/>
+      <OvenLink event={event}/>
+    </LedgerRow>
     :started(by) => <RunRow event={event} day={day}>"{by.name} started the cooling."</RunRow>
     :opened(by) => <RunRow event={event} day={day}>"{by.name} opened the oven."</RunRow>
   }

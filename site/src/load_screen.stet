@@ -8,6 +8,7 @@ import ./cooling_curve { CoolingCurve }
 import ./layout { Shell }
 import ./ledger { EntryRow, Ledger, LedgerRow }
 import ./load_facts { CycleSetter, LatePickups, Opening, PlaceStamp, Stamp }
+import ./note_words { NotesBeneath }
 import ./run_buttons { RunButton }
 import ./shelf { Shelf }
 import ./take_out { TakeOut }
@@ -47,6 +48,7 @@ view Entries(sheet: Sheet, now: Moment) {
           if line.struck is none { <Remarks sheet={sheet} line={line}/> }
           if line.may_correct() { <OwnButtons load_id={sheet.id} line={line}/> }
           <TakeOut sheet={sheet} line={line}/>
+          <NotesBeneath notes={line.notes} now={now}/>
         </EntryRow>
       }
       if sheet.started is some(started) {
