@@ -180,7 +180,10 @@ test "only a technician is offered Take out, on others' standing entries, until 
     expect tess.texts(css(".ledger :is(a, button)")) == ["Take out", "Correct", "Strike out"]
     expect tess.is_visible("Take out Bo's Weight")
     studio.start(studio.bertha)
-    expect becomes_true(3s, () => tess.count(css(".ledger button")) == 0)
+    expect becomes_true(
+      3s,
+      () => tess.texts(css(".ledger button")) == ["New promise", "New promise"],
+    )
   })
 }
 

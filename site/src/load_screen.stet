@@ -1,6 +1,6 @@
 // One load's page of the book, with every entry that has been written for it.
 import widgets/dialog
-import ../../share/sheet { EntryId, Line, Sheet, is_late }
+import ../../share/sheet { EntryId, Line, NotesSoFar, Sheet, is_late }
 import ../../src/account
 import ../../src/entries
 import ../../src/sheets
@@ -8,6 +8,7 @@ import ./cooling_curve { CoolingCurve }
 import ./layout { Shell }
 import ./ledger { EntryRow, Ledger, LedgerRow }
 import ./load_facts { CycleSetter, LatePickups, Opening, PlaceStamp, Stamp }
+import ./note_forms { Begun, NoteButtons, NoteDialog, Subject }
 import ./note_words { NotesBeneath }
 import ./run_buttons { RunButton }
 import ./shelf { Shelf }
@@ -18,6 +19,7 @@ view LoadScreen(id: Text) at "/loads/{id}" in Shell {
   live page = await Server.sheets.one(id)
   live is_technician = await Server.account.is_technician()
   live sheet = @page.sheet
+  var begun: Begun? = none
 
   <title>"{@sheet.oven}, load {@sheet.number}"</title>
   <header>
@@ -31,12 +33,13 @@ view LoadScreen(id: Text) at "/loads/{id}" in Shell {
     }
   </header>
   <div class="spread">
-    <Entries sheet={@sheet} now={@page.now}/>
+    <Entries sheet={@sheet} now={@page.now} begun={edit @begun}/>
     <Facts sheet={@sheet} now={@page.now}/>
   </div>
+  <NoteDialog begun={edit @begun} now={@page.now}/>
 }
 
-view Entries(sheet: Sheet, now: Moment) {
+view Entries(sheet: Sheet, now: Moment, edit begun: Begun?) {
   live today = wording.local_date(now)
 
   if sheet.lines.is_empty() {
@@ -49,6 +52,7 @@ view Entries(sheet: Sheet, now: Moment) {
           if line.may_correct() { <OwnButtons load_id={sheet.id} line={line}/> }
           <TakeOut sheet={sheet} line={line}/>
           <NotesBeneath notes={line.notes} now={now}/>
+          <NoteButtons subject={subject_of(sheet, line)} kinds={line.may_note} begun={edit @begun}/>
         </EntryRow>
       }
       if sheet.started is some(started) {
@@ -62,6 +66,15 @@ view Entries(sheet: Sheet, now: Moment) {
         </LedgerRow>
       }
     </Ledger>
+  }
+}
+
+fn subject_of(sheet: Sheet, line: Line) -> Subject {
+  id = EntryId { load_id: sheet.id, position: line.position }
+  Subject {
+    seen: NotesSoFar { id, count: line.notes.size },
+    name: wording.whose(line),
+    ready_at: sheet.schedule?.ready_at,
   }
 }
 
