@@ -43,6 +43,11 @@ pub fn loads_written_in(db: State, _user: User, start: Moment, end: Moment) -> S
   Set.of(db.loads.all_by(it => it.written).from(start).before(end).keys())
 }
 
+// The ids of the loads that have a promise on Pickups.
+pub fn loads_with_pickups(db: State, _user: User) -> List<Text> {
+  db.loads.all_with_key(it => it.has_pickups, true).keys()
+}
+
 // The ids of the loads that the user's latest `count` entries are in.
 pub fn loads_of_own_entries(db: State, user: User, count: Int) -> Set<Text> {
   Set.of(db.loads.all_by(it => it.blower).under(user.id).reversed().limit(count).keys())

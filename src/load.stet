@@ -84,6 +84,15 @@ pub fn Load.promise_of(self, position: Size) -> Moment? {
   if latest.news is :promised(at) { at } else { none }
 }
 
+// The promise for an entry's piece, if a customer is still coming for it. These make up Pickups.
+pub fn Load.pickup_of(self, position: Size) -> Moment? {
+  if @place_of(position) is none | some(:collected) { none } else { @promise_of(position) }
+}
+
+pub fn Load.has_pickups(self) -> Bool {
+  any position in 0..@entries.size { @pickup_of(position) is not none }
+}
+
 pub fn Load.notes_on(self, position: Size) -> List<Note> {
   @notes.filter(it => it.position == position)
 }

@@ -9,6 +9,7 @@ import ./my_pieces
 import ./notes
 import ./ovens
 import ./people
+import ./pickups
 import ./reset
 import ./runs
 import ./sample_day
@@ -31,6 +32,7 @@ pub fn add(edit router: backend.Router) {
   notes.add_routes(edit router)
   ovens.add_routes(edit router)
   people.add_routes(edit router)
+  pickups.add_routes(edit router)
   reset.add_routes(edit router)
   runs.add_routes(edit router)
   sample_day.add_routes(edit router)

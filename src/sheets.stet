@@ -150,7 +150,7 @@ pub fn sheet_of(db: State, user: User, id: Str, now: Moment, zone: Zone) -> Shee
 
   load = access.load(db, user, id)
   setup = access.oven(db, user, load.oven_id).setup
-  starts_at = load.run?.started.at else expected_start(setup.usual_start, now, zone)
+  starts_at = start_of(load, setup, now, zone)
   Sheet {
     id,
     oven: setup.name,
@@ -163,6 +163,10 @@ pub fn sheet_of(db: State, user: User, id: Str, now: Moment, zone: Zone) -> Shee
     started: load.run.map(run => signed(db, run.started)),
     opened: load.run?.opened.map(opened => signed(db, opened)),
   }
+}
+
+pub fn start_of(load: Load, setup: Setup, now: Moment, zone: Zone) -> Moment {
+  load.run?.started.at else expected_start(setup.usual_start, now, zone)
 }
 
 // Today's usual time, or if the technician is running late, the next quarter of an hour.
@@ -186,7 +190,7 @@ fn stage_of(load: Load, setup: Setup, now: Moment) -> Stage {
   if run.opened is not none { :opened } else if now < run.ready_at { :cooling } else { :cooled }
 }
 
-fn schedule_of(load: Load, starts_at: Moment) -> Schedule? {
+pub fn schedule_of(load: Load, starts_at: Moment) -> Schedule? {
   claim if load.runs_needed_cycle() { result?.cycle == load.needed_cycle() }
   claim if result is some(schedule) {
     schedule.ready_at == (load.run?.ready_at else schedule.cycle.ends(starts_at))
@@ -255,7 +259,7 @@ fn signed(db: State, signature: Signature) -> Signed {
   Signed { at: signature.at, name: name_of(db, signature.by) }
 }
 
-fn name_of(db: State, person: Person) -> Text {
+pub fn name_of(db: State, person: Person) -> Text {
   match person {
     :member(id) => account.name_of(db, id)
     :made_up(name) => name

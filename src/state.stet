@@ -19,11 +19,16 @@ pub type UserName = Text
 pub data Oven { setup: Setup, load_id: Text }
 
 // `written` has the time of everything that's on a load's page, and `blower` has each entry's
-// blower and time.
-pub data LoadIndexes { written: store.Index<Moment>, blower: store.Index<(Text, Moment)> }
+// blower and time. `has_pickups` finds the loads that are on Pickups, however old they are.
+pub data LoadIndexes {
+  written: store.Index<Moment>,
+  blower: store.Index<(Text, Moment)>,
+  has_pickups: store.Index<Bool>,
+}
 
 pub LoadIndexes is store.Indexes<Text, Load> {
   fn add_keys(edit self, _id: Text, load: Load) {
+    if load.has_pickups() { @has_pickups.add(true) }
     for entry in load.entries {
       @written.add(entry.written.at)
       if entry.written.by is :member(id) { @blower.add((id, entry.written.at)) }

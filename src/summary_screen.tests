@@ -104,7 +104,7 @@ test "the timeline draws each oven's cycle and pickups in their places" {
 test "each link in the header opens its screen, and a blower isn't offered the technician's" {
   in_studio(studio => {
     expect studio.ann.open_tab("/").texts(css("header nav a"))
-      == ["Ovens", "Daybook", "Mine", "Cycles"]
+      == ["Ovens", "Pickups", "Daybook", "Mine", "Cycles"]
     tab = studio.tess.open_tab("/log")
     for label in tab.texts(css("header nav a")) {
       tab.click(label)
@@ -118,6 +118,6 @@ test "no screen panics under random clicks and typing" {
   play(() => {
     admin = signed_in("admin")
     admin.send(Server.sample_day.fill())
-    admin.open_tab(each("/", "/log", "/daybook", "/setup")).run_random_steps(40)
+    admin.open_tab(each("/", "/log", "/pickups", "/daybook", "/setup")).run_random_steps(40)
   })
 }

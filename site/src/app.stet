@@ -14,6 +14,7 @@ import ./entry_screens
 import ./load_screen
 import ./my_pieces_screen
 import ./people_screen
+import ./pickups_screen
 import ./reset_screens
 import ./setup_screen
 import ./summary_screen

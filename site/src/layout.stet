@@ -38,6 +38,7 @@ pub view Shell(children: view()) in Layout {
       </a>
       <nav>
         <NavLink to="/" icon={icons.thermometer}>"Ovens"</NavLink>
+        <NavLink to="/pickups" icon={icons.package_check}>"Pickups"</NavLink>
         <NavLink to="/daybook" icon={icons.book_open}>"Daybook"</NavLink>
         <NavLink to="/mine" icon={icons.wine}>"Mine"</NavLink>
         <NavLink to="/cycles" icon={icons.ruler}>"Cycles"</NavLink>

@@ -22,9 +22,11 @@ pub fn day(at: Moment, now: Moment) -> Text {
 pub fn local_date(at: Moment) -> time.Date { locale.local_date(at) else time.date(at) }
 
 // As in "Priya Nair's Seafoam vase", or "your Seafoam vase".
-pub fn whose(line: Line) -> Text {
-  owner = if line.is_mine { "your" } else { "{line.written.name}'s" }
-  "{owner} {line.piece.title}"
+pub fn whose(line: Line) -> Text { owned(line.piece.title, line.written.name, line.is_mine) }
+
+pub fn owned(title: Str, blower: Str, is_mine: Bool) -> Text {
+  owner = if is_mine { "your" } else { "{blower}'s" }
+  "{owner} {title}"
 }
 
 // As in "Ann's Tumbler, promised for tomorrow at 3:00 AM", or none if it hasn't been promised.

@@ -1,0 +1,3 @@
+.promised { display: block; font-weight: 600 }
+.mark .badge { margin-left: 0 }
+.mark small { white-space: normal; font-weight: 400 }
