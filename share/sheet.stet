@@ -31,6 +31,10 @@ pub data Line {
 
 pub fn Line.may_correct(self) -> Bool { @refusal is none }
 
+pub fn Line.is_on_pickups(self) -> Bool {
+  @promise is not none and @place is not none | some(:collected)
+}
+
 pub data Schedule { cycle: Cycle, ready_at: Moment }
 
 // Until the cooling has started, `starts_at` and `schedule` are forecasts. An empty load has no

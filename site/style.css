@@ -34,7 +34,15 @@ h1 { font-size: 2rem; font-weight: 600; letter-spacing: 0 }
 .brand { white-space: nowrap; font-size: 1.15rem; font-style: italic }
 .account-link { display: flex; align-items: center; gap: 0.5rem; color: inherit; text-decoration: none }
 
-/* A technician's six links only fit beside the title on a tablet without their icons. */
+/* On a phone it goes on the corner of the link's icon. */
+.to-ring { min-width: 1.25rem; padding-inline: 0.3rem; border-radius: 1rem; background: #9c2317; color: #fff; font-size: 0.8rem; font-weight: 700; line-height: 1.25rem; text-align: center }
+
+@media (max-width: 47.99rem) {
+  .shell > header nav a { position: relative }
+  .to-ring { position: absolute; top: 0.1rem; left: calc(50% + 0.35rem) }
+}
+
+/* A technician's seven links only fit beside the title on a tablet without their icons. */
 @media (min-width: 48rem) and (max-width: 70rem) {
   .shell > header nav svg, .account-link .wide-only { display: none }
 }

@@ -48,6 +48,17 @@ pub fn loads_with_pickups(db: State, _user: User) -> List<Text> {
   db.loads.all_with_key(it => it.has_pickups, true).keys()
 }
 
+// Those of them in which one of the promises is the user's.
+pub fn loads_with_own_pickups(db: State, user: User) -> List<Text> {
+  loads_with_pickups(db, user).filter(id => has_own_pickup(user, db.loads.get(id)))
+}
+
+fn has_own_pickup(user: User, found: Load?) -> Bool {
+  found is some(it) and any position in 0..it.entries.size {
+    is_own(user, it.entries[position]) and it.pickup_of(position) is not none
+  }
+}
+
 // The ids of the loads that the user's latest `count` entries are in.
 pub fn loads_of_own_entries(db: State, user: User, count: Int) -> Set<Text> {
   Set.of(db.loads.all_by(it => it.blower).under(user.id).reversed().limit(count).keys())

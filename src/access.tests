@@ -23,7 +23,7 @@ test "each route keeps users apart" with scenarios {
     :shared("/_calls/reset/*"),
     :shared("/_calls/sheets/*"),
     :shared("/_calls/daybook/page"),
-    :shared("/_calls/pickups/list"),
+    :shared("/_calls/pickups/*"),
     :shared("/_calls/entries/log"),
     :shared_input("/_calls/entries/correct", "to.load_id"),
   ])

@@ -33,7 +33,7 @@ pub MyPiece is fields.Fields
 pub data MyPieces { now: Moment, pieces: List<MyPiece> }
 
 // This query runs every few seconds while it's shown, so it only goes this far back for the pieces
-// that have left their ovens. The daybook has the rest.
+// that have left their ovens and aren't on Pickups. The daybook has the rest.
 const entries_to_look_back = 100
 
 export query recent(user: User, db: State, now: Now, zone: ServerZone) -> MyPieces {
@@ -48,7 +48,10 @@ export query recent(user: User, db: State, now: Now, zone: ServerZone) -> MyPiec
 
   latest = access.loads_of_own_entries(db, user, entries_to_look_back)
   unopened = access.unopened_loads_of_own_pieces(db, user)
-  load_ids = latest.keys() + unopened.filter(id => not latest.has(id))
+  promised = access.loads_with_own_pickups(db, user)
+  load_ids = latest.keys()
+    + unopened.filter(id => not latest.has(id))
+    + promised.filter(id => not latest.has(id) and not unopened.has(id))
   prove every id in unopened { load_ids.has(id) }
   var pieces = List<MyPiece>()
   for done, id in load_ids {
@@ -57,16 +60,17 @@ export query recent(user: User, db: State, now: Now, zone: ServerZone) -> MyPiec
     }
 
     sheet = sheets.sheet_of(db, user, id, now, zone)
-    more = own_pieces(sheet)
+    more = own_pieces(sheet, latest.has(id))
     prove db.loads.row(id) is some(load) and lists_own(more, user, id, load)
     pieces += more
-    if latest.has(id) { pieces += own_pieces_taken_out(sheet) }
+    pieces += own_pieces_taken_out(sheet, latest.has(id))
   }
 
   MyPieces { now: now.round_down(1m), pieces }
 }
 
-fn own_pieces(sheet: Sheet) -> List<MyPiece> {
+// `is_latest` says that one of the blower's latest entries is on this sheet.
+fn own_pieces(sheet: Sheet, is_latest: Bool) -> List<MyPiece> {
   claim every line in sheet.lines {
     if line.is_mine and line.struck is none and sheet.schedule is some(shown) {
       any row in result {
@@ -78,19 +82,24 @@ fn own_pieces(sheet: Sheet) -> List<MyPiece> {
   }
 
   schedule = sheet.schedule else return []
-  sheet.standing().filter(line => line.is_mine).map(line => MyPiece {
-    ..row_for(sheet, line),
-    stage: sheet.stage,
-    ready_at: schedule.ready_at,
-    is_late: is_late(line.promise, schedule.ready_at),
-  })
+  keeps_all = is_latest or sheet.stage is not :opened
+  sheet.standing()
+    .filter(line => line.is_mine and (keeps_all or line.is_on_pickups()))
+    .map(line => MyPiece {
+      ..row_for(sheet, line),
+      stage: sheet.stage,
+      ready_at: schedule.ready_at,
+      is_late: is_late(line.promise, schedule.ready_at),
+    })
 }
 
-fn own_pieces_taken_out(sheet: Sheet) -> List<MyPiece> {
-  sheet.lines.filter(line => line.is_mine).filter_map(line => {
-    :taken_out(by, why) = try line.struck?.fate else return none
-    MyPiece { ..row_for(sheet, line), taken_out: TakenOut { by, why } }
-  })
+fn own_pieces_taken_out(sheet: Sheet, is_latest: Bool) -> List<MyPiece> {
+  sheet.lines
+    .filter(line => line.is_mine and (is_latest or line.is_on_pickups()))
+    .filter_map(line => {
+      :taken_out(by, why) = try line.struck?.fate else return none
+      MyPiece { ..row_for(sheet, line), taken_out: TakenOut { by, why } }
+    })
 }
 
 fn row_for(sheet: Sheet, line: Line) -> MyPiece {

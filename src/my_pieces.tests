@@ -1,7 +1,7 @@
 import test_tabs { css }
 import server/scenarios { TestClient, becomes_true, wait }
 import ./load { piece_of }
-import ./studio { correct, in_studio, log, march, strike_out, take_out }
+import ./studio { correct, in_studio, log, march, strike_out, take_out, write_note }
 import ./runs
 
 test "a blower's list has their own standing pieces, and says when another's makes one late"
@@ -53,7 +53,7 @@ test "a late piece is no longer warned of once its oven has been opened" with sc
   })
 }
 
-test "a piece stays on the list until its oven is opened, however much is written after it"
+test "a piece stays on the list until it's collected, however much is written after it"
     with scenarios, test_tabs {
   set_time_limit(2m)
   in_studio(studio => {
@@ -72,6 +72,8 @@ test "a piece stays on the list until its oven is opened, however much is writte
     tab.close()
     wait(109h)
     studio.tess.send(Server.runs.open(studio.bertha))
+    expect titles_for(studio.ann) == ["Cup 150", "Doorstop"]
+    write_note(studio.ann, studio.bertha, 0, :collected)
     expect studio.ann.open_tab("/mine").texts(css("tbody a")) == ["Cup 150"]
   })
 }
@@ -117,6 +119,30 @@ test "a piece that was taken out drops off after 100 entries elsewhere, but one 
     expect titles_for(studio.bo) == ["Cup 98", "Jug", "Weight"]
     correct(studio.bo, studio.ember, 98, piece_of("Cup 99", 3))
     expect titles_for(studio.bo) == ["Cup 99", "Jug"]
+  })
+}
+
+test "of pieces from over 100 entries ago, those in an oven or on Pickups are kept, and no others"
+    with scenarios, test_tabs {
+  set_time_limit(2m)
+  in_studio(studio => {
+    (bo, bertha, friday) = (studio.bo, studio.bertha, march(5, "12:00"))
+    log(bo, bertha, piece_of("Taken", 3, pickup: friday))
+    log(bo, bertha, piece_of("Broken", 3, pickup: friday))
+    log(bo, bertha, piece_of("Unsold", 3))
+    take_out(studio.tess, bertha, 0)
+    studio.start(bertha)
+    log(bo, studio.ember, piece_of("Cup 0", 3))
+    for i in 0..100 { correct(bo, studio.ember, i, piece_of("Cup {i + 1}", 3)) }
+    expect titles_for(bo) == ["Broken", "Cup 100", "Taken", "Unsold"]
+
+    wait(9h)
+    studio.tess.send(Server.runs.open(bertha))
+    write_note(bo, bertha, 1, :cracked("Dropped"))
+    expect titles_for(bo) == ["Broken", "Cup 100", "Taken"]
+    expect bo.open_tab("/mine").texts(css(".stamp")).sorted() == ["Cracked", "Loading", "Taken out"]
+    for position in 0..2 { write_note(bo, bertha, position, :dropped) }
+    expect titles_for(bo) == ["Cup 100"]
   })
 }
 

@@ -37,6 +37,13 @@ export query list(user: User, db: State, now: Now, zone: ServerZone) -> Pickups 
   Pickups { now: now.round_down(1m), rows }
 }
 
+// How many of the reader's own customers need a call. Every screen shows this.
+export query count_to_ring(user: User, db: State, now: Now, zone: ServerZone) -> Int {
+  all_rows(db, user, now, zone).count(row => {
+    row.is_mine and row.mark is some(:cracked(_) | :taken_out(_) | :late)
+  })
+}
+
 fn all_rows(db: State, user: User, now: Moment, zone: Zone) -> List<Pickup> {
   var rows = List<Pickup>()
   for id in access.loads_with_pickups(db, user) { rows += rows_of(db, user, id, now, zone) }

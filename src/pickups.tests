@@ -2,6 +2,8 @@ import test_tabs { BrowserTab, css }
 import server/scenarios { becomes_true, kill, start, wait }
 import ./load { piece_of }
 import ./note_forms { drop_promise, promise_anew }
+import ./my_pieces
+import ./people
 import ./studio {
   Studio, correct, in_studio, log, march, on_monday_evening, strike_out, take_out, tumbler, vase,
   weight, write_note,
@@ -19,6 +21,8 @@ fn listed(tab: BrowserTab) -> List<Text> {
 
   rows
 }
+
+fn mine_link(tab: BrowserTab) -> Text { tab.texts(css("nav a[href='/mine']")).join("") }
 
 test "Pickups lists every oven's promises, earliest first, and marks the late and the overdue" {
   on_monday_evening(in_ember: piece_of("Cup", 3, pickup: march(2, "09:00")), studio => {
@@ -41,12 +45,19 @@ test "Pickups lists every oven's promises, earliest first, and marks the late an
       "",
     ]
 
+    for screen in ["/", "/pickups", "/daybook", "/mine", "/cycles", "/log", "/account"] {
+      ann = studio.ann.open_tab(screen)
+      expect mine_link(ann) == "Mine 1"
+      ann.close()
+    }
+
+    expect mine_link(bo) == "Mine"
     bo.hide()
     studio.wait_until(march(2, "08:59"))
     bo.show()
     expect listed(bo) == ["Cup", "Tumbler: Late", "Vase"]
     studio.wait_until(march(2, "09:30"))
-    expect listed(bo) == ["Cup: Overdue", "Tumbler: Late", "Vase"]
+    expect listed(bo) == ["Cup: Overdue", "Tumbler: Late", "Vase"] and mine_link(bo) == "Mine"
     expect bo.texts(css(".where"))[0] == "In Ember, cool since today at 12:00 AM"
   })
 }
@@ -58,7 +69,7 @@ test "a new promise moves a row, and of equal promises the one that was logged f
     expect ann.has_text(css("dialog"), "That's before its oven can be opened.")
     ann.type("New pickup time", "2027-03-03T00:00")
     ann.click("Promise it")
-    expect listed(ann) == ["Tumbler", "Vase"]
+    expect listed(ann) == ["Tumbler", "Vase"] and mine_link(ann) == "Mine"
 
     bo = studio.bo.open_tab("/loads/{studio.bertha}")
     expect not bo.is_visible("New promise: Ann's Tumbler")
@@ -121,6 +132,7 @@ test "a cracked piece stays listed with its reason, until its promise is dropped
     tess.type("What happened?", "Checked at the punty")
     tess.click("Mark as cracked")
     expect listed(ann) == ["Tumbler: Overdue", "Vase: Cracked Checked at the punty"]
+    expect mine_link(ann) == "Mine 1" and mine_link(tess) == "Mine"
     expect ann.texts(css("tbody tr:last-child button")) == ["Drop the promise", "Back on the rack"]
     expect write_note(
       studio.ann,
@@ -130,7 +142,7 @@ test "a cracked piece stays listed with its reason, until its promise is dropped
     ) fails e and e.message == "That piece is marked as cracked."
 
     drop_promise(ann, "your Vase")
-    expect listed(ann) == ["Tumbler: Overdue"]
+    expect listed(ann) == ["Tumbler: Overdue"] and mine_link(ann) == "Mine"
     tess.visit("/loads/{studio.bertha}")
     tess.click("Back on the rack: Ann's Vase")
     expect listed(ann) == ["Tumbler: Overdue"]
@@ -167,7 +179,7 @@ test "a promise is listed once before the start, and stays if its piece is taken
     if each(true, false) {
       take_out(studio.tess, studio.ember, 1, "Fell off the shelf")
       expect listed(bo) == ["Tumbler: Late", "Vase", "Jug: Taken out Fell off the shelf"]
-      expect bo.texts(css(".where"))[2] == "Out of Ember"
+      expect bo.texts(css(".where"))[2] == "Out of Ember" and mine_link(bo) == "Mine 1"
       expect write_note(studio.bo, studio.ember, 1, :promised(friday + 1h)) fails e
         and e.message == "That piece was taken out of its oven."
       drop_promise(bo, "your Jug")
@@ -175,6 +187,33 @@ test "a promise is listed once before the start, and stays if its piece is taken
       strike_out(studio.bo, studio.ember, 1)
     }
 
-    expect listed(bo) == ["Tumbler: Late", "Vase"]
+    expect listed(bo) == ["Tumbler: Late", "Vase"] and mine_link(bo) == "Mine"
+  })
+}
+
+test "promises outlast 150 corrections, a restart and their blower's account" {
+  set_time_limit(2m)
+  on_monday_evening(studio => {
+    studio.open_on_wednesday()
+    log(studio.ann, studio.ember, piece_of("Bowl", 3))
+    for i in 0..150 {
+      correct(studio.ann, studio.ember, i, piece_of("Bowl", 4 + i % 2))
+    }
+
+    kill()
+    start([])
+    tess = studio.tess.open_tab("/pickups")
+    expect listed(tess) == ["Tumbler: Overdue", "Vase"]
+    expect studio.ann.send(Server.my_pieces.recent()).pieces.map(it => it.title).sorted()
+      == ["Bowl", "Tumbler", "Vase"]
+
+    ann = studio.tess.send(Server.people.list()).first_where(it => it.name == "Ann")?.id
+      else panic("Ann isn't listed")
+    studio.tess.send(Server.people.set_disabled(ann, true))
+    expect listed(tess) == ["Tumbler: Overdue", "Vase"]
+    tess.click("Collected: Ann's Tumbler")
+    expect listed(tess) == ["Vase"]
+    tess.click("Collected: Ann's Vase")
+    expect listed(tess).is_empty()
   })
 }

@@ -6,6 +6,7 @@ import widgets/dialog
 import widgets/toasts
 import widgets/tooltips
 import ../../src/account
+import ../../src/pickups
 import ./sign_in { SignInAgain }
 
 // Goes around every screen.
@@ -27,6 +28,7 @@ pub view Cover(children: view()) in Layout { <main class="flow narrow cover">chi
 pub view Shell(children: view()) in Layout {
   live name = await Server.account.my_name()
   live is_technician = await Server.account.is_technician()
+  live to_ring = await Server.pickups.count_to_ring()
 
   // Every screen shows what others write as they write it.
   task live { await Server.follow_changes() }
@@ -40,7 +42,7 @@ pub view Shell(children: view()) in Layout {
         <NavLink to="/" icon={icons.thermometer}>"Ovens"</NavLink>
         <NavLink to="/pickups" icon={icons.package_check}>"Pickups"</NavLink>
         <NavLink to="/daybook" icon={icons.book_open}>"Daybook"</NavLink>
-        <NavLink to="/mine" icon={icons.wine}>"Mine"</NavLink>
+        <NavLink to="/mine" icon={icons.wine}>"Mine" <ToRing count={@to_ring}/></NavLink>
         <NavLink to="/cycles" icon={icons.ruler}>"Cycles"</NavLink>
         if @is_technician {
           <NavLink to="/setup" icon={icons.wrench}>"Setup"</NavLink>
@@ -68,6 +70,18 @@ view NavLink(to: Href, icon: icons.Drawing, children: view()) {
   <a href={to} aria-current={if @is_current { "page" }}>
     <Icon name={icon}/>children()
   </a>
+}
+
+view ToRing(count: Int) {
+  if count > 0 {
+    " "
+    <span
+      class="to-ring"
+      data-tip="{count.with_noun("customer", "customers")} to ring: see Pickups"
+    >
+      "{count}"
+    </span>
+  }
 }
 
 // An input and its label. If what's typed is refused, Stet puts the reason after the label, inside

@@ -24,7 +24,9 @@ view MyPiecesScreen() at "/mine" in Shell {
   <header>
     <hgroup>
       <h1>"Your pieces"</h1>
-      <p>"These are your latest, and all that are still in an oven. The daybook has the rest."</p>
+      <p>
+        "These are your latest, and all that are still in an oven or on Pickups. The daybook has the rest."
+      </p>
     </hgroup>
     <a class="button primary" href="/log">"Log a piece"</a>
   </header>
