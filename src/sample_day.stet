@@ -7,9 +7,10 @@ import server/backend { ServerZone, Tx, User }
 import ../share/oven { Limits, OvenName, Places, Setup, Thickness }
 import ../share/piece { Footprint, Piece, Title }
 import ./access
-import ./load { Entry, Load, Run, Signature, Strike, StrikeReason }
+import ./load { Entry, Load, Note, Run, Signature, Strike, StrikeReason }
 import ./load_rules
 import ./names
+import ./note_rules
 import ./state { Oven, State }
 import ./studio_clock
 
@@ -29,8 +30,9 @@ export mutation fill(user: User, edit db: State, edit tx: Tx, zone: ServerZone) 
   ember = new_oven(edit tx, "Little Ember", places: 8, thickness: 25, start_hour: 16)
   faithful = new_oven(edit tx, "Old Faithful", places: 16, thickness: 50, start_hour: 20)
 
-  earlier = bertha.load(211, day.bertha_earlier())
-  save_load(edit db, tx.new_id(), started(earlier, day.at(-2, 18), opened_at: day.at(-1, 9)))
+  earlier =
+    started(bertha.load(211, day.bertha_earlier()), day.at(-2, 18), opened_at: day.at(-1, 9))
+  save_load(edit db, tx.new_id(), noted(earlier, day.notes_on_bertha_earlier()))
   save_oven(edit db, bertha, bertha.load(212, day.bertha_today(vault.oven.load_id)))
   save_oven(edit db, vault, vault.load(58, day.vault_today()))
   save_oven(edit db, ember, ember.load(340, day.ember_today()))
@@ -86,8 +88,20 @@ fn Day.faithful_yesterday(self) -> List<Entry> {
 fn Day.bertha_earlier(self) -> List<Entry> {
   [
     entry(priya, @at(-2, 11), "Bud vase", 6, pickup: @at(-1, 13)),
-    entry(jonas, @at(-2, 13), "Beer stein", 12, :medium),
+    entry(jonas, @at(-2, 13), "Beer stein", 12, :medium, pickup: @at(1, 15)),
     entry(mara, @at(-2, 15), "Rondel for a window", 5, :large),
+  ]
+}
+
+// The rondel is still on the rack.
+fn Day.notes_on_bertha_earlier(self) -> List<Note> {
+  [
+    Note {
+      position: 1,
+      news: :cracked("Checked at the handle"),
+      written: signed(technician, @at(-1, 10)),
+    },
+    Note { position: 0, news: :collected, written: signed(priya, @at(-1, 13)) },
   ]
 }
 
@@ -134,6 +148,15 @@ fn started(load: Load, at: Moment, opened_at: Moment? = none) -> Load {
   }
 }
 
+fn noted(load: Load, notes: List<Note>) -> Load {
+  with_notes = Load { ..load, notes }
+  if not note_rules.suit_their_pieces(load, with_notes) {
+    panic("the sample's notes have to be allowed")
+  }
+
+  with_notes
+}
+
 data NewOven { id: Text, oven: Oven }
 
 fn new_oven(
@@ -158,10 +181,15 @@ fn save_oven(edit db: State, new: NewOven, load: Load) {
 }
 
 fn save_load(edit db: State, id: Str, load: Load) {
-  is_legible = load_rules.adds_legible_words(load_rules.blank_like(load), load)
-  if not (is_legible and load.is_made_up() and load.fits_oven() and load.runs_needed_cycle()) {
-    panic("the sample day has to keep the book's rules")
-  }
+  blank = load_rules.blank_like(load)
+  keeps_rules = load_rules.adds_legible_words(blank, load)
+    and note_rules.add_legible_words(blank, load)
+    and note_rules.wait_for_opening(blank, load)
+    and load.is_made_up()
+    and load.fits_oven()
+    and load.runs_needed_cycle()
+
+  if not keeps_rules { panic("the sample day has to keep the book's rules") }
 
   if db.is_mimicked_in(load) {
     fail calls.invalid("Someone here has the same name as one of the sample day's people.")

@@ -2,8 +2,9 @@ import server/scenarios { wait }
 import ./account { joined, signed_in }
 import ./main { play }
 import ./ovens { bertha }
+import ./pickups
 import ./sheets
-import ./studio { strike_out }
+import ./studio { strike_out, write_note }
 
 with scenarios
 
@@ -19,6 +20,20 @@ test "the sample day loads at any hour, and nobody can strike out its entries as
       == [some("C"), some("G"), some("B"), some("E")]
     expect sheets[3].stage is :cooling
     expect strike_out(admin, sheets[0].id, 0) fails e and e.kind is :forbidden
+  })
+}
+
+test "the sample day has a collected piece, a cracked one with a promise, and one on the rack" {
+  play(() => {
+    admin = signed_in("admin")
+    admin.send(Server.sample_day.fill())
+    rows = admin.send(Server.pickups.list()).rows
+    [stein] = rows.filter(row => row.ready_at is none) else panic("one has left its oven")
+    expect (stein.title, stein.mark) == ("Beer stein", some(:cracked("Checked at the handle")))
+    expect rows.size == 11
+    expect admin.send(Server.sheets.one(stein.id.load_id)).sheet.lines.map(line => line.place)
+      == [some(:collected), some(:cracked("Checked at the handle")), some(:on_rack)]
+    write_note(admin, stein.id.load_id, 2, :collected)
   })
 }
 
