@@ -93,7 +93,7 @@ None.
 - The sample day's blowers are made up and can't sign in. Its entries stay in the book like any other.
 - Usual start times and the daybook's days go by the server's time zone. Times are shown and typed
   in the device's.
-- A figure stays on one line with its unit.
+- A figure stays on one line with its unit, and a time with its AM or PM.
 
 ### Notes on a piece
 Opening an oven puts its standing pieces on the rack. Any note that isn't in this table is refused.

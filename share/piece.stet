@@ -1,6 +1,7 @@
 // A piece of glass, as its blower describes it.
 import ./cycles { Cycle }
 import ./oven { Limits, Thickness }
+import ./units
 
 pub type Title = Text
   where not it.is_blank() and it.char_count() <= 60, "Say what it is, in up to 60 characters."
@@ -57,7 +58,7 @@ pub fn cycle_for(pieces: [Piece]) -> Cycle? {
 pub fn misfit(piece: Piece, others: [Piece], limits: Limits) -> Text? {
   free = limits.places - places_taken(others)
   if piece.thickness > limits.thickness {
-    "This oven only takes glass up to {limits.thickness} mm thick."
+    "This oven only takes glass up to {units.mm(limits.thickness)} thick."
   } else if free <= 0 {
     "This oven is full."
   } else if piece.footprint.places > free {

@@ -93,12 +93,12 @@ test "when every figure in the table changes, each started load is drawn as it r
     for i, row in first_table {
       (letter, mm, soak, slow, last) = row
       hours = soak + slow + last
-      setter: Text = "At {mm} mm, your Dome sets cycle {letter}, {hours} h."
+      setter: Text = "At {mm}\u{a0}mm, your Dome sets cycle {letter}, {hours}\u{a0}h."
       tab.visit("/")
       expect tab.is_visible(setter) == (i > 0)
 
       tab.visit("/loads/{ids[i]}")
-      expect tab.texts(css(".setter")) == [setter]
+      expect tab.texts(css(".setter")) == [setter.replace("\u{a0}", " ")]
       expect tab.texts(css(".steps li")) == [
         "Soak at 510 °C for {soak} h",
         "Cool to 370 °C over {slow} h",

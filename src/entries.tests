@@ -28,7 +28,7 @@ test "a piece that doesn't fit the oven is refused, with the reason" {
   in_studio(studio => {
     (ann, ember) = (studio.ann, studio.ember)
     expect log(ann, ember, piece_of("Weight", 26)) fails e
-      and e.message == "This oven only takes glass up to 25 mm thick."
+      and e.message == "This oven only takes glass up to 25\u{a0}mm thick."
     log(ann, ember, piece_of("Vase", 25, :medium))
     log(ann, ember, piece_of("Cup", 3))
     expect log(ann, ember, piece_of("Jug", 3, :medium)) fails e

@@ -78,7 +78,7 @@ test "the suggestion says why the other oven is better" {
     expect tab.texts(css(".outlook .danger")) == ["That's after this piece's own pickup."]
     tab.type("Promised pickup, if there is one", "")
     describe(tab, "Jug", "5")
-    expect tab.is_visible("Bertha suits it better: it would be out 10 h sooner.")
+    expect tab.is_visible("Bertha suits it better: it would be out 10\u{a0}h sooner.")
     tab.click("Large")
     expect tab.is_visible("Bertha suits it better: it can take this piece.")
     expect tab.is_visible("This oven has only 3 shelf places left.")
@@ -89,10 +89,10 @@ test "a blower who would delay pickups is asked first, and may go ahead" {
   in_studio(studio => {
     tab = with_promises(studio)
     describe(tab, "Paperweight", "60")
-    expect tab.is_visible("This oven only takes glass up to 25 mm thick.")
+    expect tab.is_visible("This oven only takes glass up to 25\u{a0}mm thick.")
     tab.click("Write it in the book")
     expect tab.is_visible(
-      "Bertha would open Thursday at 6:00 PM, which is too late for Ann's Cup and Tess's Dish."
+      "Bertha would open Thursday at 6:00\u{a0}PM, which is too late for Ann's Cup and Tess's Dish."
     )
     tab.click("Go back")
     expect studio.sheet(studio.bertha).lines.size == 2

@@ -45,7 +45,7 @@ test "the technician starts a load, which closes it on every screen" {
     tess.click("Start cooling Bertha")
     expect tess.has_text(
       css("dialog"),
-      "cycle B, 12 h. If you start it now, it will open today at 9:01 PM, too late for 1 pickup:\n• Ann's Vase, promised for today at 8:00 PM\nNobody",
+      "cycle B, 12\u{a0}h. If you start it now, it will open today at 9:01\u{a0}PM, too late for 1 pickup:\n• Ann's Vase, promised for today at 8:00\u{a0}PM\nNobody",
     )
     tess.click(css("dialog .primary"))
     expect becomes_true(
@@ -64,10 +64,10 @@ test "the technician is told the opening time that the book then gives, and who 
     tess.click("Start cooling Bertha")
     expect tess.has_text(
       css("dialog"),
-      "open today at 9:01 PM, too late for 1 pickup:\n• Ann's Vase, promised for today at 9:00 PM\nNobody",
+      "open today at 9:01\u{a0}PM, too late for 1 pickup:\n• Ann's Vase, promised for today at 9:00\u{a0}PM\nNobody",
     )
     tess.click(css("dialog .primary"))
-    expect tess.is_visible("Opens today at 9:01 PM") and tess.is_visible("Late for pickup")
+    expect tess.is_visible("Opens today at 9:01\u{a0}PM") and tess.is_visible("Late for pickup")
   })
 }
 
@@ -102,7 +102,7 @@ test "the question's late pickups go by a start now, and not by the summary's fo
     tess.click("Start cooling Bertha")
     expect tess.has_text(
       css("dialog"),
-      "open today at 5:01 PM, too late for 2 pickups:\n• Bo's Jug, promised for today at 5:00 PM\n• your Dish, promised for today at 3:00 PM\nNobody",
+      "open today at 5:01\u{a0}PM, too late for 2 pickups:\n• Bo's Jug, promised for today at 5:00\u{a0}PM\n• your Dish, promised for today at 3:00\u{a0}PM\nNobody",
     )
   })
 }
@@ -137,7 +137,8 @@ test "a cooling load's curve marks how far it has come, and the technician opens
     tess.click(css("dialog .primary"))
     expect tess.is_visible("Load 2")
     tess.visit("/loads/{studio.bertha}")
-    expect tess.is_visible("Opened today at 10:01 PM") and tess.is_visible("Tess opened the oven.")
+    expect tess.is_visible("Opened today at 10:01\u{a0}PM")
+      and tess.is_visible("Tess opened the oven.")
     expect tess.texts(css(".ledger .stamp")) == ["On the rack"]
   })
 }
@@ -155,7 +156,7 @@ test "a piece that's logged while the technician is confirming stops the start" 
 
     wait(1s)
     tess.click("Start cooling Bertha")
-    expect tess.has_text(css("dialog"), "cycle G, 72 h")
+    expect tess.has_text(css("dialog"), "cycle G, 72\u{a0}h")
     tess.click(css("dialog .primary"))
     expect studio.sheet(studio.bertha).stage is :cooling
   })
@@ -170,7 +171,7 @@ test "a technician who has watched the oven fill all day starts it at the first 
     tess.click("Start cooling Bertha")
     expect tess.has_text(
       css("dialog"),
-      "cycle G, 72 h. If you start it now, it will open Thursday at 9:21 AM. Nobody",
+      "cycle G, 72\u{a0}h. If you start it now, it will open Thursday at 9:21\u{a0}AM. Nobody",
     )
     tess.click(css("dialog .primary"))
     expect studio.sheet(studio.bertha).stage is :cooling
@@ -243,5 +244,31 @@ test "a title that's written from right to left doesn't part a thickness from it
     tab = studio.ann.open_tab("/loads/{studio.bertha}")
     widths = tab.bounding_boxes(css(".pen b")).map(box => box.width.round())
     expect widths.size == 2 and widths[0] == widths[1]
+  })
+}
+
+test "no screen has a figure that a line could part from its unit" {
+  in_studio(studio => {
+    log(studio.ann, studio.bertha, piece_of("Dome", 60, pickup: march(2, "10:00")))
+    correct(studio.ann, studio.bertha, 0, piece_of("Dome", 61, pickup: march(2, "10:00")))
+    studio.start(studio.bertha)
+    tab = studio.ann.open_tab("/")
+    for screen in [
+      "/log",
+      "/",
+      "/pickups",
+      "/daybook",
+      "/mine",
+      "/cycles",
+      "/loads/{studio.bertha}",
+    ] {
+      tab.visit(screen)
+      if screen == "/log" { tab.type("Thickest part, in mm", "30") }
+      for unit in ["mm", "h", "min", "°C", "AM", "PM"] {
+        for digit in 0..10 { expect not tab.has_text(css("main"), "{digit} {unit}") }
+      }
+    }
+
+    expect tab.has_text(css("main"), "72\u{a0}h")
   })
 }

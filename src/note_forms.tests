@@ -31,7 +31,7 @@ test "a refused promise keeps its form, and a canceled note writes nothing" {
     ann = studio.ann.open_tab("/loads/{studio.bertha}")
     promise_anew(ann, "your Tumbler", "2027-03-02T23:59")
     expect ann.has_text(css("dialog"), "That's before its oven can be opened.")
-    expect ann.has_text(css("dialog"), "Its oven opens Wednesday at 12:00 AM.")
+    expect ann.has_text(css("dialog"), "Its oven opens Wednesday at 12:00\u{a0}AM.")
     ann.click("Cancel")
     ann.click("New promise: your Vase")
     expect ann.value("New pickup time") == ""

@@ -97,7 +97,7 @@ test "the timeline draws each oven's cycle and pickups in their places" {
     expect tab.attribute(css(".lane .late"), "cx") == "50%"
     expect tab.attribute(css(".lane .pickup"), "cx") == "91.7%"
     expect tab.attribute(css(".lane .late"), "data-tip")
-      == "your Early, promised for tomorrow at 12:00 PM"
+      == "your Early, promised for tomorrow at 12:00\u{a0}PM"
   })
 }
 

@@ -147,14 +147,15 @@ test "the technician gives a reason and is told the new cycle, and everyone then
     with test_tabs {
   with_mistyped_weight(studio => {
     ann = studio.ann.open_tab("/loads/{studio.bertha}")
-    expect ann.is_visible("Opens Saturday at 6:00 AM") and ann.count(css(".late-pickups li")) == 1
+    expect ann.is_visible("Opens Saturday at 6:00\u{a0}AM")
+      and ann.count(css(".late-pickups li")) == 1
     wait(5m)
     tess = studio.tess.open_tab("/loads/{studio.bertha}")
     ask_to_take_out(tess, "Bo's Weight", "Measures 18 mm, not 81")
     expect tess.has_text(css("dialog"), "Take out Bo's Weight?")
     expect tess.has_text(
       css("dialog"),
-      "The piece must really leave the oven. The load will then need cycle A, 8 h.",
+      "The piece must really leave the oven. The load will then need cycle A, 8\u{a0}h.",
     )
     tess.click(css("dialog .danger"))
     expect tess.texts(css(".ledger button")) == ["Take out"]
@@ -163,7 +164,8 @@ test "the technician gives a reason and is told the new cycle, and everyone then
     struck_words = "Weight, 81 mm by Bo, small taken out by Tess at 9:05 AM: Measures 18 mm, not 81"
     expect becomes_true(3s, () => ann.texts(css(".words"))[1] == struck_words)
     expect ann.texts(css("del")) == ["Weight, 81 mm by Bo, small"]
-    expect ann.is_visible("Opens tomorrow at 2:00 AM") and ann.is_visible("1 of 12 places taken")
+    expect ann.is_visible("Opens tomorrow at 2:00\u{a0}AM")
+      and ann.is_visible("1 of 12 places taken")
     expect ann.count(css(".late-pickups")) == 0 and not ann.is_visible("Late for pickup")
     ann.click("Daybook")
     expect ann.texts(css(".words"))[1] == struck_words
@@ -209,12 +211,15 @@ test "a correction or a start that comes while the technician is being asked sto
     ask_to_take_out(tess, "Bo's Weight", "Measures 18 mm, not 81")
     (refusal, setter) = if each(true, false) {
       correct(studio.bo, studio.bertha, 1, piece_of("Weight", 18))
-      ("That entry has already been struck through.", "At 18 mm, Bo's Weight sets cycle C, 16 h.")
+      (
+        "That entry has already been struck through.",
+        "At 18\u{a0}mm, Bo's Weight sets cycle C, 16\u{a0}h.",
+      )
     } else {
       signed_in("admin").send(Server.runs.start(Seen.of(studio.sheet(studio.bertha).contents())))
       (
         "That load's cooling has started, so its entries can't change.",
-        "At 81 mm, Bo's Weight sets cycle H, 108 h.",
+        "At 81\u{a0}mm, Bo's Weight sets cycle H, 108\u{a0}h.",
       )
     }
 

@@ -1,5 +1,6 @@
 // A drawing of the oven's temperature through a cycle, with the steps to set on its controller.
 import ../../share/cycles { Cycle }
+import ../../share/units
 
 const width = 300
 const height = 110
@@ -25,9 +26,9 @@ pub view CoolingCurve(cycle: Cycle, elapsed: Duration?) {
     }
   </svg>
   <ol class="steps">
-    <li>"Soak at {@heats.annealing_point} °C for {cycle.soak} h"</li>
-    <li>"Cool to {@heats.strain_point} °C over {cycle.slow_cool} h"</li>
-    <li>"Cool to {@heats.room_heat} °C over {cycle.final_cool} h"</li>
+    <li>"Soak at {units.degrees(@heats.annealing_point)} for {units.hours(cycle.soak)}"</li>
+    <li>"Cool to {units.degrees(@heats.strain_point)} over {units.hours(cycle.slow_cool)}"</li>
+    <li>"Cool to {units.degrees(@heats.room_heat)} over {units.hours(cycle.final_cool)}"</li>
   </ol>
 }
 

@@ -2,6 +2,7 @@
 import fields
 import extra/data_table
 import ../../share/cycles { Cycle, heats }
+import ../../share/units
 import ./layout { Shell }
 
 data CycleRow {
@@ -19,11 +20,11 @@ fn row_for(cycle: Cycle) -> CycleRow {
   thinner = cycles.all.last_where(other => other.up_to < cycle.up_to)
   CycleRow {
     cycle: "Cycle {cycle.label}",
-    thickness: "{(thinner?.up_to else 0) + 1} to {cycle.up_to} mm",
-    soak: "{cycle.soak} h",
-    slow_cool: "{cycle.slow_cool} h",
-    final_cool: "{cycle.final_cool} h",
-    total: "{cycle.hours()} h",
+    thickness: "{(thinner?.up_to else 0) + 1} to {units.mm(cycle.up_to)}",
+    soak: units.hours(cycle.soak),
+    slow_cool: units.hours(cycle.slow_cool),
+    final_cool: units.hours(cycle.final_cool),
+    total: units.hours(cycle.hours()),
   }
 }
 
@@ -31,14 +32,24 @@ view CyclesScreen() at "/cycles" in Shell {
   live columns = [
     data_table.column("cycle", "Cycle", sortable: false),
     data_table.column("thickness", "Thickest part", sortable: false),
-    data_table.column("soak", "Soak at {heats.annealing_point} °C", sortable: false, numeric: true),
     data_table.column(
-      "slow_cool",
-      "Down to {heats.strain_point} °C",
+      "soak",
+      "Soak at {units.degrees(heats.annealing_point)}",
       sortable: false,
       numeric: true,
     ),
-    data_table.column("final_cool", "Down to {heats.room_heat} °C", sortable: false, numeric: true),
+    data_table.column(
+      "slow_cool",
+      "Down to {units.degrees(heats.strain_point)}",
+      sortable: false,
+      numeric: true,
+    ),
+    data_table.column(
+      "final_cool",
+      "Down to {units.degrees(heats.room_heat)}",
+      sortable: false,
+      numeric: true,
+    ),
     data_table.column(
       "total",
       "Door shut for",

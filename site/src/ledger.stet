@@ -2,6 +2,7 @@
 import locale
 import time
 import ../../share/sheet { Line, Struck }
+import ../../share/units
 import ./wording
 
 pub view Ledger(children: view(), ...ol) {<ol class="ledger" ...>children()</ol>}
@@ -10,7 +11,7 @@ pub view Ledger(children: view(), ...ol) {<ol class="ledger" ...>children()</ol>
 pub view LedgerRow(at: Moment, page_day: time.Date, children: view()) {
   <li>
     <span class="margin">
-      {locale.moment_time(at)}
+      {wording.clock(at)}
       if wording.local_date(at) != page_day {
         <small>{locale.moment_date(at, :month_and_day)}</small>
       }
@@ -38,7 +39,7 @@ pub view EntryRow(line: Line, page_day: time.Date, now: Moment, children: view()
 view EntryWords(line: Line, now: Moment) {
   live piece = line.piece
 
-  <span class="pen"><bdi>{@piece.title}</bdi> ", " <b>"{@piece.thickness} mm"</b></span>
+  <span class="pen"><bdi>{@piece.title}</bdi> ", " <b>"{units.mm(@piece.thickness)}"</b></span>
   " "
   <span class="details">
     "by {line.written.name}, {@piece.footprint.name}"
@@ -50,7 +51,7 @@ view EntryWords(line: Line, now: Moment) {
 fn strike_note(struck: Struck, written_at: Moment) -> Text {
   is_same_day = wording.local_date(struck.at) == wording.local_date(written_at)
   day = if is_same_day { "" } else { " on {locale.moment_date(struck.at, :month_and_day)}" }
-  when = "{day} at {locale.moment_time(struck.at)}"
+  when = "{day} at {wording.clock(struck.at)}"
   match struck.fate {
     :withdrawn => "struck out{when}"
     :corrected => "corrected{when}"

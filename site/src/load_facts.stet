@@ -2,6 +2,7 @@
 import icons { Icon }
 import ../../share/note { Place }
 import ../../share/sheet { Line, Schedule, Sheet, Stage }
+import ../../share/units
 import ./wording
 
 table stage_label(stage: Stage) -> Str {
@@ -67,7 +68,7 @@ fn basis(sheet: Sheet, schedule: Schedule, now: Moment) -> Text {
 pub view CycleSetter(sheet: Sheet) {
   if (sheet.thickest(), sheet.schedule) is (some(line), some(schedule)) {
     <p class="setter">
-      "At {line.piece.thickness} mm, "
+      "At {units.mm(line.piece.thickness)}, "
       <strong>{wording.whose(line)}</strong>
       " sets {wording.cycle(schedule.cycle)}."
     </p>

@@ -1,5 +1,6 @@
 // A blower's own pieces, and when each can be had.
 import extra/data_table
+import ../../share/units
 import ../../src/my_pieces { MyPiece }
 import ./layout { Shell }
 import ./load_facts { PlaceStamp, Stamp, TakenOutStamp }
@@ -49,7 +50,7 @@ view MyPiecesScreen() at "/mine" in Shell {
 view Cell(piece: MyPiece, field: Str, now: Moment) {
   match field {
     "title" => <a class="row-link" href="/loads/{piece.load_id}">{piece.title}</a>
-    "thickness" => "{piece.thickness} mm"
+    "thickness" => "{units.mm(piece.thickness)}"
     "oven" => "{piece.oven}"
     "stage" => {
       if (piece.stage, piece.place) is (some(:opened), some(place)) {

@@ -2,6 +2,7 @@
 // thickness.
 import ../../share/piece { places_taken }
 import ../../share/sheet { Sheet }
+import ../../share/units
 import ./wording
 
 pub view Shelf(sheet: Sheet) {
@@ -15,7 +16,7 @@ pub view Shelf(sheet: Sheet) {
           class="glass {line.piece.footprint.name}-piece"
           class.thickest={@thickest == line.position}
           style.background-color="hsl({hue_of(line.written.name)} 60% 78%)"
-          data-tip="{line.piece.thickness} mm: {wording.whose(line)}"
+          data-tip="{units.mm(line.piece.thickness)}: {wording.whose(line)}"
         >
           "{line.piece.thickness}"
         </span>
@@ -24,7 +25,7 @@ pub view Shelf(sheet: Sheet) {
     </div>
     <figcaption>
       <span class="fullness">"{@taken} of {sheet.limits.places} places taken"</span>
-      <span>"Takes up to {sheet.limits.thickness} mm"</span>
+      <span>"Takes up to {units.mm(sheet.limits.thickness)}"</span>
     </figcaption>
   </figure>
 }

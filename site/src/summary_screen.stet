@@ -11,6 +11,7 @@ import ./load_facts { CycleSetter, LatePickups, Opening, Stamp }
 import ./run_buttons { RunButton }
 import ./shelf { Shelf }
 import ./timeline { Timeline }
+import ./wording
 
 view SummaryScreen() at "/" in Shell {
   live summary = await Server.sheets.summary()
@@ -19,7 +20,7 @@ view SummaryScreen() at "/" in Shell {
   <header>
     <hgroup>
       <h1>"The ovens"</h1>
-      <p>"{locale.moment_date(@summary.now, :full)}, {locale.moment_time(@summary.now)}"</p>
+      <p>"{locale.moment_date(@summary.now, :full)}, {wording.clock(@summary.now)}"</p>
     </hgroup>
     if not @summary.sheets.is_empty() {
       <a class="button primary" href="/log"><Icon name={icons.pen_line}/>"Log a piece"</a>

@@ -3,9 +3,13 @@ import locale
 import time
 import ../../share/cycles { Cycle }
 import ../../share/sheet { Line }
+import ../../share/units
 
 // As in "tomorrow at 10:00 AM".
-pub fn when(at: Moment, now: Moment) -> Text { "{day(at, now)} at {locale.moment_time(at)}" }
+pub fn when(at: Moment, now: Moment) -> Text { "{day(at, now)} at {clock(at)}" }
+
+// As in "10:00 AM", which is kept on one line.
+pub fn clock(at: Moment) -> Text { locale.moment_time(at).replace(" ", "\u{a0}") }
 
 // A weekday's name is only used for the days ahead, where it can't be taken for last week's.
 pub fn day(at: Moment, now: Moment) -> Text {
@@ -35,19 +39,19 @@ pub fn promise(line: Line, now: Moment) -> Text? {
 }
 
 // As in "cycle C, 16 h".
-pub fn cycle(cycle: Cycle) -> Text { "cycle {cycle.label}, {cycle.hours()} h" }
+pub fn cycle(cycle: Cycle) -> Text { "cycle {cycle.label}, {units.hours(cycle.hours())}" }
 
 // As in "5 h 20 min". Part of a minute counts as a whole one.
 pub fn length(duration: Duration) -> Text {
   all_minutes = duration.round_up(1m) / 1m
   (hours, minutes) = (all_minutes / 60, all_minutes % 60)
   if hours == 0 {
-    "{minutes} min"
+    units.minutes(minutes)
   } else if minutes == 0 {
-    "{hours} h"
+    units.hours(hours)
   } else {
-    "{hours} h {minutes} min"
+    "{units.hours(hours)} {units.minutes(minutes)}"
   }
 }
 
-expect [20m, 1h, 30h + 61s].map(length) == ["20 min", "1 h", "30 h 2 min"]
+expect [20m, 1h, 30h + 61s].map(length) == ["20\u{a0}min", "1\u{a0}h", "30\u{a0}h 2\u{a0}min"]
