@@ -230,3 +230,18 @@ test "a correction's forecast for another oven counts every piece that's in it" 
     expect tab.texts(css(".choice:has(.badge) label b")) == ["Bertha"]
   })
 }
+
+test "the best oven is only marked in green if the piece would delay no pickup there" {
+  in_studio(studio => {
+    for title in ["Cup", "Dish"] {
+      log(studio.ann, studio.bertha, piece_of(title, 3, pickup: march(2, "10:00")))
+    }
+
+    tab = studio.bo.open_tab("/log?load={studio.bertha}")
+    describe(tab, "Paperweight", "25")
+    expect tab.texts(css(".choice:has(.badge.success) label b")) == ["Ember"]
+    log(studio.ann, studio.ember, piece_of("Bell", 3, pickup: march(2, "10:00")))
+    expect becomes_true(3s, () => tab.count(css(".badge.success")) == 0)
+    expect tab.texts(css(".choice:has(.badge) label b")) == ["Ember"]
+  })
+}

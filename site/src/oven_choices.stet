@@ -32,7 +32,9 @@ pub view OvenChoices(
             disabled={sheet.stage is not :loading}
           />
           <b>{sheet.oven}</b>
-          if @better?.load_id == sheet.id { <span class="badge success">"Suits it best"</span> }
+          if @better is some(best) and best.load_id == sheet.id {
+            <span class="badge" class.success={best.effect.delayed.is_empty()}>"Suits it best"</span>
+          }
           <small>"{places_taken(sheet.pieces())} of {sheet.limits.places} places taken"</small>
         </label>
         <Outlook sheet={sheet} piece={piece} replacing={sheet.position_of(correcting)} now={now}/>
