@@ -43,11 +43,11 @@ h1 { font-size: 2rem; font-weight: 600; letter-spacing: 0 }
 }
 
 /* A technician's seven links only fit beside the title on a tablet without their icons. */
-@media (min-width: 48rem) and (max-width: 70rem) {
+@media (min-width: 48rem) and (max-width: 78rem) {
   .shell > header nav svg, .account-link .wide-only { display: none }
 }
 
-@media (min-width: 48rem) and (max-width: 56rem) {
+@media (max-width: 22rem), (min-width: 48rem) and (max-width: 60rem) {
   .brand span { display: none }
 }
 

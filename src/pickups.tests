@@ -4,6 +4,7 @@ import ./load { piece_of }
 import ./note_forms { drop_promise, promise_anew }
 import ./my_pieces
 import ./people
+import ./runs
 import ./studio {
   Studio, correct, in_studio, log, march, on_monday_evening, strike_out, take_out, tumbler, vase,
   weight, write_note,
@@ -215,5 +216,27 @@ test "promises outlast 150 corrections, a restart and their blower's account" {
     expect listed(tess) == ["Vase"]
     tess.click("Collected: Ann's Vase")
     expect listed(tess).is_empty()
+  })
+}
+
+test "Pickups, its form and a technician's links fit a phone and a tablet" {
+  set_time_limit(2m)
+  on_monday_evening(studio => {
+    log(studio.tess, studio.ember, piece_of("W".repeat(60), 4, pickup: march(5, "12:00")))
+    studio.start(studio.ember)
+    studio.open_on_wednesday()
+    studio.tess.send(Server.runs.open(studio.ember))
+    write_note(studio.tess, studio.ember, 0, :cracked("W".repeat(60)))
+    tess = studio.tess.open_tab("/pickups")
+    for width in [320, 390, 770, 970, 1260] {
+      tess.resize(width, 640)
+      tess.click("New promise: Ann's Vase")
+      boxes = tess.bounding_boxes(
+        css("header :is(a, button), tbody :is(a, button, .mark), dialog :is(input, button)")
+      )
+      expect boxes.all(box => box.x >= 0.0 and box.x + box.width <= F64(width))
+      expect not tess.overflows_horizontally(css("header nav"))
+      tess.click("Cancel")
+    }
   })
 }
