@@ -4,12 +4,15 @@
 import calls { CallError, Edit, Seen }
 import random
 import server/scenarios { kill, wait }
+import ../share/note { News }
 import ../share/oven { Setup }
 import ../share/piece { Footprint, Piece }
-import ../share/sheet { Contents, Stage }
+import ../share/sheet { Contents, EntryId, NotesSoFar, Stage }
 import ./load { piece_of }
 import ./my_pieces
+import ./notes
 import ./ovens { setup_of }
+import ./pickups { Mark }
 import ./runs
 import ./sheets
 import ./studio { Studio, correct, in_studio, log, march, strike_out, take_out }
@@ -21,6 +24,11 @@ data Glass {
   pickup: Int?,
   is_struck: Bool = false,
   is_taken_out: Bool = false,
+  turn: Int,      // how many entries were written before it, in any oven
+  promise: Int?,  // the latest
+  is_collected: Bool = false,
+  is_cracked: Bool = false,
+  note_count: Int = 0,
 }
 
 data Page {
@@ -31,7 +39,8 @@ data Page {
   number: Int = 1,
   is_in_service: Bool = true,
   glass: List<Glass> = [],
-  ready: Int? = none,    // once it has started
+  ready: Int? = none,  // once it has started
+  is_opened: Bool = false,
   seen: List<Int> = [],  // what the technician last saw standing
 }
 
@@ -84,25 +93,35 @@ fn is_accepted(call: fn() fails CallError) -> Bool {
   true
 }
 
-// `pages` has each oven's load.
-data Model { studio: Studio, pages: List<Page>, dice: random.Rng, now: Int = 540 }
+// `pages` has each oven's load, and `opened` those that have come out.
+data Model {
+  studio: Studio,
+  pages: List<Page>,
+  opened: List<Page> = [],
+  dice: random.Rng,
+  now: Int = 540,
+}
 
 fn Model.pick(edit self, choices: [Int]) -> Int { choices[@dice.below(choices.size)] }
 
 // Logs a piece in oven `to`, or corrects the entry that `replacing` gives the oven and position of.
 fn Model.write(edit self, who: Int, to: Int, replacing: (Int, Int)?) {
-  pickup = @now + @pick([60, 480, 495, 1020, 1260, 3000])
+  time = @now + @pick([60, 480, 495, 1020, 1260, 3000])
+  pickup: Int? = if @dice.below(4) > 0 { time } else { none }
   new = Glass {
     owner: who,
     mm: @pick([1, 6, 6, 7, 12, 13, 19, 20, 25, 26, 39, 76]),
     places: @pick([1, 1, 1, 2, 4]),
-    pickup: if @dice.below(4) > 0 { pickup } else { none },
+    pickup,
+    turn: (@pages + @opened).sum(page => page.glass.size),
+    promise: pickup,
   }
 
   var after = copy @pages, is_fair = @pages[to].stage(@now) is :loading
   if replacing is some((oven, position)) {
     was = @pages[oven].glass[position]
-    is_fair = is_fair and @may_strike(who, oven, position) and (oven != to or was != new)
+    is_fair =
+      is_fair and @may_strike(who, oven, position) and (oven != to or was.piece() != new.piece())
     after[oven].glass[position].is_struck = true
   }
 
@@ -174,6 +193,7 @@ fn Model.open(edit self, oven: Int, setup: Setup) {
   accepted = is_accepted(() => @studio.tess.send(Server.runs.open(page.id)))
   expect accepted == (page.stage(@now) is :cooled)
   if not accepted { return }
+  @opened.push(Page { ..page, is_opened: true })
   page = Page {
     id: @studio.tess.send(Server.sheets.summary()).sheets[oven].id,
     places: setup.limits.places,
@@ -199,6 +219,53 @@ fn Model.set_up(edit self, oven: Int, listed: ovens.ListedOven) {
     == ((changed.is_in_service or changed.standing().is_empty())
       and (changed.ready is not none or changed.fits()))
   if accepted and changed.ready is none { @pages[oven] = changed }
+}
+
+// Anyone tries any note on any entry, now and then from a screen that has missed one.
+fn Model.note(edit self) {
+  (who, is_stale, time) =
+    (@pick([0, 1, 2, 2]), @dice.below(8) == 0, @now + @pick([0, 480, 481, 3000]))
+  news =
+    [News.promised(moment(time)), :dropped, :collected, :cracked("Why"), :put_back][@dice.below(5)]
+  (index, lot) = (@dice.below(@pages.size + @opened.size), @dice.below(1000))
+  edit page = if index < 2 { @pages[index] } else { @opened[index - 2] }
+  if page.glass.is_empty() { return }
+
+  position = lot % page.glass.size
+  glass = copy page.glass[position]
+  in_started_oven = not glass.is_struck and page.ready is not none and not page.is_opened
+  on_rack =
+    not glass.is_struck and page.is_opened and not glass.is_collected and not glass.is_cracked
+  (suits, after) = match news {
+    :promised(_) => (
+      (in_started_oven or on_rack)
+        and time > @now
+        and glass.promise != time
+        and page.ready is some(ready)
+        and time >= ready,
+      Glass { ..glass, promise: time },
+    )
+    :dropped => (
+      glass.promise is not none
+        and (in_started_oven or on_rack or glass.is_cracked or glass.is_taken_out),
+      Glass { ..glass, promise: none },
+    )
+    :collected => (on_rack, Glass { ..glass, is_collected: true })
+    :cracked(_) => (on_rack, Glass { ..glass, is_cracked: true })
+    :put_back => (
+      glass.is_collected or glass.is_cracked,
+      Glass { ..glass, is_collected: false, is_cracked: false },
+    )
+  }
+
+  count = if is_stale { max(glass.note_count - 1, 0) } else { glass.note_count }
+  seen = Seen.of(NotesSoFar { id: EntryId { load_id: page.id, position }, count })
+  writer = [@studio.ann, @studio.bo, @studio.tess][who]
+  accepted = is_accepted(() => writer.send(Server.notes.write(seen, news)))
+  expect accepted == (suits and count == glass.note_count and (who == 2 or who == glass.owner))
+  if accepted {
+    page.glass[position] = Glass { ..after, note_count: count + 1 }
+  }
 }
 
 fn Model.step(edit self) {
@@ -254,9 +321,34 @@ fn Model.compare_with_own_list(self) {
       expect (row.taken_out is not none) == glass.is_taken_out
       expect row.ready_at == opens.map(minutes => moment(minutes))
       expect row.is_late
-        == ((glass.pickup, opens) is (some(promised), some(cool)) and promised < cool)
+        == ((glass.promise, opens) is (some(promised), some(cool)) and promised < cool)
     }
   }
+}
+
+fn Model.mark(self, page: Page, glass: Glass, promise: Int) -> Mark? {
+  if glass.is_cracked { return :cracked("Why") }
+  if glass.is_taken_out { return :taken_out("Cracked") }
+  if not page.is_opened and page.opens(@now) is some(opens) and promise < opens { return :late }
+  if promise <= @now { :overdue } else { none }
+}
+
+fn Model.compare_with_pickups(self) {
+  var expected = List<(Moment, Int, EntryId, Mark?)>(), to_ring = 0
+  for page in @pages + @opened {
+    for position, glass in page.glass {
+      promise = glass.promise else continue
+      if glass.is_collected or (glass.is_struck and not glass.is_taken_out) { continue }
+      mark = @mark(page, glass, promise)
+      if glass.owner == 1 and mark is not none and mark is not some(:overdue) { to_ring += 1 }
+      expected.push((moment(promise), glass.turn, EntryId { load_id: page.id, position }, mark))
+    }
+  }
+
+  expected.sort_by(row => (row.0, row.1))
+  expect @studio.bo.send(Server.pickups.list()).rows.map(row => (row.promise, row.id, row.mark))
+    == expected.map(row => (row.0, row.2, row.3))
+  expect @studio.bo.send(Server.pickups.count_to_ring()) == to_ring
 }
 
 test "the server accepts, refuses and shows just what a plain model does" (seed: u32)
@@ -271,6 +363,8 @@ test "the server accepts, refuses and shows just what a plain model does" (seed:
     var model = Model { studio, pages, dice: random.new(seed) }
     for _ in 0..80 {
       model.step()
+      for _ in 0..3 { model.note() }
+      model.compare_with_pickups()
       model.compare_with_summary()
       model.compare_with_own_list()
     }
