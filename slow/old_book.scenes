@@ -1,0 +1,56 @@
+// slow/old_book.sh runs this as src/old_book.tests, with the old build in was/.
+import calls { Seen }
+import system
+import test_tabs { css }
+import server/scenarios { kill, start, wait }
+import ../share/note { News }
+import ../share/sheet { Contents }
+import ../was/src/main as was
+import ./load { piece_of }
+import ./main { usual_settings }
+import ./runs
+import ./studio { log, march, open_studio, take_out, write_note }
+
+with scenarios, test_tabs
+
+fn either_build() -> u8 {
+  if Env.get("BUILD") == "old" { was.main() } else { main.main() }
+}
+
+test "a load that was opened before notes stays as it was, and one that was cooling is followed" {
+  set_time_limit(2m)
+  scenarios.run(either_build, settings: usual_settings() + ["BUILD=old"], () => {
+    studio = open_studio()
+    (ann, tess, bertha, ember) = (studio.ann, studio.tess, studio.bertha, studio.ember)
+    log(ann, ember, piece_of("Bead", 3, pickup: march(4, "12:00")))
+    log(ann, ember, piece_of("Bell", 3, pickup: march(4, "12:00")))
+    take_out(tess, ember, 1)
+    tess.send(Server.runs.start(Seen.of(Contents { load_id: ember, positions: [0] })))
+    log(ann, bertha, piece_of("Tumbler", 4, pickup: march(2, "10:00")))
+    log(ann, bertha, piece_of("Vase", 5, pickup: march(4, "10:00")))
+    log(studio.bo, bertha, piece_of("Weight", 30), warned_of: [0])
+    wait(8h + 59m)
+    tess.send(Server.runs.open(ember))
+    tess.send(Server.runs.start(Seen.of(Contents { load_id: bertha, positions: [0, 1, 2] })))
+    kill()
+    start(["BUILD=new"])
+
+    tab = ann.open_tab("/loads/{ember}")
+    expect tab.texts(css(".stamp")) == ["Opened"] and tab.count(css(".ledger button")) == 0
+    for news in [News.promised(march(5, "12:00")), :dropped, :collected, :cracked("Why"), :put_back] {
+      for position in 0..2 {
+        expect write_note(tess, ember, position, news) fails e
+          and e.message == "That entry takes no notes."
+      }
+    }
+
+    tab.visit("/pickups")
+    expect tab.texts(css("tbody a")) == ["Tumbler", "Vase"] and tab.texts(css(".mark")) == ["Late"]
+    tab.close()
+
+    studio.open_on_wednesday()
+    expect ann.open_tab("/pickups").texts(css(".where")) == ["On the rack", "On the rack"]
+    expect ann.open_tab("/mine").texts(css(".stamp")).sorted()
+      == ["On the rack", "On the rack", "Opened", "Taken out"]
+  })
+}
