@@ -45,11 +45,18 @@ pub fn loads_written_in(db: State, _user: User, start: Moment, end: Moment) -> S
 
 // The ids of the loads that have a promise on Pickups.
 pub fn loads_with_pickups(db: State, _user: User) -> List<Text> {
+  claim every id: Text {
+    result.count(it => it == id)
+      == if db.loads.row(id) is some(saved) and saved.has_pickups() { 1 } else { 0 }
+  }
+
   db.loads.all_with_key(it => it.has_pickups, true).keys()
 }
 
 // Those of them in which one of the promises is the user's.
 pub fn loads_with_own_pickups(db: State, user: User) -> List<Text> {
+  claim every id: Text { result.has(id) == has_own_pickup(user, db.loads.row(id)) }
+
   loads_with_pickups(db, user).filter(id => has_own_pickup(user, db.loads.get(id)))
 }
 

@@ -57,6 +57,24 @@ pub fn Load.pieces(self) -> List<Piece> {
 // Where an entry's piece is. It's none if the book doesn't follow it: its blower has struck the
 // entry through, or its load was opened before there was a rack.
 pub fn Load.place_of(self, position: Size) -> Place? {
+  spec is_old = @run?.opened is not none and not @is_racked
+  spec stands = position < @entries.size and @entries[position].strike is none
+  spec is_taken_out = @entries.get(position)?.strike?.reason is some(:taken_out(_, _))
+  claim (result is none) == (is_old or not (stands or is_taken_out))
+  claim (result is some(:waiting)) == (stands and @run is none)
+  claim (result is some(:in_oven)) == (stands and @run is some(run) and run.opened is none)
+  claim (result is some(:taken_out(_))) == (is_taken_out and not is_old)
+  claim if result is some(:taken_out(why)) {
+    @entries[position].strike?.reason is some(:taken_out(_, given)) and given == why
+  }
+
+  // A piece only leaves the rack by a note. `notes.write` claims what each note then does.
+  claim if result is some(:collected | :cracked(_)) {
+    @run?.opened is not none and any it in @notes {
+      it.position == position and it.news is :collected | :cracked(_)
+    }
+  }
+
   entry = try @entries.get(position)
   is_opened = @run?.opened is not none
   if is_opened and not @is_racked { return none }
@@ -79,6 +97,10 @@ pub fn Load.place_of(self, position: Size) -> Place? {
 
 // The latest promise for an entry's piece, which is the entry's own until a note changes it.
 pub fn Load.promise_of(self, position: Size) -> Moment? {
+  claim if @notes.all(it => it.position != position) {
+    result == @entries.get(position)?.piece.pickup
+  }
+
   latest = @notes.last_where(it => it.position == position and it.news is :promised(_) | :dropped)
     else return @entries.get(position)?.piece.pickup
   if latest.news is :promised(at) { at } else { none }
@@ -107,6 +129,19 @@ pub fn Load.kind_refusal(self, position: Size, kind: NoteKind) -> Literal? {
 
 // Why it doesn't take this very note, or none if it does.
 pub fn Load.note_refusal(self, position: Size, news: News) -> Literal? {
+  spec place = @place_of(position)
+  spec promise = @promise_of(position)
+  claim (result is none) == match news {
+    :promised(at) => place is some(:in_oven | :on_rack)
+      and promise != at
+      and @run is some(run)
+      and run.ready_at <= at
+    :dropped =>
+      promise is not none and place is some(:in_oven | :on_rack | :cracked(_) | :taken_out(_))
+    :collected | :cracked(_) => place is some(:on_rack)
+    :put_back => place is some(:collected | :cracked(_))
+  }
+
   if @kind_refusal(position, news.kind()) is some(reason) { return reason }
   :promised(at) = news else return none
   if @promise_of(position) == at { return "That's the time that it's promised for already." }

@@ -1,5 +1,6 @@
 // A blower's own pieces, wherever they are.
 import fields
+import zone { Zone }
 import server/backend { Now, ServerZone, User }
 import ../share/note { Place }
 import ../share/sheet { Line, Sheet, Stage, is_late }
@@ -46,6 +47,15 @@ export query recent(user: User, db: State, now: Now, zone: ServerZone) -> MyPiec
     }
   }
 
+  // And every piece of theirs that's on Pickups.
+  claim if succeeds {
+    every load_id: Text {
+      if db.loads.row(load_id) is some(load) {
+        lists_own_pickups(result.pieces, user, load_id, load)
+      }
+    }
+  }
+
   latest = access.loads_of_own_entries(db, user, entries_to_look_back)
   unopened = access.unopened_loads_of_own_pieces(db, user)
   promised = access.loads_with_own_pickups(db, user)
@@ -53,26 +63,41 @@ export query recent(user: User, db: State, now: Now, zone: ServerZone) -> MyPiec
     + unopened.filter(id => not latest.has(id))
     + promised.filter(id => not latest.has(id) and not unopened.has(id))
   prove every id in unopened { load_ids.has(id) }
+  prove every id in promised { load_ids.has(id) }
   var pieces = List<MyPiece>()
   for done, id in load_ids {
-    invariant every earlier in load_ids[..done] {
-      db.loads.row(earlier) is some(load) and lists_own(pieces, user, earlier, load)
-    }
+    invariant every earlier in load_ids[..done] { keeps_own(pieces, db, user, earlier) }
 
-    sheet = sheets.sheet_of(db, user, id, now, zone)
-    more = own_pieces(sheet, latest.has(id))
-    prove db.loads.row(id) is some(load) and lists_own(more, user, id, load)
-    pieces += more
-    pieces += own_pieces_taken_out(sheet, latest.has(id))
+    pieces += rows_of(db, user, id, now, zone, latest.has(id))
   }
 
   MyPieces { now: now.round_down(1m), pieces }
 }
 
-// `is_latest` says that one of the blower's latest entries is on this sheet.
+// `is_latest` says that one of the blower's latest entries is in this load.
+fn rows_of(
+  db: State,
+  user: User,
+  id: Str,
+  now: Moment,
+  zone: Zone,
+  is_latest: Bool,
+) -> List<MyPiece> {
+  claim if succeeds { keeps_own(result, db, user, id) }
+
+  sheet = sheets.sheet_of(db, user, id, now, zone)
+  standing = own_pieces(sheet, is_latest)
+  prove db.loads.row(id) is some(load)
+    and (load.run?.opened is not none or lists_own(standing, user, id, load))
+  standing + own_pieces_taken_out(sheet, is_latest)
+}
+
 fn own_pieces(sheet: Sheet, is_latest: Bool) -> List<MyPiece> {
   claim every line in sheet.lines {
-    if line.is_mine and line.struck is none and sheet.schedule is some(shown) {
+    if line.is_mine
+        and line.struck is none
+        and sheet.schedule is some(shown)
+        and (sheet.stage is not :opened or line.is_on_pickups()) {
       any row in result {
         row.id == "{sheet.id} {line.position}"
           and row.title == line.piece.title
@@ -94,6 +119,12 @@ fn own_pieces(sheet: Sheet, is_latest: Bool) -> List<MyPiece> {
 }
 
 fn own_pieces_taken_out(sheet: Sheet, is_latest: Bool) -> List<MyPiece> {
+  claim every line in sheet.lines {
+    if line.is_mine and line.struck?.fate is some(:taken_out(_, _)) and line.is_on_pickups() {
+      any row in result { row.id == "{sheet.id} {line.position}" }
+    }
+  }
+
   sheet.lines
     .filter(line => line.is_mine and (is_latest or line.is_on_pickups()))
     .filter_map(line => {
@@ -115,6 +146,12 @@ fn row_for(sheet: Sheet, line: Line) -> MyPiece {
   }
 }
 
+spec fn keeps_own(pieces: [MyPiece], db: State, user: User, load_id: Str) -> Bool {
+  db.loads.row(load_id) is some(load)
+    and (load.run?.opened is not none or lists_own(pieces, user, load_id, load))
+    and lists_own_pickups(pieces, user, load_id, load)
+}
+
 // Each of the user's standing entries in this load has a row. Once the load has started, that's
 // marked as late just if its latest promise comes before the opening time.
 spec fn lists_own(pieces: [MyPiece], user: User, load_id: Str, load: Load) -> Bool {
@@ -128,6 +165,15 @@ spec fn lists_own(pieces: [MyPiece], user: User, load_id: Str, load: Load) -> Bo
             row.is_late == is_late(load.promise_of(position), run.ready_at)
           }
       }
+    }
+  }
+}
+
+spec fn lists_own_pickups(pieces: [MyPiece], user: User, load_id: Str, load: Load) -> Bool {
+  every position in 0..load.entries.size {
+    if load.entries[position].written.by == :member(user.id)
+        and load.pickup_of(position) is not none {
+      any row in pieces { row.id == "{load_id} {position}" }
     }
   }
 }

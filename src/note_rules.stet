@@ -1,5 +1,6 @@
 // How a load's notes may change. `State.rules` asks these as it does those in load_rules.stet.
 import ./load { Load, Signature }
+import ./load_rules
 import ./names
 
 // Every note is still there, in the same words and the same order.
@@ -38,5 +39,25 @@ pub fn change_nothing_else(before: Load, after: Load) -> Bool {
 pub fn add_legible_words(before: Load, after: Load) -> Bool {
   every i in before.notes.size..after.notes.size {
     if after.notes[i].news is :cracked(why) { not names.reorders_text(why) } else { true }
+  }
+}
+
+// No customer is forgotten. Whatever a change does within the rules, be it a take-out, a start or
+// an opening, a promise only leaves Pickups for one of three reasons.
+pub proof fn no_promise_is_lost(before: Load, after: Load, signature: Signature, position: Size) {
+  require load_rules.keeps_wording(before, after)
+    and load_rules.is_closed_once_started(before, after)
+  require load_rules.runs_to_its_end(before, after, signature)
+    and load_rules.is_racked_as_opened(before, after)
+  require keeps_notes(before, after) and wait_for_opening(load_rules.blank_like(before), before)
+
+  spec is_ended_by_note = any i in before.notes.size..after.notes.size {
+    after.notes[i].position == position and after.notes[i].news is :collected | :dropped
+  }
+
+  spec is_struck_by_blower = before.run is none
+    and after.entries.get(position)?.strike?.reason is some(:withdrawn | :corrected | :moved(_))
+  claim if before.pickup_of(position) is not none and after.pickup_of(position) is none {
+    is_ended_by_note or is_struck_by_blower
   }
 }

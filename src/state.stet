@@ -28,6 +28,8 @@ pub data LoadIndexes {
 
 pub LoadIndexes is store.Indexes<Text, Load> {
   fn add_keys(edit self, _id: Text, load: Load) {
+    claim @has_pickups.has(true) == ((old self).has_pickups.has(true) or load.has_pickups())
+
     if load.has_pickups() { @has_pickups.add(true) }
     for entry in load.entries {
       @written.add(entry.written.at)

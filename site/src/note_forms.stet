@@ -37,6 +37,7 @@ pub view NoteButtons(subject: Subject, kinds: [NoteKind], edit begun: Begun?) {
 }
 
 fn send(subject: Subject, news: News) {
+  // allow(unchecked-edit): It's as it was when they pressed the button, so any later note stops this.
   await Server.notes.write(Seen.of(subject.seen), news)
   toasts.show("The note on {subject.name} is in the book.", kind: :success)
 }

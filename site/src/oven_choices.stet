@@ -33,7 +33,9 @@ pub view OvenChoices(
           />
           <b>{sheet.oven}</b>
           if @better is some(best) and best.load_id == sheet.id {
-            <span class="badge" class.success={best.effect.delayed.is_empty()}>"Suits it best"</span>
+            <span class="badge" class.success={best.effect.delayed.is_empty()}>
+              "Suits it best"
+            </span>
           }
           <small>"{places_taken(sheet.pieces())} of {sheet.limits.places} places taken"</small>
         </label>
