@@ -1,6 +1,6 @@
 # The Shared Annealer Book
 
-A glass studio's shared log of what went into each cooling oven. Blowers log each piece and its thickest part. Everyone sees, as it's written, how full each oven is, whose piece sets the cycle and when it can be opened. Before adding something heavy, a blower sees whose promised pickups it would delay, and whether another oven suits it better. The technician can take out a piece whose entry is wrong, and starts the cooling, which closes that load's page.
+A glass studio's shared log of what went into each cooling oven. Blowers log each piece and its thickest part. Everyone sees, as it's written, how full each oven is, whose piece sets the cycle and when it can be opened. Before adding something heavy, a blower sees whose promised pickups it would delay, and whether another oven suits it better. The technician can take out a piece whose entry is wrong, and starts the cooling, which closes that load's entries. After that, notes follow each piece to its customer: a new promise or a dropped one, and once it's on the rack, collected or cracked. Pickups lists every promise, and the Mine link counts the customers that a blower needs to ring.
 
 ## Starting it
 It needs Stet, and Node 22.15 or later.
@@ -24,19 +24,26 @@ No call to the server can break these, nor can one that's added later. They're a
 - No entry is erased or reworded, and a strike isn't undone. Each entry and strike has the time at which it was made.
 - An entry that's marked as corrected gets just one in its place. One that's marked as moved gets a new entry in the other load that it names. The book never has fewer pieces, apart from those that are struck out or taken out.
 - Only a technician or an admin starts, opens or sets up an oven. A start can't be backdated or undone, and an oven isn't marked as opened before its whole cycle has run.
+- A load's pieces go on the rack just as it's opened. A load that was opened before the book had notes never gets a rack, and takes no notes.
+- A note is signed, with the time, by whoever writes it, who is the piece's blower, a technician or an admin. It's never erased or reworded, and changes none of its load's entries, nor its cycle or opening time.
+- A note is one that NOTES.md's table allows for where its piece is. A new promise isn't the present one, or before the opening time. No piece is marked collected or cracked before its oven has been opened, or is both at once.
 - An oven holds one load until that's opened, and then the next by number. A load never changes its oven or its number.
 - A load has its oven's limits until it starts, and keeps them after that. No change takes it over its shelf places or its greatest thickness.
 
-The sample day is the exception. A technician may write it into a blank book, in made-up names only, and the rules on times, corrections and moves don't apply to it. That its loads fit and are on the right cycles is checked each time that it's loaded.
+It follows that a promise only leaves Pickups when its piece is collected, it's dropped, or its blower strikes the entry through before the start.
+
+The sample day is the exception. A technician may write it into a blank book, in made-up names only, and the rules on times, corrections, moves and which notes a piece takes don't apply to it. That its loads fit and are on the right cycles, and that its notes suit their pieces, is checked each time that it's loaded.
 
 A new release also checks that the saved ovens and loads agree, and doesn't start if they don't.
 
 ### Of today's queries and mutations
 A new one would need these claims too.
-- The summary has each oven's load. It and a load's own page have the oven's name, the load's number and one line for each saved entry, with its piece, its member's name and whether it's struck through. One that was taken out has who did that, when and why.
+- The summary has each oven's load. It and a load's own page have the oven's name, the load's number and one line for each saved entry, with its piece, its member's name and whether it's struck through. One that was taken out has who did that, when and why. Each line has where its piece is, its latest promise, and what each of its notes says, in order.
 - The cycle that they give is the shortest that's safe for the pieces still logged, and the opening time is that cycle's end, after all three of its steps. It's counted from the real start, or else from one that isn't in the past. If you edit the cooling table, that still holds of the loads that haven't started. One that has is given the cycle and the opening time that were saved with its start.
 - A load that has started is given as cooling until its opening time, and only then as ready to open.
-- A blower's own list has every standing piece of theirs whose oven hasn't been opened. Once its load has started, it's marked as late just if its pickup comes before the opening time.
+- A blower's own list has every standing piece of theirs whose oven hasn't been opened. Once its load has started, it's marked as late just if its latest promise comes before the opening time. The list also has every piece of theirs that's on Pickups.
+- Pickups has one row for each promised piece that's in an oven, on the rack, cracked or taken out, and no others. They're earliest first, and then by when the entry was written. Each has its title, oven, place, latest promise and opening time, and the first mark that applies.
+- A note is only accepted if its piece has just as many notes as the writer's screen sent. It's saved as it was sent, and changes only what it's about, so a piece that's put back keeps its promise. A new promise isn't in the past, or over a year away.
 - A piece is only logged, corrected or moved if the call lists every pickup that it delays, including one that's late already. Delays are reckoned from the expected start, so a technician who starts late can still make a pickup late.
 - An entry or a correction that's accepted is saved as it was sent, in the load that was asked for. Logging changes no old entry, and a correction, a strike-out or a take-out changes only the one that it names. A take-out is saved with the reason that was sent.
 - A load only starts if its standing entries are just those that the technician's screen sent. So however old their sheet was, it showed the cycle that's started, unless the cooling table was changed in between.
@@ -44,7 +51,7 @@ A new one would need these claims too.
 ### Of the functions that the page calls
 That the screens give them the right load, and show the answer, is only tested.
 - The piece that's named as setting the cycle is the first of the thickest that aren't struck through, and needs that cycle by itself.
-- The pickups that are listed as late are just those that come before the opening time, on the summary and in the start's question.
+- The pickups that are listed as late are just those whose latest promise comes before the opening time, on the summary and in the start's question.
 - The opening time that a technician is told before a start is the one that the load gets, if it's started during the minute that their screen showed.
 - A forecast's cycle is the shortest that's safe for the new piece and for all that stay, and is the one that the load needs once the piece is written. If the oven would open later, it warns of each of those whose pickup would then be late, and otherwise of none.
 - The cycle that a technician is told before a take-out is the shortest that's safe for the other pieces on their sheet. They're told that the oven will be empty just if there are none.
@@ -59,6 +66,9 @@ These rest on Stet's experimental model of pages. What each question says is onl
 `stet test --thorough --scripts` runs the real page against the real server, with stale screens, races, lost replies, crashes and strangers. Some of its tests need Chromium.
 - That a proper call is accepted, since a server that refused everything would keep all the rules above. src/whole_studio.tests plays random days on the server and on a plain model, and compares what they accept and show.
 - That a technician's screen sends the load as it was when they were asked, so that only a later change stops the start.
+- That a note's form sends what its writer saw when they began, which notes a row offers, and that dropping a promise asks first.
+- The count on the Mine link, the blower's name on Pickups, and the name and time that are shown with a note.
+- That a book from before notes opens as it should. That takes two builds, so it's in slow/old_book.sh, which you run by hand.
 - Who is offered "Take out". What a technician is told of the cycle goes by their sheet when they're asked, and another entry may change it before they agree.
 - That a disguised name is refused, such as "Ann" with a Cyrillic A or a blank symbol after it. A whole word of look-alikes is only caught if they're common Greek or Cyrillic letters, and look-alikes within the Latin alphabet aren't.
 - That ovens have different names, that one that's out of service takes no pieces, and that a pickup's time is sensible.
@@ -70,8 +80,8 @@ These rest on Stet's experimental model of pages. What each question says is onl
 The cooling table is made up, and nothing here says that it's right for your glass. To change it, edit share/cycles.stet and the tests that quote its figures, and release again. Leave src/old_runs.stet as it is, since that has the figures that the oldest loads ran on.
 
 ## Reading the code
-- share/ has what the page and the server both work out: the cooling table in cycles.stet, and the forecasts in advice.stet.
-- src/ is the server. Start with load.stet for the data, state.stet, load_rules.stet and oven_rules.stet for its rules, and access.stet for who may do what.
+- share/ has what the page and the server both work out: the cooling table in cycles.stet, the forecasts in advice.stet, and which notes a piece takes in note.stet.
+- src/ is the server. Start with load.stet for the data, state.stet, load_rules.stet, note_rules.stet and oven_rules.stet for its rules, and access.stet for who may do what.
 - site/src/ is the page, with a file for each screen. The .tests files are the tests.
 
 The page uses Stet's look, icons, avatar, dialogs, toasts, tooltips and data table. It leaves extra/data_table for the ruled pages, which are read in the order that they were written and have lines of several kinds, and widgets/relative_time, since a pickup needs a time of day and not "in 3 hours".
