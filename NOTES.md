@@ -119,8 +119,8 @@ Opening an oven puts its standing pieces on the rack. Any note that isn't in thi
   once the oven has been opened.
 
 ### Pickups
-- Promises are listed earliest first. Ties go by when the entry was written, which for a corrected
-  or moved piece is when its latest entry was.
+- Promises are listed earliest first, 25 to a page unless the reader picks more. Ties go by when the
+  entry was written, which for a corrected or moved piece is when its latest entry was.
 - A row has the first of these marks that applies: Cracked or Taken out, with the reason; Late, if
   its oven hasn't been opened and the promise is before the opening time; Overdue, if the promised
   time has passed. Until the start, the opening time is the expected one.
