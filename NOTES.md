@@ -1,7 +1,11 @@
 # Notes
 
 ## Open questions
-None.
+- **Should a reading that's rounded down be cooled as the thinner glass?** The calipers ticket rounds
+  a thickness to the nearest millimetre. 1/4 in is 6.35 mm, so it's shown as 6 mm, but it's too thick
+  for cycle A, which stops at 6. 1 in is shown as 25 mm, but is too thick for a 25 mm oven. Rules 1
+  and 7 forbid both, so for now only what's shown is rounded: 1/4 in needs cycle B, and that oven
+  refuses 1 in. If the studio would rather allow the extra part of a millimetre, those rules change.
 
 ## Rules that always hold
 
@@ -12,9 +16,10 @@ None.
 | A technician | Email addresses too | Also take someone else's piece out, write a note on any piece, start and open ovens, set ovens up, invite or disable blowers, and fill a blank book with the sample day |
 | An admin | The same | Also give roles |
 
-1. A load's cycle is the shortest one in the table that fits the thickest piece still logged in it.
-   It follows the table until the start. After that, what the book says of it never changes: its
-   letter, hours, steps, temperatures and curve are those that it was started with.
+1. A load's cycle is the shortest one in the table that fits the thickest piece still logged in it,
+   by its reading before any rounding. It follows the table until the start. After that, what the
+   book says of it never changes: its letter, hours, steps, temperatures and curve are those that it
+   was started with.
 2. Once cooling has started, nothing in that load is added, corrected, struck out or taken out, even
    from a screen that was opened earlier.
 3. Nobody writes in someone else's name, or rewords or moves someone else's entry. Nobody but its
@@ -25,7 +30,8 @@ None.
    and every entry and strike has the time at which it was made.
 5. Only a technician starts or opens an oven, or changes how one is set up.
 6. An oven isn't marked as opened until its whole cycle has run, and a start is never undone.
-7. A load never takes more shelf than its oven has, or a piece thicker than the oven can anneal.
+7. A load never takes more shelf than its oven has, or a piece whose reading, before any rounding,
+   is thicker than the oven can anneal.
 8. Nobody logs or corrects a piece so that it delays a promised pickup without first being shown
    whose that is.
 9. Nobody is given a name that reads like someone else's.
@@ -39,9 +45,13 @@ None.
 13. No piece is marked collected or cracked before its oven has been opened, or is both at once.
 14. A note is by the piece's blower, a technician or an admin, in their own name. It's never erased
     or reworded, and changes no entry, cycle or opening time.
+15. A thickness is shown as the same number of millimetres on every screen, whichever way it was
+    typed. That's the nearest whole one, with a half going up.
+16. An entry from before the book took readings is a reading of its whole millimetres. It reads as it
+    did, and its load keeps its cycle and opening time.
 
 ## Other rules that a user would notice
-- Thickness is in whole millimetres, from 1 to 100. A piece takes 1, 2 or 4 shelf places.
+- A piece takes 1, 2 or 4 shelf places. Ovens' limits and the cooling table are in whole millimetres.
 - An opening time is rounded up to a whole minute, and is fixed when the load starts.
 - Until a load is started, its times assume the oven's usual start time today. Once that has passed
   they assume the next quarter of an hour, and from midnight the usual time again.
@@ -52,7 +62,9 @@ None.
   piece's own pickup, then to the one that adds least to other pieces' wait, then to the one that
   opens first. "Suits it best" is green only if the piece would delay no pickup there, and is
   otherwise plain.
-- Of equally thick pieces, the one that was written first is said to set the cycle.
+- The piece with the thickest reading is said to set the cycle, even if another is shown as the same
+  millimetres. Of equally thick ones, it's the one that was written first. If its shown millimetres
+  would fit a shorter cycle, the page adds that its reading is over them.
 - A new pickup time has to be in the future, and within a year.
 - A correction can move a piece to another oven, if neither has started cooling.
 - Corrections have no limit.
@@ -94,6 +106,20 @@ None.
 - Usual start times and the daybook's days go by the server's time zone. Times are shown and typed
   in the device's.
 - A figure stays on one line with its unit, and a time with its AM or PM.
+
+### Readings
+- A piece's thickness is a number with up to three decimals, after a point or a comma. A leading zero
+  may be left out, but a point or a comma needs a digit after it.
+- It's in millimetres with no unit or with `mm`, and in inches of 25.4 mm with `in`, `"`, `“` or `”`.
+  The unit's case, and spaces round the reading or before its unit, don't matter.
+- Inches may be a fraction less than one, over 2, 4, 8, 16, 32 or 64. It may follow a whole number
+  and one space, and needn't be in its lowest terms.
+- Any other form is refused, and so is a reading under 1 mm or over 100 mm before rounding, such as
+  0.9 or 100.4. The message gives the limits and two examples.
+- An entry, on its load's page and in the daybook, adds the reading as it was typed, as in
+  "10 mm (3/8 in)", unless it comes to whole millimetres, as `3mm` and `4.0` do.
+- A correction's form starts with the reading as it was typed. Retyping it counts as a change only if
+  the entry would then read differently, so `3/8 in` to `.375"` does, and `7` to `7 mm` doesn't.
 
 ### Notes on a piece
 Opening an oven puts its standing pieces on the rack. Any note that isn't in this table is refused.
