@@ -15,18 +15,22 @@ pub data Effect {
 // waiting takes no notes, so its promise is still the entry's own.
 pub fn effect_on(sheet: Sheet, piece: Piece, replacing: Size?) -> Effect {
   // The forecast is safe for the new piece and for every one that stays.
-  claim cycles.all.has(result.schedule.cycle) and piece.thickness <= result.schedule.cycle.up_to
+  claim cycles.all.has(result.schedule.cycle)
+    and piece.thickness.is_within(result.schedule.cycle.up_to)
   claim every line in sheet.lines {
     if line.struck is none and replacing != line.position {
-      line.piece.thickness <= result.schedule.cycle.up_to
+      line.piece.thickness.is_within(result.schedule.cycle.up_to)
     }
   }
 
   // It's no longer than they need, and the oven opens when it ends.
   claim every shorter in cycles.all {
-    if shorter.hours() < result.schedule.cycle.hours() and piece.thickness <= shorter.up_to {
+    if shorter.hours() < result.schedule.cycle.hours()
+        and piece.thickness.is_within(shorter.up_to) {
       any line in sheet.lines {
-        line.struck is none and replacing != line.position and line.piece.thickness > shorter.up_to
+        line.struck is none
+          and replacing != line.position
+          and not line.piece.thickness.is_within(shorter.up_to)
       }
     }
   }
@@ -55,7 +59,7 @@ pub fn effect_on(sheet: Sheet, piece: Piece, replacing: Size?) -> Effect {
 
   // A piece that's no thicker than one that's there delays nobody.
   claim if sheet.schedule_fits() and any line in sheet.lines {
-    line.struck is none and piece.thickness <= line.piece.thickness
+    line.struck is none and piece.thickness.nanometres <= line.piece.thickness.nanometres
   } {
     result.delayed.is_empty() and result.added_wait == 0s
   }
@@ -82,8 +86,9 @@ pub fn effect_on(sheet: Sheet, piece: Piece, replacing: Size?) -> Effect {
         }
 
   others = staying(sheet, replacing)
-  thickest = others.map(line => line.piece.thickness).max() else piece.thickness
-  cycle = cycles.for_thickness(max(thickest, piece.thickness))
+  own = piece.thickness.rounded_up()
+  thickest = others.map(line => line.piece.thickness.rounded_up()).max() else own
+  cycle = cycles.for_thickness(max(thickest, own))
   ready_at = cycle.ends(sheet.starts_at)
   was_ready_at = sheet.schedule?.ready_at else ready_at
   holds_up_others = not others.is_empty() and was_ready_at < ready_at
@@ -105,7 +110,9 @@ pub fn cycle_without(sheet: Sheet, position: Size) -> Cycle? {
   claim if result is some(cycle) {
     cycles.all.has(cycle) and every other in cycles.all {
       (cycle.hours() <= other.hours()) == every line in sheet.lines {
-        line.struck is not none or line.position == position or line.piece.thickness <= other.up_to
+        line.struck is not none
+          or line.position == position
+          or line.piece.thickness.is_within(other.up_to)
       }
     }
   }
@@ -128,7 +135,7 @@ pub table why_closed(stage: Stage) -> Str? {
 spec fn can_take(sheet: Sheet, piece: Piece, replacing: Size?) -> Bool {
   others = sheet.lines.filter(line => line.struck is none and replacing != line.position)
   sheet.stage is :loading
-    and piece.thickness <= sheet.limits.thickness
+    and piece.thickness.is_within(sheet.limits.thickness)
     and others.sum(line => line.piece.footprint.places) + piece.footprint.places
       <= sheet.limits.places
 }

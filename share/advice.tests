@@ -1,4 +1,5 @@
 import ./cycles { lettered }
+import ./reading { Reading }
 
 const start = Moment.epoch()
 
@@ -11,7 +12,7 @@ fn choice(
 ) -> Choice {
   line = Line {
     position: 0,
-    piece: Piece { title: "Cup", thickness: 3 },
+    piece: Piece { title: "Cup", thickness: Reading.whole(3) },
     written: sheet.Signed { name: "Ann", at: start },
   }
 

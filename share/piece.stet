@@ -1,6 +1,8 @@
 // A piece of glass, as its blower describes it.
+import bytes { Bytes }
 import ./cycles { Cycle }
 import ./oven { Limits, Thickness }
+import ./reading { Reading }
 import ./units
 
 pub type Title = Text
@@ -19,19 +21,43 @@ pub table Footprint | label: Str | example: Str             | places: Int {
 // `pickup` is when it has been promised to a customer, if it has.
 pub data Piece {
   title: Title,
+  thickness: Reading,
+  footprint: Footprint = :small,
+  pickup: Moment? = none,
+}
+
+pub Piece is Bytes {
+  version = 2
+
+  fn upgrade(take old: PieceV1) -> Piece {
+    Piece {
+      title: old.title,
+      thickness: Reading.whole(old.thickness),
+      footprint: old.footprint,
+      pickup: old.pickup,
+    }
+  }
+}
+
+// A piece as it was saved when the form took only whole millimetres.
+data PieceV1 {
+  title: Title,
   thickness: Thickness,
   footprint: Footprint = :small,
   pickup: Moment? = none,
 }
+
+pub PieceV1 is Bytes
 
 pub fn places_taken(pieces: [Piece]) -> Int { pieces.sum(piece => piece.footprint.places) }
 
 pub fn all_fit(pieces: [Piece], limits: Limits) -> Bool {
   claim result
     == (pieces.sum(piece => piece.footprint.places) <= limits.places
-      and every piece in pieces { piece.thickness <= limits.thickness })
+      and every piece in pieces { piece.thickness.is_within(limits.thickness) })
 
-  places_taken(pieces) <= limits.places and pieces.all(piece => piece.thickness <= limits.thickness)
+  places_taken(pieces) <= limits.places
+    and pieces.all(piece => piece.thickness.is_within(limits.thickness))
 }
 
 // The cycle for an oven that holds these pieces, or none if it's empty.
@@ -40,24 +66,26 @@ pub fn cycle_for(pieces: [Piece]) -> Cycle? {
 
   // No piece is cooled too fast for its thickness.
   claim if result is some(cycle) {
-    cycles.all.has(cycle) and every piece in pieces { piece.thickness <= cycle.up_to }
+    cycles.all.has(cycle) and every piece in pieces { piece.thickness.is_within(cycle.up_to) }
   }
 
   // Nobody waits for a longer cycle than the glass needs.
   claim if result is some(cycle) {
     every other in cycles.all {
-      if pieces.all(piece => piece.thickness <= other.up_to) { cycle.hours() <= other.hours() }
+      if pieces.all(piece => piece.thickness.is_within(other.up_to)) {
+        cycle.hours() <= other.hours()
+      }
     }
   }
 
-  thickest = try pieces.max_by(piece => piece.thickness)
-  cycles.for_thickness(thickest.thickness)
+  thickest = try pieces.max_by(piece => piece.thickness.nanometres)
+  cycles.for_thickness(thickest.thickness.rounded_up())
 }
 
 // Why `piece` can't join `others` in an oven, or none if it can.
 pub fn misfit(piece: Piece, others: [Piece], limits: Limits) -> Text? {
   free = limits.places - places_taken(others)
-  if piece.thickness > limits.thickness {
+  if not piece.thickness.is_within(limits.thickness) {
     "This oven only takes glass up to {units.mm(limits.thickness)} thick."
   } else if free <= 0 {
     "This oven is full."

@@ -14,7 +14,8 @@ pub type Nanometres = Int where millimetre <= it <= 100 * millimetre
 pub type Reading { typed: Text, pub readonly nanometres: Nanometres }
 
 pub Reading is Shown, FromText {
-  misfit = "Enter from 1 to 100\u{a0}mm, as in 9.5\u{a0}mm or 3/8\u{a0}in."
+  // A form shows this after "This".
+  misfit = "must be from 1 to 100\u{a0}mm, as in 9.5\u{a0}mm or 3/8\u{a0}in"
 
   fn text(self) -> Text { @typed }
 

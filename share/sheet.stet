@@ -67,7 +67,7 @@ pub spec fn Sheet.schedule_fits(self) -> Bool {
 
 spec fn Sheet.is_safe_on(self, cycle: Cycle) -> Bool {
   every line in @lines {
-    line.struck is not none or line.piece.thickness <= cycle.up_to
+    line.struck is not none or line.piece.thickness.is_within(cycle.up_to)
   }
 }
 
@@ -81,13 +81,14 @@ pub fn Sheet.thickest(self) -> Line? {
   claim (result is none) == @lines.all(line => line.struck is not none)
   claim if result is some(found) {
     found.struck is none and every line in @lines {
-      line.struck is not none or line.piece.thickness <= found.piece.thickness
+      line.struck is not none or line.piece.thickness.nanometres <= found.piece.thickness.nanometres
     }
   }
 
   claim if result is some(found) {
     @lines.has(found) and every line in @lines {
-      if line.struck is none and line.piece.thickness == found.piece.thickness {
+      if line.struck is none
+          and line.piece.thickness.nanometres == found.piece.thickness.nanometres {
         found.position <= line.position
       }
     }
@@ -95,10 +96,10 @@ pub fn Sheet.thickest(self) -> Line? {
 
   // The piece that's blamed would need the whole of that cycle by itself.
   claim if @schedule_fits() and result is some(found) {
-    @schedule?.cycle == cycles.for_thickness(found.piece.thickness)
+    @schedule?.cycle == cycles.for_thickness(found.piece.thickness.rounded_up())
   }
 
-  @standing().min_by(line => (-line.piece.thickness, line.position))
+  @standing().min_by(line => (-line.piece.thickness.nanometres, line.position))
 }
 
 pub fn is_late(promise: Moment?, ready_at: Moment) -> Bool {

@@ -231,7 +231,7 @@ test "after any steps, the opening time is the forecast one, and fits the thicke
         }
 
         expect studio.sheet(bertha).schedule == effect.schedule
-        standing[written] = new.thickness
+        standing[written] = new.thickness.nearest_mm()
         written += 1
       } else if replacing is some(position) {
         strike_out(ann, bertha, position)

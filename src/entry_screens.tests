@@ -7,21 +7,21 @@ import ./studio { Studio, in_studio, log, march }
 
 with scenarios, test_tabs
 
-fn describe(tab: BrowserTab, title: Str, thickness: Str) {
+pub fn describe(tab: BrowserTab, title: Str, thickness: Str) {
   tab.type("What is it?", title)
-  tab.type("Thickest part, in mm", thickness)
+  tab.type("Thickest part, in mm or inches", thickness)
 }
 
 test "a blower logs a piece, after being told of each mistake" {
   in_studio(studio => {
     tab = studio.ann.open_tab("/")
     tab.click("Log a piece")
-    describe(tab, "Jug", "7.5")
+    describe(tab, "Jug", "7.5 cm")
     tab.click("Write it in the book")
     expect tab.count(css(".field-error")) == 1
     describe(tab, "Jug", "101")
     tab.click("Write it in the book")
-    expect tab.is_visible("Enter whole millimetres, from 1 to 100.")
+    expect tab.is_visible("This must be from 1 to 100\u{a0}mm, as in 9.5\u{a0}mm or 3/8\u{a0}in.")
     describe(tab, "Jug", "8")
     tab.click("Write it in the book")
     expect tab.is_visible("Choose an oven.")
@@ -189,7 +189,7 @@ test "a blower corrects their entry, and then moves it to another oven" {
     tab.click("Correct Vase")
     tab.click("Write the correction")
     expect tab.is_visible("You haven't changed anything.")
-    tab.type("Thickest part, in mm", "18")
+    tab.type("Thickest part, in mm or inches", "18")
     expect tab.texts(css(".outlook > p"))[0] == "Would open tomorrow at 10:00 AM, on cycle C, 16 h."
     tab.click("Write the correction")
     expect tab.texts(css("del .pen")) == ["Vase, 81 mm"]

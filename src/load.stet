@@ -167,7 +167,7 @@ pub fn Load.needed_cycle(self) -> Cycle? {
 
   claim if result is some(cycle) {
     cycles.all.has(cycle) and every entry in @entries {
-      entry.strike is not none or entry.piece.thickness <= cycle.up_to
+      entry.strike is not none or entry.piece.thickness.is_within(cycle.up_to)
     }
   }
 
@@ -176,7 +176,7 @@ pub fn Load.needed_cycle(self) -> Cycle? {
     every shorter in cycles.all {
       if shorter.hours() < cycle.hours() {
         any entry in @entries {
-          entry.strike is none and entry.piece.thickness > shorter.up_to
+          entry.strike is none and not entry.piece.thickness.is_within(shorter.up_to)
         }
       }
     }

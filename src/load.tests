@@ -1,5 +1,6 @@
 import ../share/cycles { lettered }
 import ../share/piece { Footprint }
+import ../share/reading { Reading, reading_of }
 
 pub fn piece_of(
   title: Str,
@@ -7,7 +8,11 @@ pub fn piece_of(
   footprint: Footprint = :small,
   pickup: Moment? = none,
 ) -> Piece {
-  Piece { title, thickness, footprint, pickup }
+  Piece { title, thickness: Reading.whole(thickness), footprint, pickup }
+}
+
+pub fn piece_read_as(title: Str, typed: Str) -> Piece {
+  Piece { title, thickness: reading_of(typed) }
 }
 
 pub fn entry_by(id: Str, thickness: Int) -> Entry {

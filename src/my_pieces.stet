@@ -137,7 +137,7 @@ fn row_for(sheet: Sheet, line: Line) -> MyPiece {
   MyPiece {
     id: "{sheet.id} {line.position}",
     title: line.piece.title,
-    thickness: line.piece.thickness,
+    thickness: line.piece.thickness.nearest_mm(),
     load_id: sheet.id,
     oven: sheet.oven,
     place: line.place,

@@ -6,6 +6,7 @@ import zone { Zone }
 import server/backend { ServerZone, Tx, User }
 import ../share/oven { Limits, OvenName, Places, Setup, Thickness }
 import ../share/piece { Footprint, Piece, Title }
+import ../share/reading { Reading }
 import ./access
 import ./load { Entry, Load, Note, Run, Signature, Strike, StrikeReason }
 import ./load_rules
@@ -131,7 +132,8 @@ fn entry(
   footprint: Footprint = :small,
   pickup: Moment? = none,
 ) -> Entry {
-  Entry { piece: Piece { title, thickness, footprint, pickup }, written: signed(blower, at) }
+  piece = Piece { title, thickness: Reading.whole(thickness), footprint, pickup }
+  Entry { piece, written: signed(blower, at) }
 }
 
 fn struck(standing: Entry, reason: StrikeReason, at: Moment) -> Entry {

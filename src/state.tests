@@ -5,6 +5,7 @@ import ../share/note { News }
 import ../share/piece { Reason }
 import ./load { Entry, Note, Run, Strike, StrikeReason, entry_by, load_of, struck }
 import ./ovens { setup_of }
+import ../share/reading { Reading }
 
 const midnight = Moment.epoch()
 
@@ -92,7 +93,9 @@ test "only a technician sets up an oven" {
 test "nothing in the book is erased or reworded" {
   rule = "nothing in the book is erased or reworded"
   expect broken_in("waiting", "ann", load => { load.entries[0] = struck(load.entries[0]) }) == ""
-  expect broken_in("waiting", "ann", load => { load.entries[0].piece.thickness = 9 }) == rule
+  expect broken_in("waiting", "ann", load => { load.entries[0].piece.thickness = Reading.whole(9) })
+    == rule
+
   expect broken_in("waiting", "ann", load => { load.entries[1].strike = none }) == rule
   expect broken_in("waiting", "ann", load => load.entries.truncate(1)) == rule
   expect broken_by("tess", db => db.loads.remove("waiting")) == rule
@@ -154,7 +157,7 @@ test "taking a piece out lets a technician past none of the other rules" {
   expect broken_in("waiting", "tess", load => take_out(edit load, 1, "tess")) == reworded
   expect broken_in("waiting", "tess", load => {
     take_out(edit load, 0, "tess")
-    load.entries[0].piece.thickness = 9
+    load.entries[0].piece.thickness = Reading.whole(9)
   }) == reworded
 
   expect broken_in("waiting", "tess", load => {

@@ -117,12 +117,16 @@ view PieceFields(edit piece: Draft<Piece>) {
       required
       autocomplete="off"
     />
+    // This has no inputmode, since a phone's number pads have no slash, space or letters.
     <Field
-      label="Thickest part, in mm"
+      label="Thickest part, in mm or inches"
       value={edit @piece.thickness}
-      inputmode="numeric"
+      placeholder="9.5 mm or 3/8 in"
       required
       autocomplete="off"
+      autocapitalize="none"
+      autocorrect="off"
+      spellcheck="false"
     />
     <fieldset>
       <legend>"How much shelf?"</legend>

@@ -39,7 +39,9 @@ pub view EntryRow(line: Line, page_day: time.Date, now: Moment, children: view()
 view EntryWords(line: Line, now: Moment) {
   live piece = line.piece
 
-  <span class="pen"><bdi>{@piece.title}</bdi> ", " <b>"{units.mm(@piece.thickness)}"</b></span>
+  <span class="pen">
+    <bdi>{@piece.title}</bdi> ", " <b>"{units.mm(@piece.thickness.nearest_mm())}"</b>
+  </span>
   " "
   <span class="details">
     "by {line.written.name}, {@piece.footprint.name}"

@@ -68,7 +68,7 @@ fn basis(sheet: Sheet, schedule: Schedule, now: Moment) -> Text {
 pub view CycleSetter(sheet: Sheet) {
   if (sheet.thickest(), sheet.schedule) is (some(line), some(schedule)) {
     <p class="setter">
-      "At {units.mm(line.piece.thickness)}, "
+      "At {units.mm(line.piece.thickness.nearest_mm())}, "
       <strong>{wording.whose(line)}</strong>
       " sets {wording.cycle(schedule.cycle)}."
     </p>

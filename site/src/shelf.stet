@@ -16,9 +16,9 @@ pub view Shelf(sheet: Sheet) {
           class="glass {line.piece.footprint.name}-piece"
           class.thickest={@thickest == line.position}
           style.background-color="hsl({hue_of(line.written.name)} 60% 78%)"
-          data-tip="{units.mm(line.piece.thickness)}: {wording.whose(line)}"
+          data-tip="{units.mm(line.piece.thickness.nearest_mm())}: {wording.whose(line)}"
         >
-          "{line.piece.thickness}"
+          "{line.piece.thickness.nearest_mm()}"
         </span>
       }
       for _place in @taken..sheet.limits.places { <span class="free"></span> }
