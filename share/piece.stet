@@ -49,6 +49,13 @@ data PieceV1 {
 
 pub PieceV1 is Bytes
 
+// Whether their entries would say the same, as they do for "7" and "7 mm".
+pub fn Piece.reads_like(self, other: Piece) -> Bool {
+  Piece { ..self, thickness: other.thickness } == other
+    and @thickness.nanometres == other.thickness.nanometres
+    and @thickness.remark() == other.thickness.remark()
+}
+
 pub fn places_taken(pieces: [Piece]) -> Int { pieces.sum(piece => piece.footprint.places) }
 
 pub fn all_fit(pieces: [Piece], limits: Limits) -> Bool {

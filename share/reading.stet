@@ -36,6 +36,13 @@ pub fn Reading.nearest_mm(self) -> Thickness {
   (@nanometres + millimetre / 2) / millimetre
 }
 
+// What an entry adds to its millimetres. Whole ones speak for themselves.
+pub fn Reading.remark(self) -> Text? {
+  claim result == if @nanometres == @nearest_mm() * 1_000_000 { none } else { some(@typed) }
+
+  if @nanometres % millimetre == 0 { none } else { @typed }
+}
+
 // Whether the glass is no thicker than a limit in whole millimetres.
 pub fn Reading.is_within(self, mm: Thickness) -> Bool { @nanometres <= mm * millimetre }
 

@@ -61,7 +61,7 @@ export mutation correct(
   var source = access.load(db, user, id.load_id)
   was = access.entry_to_correct(user, source, id.position).piece
   is_moving = to.load_id != id.load_id
-  if piece == was and not is_moving { fail calls.invalid("You haven't changed anything.") }
+  if piece.reads_like(was) and not is_moving { fail calls.invalid("You haven't changed anything.") }
   if piece.pickup is some(pickup) and pickup != was.pickup { check_pickup(pickup, tx.now) }
 
   sheet = sheets.sheet_of(db, user, to.load_id, tx.now, zone)

@@ -1,7 +1,7 @@
 import test_tabs { css }
 import server/scenarios { becomes_true, wait }
 import ../share/oven { Thickness }
-import ./load { piece_of }
+import ./load { piece_of, piece_read_as }
 import ./studio { Studio, correct, in_studio, log, march, strike_out }
 
 with scenarios, test_tabs
@@ -251,6 +251,7 @@ test "no screen has a figure that a line could part from its unit" {
   in_studio(studio => {
     log(studio.ann, studio.bertha, piece_of("Dome", 60, pickup: march(2, "10:00")))
     correct(studio.ann, studio.bertha, 0, piece_of("Dome", 61, pickup: march(2, "10:00")))
+    log(studio.ann, studio.bertha, piece_read_as("Bead", "4.5 mm"))
     studio.start(studio.bertha)
     tab = studio.ann.open_tab("/")
     for screen in [

@@ -1,7 +1,7 @@
 // Thicknesses that are typed as they were read off the calipers.
 import calls { Edit }
 import test_tabs { BrowserTab, css }
-import server/scenarios { wait }
+import server/scenarios { kill, start, wait }
 import ./entry_screens { describe }
 import ./load { piece_of, piece_read_as }
 import ./studio { correct, in_studio, log, march }
@@ -17,6 +17,92 @@ fn log_here(tab: BrowserTab, title: Str, typed: Str) {
   tab.click("Log a piece here")
   describe(tab, title, typed)
   tab.click("Write it in the book")
+}
+
+test "an entry adds its reading as it was typed, unless that's whole millimetres" {
+  in_studio(studio => {
+    tab = studio.ann.open_tab("/loads/{studio.bertha}")
+    for typed in ["4.3", "4,5 mm", "5.96", "3mm", " 2.0 "] { log_here(tab, "Cup", typed) }
+    entries: List<Text> = [
+      "Cup, 4 mm (4.3)", "Cup, 5 mm (4,5 mm)", "Cup, 6 mm (5.96)", "Cup, 3 mm", "Cup, 2 mm",
+    ]
+    expect tab.texts(css(".pen")) == entries
+    expect tab.texts(css(".setter")) == ["At 6 mm, your Cup sets cycle A, 8 h."]
+    tab.visit("/daybook")
+    expect tab.texts(css(".pen")) == entries
+    tab.visit("/mine")
+    expect tab.texts(css("tbody td:nth-child(2)")).reversed()
+      == ["4 mm", "5 mm", "6 mm", "3 mm", "2 mm"]
+  })
+}
+
+test "inches set the cycle, and of two equal readings the first does" {
+  in_studio(studio => {
+    page: Text = "/loads/{studio.bertha}"
+    (ann, bo) = (studio.ann.open_tab(page), studio.bo.open_tab(page))
+    log_here(ann, "Cup", "3/8 in")
+    log_here(bo, "Jug", ".375\"")
+    expect bo.texts(css(".setter")) == ["At 10 mm, Ann's Cup sets cycle B, 12 h."]
+    log_here(bo, "Dish", "1/2 IN")
+    expect bo.texts(css(".setter")) == ["At 13 mm, your Dish sets cycle C, 16 h."]
+    log_here(bo, "Weight", "1 1/4in")
+    expect bo.texts(css(".setter")) == ["At 32 mm, your Weight sets cycle E, 30 h."]
+    expect bo.texts(css(".headline")) == ["Opens Wednesday at 12:00 AM"]
+    expect bo.texts(css(".pen")) == [
+      "Cup, 10 mm (3/8 in)",
+      "Jug, 10 mm (.375\")",
+      "Dish, 13 mm (1/2 IN)",
+      "Weight, 32 mm (1 1/4in)",
+    ]
+  })
+}
+
+test "a correction starts with the reading, and the old entries keep theirs" {
+  in_studio(studio => {
+    tab = studio.ann.open_tab("/loads/{studio.bertha}")
+    log_here(tab, "Cup", "3/8 in")
+    tab.click("Correct Cup")
+    expect tab.value(field) == "3/8 in"
+    tab.type("What is it?", "Mug")
+    tab.click("Write the correction")
+    expect tab.texts(css(".pen")) == ["Cup, 10 mm (3/8 in)", "Mug, 10 mm (3/8 in)"]
+    expect tab.texts(css(".setter")) == ["At 10 mm, your Mug sets cycle B, 12 h."]
+
+    tab.click("Correct Mug")
+    tab.type(field, "4.3")
+    tab.click("Write the correction")
+    for _ in 0..2 {
+      expect tab.texts(css("del .pen")) == ["Cup, 10 mm (3/8 in)", "Mug, 10 mm (3/8 in)"]
+      expect tab.texts(css(".words > .pen")) == ["Mug, 4 mm (4.3)"]
+      expect tab.texts(css(".setter")) == ["At 4 mm, your Mug sets cycle A, 8 h."]
+      kill()
+      start([])
+      tab.reload()
+    }
+  })
+}
+
+test "retyping a reading is only a correction if the entry would read differently" {
+  in_studio(studio => {
+    (was, typed, is_change) = each(
+      ("7", "7", false),
+      ("7", "7.0 mm", false),
+      ("3mm", "3", false),
+      ("3/8 in", " 3/8 in ", false),
+      ("3/8 in", ".375\"", true),
+      ("4.3", "4.4", true),
+      ("4.3", "4", true),
+      ("7", "8", true),
+    )
+
+    log(studio.ann, studio.bertha, piece_read_as("Vase", was))
+    tab = studio.ann.open_tab("/loads/{studio.bertha}/entries/0")
+    expect tab.value(field) == was
+    tab.type(field, typed)
+    tab.click("Write the correction")
+    expect tab.is_visible("You haven't changed anything.") != is_change
+    expect studio.sheet(studio.bertha).lines.size == if is_change { 2 } else { 1 }
+  })
 }
 
 test "half a millimetre is rounded up" {

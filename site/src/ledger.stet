@@ -41,6 +41,7 @@ view EntryWords(line: Line, now: Moment) {
 
   <span class="pen">
     <bdi>{@piece.title}</bdi> ", " <b>"{units.mm(@piece.thickness.nearest_mm())}"</b>
+    if @piece.thickness.remark() is some(typed) { " ({wording.reading(typed)})" }
   </span>
   " "
   <span class="details">

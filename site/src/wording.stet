@@ -1,6 +1,7 @@
 // Phrases that several screens use, so that they all say a thing the same way.
 import locale
 import time
+import unicode
 import ../../share/cycles { Cycle }
 import ../../share/sheet { Line }
 import ../../share/units
@@ -37,6 +38,9 @@ pub fn owned(title: Str, blower: Str, is_mine: Bool) -> Text {
 pub fn promise(line: Line, now: Moment) -> Text? {
   "{whose(line)}, promised for {when(try line.promise, now)}"
 }
+
+// As in "1 1/4 in", which is kept on one line.
+pub fn reading(typed: Str) -> Text { unicode.words(typed).list().join("\u{a0}") }
 
 // As in "cycle C, 16 h".
 pub fn cycle(cycle: Cycle) -> Text { "cycle {cycle.label}, {units.hours(cycle.hours())}" }
