@@ -9,7 +9,7 @@ with scenarios, test_tabs
 
 pub fn describe(tab: BrowserTab, title: Str, thickness: Str) {
   tab.type("What is it?", title)
-  tab.type("Thickest part, in mm or inches", thickness)
+  tab.type("Thickest part", thickness)
 }
 
 test "a blower logs a piece, after being told of each mistake" {
@@ -189,7 +189,7 @@ test "a blower corrects their entry, and then moves it to another oven" {
     tab.click("Correct Vase")
     tab.click("Write the correction")
     expect tab.is_visible("You haven't changed anything.")
-    tab.type("Thickest part, in mm or inches", "18")
+    tab.type("Thickest part", "18")
     expect tab.texts(css(".outlook > p"))[0] == "Would open tomorrow at 10:00 AM, on cycle C, 16 h."
     tab.click("Write the correction")
     expect tab.texts(css("del .pen")) == ["Vase, 81 mm"]

@@ -264,7 +264,7 @@ test "no screen has a figure that a line could part from its unit" {
       "/loads/{studio.bertha}",
     ] {
       tab.visit(screen)
-      if screen == "/log" { tab.type("Thickest part, in mm or inches", "30") }
+      if screen == "/log" { tab.type("Thickest part", "30") }
       for unit in ["mm", "h", "min", "°C", "AM", "PM"] {
         for digit in 0..10 { expect not tab.has_text(css("main"), "{digit} {unit}") }
       }

@@ -9,7 +9,7 @@ import ./ovens
 
 with scenarios, test_tabs
 
-const field = "Thickest part, in mm or inches"
+const field = "Thickest part"
 
 // Logs a piece from a load's page, and comes back to it.
 fn log_here(tab: BrowserTab, title: Str, typed: Str) {
@@ -167,7 +167,8 @@ test "glass that's rounded down to a cycle's limit still gets the next cycle, an
     log_here(tab, "Cup", "1/4 in")
     tab.click("Log it anyway")
     expect tab.texts(css(".pen b")) == ["6 mm", "6 mm"]
-    expect tab.texts(css(".setter strong")) == ["your Cup"]
+    expect tab.texts(css(".setter"))
+      == ["At 6 mm, your Cup sets cycle B, 12 h. Its reading, 1/4 in, is just over 6 mm."]
     studio.start(studio.bertha)
     expect studio.sheet(studio.bertha).schedule?.cycle.label == "B"
   })
@@ -211,9 +212,10 @@ test "a thickness is the same number of millimetres on every screen" {
   })
 }
 
-test "a phone offers its whole keyboard for a reading" {
+test "a phone offers its whole keyboard for a reading, and the form says what a bare number is" {
   in_studio(studio => {
     tab = studio.ann.open_tab("/log")
     expect tab.attribute(field, "inputmode") is none and tab.attribute(field, "type") is none
+    expect tab.is_visible("In millimetres, unless you add \"in\" for inches.")
   })
 }

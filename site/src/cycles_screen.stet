@@ -69,6 +69,7 @@ view CyclesScreen() at "/cycles" in Shell {
     <data_table.Table table={@table} label="The cooling table" class="paper-table"/>
   </div>
   <p class="muted">
-    "Measure the thickest solid part, which is often the base or a stem, and round up to the next millimetre."
+    "Measure the thickest solid part, which is often the base or a stem, and type the reading as it is. "
+    "The book shows the nearest millimetre, but glass that's at all over a row's limit takes the next cycle."
   </p>
 }

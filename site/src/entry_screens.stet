@@ -119,7 +119,8 @@ view PieceFields(edit piece: Draft<Piece>) {
     />
     // This has no inputmode, since a phone's number pads have no slash, space or letters.
     <Field
-      label="Thickest part, in mm or inches"
+      label="Thickest part"
+      hint="In millimetres, unless you add \"in\" for inches."
       value={edit @piece.thickness}
       placeholder="9.5 mm or 3/8 in"
       required

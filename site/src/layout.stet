@@ -86,4 +86,9 @@ view ToRing(count: Int) {
 
 // An input and its label. If what's typed is refused, Stet puts the reason after the label, inside
 // the div.
-pub view Field(label: Str, ...input) {<div><label>{label} <input .../></label></div>}
+pub view Field(label: Str, hint: Str? = none, ...input) {
+  <div>
+    <label>{label} <input aria-description={hint} .../></label>
+    if hint is some(words) { <small class="muted">{words}</small> }
+  </div>
+}

@@ -1,5 +1,6 @@
 // What the summary and a load's own page both say about it.
 import icons { Icon }
+import ../../share/cycles
 import ../../share/note { Place }
 import ../../share/sheet { Line, Schedule, Sheet, Stage }
 import ../../share/units
@@ -67,10 +68,17 @@ fn basis(sheet: Sheet, schedule: Schedule, now: Moment) -> Text {
 
 pub view CycleSetter(sheet: Sheet) {
   if (sheet.thickest(), sheet.schedule) is (some(line), some(schedule)) {
+    reading = line.piece.thickness
+    shown = reading.nearest_mm()
     <p class="setter">
-      "At {units.mm(line.piece.thickness.nearest_mm())}, "
+      "At {units.mm(shown)}, "
       <strong>{wording.whose(line)}</strong>
       " sets {wording.cycle(schedule.cycle)}."
+
+      // Without this, it would look like the wrong row of the cooling table.
+      if not reading.is_within(cycles.for_thickness(shown).up_to) {
+        " Its reading, {wording.reading("{reading}")}, is just over {units.mm(shown)}."
+      }
     </p>
   }
 }
