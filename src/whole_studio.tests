@@ -7,8 +7,8 @@ import server/scenarios { kill, wait }
 import ../share/note { News }
 import ../share/oven { Setup }
 import ../share/piece { Footprint, Piece }
+import ../share/reading { reading_of }
 import ../share/sheet { Contents, EntryId, NotesSoFar, Stage }
-import ./load { piece_of }
 import ./my_pieces
 import ./notes
 import ./ovens { setup_of }
@@ -17,9 +17,20 @@ import ./runs
 import ./sheets
 import ./studio { Studio, correct, in_studio, log, march, strike_out, take_out }
 
+// What's typed, what that comes to in millimetres, and what the pages show.
+data Measured { typed: Text, mm: F64, shown: Int }
+
+const measurements: List<Measured> = [
+  ("1", 1.0, 1), ("6", 6.0, 6), ("6", 6.0, 6), ("6,0 mm", 6.0, 6), ("5.96", 5.96, 6),
+  ("1/4 in", 6.35, 6), (".25\"", 6.35, 6), ("7", 7.0, 7), ("12", 12.0, 12), ("12.001", 12.001, 12),
+  ("13", 13.0, 13), ("19", 19.0, 19), ("3/4 IN", 19.05, 19), ("20", 20.0, 20), ("24,5", 24.5, 25),
+  ("25", 25.0, 25), ("1 in", 25.4, 25), ("26", 26.0, 26), ("1 1/2”", 38.1, 38), ("39", 39.0, 39),
+  ("76", 76.0, 76),
+].map(((typed, mm, shown)) => Measured { typed, mm, shown })
+
 data Glass {
   owner: Int,
-  mm: Int,
+  thickness: Measured,
   places: Int,
   pickup: Int?,
   is_struck: Bool = false,
@@ -53,7 +64,13 @@ fn Glass.piece(self) -> Piece {
     else => :large
   }
 
-  piece_of("Vase", @mm, footprint, @pickup.map(minutes => moment(minutes)))
+  pickup = @pickup.map(minutes => moment(minutes))
+  Piece { title: "Vase", thickness: reading_of(@thickness.typed), footprint, pickup }
+}
+
+fn Glass.wording(self) -> (Int, Text, Int, Int?) {
+  is_whole = @thickness.mm == F64(@thickness.shown)
+  (@thickness.shown, if is_whole { "" } else { @thickness.typed }, @places, @pickup)
 }
 
 fn Page.standing(self) -> List<Int> {
@@ -62,13 +79,19 @@ fn Page.standing(self) -> List<Int> {
 
 fn Page.fits(self) -> Bool {
   @standing().sum(i => @glass[i].places) <= @places
-    and @standing().all(i => @glass[i].mm <= @most_mm)
+    and @standing().all(i => @glass[i].thickness.mm <= F64(@most_mm))
+}
+
+fn Page.thickest(self) -> Int? {
+  @standing().first_where(i => {
+    @standing().all(other => @glass[other].thickness.mm <= @glass[i].thickness.mm)
+  })
 }
 
 fn Page.cycle_minutes(self) -> Int? {
-  mm = try @standing().map(i => @glass[i].mm).max()
+  mm = @glass[try @thickest()].thickness.mm
   rows = [(6, 8), (12, 12), (19, 16), (25, 20), (38, 30), (50, 44), (75, 72), (100, 108)]
-  60 * (try rows.first_where(row => mm <= row.0)).1
+  60 * (try rows.first_where(row => mm <= F64(row.0))).1
 }
 
 // The clock is always just past an hour.
@@ -110,7 +133,7 @@ fn Model.write(edit self, who: Int, to: Int, replacing: (Int, Int)?) {
   pickup: Int? = if @dice.below(4) > 0 { time } else { none }
   new = Glass {
     owner: who,
-    mm: @pick([1, 6, 6, 7, 12, 13, 19, 20, 25, 26, 39, 76]),
+    thickness: measurements[@dice.below(measurements.size)],
     places: @pick([1, 1, 1, 2, 4]),
     pickup,
     turn: (@pages + @opened).sum(page => page.glass.size),
@@ -120,8 +143,9 @@ fn Model.write(edit self, who: Int, to: Int, replacing: (Int, Int)?) {
   var after = copy @pages, is_fair = @pages[to].stage(@now) is :loading
   if replacing is some((oven, position)) {
     was = @pages[oven].glass[position]
-    is_fair =
-      is_fair and @may_strike(who, oven, position) and (oven != to or was.piece() != new.piece())
+    is_fair = is_fair
+      and @may_strike(who, oven, position)
+      and (oven != to or was.wording() != new.wording())
     after[oven].glass[position].is_struck = true
   }
 
@@ -297,7 +321,7 @@ fn Model.compare_with_summary(self) {
     expect (sheet.id, sheet.number, sheet.stage) == (page.id, page.number, page.stage(@now))
     expect sheet.limits.places == page.places and sheet.limits.thickness == page.most_mm
     expect sheet.schedule?.ready_at == page.opens(@now).map(minutes => moment(minutes))
-    expect sheet.lines.size == page.glass.size
+    expect sheet.lines.size == page.glass.size and sheet.thickest()?.position == page.thickest()
     for line in sheet.lines {
       glass = page.glass[line.position]
       expect line.piece == glass.piece() and (line.struck is not none) == glass.is_struck
@@ -318,6 +342,7 @@ fn Model.compare_with_own_list(self) {
         == if glass.owner == 1 and (glass.is_taken_out or not glass.is_struck) { 1 } else { 0 }
       row = rows.first() else continue
       opens = if glass.is_taken_out { none } else { page.opens(@now) }
+      expect row.thickness == glass.thickness.shown
       expect (row.taken_out is not none) == glass.is_taken_out
       expect row.ready_at == opens.map(minutes => moment(minutes))
       expect row.is_late
