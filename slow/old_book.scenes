@@ -8,8 +8,9 @@ import ../share/sheet { Contents }
 import ../was/src/main as was
 import ./load { piece_of }
 import ./main { usual_settings }
+import ./old_calls { log }
 import ./runs
-import ./studio { log, march, open_studio, take_out, write_note }
+import ./studio { march, open_studio, strike_out, take_out, write_note }
 
 with scenarios, test_tabs
 
@@ -52,5 +53,43 @@ test "a load that was opened before notes stays as it was, and one that was cool
     expect ann.open_tab("/pickups").texts(css(".where")) == ["On the rack", "On the rack"]
     expect ann.open_tab("/mine").texts(css(".stamp")).sorted()
       == ["On the rack", "On the rack", "Opened", "Taken out"]
+  })
+}
+
+test "a book from before readings reads as it did" {
+  set_time_limit(2m)
+  scenarios.run(either_build, settings: usual_settings() + ["BUILD=old"], () => {
+    studio = open_studio()
+    (ann, bertha, ember) = (studio.ann, studio.bertha, studio.ember)
+    log(ann, bertha, piece_of("Vase", 7, :medium, march(4, "10:00")))
+    log(ann, bertha, piece_of("Block", 100), warned_of: [0])
+    strike_out(ann, bertha, 1)
+    log(studio.bo, ember, piece_of("Dome", 25))
+    studio.tess.send(Server.runs.start(Seen.of(Contents { load_id: ember, positions: [0] })))
+
+    // The second start reads what today's build has saved of the old entries.
+    for is_resaved in [false, true] {
+      kill()
+      start(["BUILD=new"])
+      tab = ann.open_tab("/loads/{ember}")
+      expect tab.texts(css(".words")) == ["Dome, 25 mm by Bo, small"]
+      expect tab.texts(css(".setter")) == ["At 25 mm, Bo's Dome sets cycle D, 20 h."]
+      expect tab.texts(css(".headline")) == ["Opens tomorrow at 5:01 AM"]
+
+      tab.visit("/loads/{bertha}")
+      expect tab.texts(css(".words"))[..2] == [
+        "Vase, 7 mm by Ann, medium, promised for Thursday at 10:00 AM",
+        "Block, 100 mm by Ann, small struck out at 9:00 AM",
+      ]
+      expect tab.texts(css(".setter")) == ["At 7 mm, your Vase sets cycle B, 12 h."]
+      expect tab.texts(css(".headline")) == ["Opens tomorrow at 6:00 AM"]
+
+      tab.click("Correct Vase")
+      expect tab.value("Thickest part") == "7"
+      tab.click("Write the correction")
+      expect tab.is_visible("You haven't changed anything.")
+      tab.close()
+      if not is_resaved { log(studio.bo, bertha, piece_of("Bead", 3)) }
+    }
   })
 }

@@ -7,10 +7,11 @@ import ../share/sheet { Contents }
 import ../was/src/main as was
 import ./load { piece_of }
 import ./main { usual_settings }
+import ./old_calls { log }
 import ./ovens { setup_of }
 import ./runs
 import ./sheets
-import ./studio { Studio, log, open_studio }
+import ./studio { Studio, open_studio }
 
 with scenarios, test_tabs
 

@@ -18,6 +18,7 @@ run_scenes() {
   mkdir "$copy/was"
   git archive "$1" src share | tar -xf - -C "$copy/was" --exclude '*.tests'
   cp slow/table_edit.scenes "$copy/src/table_edit.tests"
+  cp slow/old_calls.scenes "$copy/src/old_calls.tests"
   rm "$copy/src/state.tests"  # It only compiles with today's letters.
   sed -i 's|^shared share/|shared share/, was/share/|' "$copy/package.stet"
   sed -i -E "$3" "$copy/share/cycles.stet"
