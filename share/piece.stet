@@ -30,6 +30,14 @@ pub Piece is Bytes {
   version = 2
 
   fn upgrade(take old: PieceV1) -> Piece {
+    // Its entry reads as it did, and it fits just the cycles and the ovens that it did.
+    claim result.title == old.title and result.footprint == old.footprint
+    claim result.pickup == old.pickup
+    claim result.thickness.nearest_mm() == old.thickness and result.thickness.remark() is none
+    claim every limit: Thickness {
+      result.thickness.is_within(limit) == (old.thickness <= limit)
+    }
+
     Piece {
       title: old.title,
       thickness: Reading.whole(old.thickness),
@@ -74,6 +82,11 @@ pub fn cycle_for(pieces: [Piece]) -> Cycle? {
   // No piece is cooled too fast for its thickness.
   claim if result is some(cycle) {
     cycles.all.has(cycle) and every piece in pieces { piece.thickness.is_within(cycle.up_to) }
+  }
+
+  // Not even by a part of a millimetre that the pages round away.
+  claim if result is some(cycle) {
+    every piece in pieces { piece.thickness.nanometres <= cycle.up_to * 1_000_000 }
   }
 
   // Nobody waits for a longer cycle than the glass needs.

@@ -101,6 +101,7 @@ fn own_pieces(sheet: Sheet, is_latest: Bool) -> List<MyPiece> {
       any row in result {
         row.id == "{sheet.id} {line.position}"
           and row.title == line.piece.title
+          and row.thickness == line.piece.thickness.nearest_mm()
           and row.is_late == is_late(line.promise, shown.ready_at)
       }
     }
@@ -161,6 +162,7 @@ spec fn lists_own(pieces: [MyPiece], user: User, load_id: Str, load: Load) -> Bo
       any row in pieces {
         row.id == "{load_id} {position}"
           and row.title == entry.piece.title
+          and row.thickness == entry.piece.thickness.nearest_mm()
           and if load.run is some(run) {
             row.is_late == is_late(load.promise_of(position), run.ready_at)
           }
