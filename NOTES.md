@@ -6,6 +6,8 @@
   for cycle A, which stops at 6. 1 in is shown as 25 mm, but is too thick for a 25 mm oven. Rules 1
   and 7 forbid both, so for now only what's shown is rounded: 1/4 in needs cycle B, and that oven
   refuses 1 in. If the studio would rather allow the extra part of a millimetre, those rules change.
+- **Should a reading have a greatest length?** The ticket gives none, so a member could pad one with
+  any number of leading zeros or spaces, up to the size of a request, and it would stay in the book.
 
 ## Rules that always hold
 

@@ -1,6 +1,6 @@
 # The Shared Annealer Book
 
-A glass studio's shared log of what went into each cooling oven. Blowers log each piece and its thickest part. Everyone sees, as it's written, how full each oven is, whose piece sets the cycle and when it can be opened. Before adding something heavy, a blower sees whose promised pickups it would delay, and whether another oven suits it better. The technician can take out a piece whose entry is wrong, and starts the cooling, which closes that load's entries. After that, notes follow each piece to its customer: a new promise or a dropped one, and once it's on the rack, collected or cracked. Pickups lists every promise, and the Mine link counts the customers that a blower needs to ring.
+A glass studio's shared log of what went into each cooling oven. Blowers log each piece and its thickest part, as the calipers read it, in millimetres or inches. Everyone sees, as it's written, how full each oven is, whose piece sets the cycle and when it can be opened. Before adding something heavy, a blower sees whose promised pickups it would delay, and whether another oven suits it better. The technician can take out a piece whose entry is wrong, and starts the cooling, which closes that load's entries. After that, notes follow each piece to its customer: a new promise or a dropped one, and once it's on the rack, collected or cracked. Pickups lists every promise, and the Mine link counts the customers that a blower needs to ring.
 
 ## Starting it
 It needs Stet, and Node 22.15 or later.
@@ -12,7 +12,7 @@ Open http://127.0.0.1:8081, sign in, and set up your ovens or press **Load a sam
 Admins can demote or disable each other. [NOTES.md](NOTES.md) says what each role may do, and has the book's rules and the open questions.
 
 ## What's proved
-`stet prove --thorough` proves all of this. It takes Stet's store and sign-in on trust.
+`stet prove --thorough` proves all of this. It takes Stet's store and sign-in on trust. Wherever a piece has to fit a cycle or an oven, that goes by its reading before any rounding. Working out a reading's size from what was typed is only tested.
 
 ### Of every change
 No call to the server can break these, nor can one that's added later. They're also checked before each change is saved.
@@ -36,12 +36,14 @@ The sample day is the exception. A technician may write it into a blank book, in
 
 A new release also checks that the saved ovens and loads agree, and doesn't start if they don't.
 
+A piece that was saved before the book took readings is converted to one with the same title, shelf, pickup and millimetres, and no reading to add. It fits just the cycles and the ovens that it did.
+
 ### Of today's queries and mutations
 A new one would need these claims too.
 - The summary has each oven's load. It and a load's own page have the oven's name, the load's number and one line for each saved entry, with its piece, its member's name and whether it's struck through. One that was taken out has who did that, when and why. Each line has where its piece is, its latest promise, and what each of its notes says, in order.
 - The cycle that they give is the shortest that's safe for the pieces still logged, and the opening time is that cycle's end, after all three of its steps. It's counted from the real start, or else from one that isn't in the past. If you edit the cooling table, that still holds of the loads that haven't started. One that has is given the cycle and the opening time that were saved with its start.
 - A load that has started is given as cooling until its opening time, and only then as ready to open.
-- A blower's own list has every standing piece of theirs whose oven hasn't been opened. Once its load has started, it's marked as late just if its latest promise comes before the opening time. The list also has every piece of theirs that's on Pickups.
+- A blower's own list has every standing piece of theirs whose oven hasn't been opened, with its thickness to the nearest millimetre. Once its load has started, it's marked as late just if its latest promise comes before the opening time. The list also has every piece of theirs that's on Pickups.
 - Pickups has one row for each promised piece that's in an oven, on the rack, cracked or taken out, and no others. They're earliest first, and then by when the entry was written. Each has its title, oven, place, latest promise and opening time, and the first mark that applies.
 - A note is only accepted if its piece has just as many notes as the writer's screen sent. It's saved as it was sent, and changes only what it's about, so a piece that's put back keeps its promise. A new promise isn't in the past, or over a year away.
 - A piece is only logged, corrected or moved if the call lists every pickup that it delays, including one that's late already. Delays are reckoned from the expected start, so a technician who starts late can still make a pickup late.
@@ -50,6 +52,7 @@ A new one would need these claims too.
 
 ### Of the functions that the page calls
 That the screens give them the right load, and show the answer, is only tested.
+- The millimetres that are shown for a reading are the nearest whole ones, with a half going up. What was typed is added just if it doesn't come to whole millimetres.
 - The piece that's named as setting the cycle is the first of the thickest that aren't struck through, and needs that cycle by itself.
 - The pickups that are listed as late are just those whose latest promise comes before the opening time, on the summary and in the start's question.
 - The opening time that a technician is told before a start is the one that the load gets, if it's started during the minute that their screen showed.
@@ -68,7 +71,8 @@ These rest on Stet's experimental model of pages. What each question says is onl
 - That a technician's screen sends the load as it was when they were asked, so that only a later change stops the start.
 - That a note's form sends what its writer saw when they began, which notes a row offers, and that dropping a promise asks first.
 - The count on the Mine link, the blower's name on Pickups, and the name and time that are shown with a note.
-- That a book from before notes opens as it should. That takes two builds, so it's in slow/old_book.sh, which you run by hand.
+- Which readings are accepted, and what each comes to. The tests try every thousandth of a millimetre and of an inch, and every fraction, within the limits. Also that a reading is the same once it's saved and read back, that every screen shows the same millimetres for it, and that a correction that reads the same is refused.
+- That a book from before notes, or from before readings, opens as it should. That takes two builds, so it's in slow/old_book.sh, which you run by hand.
 - Who is offered "Take out". What a technician is told of the cycle goes by their sheet when they're asked, and another entry may change it before they agree.
 - That a disguised name is refused, such as "Ann" with a Cyrillic A or a blank symbol after it. A whole word of look-alikes is only caught if they're common Greek or Cyrillic letters, and look-alikes within the Latin alphabet aren't.
 - That ovens have different names, that one that's out of service takes no pieces, and that a pickup's time is sensible.
@@ -80,7 +84,7 @@ These rest on Stet's experimental model of pages. What each question says is onl
 The cooling table is made up, and nothing here says that it's right for your glass. To change it, edit share/cycles.stet and the tests that quote its figures, and release again. Leave src/old_runs.stet as it is, since that has the figures that the oldest loads ran on.
 
 ## Reading the code
-- share/ has what the page and the server both work out: the cooling table in cycles.stet, the forecasts in advice.stet, and which notes a piece takes in note.stet.
+- share/ has what the page and the server both work out: the cooling table in cycles.stet, how a thickness is read in reading.stet, the forecasts in advice.stet, and which notes a piece takes in note.stet.
 - src/ is the server. Start with load.stet for the data, state.stet, load_rules.stet, note_rules.stet and oven_rules.stet for its rules, and access.stet for who may do what.
 - site/src/ is the page, with a file for each screen. The .tests files are the tests.
 
