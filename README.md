@@ -12,7 +12,7 @@ Open http://127.0.0.1:8081, sign in, and set up your ovens or press **Load a sam
 Admins can demote or disable each other. [NOTES.md](NOTES.md) says what each role may do, and has the book's rules and the open questions.
 
 ## What's proved
-`stet prove --thorough` proves all of this. It takes Stet's store and sign-in on trust. Wherever a piece has to fit a cycle or an oven, that goes by its reading before any rounding. Working out a reading's size from what was typed is only tested.
+`stet prove --thorough` proves all of this. It takes Stet's store and sign-in on trust, and who may join or give someone a role is only tested. Wherever a piece has to fit a cycle or an oven, that goes by its reading before any rounding. Working out a reading's size from what was typed is only tested.
 
 ### Of every change
 No call to the server can break these, nor can one that's added later. They're also checked before each change is saved.
@@ -20,9 +20,9 @@ No call to the server can break these, nor can one that's added later. They're a
 - Once a load has started, none of its entries is added, changed, struck out or taken out. Nor do its cycle's letter, steps and temperatures change, which are saved with the start.
 - No account writes an entry as another account. None strikes through another's entry, except that a technician or an admin may take it out, in their own name and with a reason.
 - Nobody is given a name that matches another member's or a made-up person's, and a blower sets only their own. Which spellings match is only tested. Names that are merely alike are allowed, and two people who shared a name before this rule keep it until one changes theirs.
-- No new title, reason or oven's name has a hidden character that reorders the text after it. Which characters those are is only tested.
+- No new title, reason or oven's name has a character from the book's list of hidden ones that reorder text. The list is only tested, and [misses some](REVIEWS.md).
 - No entry is erased or reworded, and a strike isn't undone. Each entry and strike has the time at which it was made.
-- An entry that's marked as corrected gets just one in its place. One that's marked as moved gets a new entry in the other load that it names. The book never has fewer pieces, apart from those that are struck out or taken out.
+- A corrected entry is replaced by exactly one new entry. A moved one gets a new entry in the load that it went to. The number of pieces in the book only falls when one is struck out or taken out.
 - Only a technician or an admin starts, opens or sets up an oven. A start can't be backdated or undone, and an oven isn't marked as opened before its whole cycle has run.
 - A load's pieces go on the rack just as it's opened. A load that was opened before the book had notes never gets a rack, and takes no notes.
 - A note is signed, with the time, by whoever writes it, who is the piece's blower, a technician or an admin. It's never erased or reworded, and changes none of its load's entries, nor its cycle or opening time.
@@ -41,24 +41,24 @@ A piece that was saved before the book took readings is converted to one with th
 ### Of today's queries and mutations
 A new one would need these claims too.
 - The summary has each oven's load. It and a load's own page have the oven's name, the load's number and one line for each saved entry, with its piece, its member's name and whether it's struck through. One that was taken out has who did that, when and why. Each line has where its piece is, its latest promise, and what each of its notes says, in order.
-- The cycle that they give is the shortest that's safe for the pieces still logged, and the opening time is that cycle's end, after all three of its steps. It's counted from the real start, or else from one that isn't in the past. If you edit the cooling table, that still holds of the loads that haven't started. One that has is given the cycle and the opening time that were saved with its start.
-- A load that has started is given as cooling until its opening time, and only then as ready to open.
-- A blower's own list has every standing piece of theirs whose oven hasn't been opened, with its thickness to the nearest millimetre. Once its load has started, it's marked as late just if its latest promise comes before the opening time. The list also has every piece of theirs that's on Pickups.
+- The cycle that they give is the shortest that's safe for the pieces still logged, and the opening time is that cycle's end, after all three of its steps. It's counted from the real start, or until then from an expected start that isn't in the past. If you edit the cooling table, waiting loads follow the new one, and started loads keep their cycle and opening time.
+- A load that has started is shown as cooling until its opening time, and only then as ready to open.
+- A blower's own list has every standing piece of theirs whose oven hasn't been opened, with its thickness to the nearest millimetre. Once its load has started, it's marked as late exactly when its latest promise comes before the opening time. The list also has every piece of theirs that's on Pickups.
 - Pickups has one row for each promised piece that's in an oven, on the rack, cracked or taken out, and no others. They're earliest first, and then by when the entry was written. Each has its title, oven, place, latest promise and opening time, and the first mark that applies.
-- A note is only accepted if its piece has just as many notes as the writer's screen sent. It's saved as it was sent, and changes only what it's about, so a piece that's put back keeps its promise. A new promise isn't in the past, or over a year away.
-- A piece is only logged, corrected or moved if the call lists every pickup that it delays, including one that's late already. Delays are reckoned from the expected start, so a technician who starts late can still make a pickup late.
+- A note is refused if its piece has had another that the writer's screen didn't know of. It's saved as it was sent, and changes only what it's about, so a piece that's put back keeps its promise. A new promise isn't in the past, or over a year away.
+- A piece is only logged, corrected or moved if the blower's screen says that they were warned of every other piece's pickup that it delays, even one that's late already. If it would miss its own pickup, the forecast says so, but the blower isn't asked. Delays are reckoned from the expected start, so a later start can still make a pickup late.
 - An entry or a correction that's accepted is saved as it was sent, in the load that was asked for. Logging changes no old entry, and a correction, a strike-out or a take-out changes only the one that it names. A take-out is saved with the reason that was sent.
-- A load only starts if its standing entries are just those that the technician's screen sent. So however old their sheet was, it showed the cycle that's started, unless the cooling table was changed in between.
+- A load only starts if its standing entries are the ones that were on the technician's screen. So however old that screen was, it showed the cycle that's started, unless the cooling table was changed in between.
 
 ### Of the functions that the page calls
 That the screens give them the right load, and show the answer, is only tested.
-- The millimetres that are shown for a reading are the nearest whole ones, with a half going up. What was typed is added just if it doesn't come to whole millimetres.
+- The millimetres that are shown for a reading are the nearest whole ones, with a half going up. What was typed is added, unless it comes to whole millimetres.
 - The piece that's named as setting the cycle is the first of the thickest that aren't struck through, and needs that cycle by itself.
 - The pickups that are listed as late are just those whose latest promise comes before the opening time, on the summary and in the start's question.
-- The opening time that a technician is told before a start is the one that the load gets, if it's started during the minute that their screen showed.
-- A forecast's cycle is the shortest that's safe for the new piece and for all that stay, and is the one that the load needs once the piece is written. If the oven would open later, it warns of each of those whose pickup would then be late, and otherwise of none.
-- The cycle that a technician is told before a take-out is the shortest that's safe for the other pieces on their sheet. They're told that the oven will be empty just if there are none.
-- An oven that's suggested is being filled and can take the piece, and no other such oven suits it better, by the order in NOTES.md. One is suggested just when it beats the chosen oven, or that can't take the piece.
+- The opening time that a technician is told before a start is the one that the load gets, if it's started during the minute that their screen showed. If they leave the question open, its time and its late pickups aren't brought up to date.
+- A forecast's cycle is the shortest that's safe for the new piece and for all that stay, and is the one that the load needs once the piece is written. If the oven would open later, it warns of each other piece whose pickup would then be late. Otherwise it warns of none.
+- The cycle that a technician is told before a take-out is the shortest that's safe for the other pieces on their screen. If there are none, and only then, they're told that the oven will be empty.
+- An oven that's suggested is being filled and can take the piece, and no other such oven suits it better, by the order in NOTES.md. It's suggested if it beats the chosen oven, or if the chosen one can't take the piece, and not otherwise.
 
 ### Of every screen
 These rest on Stet's experimental model of pages. What each question says is only tested.
