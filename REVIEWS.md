@@ -57,3 +57,57 @@ On the built server, by calls and in Chromium:
 
 In scenes: sending again after a long outage and a restart, collecting the only row on Pickups' last
 page, and a technician who invites or withdraws an admin or someone who has joined.
+
+## 2027-01-09, of 1423c54
+A second look, at what the review above left out. The code is the same, so its two bugs stand.
+
+### Bugs
+1. **A correction's form advises a blower to leave a piece in the oven where it makes pickups late,
+   and says in green that it delays none.** This is in ordinary use.
+   - Input: it's morning. Bertha usually starts at 6:00 PM, and has Ann's Tumbler, Jug and Dish.
+     Ember usually starts at 4:00 PM, and has her Bead. All four are 4 mm, and promised for tomorrow
+     at 10:00 AM. Bo types a 25 mm Weight, is told "Ember suits it better: fewer pickups would be
+     delayed", and logs it in Bertha anyway. He thinks again, presses Correct, and ticks Ember.
+   - Right answer: Ember suits it better, as it did a moment before. The Weight alone takes Bertha
+     from cycle A to D, which makes three pickups late, and in Ember it would make one late. By
+     NOTES.md, a piece delays a pickup if it lengthens the cycle and the pickup is then late, the
+     oven where it delays fewer is better, and "Suits it best" is green only if it delays none there.
+   - What happened: Bertha got "Suits it best" in green, and listed no delayed pickup. The form said
+     "Bertha suits it better: no pickup would be delayed", with a Use Bertha button.
+   - It also happens when the move would harm no pickup. With only the Tumbler in Bertha, and no
+     promise on the Bead, the form suggested nothing at first. Once Ember was ticked it said "Bertha
+     suits it better: no other piece would wait longer", again with the green mark, though the Weight
+     holds the Tumbler up by 12 h. Moving it regardless put the Tumbler back on time.
+
+### For the owner to decide
+- **A take-out or a strike-out isn't on the daybook's page for its own day.** On Tuesday, Tess takes
+  out a piece that was logged on Monday, with her reason, and Bo strikes out another. Tuesday's page
+  says "Nothing has been written on this day." Both are only shown on Monday's page and their loads'.
+  A note, by contrast, goes on its own day.
+- **"Today" and "tomorrow" on an old daybook page count from now, and not from its heading.** Read on
+  Tuesday, the page that's headed Monday says "promised for tomorrow at 10:00 AM" of a Wednesday
+  pickup.
+- **A device in another time zone saves another pickup time, and nothing says so.** With the studio
+  in London, Ann types 10:00 AM on a laptop that's set to New York. Her page says 10:00 AM and names
+  no zone, and the book has 3:00 PM. This follows NOTES.md.
+- **A flood of corrections makes the summary heavy, even with short readings.** A script made 11,000
+  in five minutes. The summary grew to 4.7 MB, and the data folder reached 1.9 GB on the way. Logging,
+  starting and a restart still worked. You've settled that corrections have no limit.
+
+### What I tried, and found right
+On the built server, by calls and in Chromium:
+- Accounts: used and replaced links, disabling someone who is invited or signed in, old sessions
+  after a new password, a blower making staff calls, and 30 races of two admins demoting each other.
+  Also 26 names in many alphabets, of which "D´Angelo" and three odder ones were refused, as NOTES.md
+  says.
+- Setup: two people editing one oven, two half-edited ovens on one page, and taking a cooling oven
+  out of service.
+- A correction while its own oven, or the one that it's moving to, is started. Dates typed key by key.
+- A 120-place oven with 119 delayed pickups, and every screen at 360 pixels wide. The only blemishes
+  were sideways scrolling, from a 38-character name in a technician's header on a laptop, and from an
+  oven's name of 30 W's on a phone's form.
+- A second server on the same data, and a saved file that was cut short or had a bit changed. It
+  refused to start each time, and said why.
+
+In scenes: cooling across the spring clock change, pickups in a skipped and a repeated hour, a
+summary left offline, a lost reply after "Log it anyway", and a start during a strike-out's question.
