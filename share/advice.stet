@@ -37,6 +37,19 @@ pub fn effect_on(sheet: Sheet, piece: Piece, replacing: Size?) -> Effect {
 
   claim result.schedule.ready_at == result.schedule.cycle.ends(sheet.starts_at)
 
+  // A pickup that would be on time but for this piece is never left out.
+  claim every line in sheet.lines {
+    if line.struck is none
+        and replacing != line.position
+        and line.piece.pickup is some(pickup)
+        and pickup < result.schedule.ready_at
+        and any cycle in cycles.all {
+          suits_the_rest(cycle, sheet, replacing) and cycle.ends(sheet.starts_at) <= pickup
+        } {
+      result.delayed.has(line)
+    }
+  }
+
   // A pickup that's on time now, and wouldn't be, is never left out.
   claim every line in sheet.lines {
     if line.struck is none
@@ -99,6 +112,23 @@ pub fn effect_on(sheet: Sheet, piece: Piece, replacing: Size?) -> Effect {
     delayed: others.filter(line => holds_up_others and is_late(line.piece.pickup, ready_at)),
     misses_own_pickup: is_late(piece.pickup, ready_at),
   }
+}
+
+// The cycle is safe for every piece that stays.
+spec fn suits_the_rest(cycle: Cycle, sheet: Sheet, replacing: Size?) -> Bool {
+  every line in sheet.lines {
+    line.struck is not none
+      or replacing == line.position
+      or line.piece.thickness.is_within(cycle.up_to)
+  }
+}
+
+// `afresh` is the load as it would be shown once the old entry had gone.
+pub proof fn correcting_is_logging_afresh(sheet: Sheet, position: Size, afresh: Sheet, piece: Piece) {
+  require afresh.starts_at == sheet.starts_at
+  require afresh.standing() == sheet.standing().filter(line => line.position != position)
+
+  claim effect_on(sheet, piece, position) == effect_on(afresh, piece, none)
 }
 
 // The cycle that the load would need if this line's piece left it, or none if it would be empty.

@@ -1,8 +1,10 @@
 // What a correction's form forecasts and advises, and when it asks first.
+import random
 import test_tabs { BrowserTab, css }
 import server/scenarios
+import ./entry_screens { describe }
 import ./load { piece_of }
-import ./studio { Studio, in_studio, log, march }
+import ./studio { Studio, in_studio, log, march, strike_out }
 
 with scenarios, test_tabs
 
@@ -75,5 +77,50 @@ test "a piece that's no thicker than another in its load delays nobody by stayin
     tab.click("Ember")
     expect tab.is_visible("Bertha suits it better: no other piece would wait longer.")
     expect tab.texts(css(".choice:has(.badge.success) label b")) == ["Bertha"]
+  })
+}
+
+// All that a form says of the piece that's typed in it, with each oven ticked in turn.
+fn advice_in(tab: BrowserTab) -> List<Text> {
+  var said = List<Text>()
+  for oven in ["Bertha", "Ember"] {
+    tab.click(oven)
+    for part in [".outlook", ".choice:has(.badge) label b", ".badge.success", ".suggestion"] {
+      said += tab.texts(css(part))
+    }
+  }
+
+  said
+}
+
+test "a correction's form says just what a new entry's does, once the old entry has gone" (
+  seed: u32,
+) {
+  set_time_limit(2m)
+  in_studio(studio => {
+    var dice = random.new(seed)
+    (ovens, sizes) = ([studio.bertha, studio.ember], [4, 10, 18, 25])
+    for load_id in ovens {
+      for _ in 0..dice.below(4) {
+        pickup = march(2, "00:00") + 4h * dice.below(5)
+        piece = piece_of("Cup", sizes[dice.below(3)], pickup: pickup)
+        log(studio.ann, load_id, piece, warned_of: [0, 1, 2])
+      }
+    }
+
+    for _ in 0..3 {
+      (load_id, was, typed) = (ovens[dice.below(2)], sizes[dice.below(4)], sizes[dice.below(4)])
+      position = studio.sheet(load_id).lines.size
+      log(studio.bo, load_id, piece_of("Weight", was), warned_of: [0, 1, 2])
+      tab = studio.bo.open_tab("/loads/{load_id}/entries/{position}")
+      describe(tab, "Weight", "{typed}")
+      for_correction = advice_in(tab)
+
+      strike_out(studio.bo, load_id, position)
+      tab.visit("/log")
+      describe(tab, "Weight", "{typed}")
+      expect advice_in(tab) == for_correction
+      tab.close()
+    }
   })
 }
