@@ -51,6 +51,8 @@
     typed. That's the nearest whole one, with a half going up.
 16. An entry from before the book took readings is a reading of its whole millimetres. It reads as it
     did, and its load keeps its cycle and opening time.
+17. No form says that a piece delays no pickup in an oven where, but for that piece, a late pickup
+    would be on time.
 
 ## Other rules that a user would notice
 - A piece takes 1, 2 or 4 shelf places. Ovens' limits and the cooling table are in whole millimetres.
@@ -60,6 +62,9 @@
 - A pickup is late if it's before the oven can be opened. One at that very minute is on time.
 - A piece delays a pickup if it lengthens the cycle and the pickup is then late, even if it was
   late already. The blower may go ahead once they've been shown.
+- A correction's form forecasts and advises as if its old entry had gone. It only asks "Log it
+  anyway" if the load's present cycle would be lengthened. "Places taken", and the "So far" that's
+  shown until there's a reading, are of the load as it stands.
 - Another oven suits a piece better if it delays fewer pickups. Ties go to the one that keeps the
   piece's own pickup, then to the one that adds least to other pieces' wait, then to the one that
   opens first. "Suits it best" is green only if the piece would delay no pickup there, and is

@@ -11,8 +11,9 @@ pub data Effect {
   misses_own_pickup: Bool,
 }
 
-// `replacing` is the position of the line that a correction would strike through. A piece that's
-// waiting takes no notes, so its promise is still the entry's own.
+// What the piece does to the load, compared with leaving it out. `replacing` is the position of the
+// line that a correction would strike through, which counts on neither side. A piece that's waiting
+// takes no notes, so its promise is still the entry's own.
 pub fn effect_on(sheet: Sheet, piece: Piece, replacing: Size?) -> Effect {
   // The forecast is safe for the new piece and for every one that stays.
   claim cycles.all.has(result.schedule.cycle)
@@ -50,68 +51,82 @@ pub fn effect_on(sheet: Sheet, piece: Piece, replacing: Size?) -> Effect {
     }
   }
 
-  // A pickup that's on time now, and wouldn't be, is never left out.
-  claim every line in sheet.lines {
-    if line.struck is none
-        and replacing != line.position
-        and (line.piece.pickup, sheet.schedule) is (some(pickup), some(current))
-        and current.ready_at <= pickup < result.schedule.ready_at {
-      result.delayed.has(line)
-    }
-  }
-
-  // Nor is one that's late already, and would be later still.
-  claim every line in sheet.lines {
-    if line.struck is none
-        and replacing != line.position
-        and (line.piece.pickup, sheet.schedule) is (some(pickup), some(current))
-        and pickup < current.ready_at < result.schedule.ready_at {
-      result.delayed.has(line)
-    }
-  }
-
-  // A piece that's no thicker than one that's there delays nobody.
-  claim if sheet.schedule_fits() and any line in sheet.lines {
-    line.struck is none and piece.thickness.nanometres <= line.piece.thickness.nanometres
+  // A piece that's no thicker than one that stays delays nobody.
+  claim if any line in sheet.lines {
+    line.struck is none
+      and replacing != line.position
+      and piece.thickness.nanometres <= line.piece.thickness.nanometres
   } {
     result.delayed.is_empty() and result.added_wait == 0s
   }
 
-  // There are no false alarms.
-  claim every line in result.delayed { sheet.lines.has(line) and replacing != line.position }
-  claim every line in result.delayed {
-    line.struck is none
-      and line.piece.pickup is some(pickup)
-      and pickup < result.schedule.ready_at
-      and sheet.schedule is some(current)
-      and current.ready_at < result.schedule.ready_at
+  // If the others would open sooner without it, every one that's late is listed, and otherwise
+  // none.
+  spec without = cycle_for(
+    sheet.lines
+      .filter(line => line.struck is none and replacing != line.position)
+      .map(line => line.piece)
+  )
+
+  spec added = match without {
+    some(cycle) => result.schedule.ready_at - cycle.ends(sheet.starts_at)
+    none => 0s
+  }
+
+  claim result.added_wait == added
+  claim every line: Line {
+    result.delayed.has(line)
+      == (added > 0s and is_late_among_the_rest(line, sheet, replacing, result.schedule.ready_at))
   }
 
   claim result.misses_own_pickup
     == (piece.pickup is some(pickup) and pickup < result.schedule.ready_at)
-  claim result.added_wait
-    == if sheet.schedule is some(current)
-        and current.ready_at < result.schedule.ready_at
-        and any line in sheet.lines { line.struck is none and replacing != line.position } {
-          result.schedule.ready_at - current.ready_at
-        } else {
-          0s
-        }
 
   others = staying(sheet, replacing)
   own = piece.thickness.rounded_up()
   thickest = others.map(line => line.piece.thickness.rounded_up()).max() else own
   cycle = cycles.for_thickness(max(thickest, own))
   ready_at = cycle.ends(sheet.starts_at)
-  was_ready_at = sheet.schedule?.ready_at else ready_at
-  holds_up_others = not others.is_empty() and was_ready_at < ready_at
+  ready_without_it = cycles.for_thickness(thickest).ends(sheet.starts_at)
+  holds_up_others = ready_without_it < ready_at
 
   Effect {
     schedule: Schedule { cycle, ready_at },
-    added_wait: if holds_up_others { ready_at - was_ready_at } else { 0s },
+    added_wait: ready_at - ready_without_it,
     delayed: others.filter(line => holds_up_others and is_late(line.piece.pickup, ready_at)),
     misses_own_pickup: is_late(piece.pickup, ready_at),
   }
+}
+
+// The pickups that a blower has to agree to delay. The forecast may list some where this has none,
+// since a correction only asks if its load would open later than it's due to now.
+pub fn to_agree_to(sheet: Sheet, piece: Piece, replacing: Size?) -> List<Line> {
+  // That's every one that would then be late, even if it's late already, and no false alarms.
+  spec opens = effect_on(sheet, piece, replacing).schedule.ready_at
+  spec is_later = sheet.schedule is some(shown) and shown.ready_at < opens
+  claim every line: Line {
+    result.has(line) == (is_later and is_late_among_the_rest(line, sheet, replacing, opens))
+  }
+
+  // Nobody is asked about a piece that's no thicker than one that's there, even its own old entry.
+  claim if sheet.schedule_fits() and any line in sheet.lines {
+    line.struck is none and piece.thickness.nanometres <= line.piece.thickness.nanometres
+  } {
+    result.is_empty()
+  }
+
+  current = sheet.schedule else return []
+  ready_at = effect_on(sheet, piece, replacing).schedule.ready_at
+  if ready_at <= current.ready_at { return [] }
+  staying(sheet, replacing).filter(line => is_late(line.piece.pickup, ready_at))
+}
+
+spec fn is_late_among_the_rest(line: Line, sheet: Sheet, replacing: Size?, opens: Moment) -> Bool {
+  sheet.lines.has(line)
+    and line.struck is none
+    and replacing != line.position
+    and line.piece.pickup is some(pickup)
+    and pickup < opens
 }
 
 // The cycle is safe for every piece that stays.
@@ -124,11 +139,20 @@ spec fn suits_the_rest(cycle: Cycle, sheet: Sheet, replacing: Size?) -> Bool {
 }
 
 // `afresh` is the load as it would be shown once the old entry had gone.
-pub proof fn correcting_is_logging_afresh(sheet: Sheet, position: Size, afresh: Sheet, piece: Piece) {
+pub proof fn correcting_is_logging_afresh(
+  sheet: Sheet,
+  position: Size,
+  afresh: Sheet,
+  piece: Piece,
+) {
   require afresh.starts_at == sheet.starts_at
-  require afresh.standing() == sheet.standing().filter(line => line.position != position)
+  require afresh.standing()
+    == sheet.lines.filter(line => line.struck is none and line.position != position)
 
   claim effect_on(sheet, piece, position) == effect_on(afresh, piece, none)
+
+  prove staying(afresh, none) == afresh.standing()
+  prove staying(sheet, position) == afresh.standing()
 }
 
 // The cycle that the load would need if this line's piece left it, or none if it would be empty.

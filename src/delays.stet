@@ -64,7 +64,9 @@ pub proof fn forecast_comes_true(
 
   spec effect = advice.effect_on(sheet, piece, replacing)
   claim load.needed_cycle() == effect.schedule.cycle
-  claim if every line in effect.delayed { warned_of.has(line.position) } {
+  claim if every line in advice.to_agree_to(sheet, piece, replacing) {
+    warned_of.has(line.position)
+  } {
     warns_of_delays(was, load, sheet.starts_at, warned_of)
   }
 

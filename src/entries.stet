@@ -151,11 +151,10 @@ fn add_entry(edit load: Load, entry: Entry) {
 
 // Someone may have promised a pickup since the blower's screen was drawn.
 fn check_warned(sheet: Sheet, piece: Piece, replacing: Size?, warned_of: [Size]) {
-  claim succeeds == every line in advice.effect_on(sheet, piece, replacing).delayed {
-    warned_of.has(line.position)
-  }
+  claim succeeds
+    == every line in advice.to_agree_to(sheet, piece, replacing) { warned_of.has(line.position) }
 
-  delayed = advice.effect_on(sheet, piece, replacing).delayed
+  delayed = advice.to_agree_to(sheet, piece, replacing)
   if delayed.first_where(line => not warned_of.has(line.position)) is some(unseen) {
     fail calls.invalid(
       "This would also delay the pickup of {unseen.written.name}'s {unseen.piece.title}. Look again before you log it."

@@ -224,7 +224,8 @@ test "after any steps, the opening time is the forecast one, and fits the thicke
       if replacing is some(position) { _ = standing.swap_remove(position) }
       if piece is some(new) {
         effect = advice.effect_on(studio.sheet(bertha), new, replacing)
-        warned_of = effect.delayed.map(line => line.position)
+        warned_of =
+          advice.to_agree_to(studio.sheet(bertha), new, replacing).map(line => line.position)
         match replacing {
           some(position) => correct(ann, bertha, position, new, warned_of: warned_of)
           none => log(ann, bertha, new, warned_of: warned_of)

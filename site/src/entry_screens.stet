@@ -164,7 +164,7 @@ fn so_far(draft: Draft<Piece>) -> Piece? {
   }
 }
 
-// Asks the blower first if the piece would delay any pickups. It's none if they think better of it.
+// Asks the blower first if they have to agree to any delays. It's none if they think better of it.
 fn agree_placing(
   summary: sheets.Summary,
   chosen_id: Str,
@@ -174,22 +174,24 @@ fn agree_placing(
   sheet =
     summary.sheets.first_where(it => it.id == chosen_id) else fail calls.invalid("Choose an oven.")
   placing = Placing { load_id: sheet.id }
+  replacing = sheet.position_of(correcting)
 
   // The server will say why it can't go in, so there's nothing to ask.
-  if advice.obstacle(sheet, piece, sheet.position_of(correcting)) is not none { return placing }
+  if advice.obstacle(sheet, piece, replacing) is not none { return placing }
 
-  effect = advice.effect_on(sheet, piece, sheet.position_of(correcting))
-  if effect.delayed.is_empty() { return placing }
+  delayed = advice.to_agree_to(sheet, piece, replacing)
+  if delayed.is_empty() { return placing }
 
+  ready_at = advice.effect_on(sheet, piece, replacing).schedule.ready_at
   is_agreed = await dialog.confirm(
-    "Delay {effect.delayed.size.with_noun("pickup", "pickups")}?",
-    detail: "{sheet.oven} would open {wording.when(effect.schedule.ready_at, summary.now)}, which is too late for {locale.list(effect.delayed.map(wording.whose))}.",
+    "Delay {delayed.size.with_noun("pickup", "pickups")}?",
+    detail: "{sheet.oven} would open {wording.when(ready_at, summary.now)}, which is too late for {locale.list(delayed.map(wording.whose))}.",
     accept: "Log it anyway",
     decline: "Go back",
     is_destructive: true,
   )
   if is_agreed {
-    Placing { ..placing, warned_of: effect.delayed.map(line => line.position) }
+    Placing { ..placing, warned_of: delayed.map(line => line.position) }
   } else {
     none
   }
