@@ -219,3 +219,63 @@ test "a phone offers its whole keyboard for a reading, and the form says what a 
     expect tab.is_visible("In millimetres, unless you add \"in\" for inches.")
   })
 }
+
+// ## A reading's length
+
+const too_long = "Write the thickness in up to 20 characters."
+
+const padded: List<Text> = ["4.3{" ".repeat(16)}mm", "{"0".repeat(18)}6.4"]
+
+test "a reading of 20 characters is accepted, however many spaces are round it" {
+  in_studio(studio => {
+    tab = studio.ann.open_tab("/loads/{studio.bertha}")
+    readings: List<Text> = [
+      "4.3{" ".repeat(15)}mm",
+      "{"0".repeat(17)}6.4",
+      "3/8 in",
+      "3/8{"\u{a0}".repeat(16)}”",
+    ]
+
+    for typed in readings {
+      log_here(tab, "Cup", "{" ".repeat(100)}{typed}{" ".repeat(100)}")
+    }
+
+    expect studio.sheet(studio.bertha).pieces().map(piece => Text("{piece.thickness}")) == readings
+  })
+}
+
+test "the server refuses a longer reading, in a new entry, a correction or a move" {
+  in_studio(studio => {
+    (bo, bertha) = (studio.bo, studio.bertha)
+    log(bo, bertha, piece_of("Cup", 3))
+    for typed in padded + ["4.3{" ".repeat(1_900_000)}mm"] {
+      piece = piece_read_as("Cup", typed)
+      expect log(bo, bertha, piece) fails e and e.message == too_long
+      for to in [bertha, studio.ember] {
+        expect correct(bo, bertha, 0, piece, to) fails e and e.message == too_long
+      }
+    }
+
+    expect studio.sheet(bertha).lines.size == 1 and studio.sheet(studio.ember).lines.is_empty()
+  })
+}
+
+test "so does each form, at the field and before it asks about any pickup" {
+  in_studio(studio => {
+    log(studio.ann, studio.bertha, piece_of("Tumbler", 4, pickup: march(2, "03:00")))
+    log(studio.bo, studio.bertha, piece_of("Cup", 3))
+    (address, button) = each(
+      (Text("/log?load={studio.bertha}"), "Write it in the book"),
+      (Text("/loads/{studio.bertha}/entries/1"), "Write the correction"),
+    )
+
+    tab = studio.bo.open_tab(address)
+    for typed in padded {
+      describe(tab, "Cup", typed)
+      tab.click(button)
+      expect tab.texts(css(".field-error")) == [too_long] and tab.count(css("dialog")) == 0
+      expect tab.value(field) == typed and studio.sheet(studio.bertha).lines.size == 2
+      wait(1s)
+    }
+  })
+}
