@@ -29,6 +29,12 @@ pub fn Reading.whole(mm: Thickness) -> Reading {
   Reading { typed: "{mm}", nanometres: mm * millimetre }
 }
 
+// The most that a new entry's reading may have. `read` doesn't ask, since the server and the page
+// both have to read the longer ones that an old book may hold.
+pub const max_characters = 20
+
+pub fn Reading.is_short(self) -> Bool { @typed.char_count() <= max_characters }
+
 // What the pages show. It may be less than the glass is, so don't choose a cycle or an oven by it.
 pub fn Reading.nearest_mm(self) -> Thickness {
   claim -500_000 < result * 1_000_000 - @nanometres <= 500_000

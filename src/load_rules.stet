@@ -73,6 +73,11 @@ pub fn adds_legible_words(before: Load, after: Load) -> Bool {
   titles and reasons
 }
 
+// Any other text that's saved has its greatest length in its type.
+pub fn adds_short_readings(before: Load, after: Load) -> Bool {
+  every i in before.entries.size..after.entries.size { after.entries[i].piece.thickness.is_short() }
+}
+
 // The strike that this change has given the entry at `position`, if any.
 fn new_strike(before: Load, after: Load, position: Int) -> Strike? {
   if before.entries.get(position)?.strike is none {

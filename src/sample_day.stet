@@ -185,6 +185,7 @@ fn save_oven(edit db: State, new: NewOven, load: Load) {
 fn save_load(edit db: State, id: Str, load: Load) {
   blank = load_rules.blank_like(load)
   keeps_rules = load_rules.adds_legible_words(blank, load)
+    and load_rules.adds_short_readings(blank, load)
     and note_rules.add_legible_words(blank, load)
     and note_rules.wait_for_opening(blank, load)
     and load.is_made_up()

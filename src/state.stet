@@ -154,6 +154,10 @@ pub State is saved_state.Stored {
       tx.keeps_rule("no title, reason or oven's name reorders what follows it", is_legible)
     proved require kept_legible
 
+    are_short = all_loads(before, after, load_rules.adds_short_readings)
+    kept_short = tx.keeps_rule("a new reading has a limited length", are_short)
+    proved require kept_short
+
     only_own = all_loads(before, after, (was, load) => {
       load_rules.only_touches_own(was, load, signature.by) or (may_be_sample and load.is_made_up())
     })

@@ -5,7 +5,7 @@ import ../share/note { News }
 import ../share/piece { Reason }
 import ./load { Entry, Note, Run, Strike, StrikeReason, entry_by, load_of, struck }
 import ./ovens { setup_of }
-import ../share/reading { Reading }
+import ../share/reading { Reading, reading_of }
 
 const midnight = Moment.epoch()
 
@@ -115,6 +115,18 @@ test "no title, reason or oven's name reorders what follows it, though an old on
   expect broken_by("tess", before: old_book, db => {
     _ = db.loads.update(id, load => load.entries.push(entry_by("tess", 5)))
     _ = db.ovens.update(id, oven => { oven.setup.is_in_service = false })
+  }) == ""
+}
+
+test "a new reading has a limited length, though an old one may stay" {
+  var padded = entry_by("ann", 5), old_book = State {}
+  padded.piece.thickness = reading_of("{"0".repeat(20)}5")
+  expect broken_in("waiting", "ann", load => load.entries.push(padded))
+    == "a new reading has a limited length"
+
+  put_in_new_oven(edit old_book, "old", load_of([padded]))
+  expect broken_by("ann", before: old_book, db => {
+    _ = db.loads.update("old", load => load.entries.push(entry_by("ann", 5)))
   }) == ""
 }
 
