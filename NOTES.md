@@ -1,13 +1,7 @@
 # Notes
 
 ## Open questions
-- **Should a reading that's rounded down be cooled as the thinner glass?** The calipers ticket rounds
-  a thickness to the nearest millimetre. 1/4 in is 6.35 mm, so it's shown as 6 mm, but it's too thick
-  for cycle A, which stops at 6. 1 in is shown as 25 mm, but is too thick for a 25 mm oven. Rules 1
-  and 7 forbid both, so for now only what's shown is rounded: 1/4 in needs cycle B, and that oven
-  refuses 1 in. If the studio would rather allow the extra part of a millimetre, those rules change.
-- **Should a reading have a greatest length?** The ticket gives none, so a member could pad one with
-  any number of leading zeros or spaces, up to the size of a request, and it would stay in the book.
+None.
 
 ## Rules that always hold
 
@@ -53,6 +47,7 @@
     did, and its load keeps its cycle and opening time.
 17. No form says that a piece delays no pickup in an oven where, but for that piece, a late pickup
     would be on time.
+18. Nothing that a member types can be saved at a length without a limit.
 
 ## Other rules that a user would notice
 - A piece takes 1, 2 or 4 shelf places. Ovens' limits and the cooling table are in whole millimetres.
@@ -123,6 +118,9 @@
   and one space, and needn't be in its lowest terms.
 - Any other form is refused, and so is a reading under 1 mm or over 100 mm before rounding, such as
   0.9 or 100.4. The message gives the limits and two examples.
+- A new entry's reading has at most 20 characters, not counting the spaces round it. A longer one
+  that's in the book already stays, but has to be shortened if its entry is corrected or moved.
+- Only what's shown is rounded, so 1/4 in needs cycle B, and a 25 mm oven refuses 1 in.
 - An entry, on its load's page and in the daybook, adds the reading as it was typed, as in
   "10 mm (3/8 in)", unless it comes to whole millimetres, as `3mm` and `4.0` do.
 - A correction's form starts with the reading as it was typed. Retyping it counts as a change only if

@@ -1,4 +1,5 @@
 // A piece's thickness, as it was read off the calipers.
+import calls
 import unicode
 import ./oven { Thickness }
 
@@ -31,9 +32,20 @@ pub fn Reading.whole(mm: Thickness) -> Reading {
 
 // The most that a new entry's reading may have. `read` doesn't ask, since the server and the page
 // both have to read the longer ones that an old book may hold.
-pub const max_characters = 20
+const max_characters = 20
 
 pub fn Reading.is_short(self) -> Bool { @typed.char_count() <= max_characters }
+
+pub fn Reading.check_short(self) {
+  claim fails == (@typed.char_count() > 20)
+
+  if not @is_short() {
+    fail calls.invalid(
+      "Write the thickness in up to {max_characters} characters.",
+      field: "piece.thickness",
+    )
+  }
+}
 
 // What the pages show. It may be less than the glass is, so don't choose a cycle or an oven by it.
 pub fn Reading.nearest_mm(self) -> Thickness {

@@ -6,7 +6,7 @@ import server/scenarios { kill, start, wait }
 import ../share/note { News }
 import ../share/sheet { Contents }
 import ../was/src/main as was
-import ./load { piece_of }
+import ./load { piece_of, piece_read_as }
 import ./main { usual_settings }
 import ./old_calls { log }
 import ./runs
@@ -91,5 +91,37 @@ test "a book from before readings reads as it did" {
       tab.close()
       if not is_resaved { log(studio.bo, bertha, piece_of("Bead", 3)) }
     }
+  })
+}
+
+test "a long reading from before limits reads as it did, and can be corrected or left" {
+  set_time_limit(2m)
+  scenarios.run(either_build, settings: usual_settings() + ["BUILD=old"], () => {
+    studio = open_studio()
+    (bertha, long) = (studio.bertha, "{"0".repeat(5000)}6.4")
+    log(studio.ann, bertha, piece_read_as("Cup", long))
+    kill()
+    start(["BUILD=new"])
+
+    tab = studio.ann.open_tab("/")
+    expect tab.has_text(css(".setter"), "At 6\u{a0}mm, your Cup sets cycle B")
+    tab.visit("/loads/{bertha}")
+    expect tab.texts(css(".pen")) == ["Cup, 6 mm ({long})"]
+    if each(true, false) {
+      tab.click("Correct Cup")
+      expect tab.value("Thickest part") == long
+      tab.type("What is it?", "Mug")
+      tab.click("Write the correction")
+      expect tab.is_visible("Write the thickness in up to 20 characters.")
+      tab.type("What is it?", "Cup")
+      tab.type("Thickest part", "6.4")
+      tab.click("Write the correction")
+      expect tab.texts(css(".pen")) == ["Cup, 6 mm ({long})", "Cup, 6 mm (6.4)"]
+    }
+
+    tab.close()
+    studio.start(bertha)
+    studio.open_on_wednesday()
+    expect studio.sheet(bertha).schedule?.cycle.label == "B"
   })
 }

@@ -8,6 +8,7 @@ trap 'rm -rf "$work"' EXIT
 
 before_notes=d777e9d
 before_readings=b6dfc63
+before_limits=e8ecc4e
 
 # Runs the scenes that have $2 in their title, with commit $1 as the old build.
 run_scenes() {
@@ -23,3 +24,4 @@ run_scenes() {
 
 run_scenes $before_notes "before notes"
 run_scenes $before_readings "before readings"
+run_scenes $before_limits "before limits"

@@ -145,6 +145,7 @@ fn add_entry(edit load: Load, entry: Entry) {
   claim if succeeds and (old load).fits_oven() { load.fits_oven() }
 
   names.check_legible(entry.piece.title)
+  entry.piece.thickness.check_short()
   if misfit(entry.piece, load.pieces(), load.limits) is some(reason) { fail calls.invalid(reason) }
   load.entries.push(entry)
 }

@@ -22,6 +22,7 @@ view LogScreen(load: Text = "") at "/log" in Shell {
   action log(piece: Piece, oven: Text = "") {
     skip if running
 
+    piece.thickness.check_short()
     to = await agree_placing(@summary, oven, piece, none) else return
     await Server.entries.log(to, piece)
     toasts.show("{piece.title} is in the book.", kind: :success)
@@ -86,7 +87,10 @@ view CorrectionForm(id: EntryId, was: Piece, summary: sheets.Summary, on.correct
   var draft = Draft<Piece>.blank().preset((edit new) => new.set(was))
   var chosen_id = id.load_id
 
-  fn send(piece: Piece, oven: Text) { on.correct((oven, piece)) }
+  fn send(piece: Piece, oven: Text) {
+    piece.thickness.check_short()
+    on.correct((oven, piece))
+  }
 
   <form class="entry-form" edits={edit @draft} key={id.position} on.submit={send(form)}>
     <PieceFields piece={edit @draft}/>
