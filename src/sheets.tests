@@ -1,5 +1,10 @@
+import test_tabs { css }
 import tzdata
-import ./studio { march }
+import server/scenarios
+import ./entry_screens { describe }
+import ./load { piece_of }
+import ./ovens { setup_of }
+import ./studio { in_studio, log, march }
 
 fn start_for(usual: Str, now: Moment, zone_name: Str = "UTC") -> Moment {
   of_day = time.TimeOfDay.parse(usual) else panic("that isn't a time")
@@ -17,4 +22,39 @@ test "the usual time is by the studio's clock, even on the day that it changes" 
   expect start_for("18:00", march(2, "01:00"), "America/Los_Angeles") == march(2, "02:00")
   expect start_for("18:00", march(28, "09:00"), "Europe/London") == march(28, "17:00")
   expect start_for("01:30", march(28, "00:10"), "Europe/London") == march(28, "01:30")
+}
+
+test "a start is expected soon for six hours after its usual time, and then at the next one" {
+  expect start_for("18:00", march(1, "23:50")) == march(2, "00:00")
+  expect start_for("18:00", march(2, "00:00")) == march(2, "18:00")
+  expect start_for("16:00", march(1, "21:50")) == march(1, "22:00")
+  expect start_for("16:00", march(1, "22:01")) == march(2, "16:00")
+  expect start_for("23:30", march(2, "00:10")) == march(2, "00:15")
+  expect start_for("23:30", march(2, "05:31")) == march(2, "23:30")
+}
+
+test "those are six real hours, on a night when the clocks go forward" {
+  expect start_for("23:30", march(28, "05:29"), "Europe/London") == march(28, "05:30")
+  expect start_for("23:30", march(28, "05:30"), "Europe/London") == march(28, "22:30")
+
+  // Nuuk skips from 23:00 on Saturday to midnight, so Saturday's start comes on Sunday.
+  expect start_for("23:30", march(28, "01:10"), "America/Nuuk") == march(28, "01:30")
+}
+
+test "an oven that's usually started at midnight is forecast from the coming one"
+    with scenarios, test_tabs {
+  in_studio(studio => {
+    _ = studio.tess.send(Server.ovens.add(setup_of("Owl", 12, 100, 0)))
+    owl = studio.tess.send(Server.sheets.summary()).sheets[2].id
+    log(studio.ann, owl, piece_of("Cup", 4, pickup: march(2, "10:00")))
+    expect studio.sheet(owl).schedule?.ready_at == march(2, "08:00")
+
+    tab = studio.bo.open_tab("/log?load={owl}")
+    describe(tab, "Weight", "25")
+    expect tab.texts(css(".outlook > p"))[2].starts_with("Would open tomorrow at 8:00 PM")
+    tab.click("Write it in the book")
+    expect tab.is_visible(
+      "Owl would open tomorrow at 8:00\u{a0}PM, which is too late for Ann's Cup."
+    )
+  })
 }
