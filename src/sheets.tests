@@ -41,6 +41,23 @@ test "those are six real hours, on a night when the clocks go forward" {
   expect start_for("23:30", march(28, "01:10"), "America/Nuuk") == march(28, "01:30")
 }
 
+// Kathmandu's midnight isn't on one of UTC's hours.
+test "only the time since the usual start matters, whatever the hour of the day" (
+  minute: u16,
+  is_far_east: Bool,
+) {
+  (zone_name, offset) = if is_far_east { ("Asia/Kathmandu", 5h + 45m) } else { ("UTC", 0s) }
+  for hour in 0..24 {
+    on_the_wall = march(1, "00:00") + 1h * hour + 1m * (minute % 60)
+    (usual, last) = ("{time.time_of_day(on_the_wall)}", on_the_wall - offset)
+    for since in [1s, 1m * (minute % 1440 + 1), 6h - 1s, 6h, 24h] {
+      now = last + since
+      expect start_for(usual, now, zone_name)
+        == if since < 6h { now.round_up(15m) } else { last + 24h }
+    }
+  }
+}
+
 test "an oven that's usually started at midnight is forecast from the coming one"
     with scenarios, test_tabs {
   in_studio(studio => {

@@ -97,8 +97,8 @@ fn Page.cycle_minutes(self) -> Int? {
 // The clock is always just past an hour.
 fn Page.opens(self, now: Int) -> Int? {
   if @ready is not none { return @ready }
-  usual = now / 1440 * 1440 + @start_hour * 60
-  (if now < usual { usual } else { now + 15 }) + try @cycle_minutes()
+  since_usual = (now - @start_hour * 60).floor_mod(1440)
+  (if since_usual < 360 { now + 15 } else { now - since_usual + 1440 }) + try @cycle_minutes()
 }
 
 fn Page.stage(self, now: Int) -> Stage {
@@ -222,14 +222,14 @@ fn Model.open(edit self, oven: Int, setup: Setup) {
     id: @studio.tess.send(Server.sheets.summary()).sheets[oven].id,
     places: setup.limits.places,
     most_mm: setup.limits.thickness,
-    start_hour: page.start_hour,
+    start_hour: setup.usual_start.hour,
     number: page.number + 1,
   }
 }
 
 fn Model.set_up(edit self, oven: Int, listed: ovens.ListedOven) {
   (places, most_mm, is_in_service) = (@pick([3, 8, 12]), @pick([12, 25, 100]), @dice.below(6) > 0)
-  changed = Page { ..@pages[oven], places, most_mm, is_in_service }
+  changed = Page { ..@pages[oven], places, most_mm, is_in_service, start_hour: @dice.below(24) }
   setup = Setup {
     ..setup_of(listed.setup.name, changed.places, changed.most_mm, changed.start_hour),
     is_in_service: changed.is_in_service,
