@@ -52,8 +52,6 @@ None.
 ## Other rules that a user would notice
 - A piece takes 1, 2 or 4 shelf places. Ovens' limits and the cooling table are in whole millimetres.
 - An opening time is rounded up to a whole minute, and is fixed when the load starts.
-- Until a load is started, its times assume the oven's usual start time today. Once that has passed
-  they assume the next quarter of an hour, and from midnight the usual time again.
 - A pickup is late if it's before the oven can be opened. One at that very minute is on time.
 - A piece delays a pickup if it lengthens the cycle and the pickup is then late, even if it was
   late already. The blower may go ahead once they've been shown.

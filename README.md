@@ -2,6 +2,8 @@
 
 A glass studio's shared log of what went into each cooling oven. Blowers log each piece and its thickest part, as the calipers read it, in millimetres or inches. Everyone sees, as it's written, how full each oven is, whose piece sets the cycle and when it can be opened. Before adding something heavy, a blower sees whose promised pickups it would delay, and whether another oven suits it better. The technician can take out a piece whose entry is wrong, and starts the cooling, which closes that load's entries. After that, notes follow each piece to its customer: a new promise or a dropped one, and once it's on the rack, collected or cracked. Pickups lists every promise, and the Mine link counts the customers that a blower needs to ring.
 
+Until a load is started, its times are a forecast, by one rule for every oven. If the oven's usual start time passed less than six hours ago, the book assumes the next quarter of an hour. Otherwise it assumes the next time that the usual start comes round. Six hours is the limit, and midnight doesn't matter. So a load that's started more than six hours late, or ahead of its usual time, opens sooner than was forecast.
+
 ## Starting it
 It needs Stet, and Node 22.15 or later.
 

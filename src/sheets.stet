@@ -169,12 +169,20 @@ pub fn start_of(load: Load, setup: Setup, now: Moment, zone: Zone) -> Moment {
   load.run?.started.at else expected_start(setup.usual_start, now, zone)
 }
 
-// Today's usual time, or if the technician is running late, the next quarter of an hour.
+// For this long after an oven's usual start, the technician is taken to be running late.
+const lateness_limit = 6h
+
+// The next usual start, or if the technician is running late, the next quarter of an hour.
 pub fn expected_start(usual: time.TimeOfDay, now: Moment, zone: Zone) -> Moment {
   claim result >= now
 
-  today = studio_clock.moment(studio_clock.date(now, zone), usual, zone)
-  if now <= today { today } else { now.round_up(15m) }
+  today = studio_clock.date(now, zone)
+  starts = [-1, 0, 1].map(days => {
+    studio_clock.moment(today.plus_days(days) else panic("the year isn't 9999"), usual, zone)
+  })
+
+  if starts.any(start => start < now < start + lateness_limit) { return now.round_up(15m) }
+  starts.first_where(start => now <= start) else panic("tomorrow's start is still to come")
 }
 
 fn stage_of(load: Load, setup: Setup, now: Moment) -> Stage {
