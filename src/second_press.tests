@@ -1,8 +1,9 @@
 // Writing a note moves the buttons, so a second press on the same spot may land on another.
+import random
 import test_tabs { BrowserTab, css }
 import server/scenarios { wait }
 import ./load { piece_of }
-import ./studio { Studio, in_studio, log, march }
+import ./studio { Studio, in_studio, log, march, write_note }
 import ./runs
 
 with scenarios, test_tabs
@@ -52,5 +53,85 @@ test "a second press on Pickups doesn't collect the next customer's piece" {
     press_again(tess)
     wait(2s)
     expect notes_in(studio) == ["Cup: Collected", "Jug: Collected", "Dish: Collected"]
+  })
+}
+
+const eight_pieces = ["Cup", "Jug", "Dish", "Bowl", "Vase", "Bell", "Bead", "Dome"]
+
+// The window's own coordinates, whatever is there by now.
+fn press_at(tab: BrowserTab, x: F64, y: F64, is_finger: Bool) {
+  page = tab.bounding_box(css("html"))
+  if is_finger {
+    tab.finger_down(css("html"), x - page.x, y - page.y)
+    tab.finger_up()
+  } else {
+    tab.point_at(css("html"), x - page.x, y - page.y)
+    press_again(tab)
+  }
+}
+
+test "two presses on one spot within a second write one note, whatever the first one writes" (
+  seed: u32,
+) {
+  set_time_limit(3m)
+  with_rack(eight_pieces, studio => {
+    var dice = random.new(seed)
+    tess = studio.tess.open_tab("/")
+    for screen in ["/pickups", "/loads/{studio.bertha}"] {
+      for label in ["Collected", "Back on the rack", "Drop the promise", "Cracked"] {
+        is_finger = dice.below(2) == 0
+        tess.resize(if is_finger { 390 } else { 800 + 100 * dice.below(6) }, 800)
+        lines = studio.sheet(studio.bertha).lines
+        line = lines.first_where(it => it.notes.is_empty()) else panic("there's one for each press")
+        if label == "Back on the rack" {
+          write_note(studio.ann, studio.bertha, line.position, :cracked("Why"))
+        }
+
+        tess.visit(screen)
+        var button: Text = "{label}: Ann's {line.piece.title}"
+        if label is "Drop the promise" | "Cracked" {
+          tess.click(button)
+          if label == "Cracked" { tess.type("What happened?", "Why") }
+          button = css("dialog .primary")
+        }
+
+        wait(2s)
+        tess.hover(button)
+        (box, before) = (tess.bounding_box(button), notes_in(studio).size)
+        (x, y) = (box.x + box.width * (0.1 + 0.8 * dice.float()), box.y + box.height / 2.0)
+        press_at(tess, x, y, is_finger)
+        wait(1ms * (500 + dice.below(480)))
+
+        // A finger doesn't come down on quite the same pixel.
+        press_at(tess, x + F64(dice.below(9)), y - F64(dice.below(9)), is_finger)
+        wait(2s)
+        expect notes_in(studio).size == before + 1
+      }
+    }
+  })
+}
+
+test "so do two presses of Enter" {
+  with_rack(eight_pieces, studio => {
+    tess = studio.tess.open_tab(each("/pickups", "/loads/{studio.bertha}"))
+    tess.press_in("Collected: Ann's Cup", "enter")
+    wait(900ms)
+    tess.press("enter")
+    wait(2s)
+    expect notes_in(studio) == ["Cup: Collected"]
+  })
+}
+
+test "a quick press somewhere else is meant, and so is one on the same spot a second later" {
+  with_rack(eight_pieces, studio => {
+    tess = studio.tess.open_tab("/pickups")
+    expect tess.bounding_box("Collected: Ann's Cup").y
+      < tess.bounding_box("Collected: Ann's Bowl").y
+    tess.click("Collected: Ann's Bowl")
+    wait(600ms)
+    tess.click("Collected: Ann's Cup")
+    wait(1s)
+    press_again(tess)
+    expect notes_in(studio) == ["Cup: Collected", "Jug: Collected", "Bowl: Collected"]
   })
 }
