@@ -141,6 +141,8 @@ Opening an oven puts its standing pieces on the rack. Any note that isn't in thi
   piece is back as it was. They then have to close the form and begin again. A note on another piece
   doesn't matter.
 - Dropping a promise asks first. Collected and Back on the rack don't, since each undoes the other.
+- Collected and Back on the rack ignore a press if a note's button was pressed on the same spot, give
+  or take a fingertip, less than a second and a quarter before. A press somewhere else counts at once.
 - Notes have no limit. They're shown beneath the entry on its load's page, and in the daybook on
   their own day, with who wrote them and when.
 - The entry keeps its own wording. All else that shows a pickup or its lateness goes by the latest

@@ -58,24 +58,23 @@ test "a second press on Pickups doesn't collect the next customer's piece" {
 
 const eight_pieces = ["Cup", "Jug", "Dish", "Bowl", "Vase", "Bell", "Bead", "Dome"]
 
-// The window's own coordinates, whatever is there by now.
-fn press_at(tab: BrowserTab, x: F64, y: F64, is_finger: Bool) {
-  page = tab.bounding_box(css("html"))
+// Presses a point of the window, which is somewhere in `within`.
+fn press_at(tab: BrowserTab, within: Str, x: F64, y: F64, is_finger: Bool) {
+  box = tab.bounding_box(within)
   if is_finger {
-    tab.finger_down(css("html"), x - page.x, y - page.y)
+    tab.finger_down(within, x - box.x, y - box.y)
     tab.finger_up()
   } else {
-    tab.point_at(css("html"), x - page.x, y - page.y)
+    tab.point_at(within, x - box.x, y - box.y)
     press_again(tab)
   }
 }
 
-test "two presses on one spot within a second write one note, whatever the first one writes" (
-  seed: u32,
-) {
+test "two presses on one spot within a second write one note, whatever the first one writes" {
   set_time_limit(3m)
+  seed = each(0..8)  // Each takes some ten seconds in Chromium.
   with_rack(eight_pieces, studio => {
-    var dice = random.new(seed)
+    var dice = random.new(u64(seed))
     tess = studio.tess.open_tab("/")
     for screen in ["/pickups", "/loads/{studio.bertha}"] {
       for label in ["Collected", "Back on the rack", "Drop the promise", "Cracked"] {
@@ -99,11 +98,11 @@ test "two presses on one spot within a second write one note, whatever the first
         tess.hover(button)
         (box, before) = (tess.bounding_box(button), notes_in(studio).size)
         (x, y) = (box.x + box.width * (0.1 + 0.8 * dice.float()), box.y + box.height / 2.0)
-        press_at(tess, x, y, is_finger)
+        press_at(tess, button, x, y, is_finger)
         wait(1ms * (500 + dice.below(480)))
 
         // A finger doesn't come down on quite the same pixel.
-        press_at(tess, x + F64(dice.below(9)), y - F64(dice.below(9)), is_finger)
+        press_at(tess, css("html"), x + F64(dice.below(9)), y - F64(dice.below(9)), is_finger)
         wait(2s)
         expect notes_in(studio).size == before + 1
       }
@@ -122,7 +121,7 @@ test "so do two presses of Enter" {
   })
 }
 
-test "a quick press somewhere else is meant, and so is one on the same spot a second later" {
+test "a quick press somewhere else is meant, and so is one on the same spot after a pause" {
   with_rack(eight_pieces, studio => {
     tess = studio.tess.open_tab("/pickups")
     expect tess.bounding_box("Collected: Ann's Cup").y
@@ -130,7 +129,7 @@ test "a quick press somewhere else is meant, and so is one on the same spot a se
     tess.click("Collected: Ann's Bowl")
     wait(600ms)
     tess.click("Collected: Ann's Cup")
-    wait(1s)
+    wait(1250ms)
     press_again(tess)
     expect notes_in(studio) == ["Cup: Collected", "Jug: Collected", "Bowl: Collected"]
   })

@@ -8,6 +8,7 @@ import ../../share/piece { Reason }
 import ../../share/sheet { NotesSoFar }
 import ../../src/notes
 import ./layout { Field }
+import ./presses
 import ./wording
 
 // A piece as its row shows it. `name` is as in "Ann's Vase", and `ready_at` is when its oven opens.
@@ -24,8 +25,8 @@ pub view NoteButtons(subject: Subject, kinds: [NoteKind], edit begun: Begun?) {
           class="small"
           aria-label="{kind.label}: {subject.name}"
           on.click={match kind {
-            :collect => await send(subject, :collected)
-            :put_back => await send(subject, :put_back)
+            :collect => if not presses.is_repeat(event) { await send(subject, :collected) }
+            :put_back => if not presses.is_repeat(event) { await send(subject, :put_back) }
             :promise | :drop | :crack => @begun = Begun { kind, subject }
           }}
         >
@@ -86,6 +87,8 @@ view NoteForm(kind: NoteKind, subject: Subject, now: Moment, on.close) {
 view Answers(accept: Str, on.cancel) {
   <footer>
     <button type="button" class="ghost" on.click={on.cancel()}>"Cancel"</button>
-    <button class="primary">{accept}</button>
+
+    // As the dialog closes, it may leave a row's button under the finger.
+    <button class="primary" on.click={presses.remember(event)}>{accept}</button>
   </footer>
 }
