@@ -1,0 +1,55 @@
+// Characters that don't show, but reorder or break up the words and figures round them.
+import calls { Edit }
+import test_tabs { css }
+import server/scenarios
+import ./load { piece_of }
+import ./ovens { setup_of }
+import ./studio { correct, in_studio, log, on_monday_evening, take_out, vase, write_note }
+import ./sheets
+import ./account
+import ./people
+
+with scenarios, test_tabs
+
+const refusal = "That has a hidden character that reorders text. Clear it, and type it again."
+
+test "a title, a reason or a name is refused if it has a direction mark, a break or a control" {
+  on_monday_evening(studio => {
+    (ann, tess, ember) = (studio.ann, studio.tess, studio.ember)
+    studio.open_on_wednesday()
+    log(ann, ember, piece_of("Bead", 3))
+    (before, oven) = (tess.send(Server.sheets.summary()), tess.send(Server.ovens.studio()).ovens[1])
+    for text in [
+      "Cup\u{2029}\u{200f}4", "Cup\u{2029}כוס 4", "Cup\u{85}4", "Jug\u{200f} 12 34",
+      "Jug\u{61c} 12 34", "Cup\n4",
+    ] {
+      (piece, setup) = (piece_of(text, 20), setup_of(text, 4, 25, 16))
+      expect log(ann, ember, piece) fails e and e.message == refusal
+      expect correct(ann, ember, 0, piece) fails e and e.message == refusal
+      expect take_out(tess, ember, 0, text) fails e and e.message == refusal
+      expect write_note(tess, studio.bertha, vase, :cracked(text)) fails e and e.message == refusal
+      expect tess.send(Server.ovens.add(setup)) fails e and e.message == refusal
+      expect tess.send(Server.ovens.change(oven.id, Edit.of(oven.setup, setup))) fails e
+        and e.message == refusal
+      expect ann.send(Server.account.rename(Edit.of("Ann", text))) fails e and e.message == refusal
+      expect tess.send(Server.people.invite(text, "cy@example.com", :blower)) fails e
+        and e.message == refusal
+    }
+
+    expect tess.send(Server.sheets.summary()).sheets == before.sheets
+    expect studio.sheet(studio.bertha).lines[vase].notes.is_empty()
+  })
+}
+
+test "Hebrew, Arabic, Persian and emoji are welcome, and leave the thickness at the entry's end" {
+  in_studio(studio => {
+    titles = ["כוס 4", "كأس 4", "شیشه\u{200c}ای", "👩\u{200d}🎨 ❤\u{fe0f}"]
+    for title in titles { log(studio.ann, studio.bertha, piece_of(title, 40)) }
+    tab = studio.ann.open_tab("/loads/{studio.bertha}")
+    expect tab.texts(css(".pen")) == titles.map(title => Text("{title}, 40 mm"))
+    thicknesses = tab.bounding_boxes(css(".pen b"))
+    for i, title in tab.bounding_boxes(css(".pen bdi")) {
+      expect title.x + title.width < thicknesses[i].x
+    }
+  })
+}
