@@ -65,6 +65,18 @@ test "a word in Latin letters can't borrow one from another alphabet" {
   }) == []
 }
 
+test "the hidden characters are just Unicode's direction controls, separators and controls" {
+  set_time_limit(2m)
+  ranges = ["Bidi_Control", "Line_Separator", "Paragraph_Separator", "Control"].flat_map(
+    name => unicode.property_ranges(name) else panic("{name} isn't a property")
+  )
+
+  expect characters_where(char => {
+    is_hidden = ranges.chunks(2).any(range => range[0] <= Int(char) <= range[1])
+    reorders_text("Cup{char}4") != is_hidden or (is_hidden and not is_disguised("Bo{char}"))
+  }) == []
+}
+
 test "a whole word of Greek or Cyrillic letters has the key of the Latin one that it's drawn like" {
   (foreign, latin) = each(
     ("АВЕІЈКМНОРСЅТХ", "ABEIJKMHOPCSTX"),

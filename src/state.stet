@@ -149,9 +149,13 @@ pub State is saved_state.Stored {
         oven = new_oven else return true
         old_oven?.setup.name == oven.setup.name or not names.reorders_text(oven.setup.name)
       })
+      and after.names.all_changes(before.names, (_, old_name, new_name) => {
+        name = new_name else return true
+        old_name == name or not names.reorders_text(name)
+      })
 
     kept_legible =
-      tx.keeps_rule("no title, reason or oven's name reorders what follows it", is_legible)
+      tx.keeps_rule("no title, reason or name reorders what follows it", is_legible)
     proved require kept_legible
 
     are_short = all_loads(before, after, load_rules.adds_short_readings)

@@ -101,14 +101,15 @@ test "nothing in the book is erased or reworded" {
   expect broken_by("tess", db => db.loads.remove("waiting")) == rule
 }
 
-test "no title, reason or oven's name reorders what follows it, though an old one may stay" {
-  rule = "no title, reason or oven's name reorders what follows it"
-  hidden = each("\u{202b}", "\u{202e}", "\u{2067}", "\u{2069}")
+test "no title, reason or name reorders what follows it, though an old one may stay" {
+  rule = "no title, reason or name reorders what follows it"
+  hidden = each("\u{202b}", "\u{202e}", "\u{2067}", "\u{2069}", "\u{200f}", "\u{2029}", "\n")
   var reversing = entry_by("ann", 5), old_book = State {}
   reversing.piece.title = "Vase{hidden}"
   expect broken_in("waiting", "ann", load => load.entries.push(reversing)) == rule
   expect broken_by("tess", db => put_in_new_oven(edit db, "new{hidden}", load_of([]))) == rule
   expect broken_in("waiting", "tess", load => take_out(edit load, 0, "tess", "Why{hidden}")) == rule
+  expect broken_by("ann", db => db.names.put("ann", "Ann{hidden}")) == rule
 
   id: Text = "old{hidden}"
   put_in_new_oven(edit old_book, id, load_of([reversing]))
@@ -465,7 +466,7 @@ test "a note changes no entry, cycle or opening time" {
 
 test "the reason for a crack doesn't reorder what follows it" {
   expect broken_on_rack("ann", load => load.notes.push(note_by("ann", :cracked("Why\u{202e}"))))
-    == "no title, reason or oven's name reorders what follows it"
+    == "no title, reason or name reorders what follows it"
 }
 
 test "the sample day has no note in a real person's name" {
