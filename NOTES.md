@@ -34,7 +34,7 @@ None.
 10. An oven holds one load until that's opened, and then the next by number. A load never changes
     its oven or its number, and until it starts it has its oven's limits.
 11. No new title, reason or name has a hidden character that reorders the words and figures after
-    it.
+    it. That's any direction mark or override, line or paragraph separator, or control character.
 12. Every promise is on Pickups, once, until its piece is collected, it's dropped, or its blower
     strikes the entry through before the start. A load that was opened before the book had notes is
     left out: it takes none, and has nothing on the rack or on Pickups.
@@ -94,6 +94,8 @@ None.
   loaded. The sample day is refused if a member has one of its names.
 - A person's name needs a letter or a digit, and may also have accents and punctuation, but no
   symbols or emoji. A word can't mix alphabets, though Chinese, Japanese and Korean go with any.
+- A title, a reason or a name that already has a hidden character stays as it is, and such an oven's
+  other settings can still be changed. Correcting or moving such an entry means retyping its title.
 - An admin who is added by ADMIN_EMAIL is called Admin, or Admin 2 and so on if that's taken.
 - A blower's own list has every standing piece of theirs whose oven hasn't been opened, and every
   one that's on Pickups. It has the others in an opened load while one of their last 100 entries is

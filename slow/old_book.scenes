@@ -1,14 +1,16 @@
 // slow/old_book.sh runs this as src/old_book.tests, with the old build in was/.
-import calls { Seen }
+import calls { Edit, Seen }
 import system
 import test_tabs { css }
 import server/scenarios { kill, start, wait }
 import ../share/note { News }
 import ../share/sheet { Contents }
 import ../was/src/main as was
+import ./account
 import ./load { piece_of, piece_read_as }
 import ./main { usual_settings }
 import ./old_calls { log }
+import ./ovens { setup_of }
 import ./runs
 import ./studio { march, open_studio, strike_out, take_out, write_note }
 
@@ -123,5 +125,31 @@ test "a long reading from before limits reads as it did, and can be corrected or
     studio.start(bertha)
     studio.open_on_wednesday()
     expect studio.sheet(bertha).schedule?.cycle.label == "B"
+  })
+}
+
+test "hidden characters from before limits stay, and stop nothing" {
+  set_time_limit(2m)
+  scenarios.run(either_build, settings: usual_settings() + ["BUILD=old"], () => {
+    studio = open_studio()
+    (ann, tess, bertha, title) = (studio.ann, studio.tess, studio.bertha, "Cup\u{2029}\u{200f}4")
+    oven = tess.send(Server.ovens.studio()).ovens[0]
+    marked = setup_of("Bertha\u{200f}", 12, 100, 18)
+    _ = tess.send(Server.ovens.change(oven.id, Edit.of(oven.setup, marked)))
+    _ = ann.send(Server.account.rename(Edit.of("Ann", "Ann\u{200f}")))
+    for _ in 0..2 { log(ann, bertha, piece_of(title, 32)) }
+    take_out(tess, bertha, 1, "Too\nthick")
+    kill()
+    start(["BUILD=new"])
+
+    _ = tess.send(Server.ovens.change(oven.id, Edit.of(marked, setup_of(marked.name, 8, 50, 19))))
+    log(ann, bertha, piece_of("Bead", 3))
+    studio.start(bertha)
+    studio.open_on_wednesday()
+    write_note(ann, bertha, 0, :collected)
+    sheet = studio.sheet(bertha)
+    expect sheet.oven == marked.name and sheet.lines[0].written.name == "Ann\u{200f}"
+    expect sheet.lines[0].piece == piece_of(title, 32) and sheet.lines[0].place is some(:collected)
+    expect sheet.lines[1].struck?.fate == some(:taken_out("Tess", "Too\nthick"))
   })
 }

@@ -15,6 +15,7 @@ pub fn name_of(db: State, user_id: Str) -> Text { db.names.get(user_id) else "" 
 
 // People know whose piece is whose only by its name, so no two may read alike.
 pub fn give_name(edit db: State, member_id: Str, name: UserName) {
+  names.check_legible(name)
   if names.is_disguised(name) {
     fail calls.invalid(
       "Write the name in plain letters, with no symbols and one alphabet to a word."

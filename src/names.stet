@@ -51,11 +51,15 @@ table latin_twin(char: Char) -> Char {
   else       => char
 }
 
-// Whether it has a hidden character that changes the direction of what follows. One of those in a
-// title or a name would also turn round the figures that the page puts after it.
+// Whether it has a hidden character that changes the direction of what follows, or could end the
+// isolation that the page puts round a title or a name. Either can turn round the figures after it.
 pub fn reorders_text(text: Str) -> Bool {
   for char in text.chars {
-    if char is '\u{202a}'..='\u{202e}' | '\u{2066}'..='\u{2069}' { return true }
+    is_mark = char is '\u{61c}' | '\u{200e}' | '\u{200f}'
+    is_override = char is '\u{202a}'..='\u{202e}' | '\u{2066}'..='\u{2069}'
+    is_separator = char is '\u{2028}' | '\u{2029}'
+    is_control = char is '\u{0}'..='\u{1f}' | '\u{7f}'..='\u{9f}'
+    if is_mark or is_override or is_separator or is_control { return true }
   }
 
   false

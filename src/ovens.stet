@@ -23,7 +23,8 @@ export query studio(user: User, db: State, zone: ServerZone) -> Studio {
 export mutation add(user: User, edit db: State, edit tx: Tx, setup: Setup) -> Text {
   access.check_technician(user)
   id = tx.new_id()
-  check_name(db, user, id, setup.name)
+  names.check_legible(setup.name)
+  check_name_is_free(db, user, id, setup.name)
   load_id = tx.new_id()
   db.loads.insert(load_id, Load { oven_id: id, number: 1, limits: setup.limits })
   db.ovens.insert(id, Oven { setup, load_id })
@@ -34,7 +35,8 @@ export mutation change(user: User, edit db: State, id: Text, setup: Edit<Setup>)
   access.check_technician(user)
   oven = access.oven(db, user, id)
   changed = setup.over(oven.setup)
-  check_name(db, user, id, changed.name)
+  if changed.name != oven.setup.name { names.check_legible(changed.name) }
+  check_name_is_free(db, user, id, changed.name)
   if not changed.is_in_service and not access.load(db, user, oven.load_id).pieces().is_empty() {
     fail calls.invalid("An oven can only be taken out of service while it's empty.")
   }
@@ -58,8 +60,7 @@ fn resize_load(edit db: State, user: User, load_id: Str, limits: Limits) {
 
 // Blowers choose an oven by its name, so two that read alike would get pieces logged in the wrong
 // one.
-fn check_name(db: State, user: User, id: Str, name: Str) {
-  names.check_legible(name)
+fn check_name_is_free(db: State, user: User, id: Str, name: Str) {
   is_taken = access.ovens(db, user).any((other_id, other) => {
     other_id != id and names.key(other.setup.name) == names.key(name)
   })

@@ -23,7 +23,8 @@ pub fn add_first_admin() {
     database,
     Role.admin.rank(),
     (draft, admin) => {
-      draft.state.names.insert(admin.id, name_for_admin(draft.state, admin.id))
+      name = name_for_admin(draft.state, admin.id)
+      account.give_name(edit draft.state, admin.id, name) catch _ { panic("it's free and plain") }
     },
   )
 }

@@ -154,8 +154,7 @@ pub State is saved_state.Stored {
         old_name == name or not names.reorders_text(name)
       })
 
-    kept_legible =
-      tx.keeps_rule("no title, reason or name reorders what follows it", is_legible)
+    kept_legible = tx.keeps_rule("no title, reason or name reorders what follows it", is_legible)
     proved require kept_legible
 
     are_short = all_loads(before, after, load_rules.adds_short_readings)
