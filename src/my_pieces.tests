@@ -146,6 +146,24 @@ test "of pieces from over 100 entries ago, those in an oven or on Pickups are ke
   })
 }
 
+test "sorting by Stage puts the collected pieces together, and those on the rack"
+    with scenarios, test_tabs {
+  in_studio(studio => {
+    (ann, bertha) = (studio.ann, studio.bertha)
+    for title in ["A", "B", "C", "D", "E"] { log(ann, bertha, piece_of(title, 4)) }
+    studio.start(bertha)
+    studio.open_on_wednesday()
+    for position in [0, 3] { write_note(ann, bertha, position, :collected) }
+    write_note(ann, bertha, 2, :cracked("Why"))
+
+    tab = ann.open_tab("/mine")
+    tab.click("Stage")
+    expect tab.texts(css("tbody a")) == ["B", "E", "A", "D", "C"]
+    tab.click("Stage")
+    expect tab.texts(css("tbody a")) == ["C", "A", "D", "B", "E"]
+  })
+}
+
 fn titles_for(blower: TestClient) -> List<Text> {
   blower.send(Server.my_pieces.recent()).pieces.map(piece => piece.title).sorted()
 }
