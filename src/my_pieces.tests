@@ -1,7 +1,9 @@
+import random
 import test_tabs { css }
 import server/scenarios { TestClient, becomes_true, wait }
 import ./load { piece_of }
 import ./studio { correct, in_studio, log, march, strike_out, take_out, write_note }
+import ./ovens { setup_of }
 import ./runs
 
 test "a blower's list has their own standing pieces, and says when another's makes one late"
@@ -161,6 +163,49 @@ test "sorting by Stage puts the collected pieces together, and those on the rack
     expect tab.texts(css("tbody a")) == ["B", "E", "A", "D", "C"]
     tab.click("Stage")
     expect tab.texts(css("tbody a")) == ["C", "A", "D", "B", "E"]
+  })
+}
+
+test "pieces that show the same stage come together, whatever order they were logged in" (seed: u32)
+    with scenarios, test_tabs {
+  set_time_limit(2m)
+  in_studio(studio => {
+    (ann, tess) = (studio.ann, studio.tess)
+    for name in ["Owl", "Vault", "Wren"] {
+      _ = tess.send(Server.ovens.add(setup_of(name, 12, 100, 18)))
+    }
+
+    [opened, _, waiting, cooling, cooled] =
+      tess.send(Server.sheets.summary()).sheets.map(it => it.id) else panic("there are five ovens")
+
+    // Each load has a piece taken out, and the opened one has two of each kind that's left.
+    var dice = random.new(seed), loads = List.filled(7, opened), positions = [0, 1, 2, 3, 4, 5, 6]
+    for id in [waiting, cooling, cooled] { loads += List.filled(3, id) }
+    dice.shuffle(edit loads)
+    dice.shuffle(edit positions)
+    for id in loads {
+      log(ann, id, piece_of("Cup", if id == cooling { 100 } else { 4 }))
+    }
+
+    for id in [waiting, cooling, cooled] {
+      take_out(tess, id, dice.below(3), "Why {dice.below(3)}")
+    }
+
+    take_out(tess, opened, positions[0])
+    for id in [opened, cooling, cooled] { studio.start(id) }
+    studio.open_on_wednesday()
+    for position in positions[1..3] { write_note(ann, opened, position, :collected) }
+    for position in positions[3..5] {
+      write_note(ann, opened, position, :cracked("Why {position}"))
+    }
+
+    tab = ann.open_tab("/mine")
+    stages = ["Loading", "Cooling", "Ready to open", "On the rack", "Collected", "Cracked"]
+    upwards = (stages[..] + ["Taken out", "Taken out"]).flat_map(it => List.filled(2, Text(it)))
+    tab.click("Stage")
+    expect tab.texts(css(".stamp")) == upwards
+    tab.click("Stage")
+    expect tab.texts(css(".stamp")) == upwards.reversed()
   })
 }
 
