@@ -101,6 +101,8 @@ None.
   one that's on Pickups. It has the others in an opened load while one of their last 100 entries is
   in that load. It says On the rack, Collected or Cracked, and Opened only for a load from before
   notes.
+- Sorted by Stage, that list goes Loading, Cooling, Ready to open, Opened, On the rack, Collected,
+  Cracked and Taken out, or the reverse.
 - That list has a piece that was taken out as "Taken out", with who and why, and with no cooling time
   or late warning. It drops off as a piece in an opened load does, even if its load is still waiting.
 - The sample day has a collected piece, a cracked one with a promise, and one on the rack.

@@ -2,8 +2,8 @@
 import fields
 import zone { Zone }
 import server/backend { Now, ServerZone, User }
-import ../share/note { Place }
-import ../share/sheet { Line, Sheet, Stage, is_late }
+import ../share/sheet { Line, Sheet, is_late }
+import ../share/stamp { Stamp }
 import ./access
 import ./load { Load }
 import ./oven_rules
@@ -13,15 +13,15 @@ import ./state { State }
 pub data TakenOut { by: Text, why: Text }
 pub TakenOut is fields.Fields
 
-// A piece that has been taken out has no stage or cooling time, and is never late.
+// The list is sorted by these fields, so each is just what its column shows. A piece that has been
+// taken out has no cooling time, and is never late.
 pub data MyPiece {
   id: Text,
   title: Text,
   thickness: Int,
   load_id: Text,
   oven: Text,
-  stage: Stage? = none,
-  place: Place?,
+  stage: Stamp,
   logged_at: Moment,
   ready_at: Moment? = none,
   pickup: Moment?,
@@ -113,7 +113,6 @@ fn own_pieces(sheet: Sheet, is_latest: Bool) -> List<MyPiece> {
     .filter(line => line.is_mine and (keeps_all or line.is_on_pickups()))
     .map(line => MyPiece {
       ..row_for(sheet, line),
-      stage: sheet.stage,
       ready_at: schedule.ready_at,
       is_late: is_late(line.promise, schedule.ready_at),
     })
@@ -130,7 +129,7 @@ fn own_pieces_taken_out(sheet: Sheet, is_latest: Bool) -> List<MyPiece> {
     .filter(line => line.is_mine and (is_latest or line.is_on_pickups()))
     .filter_map(line => {
       :taken_out(by, why) = try line.struck?.fate else return none
-      MyPiece { ..row_for(sheet, line), taken_out: TakenOut { by, why } }
+      MyPiece { ..row_for(sheet, line), stage: :taken_out, taken_out: TakenOut { by, why } }
     })
 }
 
@@ -141,7 +140,7 @@ fn row_for(sheet: Sheet, line: Line) -> MyPiece {
     thickness: line.piece.thickness.nearest_mm(),
     load_id: sheet.id,
     oven: sheet.oven,
-    place: line.place,
+    stage: stamp.of_place(line.place) else stamp.of_stage(sheet.stage),
     logged_at: line.written.at,
     pickup: line.promise,
   }

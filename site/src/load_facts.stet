@@ -1,39 +1,13 @@
 // What the summary and a load's own page both say about it.
 import icons { Icon }
 import ../../share/cycles
-import ../../share/note { Place }
-import ../../share/sheet { Line, Schedule, Sheet, Stage }
+import ../../share/sheet { Line, Schedule, Sheet }
+import ../../share/stamp { Stamp }
 import ../../share/units
 import ./wording
 
-table stage_label(stage: Stage) -> Str {
-  :loading        => "Loading"
-  :cooling        => "Cooling"
-  :cooled         => "Ready to open"
-  :opened         => "Opened"
-  :out_of_service => "Out of service"
-}
-
-pub view Stamp(stage: Stage) {
-  <span class="stamp stamp-{stage.name}">{stage_label(stage)}</span>
-}
-
-// What has become of a piece since its oven was opened. It's blank for any other.
-pub view PlaceStamp(place: Place) {
-  match place {
-    :on_rack => <span class="stamp stamp-on-rack">"On the rack"</span>
-    :collected => <span class="stamp stamp-collected">"Collected"</span>
-    :cracked(_) => <span class="stamp stamp-cracked">"Cracked"</span>
-    :waiting | :in_oven | :taken_out(_) => {}
-  }
-}
-
-pub view TakenOutStamp(by: Str, why: Str) {
-  <div>
-    <span class="stamp stamp-taken-out">"Taken out"</span>
-    " "
-    <small class="why">"by {by}: {why}"</small>
-  </div>
+pub view Stamped(stamp: Stamp) {
+  <span class="stamp stamp-{stamp.name}">{stamp.label}</span>
 }
 
 // When the oven can be opened, and what that rests on.

@@ -1,13 +1,14 @@
 // One load's page of the book, with every entry that has been written for it.
 import widgets/dialog
 import ../../share/sheet { EntryId, Line, NotesSoFar, Sheet, is_late }
+import ../../share/stamp
 import ../../src/account
 import ../../src/entries
 import ../../src/sheets
 import ./cooling_curve { CoolingCurve }
 import ./layout { Shell }
 import ./ledger { EntryRow, Ledger, LedgerRow }
-import ./load_facts { CycleSetter, LatePickups, Opening, PlaceStamp, Stamp }
+import ./load_facts { CycleSetter, LatePickups, Opening, Stamped }
 import ./note_forms { Begun, NoteButtons, NoteDialog, Subject }
 import ./note_words { NotesBeneath }
 import ./run_buttons { RunButton }
@@ -25,7 +26,7 @@ view LoadScreen(id: Text) at "/loads/{id}" in Shell {
   <header>
     <div class="row title">
       <h1>"{@sheet.oven}, load {@sheet.number}"</h1>
-      <Stamp stage={@sheet.stage}/>
+      <Stamped stamp={stamp.of_stage(@sheet.stage)}/>
     </div>
     if @is_technician { <RunButton sheet={@sheet} now={@page.now}/> }
     if @sheet.stage is :loading {
@@ -85,7 +86,7 @@ view Remarks(sheet: Sheet, line: Line) {
   if sheet.schedule is some(schedule) and is_late(line.promise, schedule.ready_at) {
     <span class="badge danger">"Late for pickup"</span>
   }
-  if line.place is some(place) { <PlaceStamp place={place}/> }
+  if stamp.of_place(line.place) is some(own) { <Stamped stamp={own}/> }
 }
 
 view OwnButtons(load_id: Text, line: Line) {

@@ -3,7 +3,7 @@ import extra/data_table
 import ../../share/units
 import ../../src/my_pieces { MyPiece }
 import ./layout { Shell }
-import ./load_facts { PlaceStamp, Stamp, TakenOutStamp }
+import ./load_facts { Stamped }
 import ./wording
 
 view MyPiecesScreen() at "/mine" in Shell {
@@ -19,7 +19,8 @@ view MyPiecesScreen() at "/mine" in Shell {
   ]
   live table =
     data_table.table(@mine.pieces, piece => piece.id, @columns, default_sort: "-logged_at")
-  live late = @mine.pieces.count(piece => piece.is_late and piece.stage is not some(:opened))
+  live late =
+    @mine.pieces.count(piece => piece.is_late and piece.stage is :loading | :cooling | :cooled)
 
   <title>"Your pieces"</title>
   <header>
@@ -52,14 +53,13 @@ view Cell(piece: MyPiece, field: Str, now: Moment) {
     "title" => <a class="row-link" href="/loads/{piece.load_id}">{piece.title}</a>
     "thickness" => "{units.mm(piece.thickness)}"
     "oven" => "{piece.oven}"
-    "stage" => {
-      if (piece.stage, piece.place) is (some(:opened), some(place)) {
-        <PlaceStamp place={place}/>
-      } else if piece.stage is some(stage) {
-        <Stamp stage={stage}/>
+    "stage" => <div>
+      <Stamped stamp={piece.stage}/>
+      if piece.taken_out is some(it) {
+        " "
+        <small class="why">"by {it.by}: {it.why}"</small>
       }
-      if piece.taken_out is some(it) { <TakenOutStamp by={it.by} why={it.why}/> }
-    }
+    </div>
     "logged_at" => "{wording.day(piece.logged_at, now)}"
     "ready_at" => if piece.ready_at is some(ready_at) { "{wording.when(ready_at, now)}" }
     else => {

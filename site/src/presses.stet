@@ -1,5 +1,6 @@
-// Writing a note moves the buttons, so a second press on the same spot would land on another note's.
-// Stet drops one for half a second, but a person who isn't sure of their first may take longer.
+// Writing a note moves the buttons, so a second press on the same spot would land on another
+// note's. Stet drops one for half a second, but a person who isn't sure of their first may take
+// longer.
 
 // A click only comes as the finger lifts, so this is a second, and a quarter more for the press.
 const pause_ms = 1250.0

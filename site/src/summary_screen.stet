@@ -3,11 +3,12 @@ import icons { Icon }
 import locale
 import widgets/dialog
 import ../../share/sheet { Sheet }
+import ../../share/stamp
 import ../../src/account
 import ../../src/sample_day
 import ../../src/sheets
 import ./layout { Shell }
-import ./load_facts { CycleSetter, LatePickups, Opening, Stamp }
+import ./load_facts { CycleSetter, LatePickups, Opening, Stamped }
 import ./run_buttons { RunButton }
 import ./shelf { Shelf }
 import ./timeline { Timeline }
@@ -43,7 +44,7 @@ view OvenCard(sheet: Sheet, now: Moment, is_technician: Bool) {
     <header>
       <h2><a href="/loads/{sheet.id}">{sheet.oven}</a></h2>
       <span class="muted">"Load {sheet.number}"</span>
-      <div class="end"><Stamp stage={sheet.stage}/></div>
+      <div class="end"><Stamped stamp={stamp.of_stage(sheet.stage)}/></div>
     </header>
     <Opening sheet={sheet} now={now}/>
     <Shelf sheet={sheet}/>

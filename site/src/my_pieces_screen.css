@@ -1,0 +1,1 @@
+.why { display: block; margin-top: 0.25rem }
