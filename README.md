@@ -22,7 +22,8 @@ No call to the server can break these, nor can one that's added later. They're a
 - Once a load has started, none of its entries is added, changed, struck out or taken out. Nor do its cycle's letter, steps and temperatures change, which are saved with the start.
 - No account writes an entry as another account. None strikes through another's entry, except that a technician or an admin may take it out, in their own name and with a reason.
 - Nobody is given a name that matches another member's or a made-up person's, and a blower sets only their own. Which spellings match is only tested. Names that are merely alike are allowed, and two people who shared a name before this rule keep it until one changes theirs.
-- No new title, reason or oven's name has a character from the book's list of hidden ones that reorder text. The list is only tested, and [misses some](REVIEWS.md).
+- No new title, reason, or name of a person or an oven has a character from the book's list of hidden ones that reorder text. That the list has every direction mark, separator and control character is only tested.
+- No new entry's reading has more than 20 characters.
 - No entry is erased or reworded, and a strike isn't undone. Each entry and strike has the time at which it was made.
 - A corrected entry is replaced by exactly one new entry. A moved one gets a new entry in the load that it went to. The number of pieces in the book only falls when one is struck out or taken out.
 - Only a technician or an admin starts, opens or sets up an oven. A start can't be backdated or undone, and an oven isn't marked as opened before its whole cycle has run.
@@ -34,7 +35,7 @@ No call to the server can break these, nor can one that's added later. They're a
 
 It follows that a promise only leaves Pickups when its piece is collected, it's dropped, or its blower strikes the entry through before the start.
 
-The sample day is the exception. A technician may write it into a blank book, in made-up names only, and the rules on times, corrections, moves and which notes a piece takes don't apply to it. That its loads fit and are on the right cycles, and that its notes suit their pieces, is checked each time that it's loaded.
+The sample day is the exception. A technician may write it into a blank book, in made-up names only, and the rules on times, corrections, moves and which notes a piece takes don't apply to it. That its loads fit and are on the right cycles, that its words and readings keep the rules above, and that its notes suit their pieces, is checked each time that it's loaded.
 
 A new release also checks that the saved ovens and loads agree, and doesn't start if they don't.
 
@@ -48,17 +49,19 @@ A new one would need these claims too.
 - A blower's own list has every standing piece of theirs whose oven hasn't been opened, with its thickness to the nearest millimetre. Once its load has started, it's marked as late exactly when its latest promise comes before the opening time. The list also has every piece of theirs that's on Pickups.
 - Pickups has one row for each promised piece that's in an oven, on the rack, cracked or taken out, and no others. They're earliest first, and then by when the entry was written. Each has its title, oven, place, latest promise and opening time, and the first mark that applies.
 - A note is refused if its piece has had another that the writer's screen didn't know of. It's saved as it was sent, and changes only what it's about, so a piece that's put back keeps its promise. A new promise isn't in the past, or over a year away.
-- A piece is only logged, corrected or moved if the blower's screen says that they were warned of every other piece's pickup that it delays, even one that's late already. If it would miss its own pickup, the forecast says so, but the blower isn't asked. Delays are reckoned from the expected start, so a later start can still make a pickup late.
+- A piece that would make a load open later than it's due to is only logged, corrected or moved there if the blower's screen says that they were warned of every other piece's pickup that would then be late, even one that's late already. If it would miss its own pickup, the forecast says so, but the blower isn't asked. Delays are reckoned from the expected start, so a later start can still make a pickup late.
 - An entry or a correction that's accepted is saved as it was sent, in the load that was asked for. Logging changes no old entry, and a correction, a strike-out or a take-out changes only the one that it names. A take-out is saved with the reason that was sent.
 - A load only starts if its standing entries are the ones that were on the technician's screen. So however old that screen was, it showed the cycle that's started, unless the cooling table was changed in between.
 
 ### Of the functions that the page calls
-That the screens give them the right load, and show the answer, is only tested.
+That the screens give them the right load, and show the answer in the right words and colour, is only tested.
 - The millimetres that are shown for a reading are the nearest whole ones, with a half going up. What was typed is added, unless it comes to whole millimetres.
 - The piece that's named as setting the cycle is the first of the thickest that aren't struck through, and needs that cycle by itself.
 - The pickups that are listed as late are just those whose latest promise comes before the opening time, on the summary and in the start's question.
 - The opening time that a technician is told before a start is the one that the load gets, if it's started during the minute that their screen showed. If they leave the question open, its time and its late pickups aren't brought up to date.
-- A forecast's cycle is the shortest that's safe for the new piece and for all that stay, and is the one that the load needs once the piece is written. If the oven would open later, it warns of each other piece whose pickup would then be late. Otherwise it warns of none.
+- A forecast's cycle is the shortest that's safe for the new piece and for all that stay, and is the one that the load needs once the piece is written. If the other pieces would be ready sooner without it, it lists each one whose pickup would be late, and otherwise none. So it never leaves out a pickup that would be on time but for that piece.
+- A correction's forecast is the one that the piece would get if its old entry had gone and it were logged afresh.
+- The pickups that a blower is asked to agree to are all the other pieces' late ones if the load would open later than it's due to now, and otherwise none.
 - The cycle that a technician is told before a take-out is the shortest that's safe for the other pieces on their screen. If there are none, and only then, they're told that the oven will be empty.
 - An oven that's suggested is being filled and can take the piece, and no other such oven suits it better, by the order in NOTES.md. It's suggested if it beats the chosen oven, or if the chosen one can't take the piece, and not otherwise.
 
@@ -74,14 +77,16 @@ These rest on Stet's experimental model of pages. What each question says is onl
 - That a note's form sends what its writer saw when they began, which notes a row offers, and that dropping a promise asks first.
 - The count on the Mine link, the blower's name on Pickups, and the name and time that are shown with a note.
 - Which readings are accepted, and what each comes to. The tests try every thousandth of a millimetre and of an inch, and every fraction, within the limits. Also that a reading is the same once it's saved and read back, that every screen shows the same millimetres for it, and that a correction that reads the same is refused.
-- That a book from before notes, or from before readings, opens as it should. That takes two builds, so it's in slow/old_book.sh, which you run by hand.
+- That any other text that a member types has a limit on its length. src/lengths.tests sends each one too long.
+- That two presses on one spot write one note at most, and that Your pieces, sorted by Stage, has each stage's pieces together.
+- That a book from before notes, from before readings, or with a long reading or a hidden character that's now refused, opens as it should. That takes two builds, so it's in slow/old_book.sh, which you run by hand.
 - Who is offered "Take out". What a technician is told of the cycle goes by their sheet when they're asked, and another entry may change it before they agree.
 - That a disguised name is refused, such as "Ann" with a Cyrillic A or a blank symbol after it. A whole word of look-alikes is only caught if they're common Greek or Cyrillic letters, and look-alikes within the Latin alphabet aren't.
 - That ovens have different names, that one that's out of service takes no pieces, and that a pickup's time is sensible.
 - Who may read what. The book is open to everyone who has been invited, so no table is private. Only technicians and admins see email addresses.
 - That a started load is drawn the same after the cooling table is edited, even one that was saved with only its cycle's letter. That takes two builds, so it's in slow/table_edit.sh, which you run by hand.
 - That each cycle has the figures in its row of the table.
-- Expected start times, the order of a page's lines, the daybook, the rest of a blower's own list, and what the screens show and draw.
+- The rule for expected start times, the order of a page's lines, the daybook, the rest of a blower's own list, and what the screens show and draw.
 
 The cooling table is made up, and nothing here says that it's right for your glass. To change it, edit share/cycles.stet and the tests that quote its figures, and release again. Leave src/old_runs.stet as it is, since that has the figures that the oldest loads ran on.
 
