@@ -1,7 +1,9 @@
 # Notes
 
 ## Open questions
-None.
+- Does a real book hold dozens of readings that are megabytes long, from before they had a limit? It
+  opens, and so do its loads' pages, but the summary runs out of memory while those loads are in
+  their ovens. Shortening the readings would reword old entries, so they're left as they are.
 
 ## Rules that always hold
 
