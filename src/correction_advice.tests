@@ -80,6 +80,26 @@ test "a piece that's no thicker than another in its load delays nobody by stayin
   })
 }
 
+test "a correction that shortens the cycle is told of a pickup that's still late, but isn't asked" {
+  in_studio(studio => {
+    log(studio.ann, studio.bertha, piece_of("Tumbler", 4, pickup: march(2, "09:00")))
+    log(studio.bo, studio.bertha, piece_of("Weight", 25), warned_of: [0])
+    tab = begin_correcting_weight(studio)
+    tab.type("Thickest part", "")
+    expect tab.texts(css(".outlook > p"))[0]
+      == "So far on cycle D, 20 h, to open tomorrow at 2:00 PM."
+
+    tab.type("Thickest part", "18")
+    expect tab.texts(css(".outlook > p"))[0]
+      == "Would open tomorrow at 10:00 AM, on cycle C, 16 h. Everything in it would wait 8 h longer."
+    expect tab.texts(css(".caution li")) == ["Ann's Tumbler, promised for tomorrow at 9:00 AM"]
+
+    tab.click("Write the correction")
+    expect tab.count(css("dialog")) == 0 and tab.address() == "/loads/{studio.bertha}"
+    expect studio.sheet(studio.bertha).schedule?.ready_at == march(2, "10:00")
+  })
+}
+
 // All that a form says of the piece that's typed in it, with each oven ticked in turn.
 fn advice_in(tab: BrowserTab) -> List<Text> {
   var said = List<Text>()

@@ -2,7 +2,9 @@ import test_tabs { css }
 import server/scenarios { wait }
 import ./load { piece_of }
 import ./runs
-import ./studio { correct, in_studio, log, march, on_monday_evening, tumbler, vase, write_note }
+import ./studio {
+  correct, in_studio, log, march, on_monday_evening, take_out, tumbler, vase, write_note,
+}
 
 with scenarios
 
@@ -76,5 +78,20 @@ test "a note is beneath its entry, and in the daybook on its own day" with test_
       "New promise for Friday at 12:00 PM by Ann, yesterday at 11:00 AM",
       "Cracked: Checked at the punty by Tess, today at 9:05 AM",
     ]
+  })
+}
+
+test "a take-out is in the daybook on its entry's day, where \"tomorrow\" counts from now"
+    with test_tabs {
+  in_studio(studio => {
+    log(studio.ann, studio.bertha, piece_of("Vase", 5, pickup: march(3, "10:00")))
+    studio.wait_until(march(2, "09:00"))
+    take_out(studio.tess, studio.bertha, 0, "Wrong oven")
+
+    tab = studio.ann.open_tab("/daybook")
+    expect tab.is_visible("Nothing has been written on this day.")
+    tab.click("The day before")
+    expect tab.texts(css("del")) == ["Vase, 5 mm by Ann, small, promised for tomorrow at 10:00 AM"]
+    expect tab.texts(css(".note")) == ["taken out by Tess on Mar 2 at 9:00 AM: Wrong oven"]
   })
 }

@@ -245,3 +245,29 @@ test "the best oven is only marked in green if the piece would delay no pickup t
     expect tab.texts(css(".choice:has(.badge) label b")) == ["Ember"]
   })
 }
+
+test "of two ovens that would both hold up other pieces, the one that does so less is suggested" {
+  in_studio(studio => {
+    log(studio.ann, studio.bertha, piece_of("Cup", 4))
+    log(studio.ann, studio.ember, piece_of("Dish", 10))
+    tab = studio.bo.open_tab("/log?load={studio.bertha}")
+    describe(tab, "Weight", "25")
+    expect tab.texts(css(".outlook b"))
+      == ["Everything in it would wait 12 h longer.", "Everything in it would wait 8 h longer."]
+    expect tab.is_visible("Ember suits it better: it would hold up other pieces less.")
+    expect tab.texts(css(".choice:has(.badge.success) label b")) == ["Ember"]
+  })
+}
+
+test "a pickup may be promised for a year ahead, but not a minute more" {
+  in_studio(studio => {
+    tab = studio.bo.open_tab("/log?load={studio.bertha}")
+    describe(tab, "Cup", "4")
+    tab.type("Promised pickup, if there is one", "2028-03-01T09:01")
+    tab.click("Write it in the book")
+    expect tab.is_visible("That pickup is over a year away. Check the date.")
+    tab.type("Promised pickup, if there is one", "2028-03-01T09:00")
+    tab.click("Write it in the book")
+    expect tab.texts(css(".details")) == ["by Bo, small, promised for Mar 1, 2028 at 9:00 AM"]
+  })
+}

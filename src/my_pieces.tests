@@ -1,7 +1,7 @@
 import random
 import test_tabs { css }
 import server/scenarios { TestClient, becomes_true, wait }
-import ./load { piece_of }
+import ./load { piece_of, piece_read_as }
 import ./studio { correct, in_studio, log, march, strike_out, take_out, write_note }
 import ./ovens { setup_of }
 import ./runs
@@ -145,6 +145,20 @@ test "of pieces from over 100 entries ago, those in an oven or on Pickups are ke
     expect bo.open_tab("/mine").texts(css(".stamp")).sorted() == ["Cracked", "Loading", "Taken out"]
     for position in 0..2 { write_note(bo, bertha, position, :dropped) }
     expect titles_for(bo) == ["Cup 100"]
+  })
+}
+
+test "sorting by Thickest goes by the millimetres, and not by how they were typed"
+    with scenarios, test_tabs {
+  in_studio(studio => {
+    log(studio.ann, studio.bertha, piece_read_as("Block", "100"))
+    log(studio.ann, studio.bertha, piece_read_as("Cup", "9"))
+    log(studio.ann, studio.ember, piece_read_as("Dish", "1/2 in"))
+    tab = studio.ann.open_tab("/mine")
+    tab.click("Thickest")
+    expect tab.texts(css("tbody td:nth-child(2)")) == ["9 mm", "13 mm", "100 mm"]
+    tab.click("Thickest")
+    expect tab.texts(css("tbody td:nth-child(2)")) == ["100 mm", "13 mm", "9 mm"]
   })
 }
 

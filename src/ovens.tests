@@ -5,7 +5,7 @@ import ../share/oven { Limits }
 import ./account { joined, signed_in }
 import ./load { piece_of }
 import ./main { play }
-import ./studio { in_studio, log, strike_out }
+import ./studio { correct, in_studio, log, strike_out }
 
 pub fn setup_of(name: Str, places: Int, thickness: Int, start_hour: Int) -> Setup {
   usual_start = time.TimeOfDay.of(start_hour, 0, 0) else panic("that isn't an hour")
@@ -86,5 +86,23 @@ test "an empty oven can be taken out of service, and then takes no pieces"
     expect tab.texts(css(".stamp")) == ["Loading", "Out of service"]
     tab.click("Log a piece")
     expect tab.is_disabled("Ember") and tab.is_visible("It's out of service.")
+  })
+}
+
+test "a piece that was moved names its oven as it's called now, even out of service"
+    with scenarios, test_tabs {
+  in_studio(studio => {
+    log(studio.ann, studio.bertha, piece_of("Cup", 4))
+    correct(studio.ann, studio.bertha, 0, piece_of("Cup", 4), to: studio.ember)
+    strike_out(studio.ann, studio.ember, 0)
+    ember = studio.tess.send(Server.ovens.studio()).ovens[1]
+    cinder = Setup { ..ember.setup, name: "Cinder", is_in_service: false }
+    _ = studio.tess.send(Server.ovens.change(ember.id, Edit.of(ember.setup, cinder)))
+
+    tab = studio.ann.open_tab("/loads/{studio.bertha}")
+    expect tab.texts(css(".note")) == ["moved to Cinder at 9:00 AM"]
+    tab.visit("/")
+    expect tab.texts(css(".oven h2")) == ["Bertha", "Cinder"]
+    expect tab.texts(css(".oven .headline")) == ["Empty", "Not taking pieces"]
   })
 }

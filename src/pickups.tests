@@ -3,6 +3,7 @@ import server/scenarios { becomes_true, kill, start, wait }
 import ./load { piece_of }
 import ./note_forms { drop_promise, promise_anew }
 import ./my_pieces
+import ./ovens { setup_of }
 import ./people
 import ./runs
 import ./studio {
@@ -99,6 +100,21 @@ test "a tie between ovens goes by when the entries were written" {
   })
 }
 
+test "Pickups has 25 rows to a page, and the latest promise is on the next" {
+  in_studio(studio => {
+    _ = studio.tess.send(Server.ovens.add(setup_of("Vault", 30, 100, 18)))
+    vault = studio.tess.send(Server.sheets.summary()).sheets[2].id
+    for i in 0..26 {
+      log(studio.ann, vault, piece_of("Cup {i + 1}", 4, pickup: march(5, "12:00") - 1h * i))
+    }
+
+    tab = studio.ann.open_tab("/pickups")
+    expect listed(tab) == List.filled_by(25, i => Text("Cup {26 - i}"))
+    tab.click("Next page")
+    expect listed(tab) == ["Cup 1"]
+  })
+}
+
 test "a piece is collected once its oven is opened, and is listed again if it's put back" {
   on_monday_evening(studio => {
     studio.wait_until(march(3, "08:00"))
@@ -150,6 +166,21 @@ test "a cracked piece stays listed with its reason, until its promise is dropped
     expect studio.sheet(studio.bertha).lines[vase].promise is none
     expect tess.texts(css(".later-notes .news"))
       == ["Cracked: Checked at the punty", "Promise dropped", "Back on the rack"]
+  })
+}
+
+test "a cracked piece is off the rack, and its blower is told that there's a customer to ring" {
+  in_studio(studio => {
+    log(studio.ann, studio.bertha, piece_of("Cup", 4, pickup: march(4, "10:00")))
+    studio.start(studio.bertha)
+    wait(9h)
+    studio.tess.send(Server.runs.open(studio.bertha))
+    write_note(studio.tess, studio.bertha, 0, :cracked("Stem"))
+
+    ann = studio.ann.open_tab("/pickups")
+    expect listed(ann) == ["Cup: Cracked Stem"] and ann.texts(css(".where")) == ["Off the rack"]
+    expect ann.texts(css("tbody button")) == ["Drop the promise", "Back on the rack"]
+    expect ann.attribute(css(".to-ring"), "data-tip") == "1 customer to ring: see Pickups"
   })
 }
 
