@@ -5,6 +5,7 @@ import server/backend { Password, Session, User }
 import ../share/joining { anyone_may_join }
 import ./access
 import ./account_mail
+import ./hidden_characters
 import ./names
 import ./roles { Role }
 import ./state { database, State }
@@ -15,7 +16,7 @@ pub fn name_of(db: State, user_id: Str) -> Text { db.names.get(user_id) else "" 
 
 // People know whose piece is whose only by its name, so no two may read alike.
 pub fn give_name(edit db: State, member_id: Str, name: UserName) {
-  names.check_legible(name)
+  hidden_characters.check_legible(name)
   if names.is_disguised(name) {
     fail calls.invalid(
       "Write the name in plain letters, with no symbols and one alphabet to a word."

@@ -6,8 +6,8 @@ import ../share/piece { Piece, Reason, misfit }
 import ../share/sheet { EntryId, Sheet }
 import ./access
 import ./delays { delays_nobody_unseen }
+import ./hidden_characters
 import ./load { Entry, Load, Strike, StrikeReason }
-import ./names
 import ./sheets
 import ./state { State }
 
@@ -107,7 +107,7 @@ export mutation take_out(user: User, edit db: State, edit tx: Tx, id: EntryId, w
 
   var load = access.load(db, user, id.load_id)
   access.check_may_take_out(user, load, id.position)
-  names.check_legible(why)
+  hidden_characters.check_legible(why)
   load.strike(id.position, Strike {
     reason: :taken_out(state.signature_of(tx).by, why),
     at: tx.now,
@@ -144,7 +144,7 @@ spec fn strikes_only(before: State, after: State, struck: EntryId?) -> Bool {
 fn add_entry(edit load: Load, entry: Entry) {
   claim if succeeds and (old load).fits_oven() { load.fits_oven() }
 
-  names.check_legible(entry.piece.title)
+  hidden_characters.check_legible(entry.piece.title)
   entry.piece.thickness.check_short()
   if misfit(entry.piece, load.pieces(), load.limits) is some(reason) { fail calls.invalid(reason) }
   load.entries.push(entry)

@@ -1,7 +1,7 @@
 // How a load may change. `State.rules` asks these about every load that a change touches. A load
 // that's new is compared with a blank one.
+import ./hidden_characters
 import ./load { Entry, Load, Person, Run, Signature, Strike }
-import ./names
 
 pub fn blank_like(load: Load) -> Load {
   Load { oven_id: load.oven_id, number: load.number, limits: load.limits }
@@ -59,12 +59,12 @@ pub fn takes_out_in_own_name(
 
 pub fn adds_legible_words(before: Load, after: Load) -> Bool {
   titles = every i in before.entries.size..after.entries.size {
-    not names.reorders_text(after.entries[i].piece.title)
+    not hidden_characters.reorders_text(after.entries[i].piece.title)
   }
 
   reasons = every i in 0..after.entries.size {
     if new_strike(before, after, i)?.reason is some(:taken_out(_, why)) {
-      not names.reorders_text(why)
+      not hidden_characters.reorders_text(why)
     } else {
       true
     }

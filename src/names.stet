@@ -1,6 +1,6 @@
 // Comparing names as a reader would, and not by how they're spelled.
-import calls
 import unicode
+import ./hidden_characters
 
 // Two names have the same key if they differ only in case, in what's between their words, in
 // characters that don't show, or in how a letter is encoded. A Greek or Cyrillic letter counts as
@@ -51,34 +51,10 @@ table latin_twin(char: Char) -> Char {
   else       => char
 }
 
-// Whether it has a hidden character that changes the direction of what follows, or could end the
-// isolation that the page puts round a title or a name. Either can turn round the figures after it.
-pub fn reorders_text(text: Str) -> Bool {
-  for char in text.chars {
-    is_mark = char is '\u{61c}' | '\u{200e}' | '\u{200f}'
-    is_override = char is '\u{202a}'..='\u{202e}' | '\u{2066}'..='\u{2069}'
-    is_separator = char is '\u{2028}' | '\u{2029}'
-    is_control = char is '\u{0}'..='\u{1f}' | '\u{7f}'..='\u{9f}'
-    if is_mark or is_override or is_separator or is_control { return true }
-  }
-
-  false
-}
-
-pub fn check_legible(text: Str) {
-  claim fails == reorders_text(text)
-
-  if reorders_text(text) {
-    fail calls.invalid(
-      "That has a hidden character that reorders text. Clear it, and type it again."
-    )
-  }
-}
-
 // Whether a person's name could pass for one that has a different key, or for none.
 pub fn is_disguised(name: Str) -> Bool {
   drawn = shown(name)
-  reorders_text(name)
+  hidden_characters.reorders_text(name)
     or key(name).is_empty()
     or drawn.split(' ').list().any(word => not is_plainly_spelled(word) or mixes_alphabets(word))
 }

@@ -2,6 +2,7 @@ import calls { Edit }
 import tasks
 import server/scenarios { TestClient, kill, start }
 import ./account { joined, signed_in }
+import ./hidden_characters
 import ./load { piece_of }
 import ./main { play }
 import ./people { invited }
@@ -73,7 +74,8 @@ test "the hidden characters are just Unicode's direction controls, separators an
 
   expect characters_where(char => {
     is_hidden = ranges.chunks(2).any(range => range[0] <= Int(char) <= range[1])
-    reorders_text("Cup{char}4") != is_hidden or (is_hidden and not is_disguised("Bo{char}"))
+    hidden_characters.reorders_text("Cup{char}4") != is_hidden
+      or (is_hidden and not is_disguised("Bo{char}"))
   }) == []
 }
 

@@ -1,7 +1,7 @@
 // How a load's notes may change. `State.rules` asks these as it does those in load_rules.stet.
+import ./hidden_characters
 import ./load { Load, Signature }
 import ./load_rules
-import ./names
 
 // Every note is still there, in the same words and the same order.
 pub fn keeps_notes(before: Load, after: Load) -> Bool {
@@ -38,7 +38,11 @@ pub fn change_nothing_else(before: Load, after: Load) -> Bool {
 
 pub fn add_legible_words(before: Load, after: Load) -> Bool {
   every i in before.notes.size..after.notes.size {
-    if after.notes[i].news is :cracked(why) { not names.reorders_text(why) } else { true }
+    if after.notes[i].news is :cracked(why) {
+      not hidden_characters.reorders_text(why)
+    } else {
+      true
+    }
   }
 }
 

@@ -5,8 +5,8 @@ import ../share/note { News }
 import ../share/sheet { NotesSoFar }
 import ./access
 import ./entries
+import ./hidden_characters
 import ./load { Load, Note }
-import ./names
 import ./state { State }
 
 export mutation write(user: User, edit db: State, edit tx: Tx, seen: Seen<NotesSoFar>, news: News) {
@@ -30,7 +30,7 @@ export mutation write(user: User, edit db: State, edit tx: Tx, seen: Seen<NotesS
 
   if load.note_refusal(id.position, news) is some(reason) { fail calls.invalid(reason) }
   if news is :promised(at) { entries.check_pickup(at, tx.now) }
-  if news is :cracked(why) { names.check_legible(why) }
+  if news is :cracked(why) { hidden_characters.check_legible(why) }
   load.notes.push(Note { position: id.position, news, written: state.signature_of(tx) })
   db.loads.put(id.load_id, load)
 }

@@ -3,6 +3,7 @@ import calls { Edit }
 import server/backend { ServerZone, Tx, User }
 import ../share/oven { Limits, Setup }
 import ./access
+import ./hidden_characters
 import ./load { Load }
 import ./names
 import ./state { Oven, State }
@@ -23,7 +24,7 @@ export query studio(user: User, db: State, zone: ServerZone) -> Studio {
 export mutation add(user: User, edit db: State, edit tx: Tx, setup: Setup) -> Text {
   access.check_technician(user)
   id = tx.new_id()
-  names.check_legible(setup.name)
+  hidden_characters.check_legible(setup.name)
   check_name_is_free(db, user, id, setup.name)
   load_id = tx.new_id()
   db.loads.insert(load_id, Load { oven_id: id, number: 1, limits: setup.limits })
@@ -35,7 +36,7 @@ export mutation change(user: User, edit db: State, id: Text, setup: Edit<Setup>)
   access.check_technician(user)
   oven = access.oven(db, user, id)
   changed = setup.over(oven.setup)
-  if changed.name != oven.setup.name { names.check_legible(changed.name) }
+  if changed.name != oven.setup.name { hidden_characters.check_legible(changed.name) }
   check_name_is_free(db, user, id, changed.name)
   if not changed.is_in_service and not access.load(db, user, oven.load_id).pieces().is_empty() {
     fail calls.invalid("An oven can only be taken out of service while it's empty.")

@@ -42,7 +42,7 @@ fn name_for_admin(db: State, id: Str) -> UserName {
   name
 }
 
-pub data Person {
+pub data ListedMember {
   key id: Text,
   name: Text,
   email: Text,
@@ -52,8 +52,8 @@ pub data Person {
   may_change: Bool,
 }
 
-export query list(staff: Staff) -> List<Person> {
-  database.members().list().items.map(member => Person {
+export query list(staff: Staff) -> List<ListedMember> {
+  database.members().list().items.map(member => ListedMember {
     id: member.id,
     name: account.name_of(database.state(), member.id),
     email: member.name,

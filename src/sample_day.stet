@@ -8,9 +8,9 @@ import ../share/oven { Limits, OvenName, Places, Setup, Thickness }
 import ../share/piece { Footprint, Piece, Title }
 import ../share/reading { Reading }
 import ./access
+import ./hidden_characters
 import ./load { Entry, Load, Note, Run, Signature, Strike, StrikeReason }
 import ./load_rules
-import ./names
 import ./note_rules
 import ./state { Oven, State }
 import ./studio_clock
@@ -177,7 +177,7 @@ fn NewOven.load(self, number: Int, entries: List<Entry>) -> Load {
 }
 
 fn save_oven(edit db: State, new: NewOven, load: Load) {
-  names.check_legible(new.oven.setup.name)
+  hidden_characters.check_legible(new.oven.setup.name)
   db.ovens.insert(new.id, new.oven)
   save_load(edit db, new.oven.load_id, load)
 }

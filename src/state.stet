@@ -4,6 +4,7 @@ import server/members
 import server/saved_state
 import server/store
 import ../share/oven { Setup }
+import ./hidden_characters
 import ./load { Load, Signature }
 import ./load_rules
 import ./names
@@ -147,11 +148,12 @@ pub State is saved_state.Stored {
       and all_loads(before, after, note_rules.add_legible_words)
       and ovens.all_changes(before.ovens, (_, old_oven, new_oven) => {
         oven = new_oven else return true
-        old_oven?.setup.name == oven.setup.name or not names.reorders_text(oven.setup.name)
+        old_oven?.setup.name == oven.setup.name
+          or not hidden_characters.reorders_text(oven.setup.name)
       })
       and after.names.all_changes(before.names, (_, old_name, new_name) => {
         name = new_name else return true
-        old_name == name or not names.reorders_text(name)
+        old_name == name or not hidden_characters.reorders_text(name)
       })
 
     kept_legible = tx.keeps_rule("no title, reason or name reorders what follows it", is_legible)

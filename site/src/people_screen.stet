@@ -1,6 +1,6 @@
 // The staff's list of accounts. For anyone else the query is refused, and they get the error page.
 import ../../src/account
-import ../../src/people { Person }
+import ../../src/people { ListedMember }
 import ../../src/roles { Role }
 import ./layout { Field, Shell }
 
@@ -38,7 +38,7 @@ view PeopleScreen() at "/people" in Shell {
   </form>
 }
 
-view PersonRow(person: Person, is_admin: Bool) {
+view PersonRow(person: ListedMember, is_admin: Bool) {
   <li tabindex="-1">
     <div>
       "{person.name} ({person.email})"
