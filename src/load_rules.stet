@@ -1,6 +1,5 @@
-// How a load may change. `State.rules` asks these about every load that a change touches. A load
+// How a load may change. rules.stet asks these about every load that a change touches. A load
 // that's new is compared with a blank one.
-import ./hidden_characters
 import ./load { Entry, Load, Person, Run, Signature, Strike }
 
 pub fn blank_like(load: Load) -> Load {
@@ -57,29 +56,8 @@ pub fn takes_out_in_own_name(
   }
 }
 
-pub fn adds_legible_words(before: Load, after: Load) -> Bool {
-  titles = every i in before.entries.size..after.entries.size {
-    not hidden_characters.reorders_text(after.entries[i].piece.title)
-  }
-
-  reasons = every i in 0..after.entries.size {
-    if new_strike(before, after, i)?.reason is some(:taken_out(_, why)) {
-      not hidden_characters.reorders_text(why)
-    } else {
-      true
-    }
-  }
-
-  titles and reasons
-}
-
-// Any other text that's saved has its greatest length in its type.
-pub fn adds_short_readings(before: Load, after: Load) -> Bool {
-  every i in before.entries.size..after.entries.size { after.entries[i].piece.thickness.is_short() }
-}
-
 // The strike that this change has given the entry at `position`, if any.
-fn new_strike(before: Load, after: Load, position: Int) -> Strike? {
+pub fn new_strike(before: Load, after: Load, position: Int) -> Strike? {
   if before.entries.get(position)?.strike is none {
     after.entries.get(position)?.strike
   } else {

@@ -1,5 +1,4 @@
-// How a load's notes may change. `State.rules` asks these as it does those in load_rules.stet.
-import ./hidden_characters
+// How a load's notes may change. rules.stet asks these as it does those in load_rules.stet.
 import ./load { Load, Signature }
 import ./load_rules
 
@@ -34,16 +33,6 @@ pub fn wait_for_opening(before: Load, after: Load) -> Bool {
 pub fn change_nothing_else(before: Load, after: Load) -> Bool {
   after.notes.size == before.notes.size
     or (after.entries, after.run) == (before.entries, before.run)
-}
-
-pub fn add_legible_words(before: Load, after: Load) -> Bool {
-  every i in before.notes.size..after.notes.size {
-    if after.notes[i].news is :cracked(why) {
-      not hidden_characters.reorders_text(why)
-    } else {
-      true
-    }
-  }
 }
 
 // No customer is forgotten. Whatever a change does within the rules, be it a take-out, a start or

@@ -14,6 +14,7 @@ import ./load_rules
 import ./note_rules
 import ./state { Oven, State }
 import ./studio_clock
+import ./text_rules
 
 const mara = "Mara Okafor"
 const jonas = "Jonas Lindqvist"
@@ -184,9 +185,8 @@ fn save_oven(edit db: State, new: NewOven, load: Load) {
 
 fn save_load(edit db: State, id: Str, load: Load) {
   blank = load_rules.blank_like(load)
-  keeps_rules = load_rules.adds_legible_words(blank, load)
-    and load_rules.adds_short_readings(blank, load)
-    and note_rules.add_legible_words(blank, load)
+  keeps_rules = text_rules.adds_legible_titles_and_reasons(blank, load)
+    and text_rules.adds_short_readings(blank, load)
     and note_rules.wait_for_opening(blank, load)
     and load.is_made_up()
     and load.fits_oven()
