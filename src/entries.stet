@@ -155,8 +155,8 @@ fn check_warned(sheet: Sheet, piece: Piece, replacing: Size?, warned_of: [Size])
   claim succeeds
     == every line in advice.to_agree_to(sheet, piece, replacing) { warned_of.has(line.position) }
 
-  delayed = advice.to_agree_to(sheet, piece, replacing)
-  if delayed.first_where(line => not warned_of.has(line.position)) is some(unseen) {
+  to_agree_to = advice.to_agree_to(sheet, piece, replacing)
+  if to_agree_to.first_where(line => not warned_of.has(line.position)) is some(unseen) {
     fail calls.invalid(
       "This would also delay the pickup of {unseen.written.name}'s {unseen.piece.title}. Look again before you log it."
     )

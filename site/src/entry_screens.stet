@@ -183,19 +183,19 @@ fn agree_placing(
   // The server will say why it can't go in, so there's nothing to ask.
   if advice.obstacle(sheet, piece, replacing) is not none { return placing }
 
-  delayed = advice.to_agree_to(sheet, piece, replacing)
-  if delayed.is_empty() { return placing }
+  to_agree_to = advice.to_agree_to(sheet, piece, replacing)
+  if to_agree_to.is_empty() { return placing }
 
   ready_at = advice.effect_on(sheet, piece, replacing).schedule.ready_at
   is_agreed = await dialog.confirm(
-    "Delay {delayed.size.with_noun("pickup", "pickups")}?",
-    detail: "{sheet.oven} would open {wording.when(ready_at, summary.now)}, which is too late for {locale.list(delayed.map(wording.whose))}.",
+    "Delay {to_agree_to.size.with_noun("pickup", "pickups")}?",
+    detail: "{sheet.oven} would open {wording.when(ready_at, summary.now)}, which is too late for {locale.list(to_agree_to.map(wording.whose))}.",
     accept: "Log it anyway",
     decline: "Go back",
     is_destructive: true,
   )
   if is_agreed {
-    Placing { ..placing, warned_of: delayed.map(line => line.position) }
+    Placing { ..placing, warned_of: to_agree_to.map(line => line.position) }
   } else {
     none
   }
