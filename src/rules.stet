@@ -116,11 +116,6 @@ pub fn for_runs(change: Change, edit tx: Tx) {
   is_racked = change.all_loads(load_rules.is_racked_as_opened)
   kept_rack = tx.keeps_rule("pieces go on the rack just as their oven is opened", is_racked)
   proved require kept_rack
-
-  // This proof rests on rows that a change may not have read. Only a test can skip it.
-  if not tx.skips_proof {
-    proved require if change.before.runs_needed_cycles() { change.after.runs_needed_cycles() }
-  }
 }
 
 pub fn for_ovens(change: Change, edit tx: Tx) {
@@ -143,7 +138,7 @@ pub fn for_ovens(change: Change, edit tx: Tx) {
 
   // This proof rests on rows that a change may not have read. Only a test can skip it.
   if not tx.skips_proof {
-    proved require if oven_rules.are_tied(before) { in_turn and oven_rules.are_tied(after) }
+    proved require if oven_rules.are_tied(before) { in_turn }
   }
 }
 

@@ -119,6 +119,13 @@ pub State is saved_state.Stored {
     rules.for_ovens(change, edit tx)
     rules.for_notes(change, edit tx)
     rules.for_typed_text(change, edit tx)
+
+    // These are about the whole book, so they're proved and not checked. Only a test can skip them.
+    // Without a `proved require` here, the groups' own wouldn't be passed on to each mutation.
+    if not tx.skips_proof {
+      proved require if oven_rules.are_tied(before) { oven_rules.are_tied(after) }
+      proved require if before.runs_needed_cycles() { after.runs_needed_cycles() }
+    }
   }
 
   // This runs after every change too, and on all the rows when a new release starts.
