@@ -9,7 +9,7 @@ spec fn stays(line: Line, replacing: Size?) -> Bool {
   line.struck is none and replacing != line.position
 }
 
-spec fn suits_the_rest(cycle: Cycle, sheet: Sheet, replacing: Size?) -> Bool {
+pub spec fn suits_the_rest(cycle: Cycle, sheet: Sheet, replacing: Size?) -> Bool {
   every line in sheet.lines {
     if stays(line, replacing) { line.piece.thickness.is_within(cycle.up_to) }
   }

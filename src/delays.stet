@@ -70,5 +70,15 @@ pub proof fn forecast_comes_true(
     warns_of_delays(was, load, sheet.starts_at, warned_of)
   }
 
+  // Each of the two cycles is safe for the pieces that the other was chosen for, so neither is the
+  // shorter.
+  prove every i in 0..was.entries.size {
+    load.entries[i].strike is not none
+      or load.entries[i].piece.thickness.is_within(effect.schedule.cycle.up_to)
+  }
+
+  prove load.needed_cycle() is some(cycle) and cycle.hours() <= effect.schedule.cycle.hours()
+  prove load.needed_cycle() is some(cycle) and piece.thickness.is_within(cycle.up_to)
+  prove load.needed_cycle() is some(cycle) and advice.suits_the_rest(cycle, sheet, replacing)
   prove load.needed_cycle() is some(cycle) and cycle.hours() == effect.schedule.cycle.hours()
 }
