@@ -1,5 +1,6 @@
 // Writing in the book.
 import calls
+import zone { Zone }
 import server/backend { ServerZone, Tx, User }
 import ../share/advice
 import ../share/piece { Piece, Reason, misfit }
@@ -7,7 +8,7 @@ import ../share/sheet { EntryId, Sheet }
 import ./access
 import ./delays { delays_nobody_unseen }
 import ./hidden_characters
-import ./load { Entry, Load, Strike, StrikeReason }
+import ./load { Entry, Load, Strike }
 import ./sheets
 import ./state { State }
 
@@ -31,14 +32,9 @@ export mutation log(
 
   claim if succeeds { strikes_only(old db, db, none) }
 
-  var load = access.load_to_fill(db, user, to.load_id)
+  load = access.load_to_fill(db, user, to.load_id)
   if piece.pickup is some(pickup) { check_pickup(pickup, tx.now) }
-  spec unwritten = load
-  add_entry(edit load, Entry { piece, written: state.signature_of(tx) })
-  sheet = sheets.sheet_of(db, user, to.load_id, tx.now, zone)
-  check_warned(sheet, piece, none, to.warned_of)
-  proof delays.forecast_comes_true(db, sheet, unwritten, load, piece, none, to.warned_of)
-  db.loads.put(to.load_id, load)
+  write_entry(edit db, user, tx, zone, to, load, piece)
 }
 
 // Strikes an entry through and writes `piece` in its place, in the same load or in another.
@@ -60,30 +56,43 @@ export mutation correct(
 
   var source = access.load(db, user, id.load_id)
   was = access.entry_to_correct(user, source, id.position).piece
-  is_moving = to.load_id != id.load_id
-  if piece.reads_like(was) and not is_moving { fail calls.invalid("You haven't changed anything.") }
   if piece.pickup is some(pickup) and pickup != was.pickup { check_pickup(pickup, tx.now) }
 
-  sheet = sheets.sheet_of(db, user, to.load_id, tx.now, zone)
-  written = state.signature_of(tx)
-  reason = if is_moving { StrikeReason.moved(to.load_id) } else { :corrected }
-  spec uncorrected = source
-  source.strike(id.position, Strike { reason, at: tx.now })
-  if is_moving {
-    var target = access.load_to_fill(db, user, to.load_id)
-    spec unwritten = target
-    add_entry(edit target, Entry { piece, written })
-    proof delays.forecast_comes_true(db, sheet, unwritten, target, piece, none, to.warned_of)
-    db.loads.put(to.load_id, target)
+  if to.load_id == id.load_id {
+    if piece.reads_like(was) { fail calls.invalid("You haven't changed anything.") }
+    write_entry(edit db, user, tx, zone, to, source, piece, replacing: id.position)
   } else {
-    add_entry(edit source, Entry { piece, written, corrects: id.position })
-    proof delays.forecast_comes_true(
-      db, sheet, uncorrected, source, piece, id.position, to.warned_of,
-    )
+    target = access.load_to_fill(db, user, to.load_id)
+    write_entry(edit db, user, tx, zone, to, target, piece)
+    source.strike(id.position, Strike { reason: :moved(to.load_id), at: tx.now })
+    db.loads.put(id.load_id, source)
+  }
+}
+
+// Writes `piece` at the end of `load`, which is the one that `to` names, and saves it. If it's
+// `replacing` an entry there, that's struck through as corrected.
+fn write_entry(
+  edit db: State,
+  user: User,
+  tx: Tx,
+  zone: Zone,
+  to: Placing,
+  take load: Load,
+  piece: Piece,
+  replacing: Size? = none,
+) {
+  spec unwritten = load
+  if replacing is some(position) {
+    load.strike(position, Strike { reason: :corrected, at: tx.now })
   }
 
-  check_warned(sheet, piece, if is_moving { none } else { id.position }, to.warned_of)
-  db.loads.put(id.load_id, source)
+  add_entry(edit load, Entry { piece, written: state.signature_of(tx), corrects: replacing })
+
+  // This is the load as it's still saved, without the piece.
+  sheet = sheets.sheet_of(db, user, to.load_id, tx.now, zone)
+  check_warned(sheet, piece, replacing, to.warned_of)
+  proof delays.forecast_comes_true(db, sheet, unwritten, load, piece, replacing, to.warned_of)
+  db.loads.put(to.load_id, load)
 }
 
 // For a piece that has broken, or never went in.
