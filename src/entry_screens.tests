@@ -203,6 +203,23 @@ test "a blower corrects their entry, and then moves it to another oven" {
   })
 }
 
+test "a new entry's refusal is shown in its form, and a correction's in the page's notice" {
+  in_studio(studio => {
+    log(studio.bo, studio.bertha, piece_of("Cup", 3))
+    (address, button, shown_in) = each(
+      (Text("/log?load={studio.bertha}"), "Write it in the book", ".form-error"),
+      (Text("/loads/{studio.bertha}/entries/0"), "Write the correction", "#notices"),
+    )
+
+    tab = studio.bo.open_tab(address)
+    describe(tab, "Mug", "5")
+    tab.type("Promised pickup, if there is one", "2027-02-28T10:00")
+    tab.click(button)
+    expect tab.has_text(css(shown_in), "That pickup time has already passed.")
+    expect tab.value("What is it?") == "Mug"
+  })
+}
+
 test "the form for a correction is only shown while it could be made" {
   in_studio(studio => {
     log(studio.ann, studio.bertha, piece_of("Vase", 8))

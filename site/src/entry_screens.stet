@@ -16,14 +16,9 @@ import ./wording
 
 view LogScreen(load: Text = "") at "/log" in Shell {
   live summary = await Server.sheets.summary()
-  var draft = Draft<Piece>.blank()
-  var chosen_id = load
 
-  action log(piece: Piece, oven: Text = "") {
-    skip if running
-
-    piece.thickness.check_short()
-    to = await agree_placing(@summary, oven, piece, none) else return
+  fn log(chosen_id: Text, piece: Piece) {
+    to = await agree_placing(@summary, chosen_id, piece, none) else return
     await Server.entries.log(to, piece)
     toasts.show("{piece.title} is in the book.", kind: :success)
     router.push("/loads/{to.load_id}")
@@ -31,22 +26,13 @@ view LogScreen(load: Text = "") at "/log" in Shell {
 
   <title>"Log a piece"</title>
   <h1>"Log a piece"</h1>
-  <form class="entry-form" edits={edit @draft} key={1} on.submit={log(form)}>
-    <PieceFields piece={edit @draft}/>
-    <div class="stack">
-      <OvenChoices
-        sheets={@summary.sheets}
-        piece={so_far(@draft)}
-        correcting={none}
-        now={@summary.now}
-        chosen_id={edit @chosen_id}
-      />
-      <div class="row">
-        <button class="primary">"Write it in the book"</button>
-        <button type="button" class="ghost" on.click={router.push("/")}>"Cancel"</button>
-      </div>
-    </div>
-  </form>
+  <EntryForm
+    summary={@summary}
+    load_id={load}
+    button="Write it in the book"
+    on.write={await log(value.0, value.1)}
+    on.cancel={router.push("/")}
+  />
 }
 
 view CorrectionScreen(id: Text, position: Size) at "/loads/{id}/entries/{position}" in Shell {
@@ -69,11 +55,14 @@ view CorrectionScreen(id: Text, position: Size) at "/loads/{id}/entries/{positio
   <h1>"Correct an entry"</h1>
   if @line is some(line) and (line.may_correct() or correct.running) {
     <p class="muted">"The old wording will stay on the page, struck through."</p>
-    <CorrectionForm
-      id={EntryId { load_id: id, position }}
-      was={line.piece}
+    <EntryForm
       summary={@summary}
-      on.correct={correct(value.0, value.1)}
+      load_id={id}
+      correcting={EntryId { load_id: id, position }}
+      was={line.piece}
+      button="Write the correction"
+      on.write={correct(value.0, value.1)}
+      on.cancel={router.push("/loads/{id}")}
     />
   } else {
     <p class="caution">{@line?.refusal else "There's no such entry."}</p>
@@ -81,32 +70,40 @@ view CorrectionScreen(id: Text, position: Size) at "/loads/{id}/entries/{positio
   }
 }
 
-view CorrectionForm(id: EntryId, was: Piece, summary: sheets.Summary, on.correct: (Text, Piece)) {
-  // A correction adds an entry and never overwrites one, so the old words are only a starting
-  // point.
-  var draft = Draft<Piece>.blank().preset((edit new) => new.set(was))
-  var chosen_id = id.load_id
+// `load_id` is the load that's ticked at first, and `on.write` is given the one that's ticked in
+// the end. A correction adds an entry and never overwrites one, so `was` is only a starting point.
+view EntryForm(
+  summary: sheets.Summary,
+  load_id: Text,
+  correcting: EntryId? = none,
+  was: Piece? = none,
+  button: Str,
+  on.write: (Text, Piece),
+  on.cancel,
+) {
+  var draft = Draft<Piece>.blank().preset((edit new) => if was is some(piece) { new.set(piece) })
+  var chosen_id = load_id
 
-  fn send(piece: Piece, oven: Text) {
+  fn send(piece: Piece, oven: Text = "") {
     piece.thickness.check_short()
-    on.correct((oven, piece))
+
+    // A correction outlasts its form, so that doesn't wait, and its refusal goes in the notice.
+    if correcting is none { await on.write((oven, piece)) } else { on.write((oven, piece)) }
   }
 
-  <form class="entry-form" edits={edit @draft} key={id.position} on.submit={send(form)}>
+  <form class="entry-form" edits={edit @draft} key={1} on.submit={await send(form)}>
     <PieceFields piece={edit @draft}/>
     <div class="stack">
       <OvenChoices
         sheets={summary.sheets}
         piece={so_far(@draft)}
-        correcting={id}
+        correcting={correcting}
         now={summary.now}
         chosen_id={edit @chosen_id}
       />
       <div class="row">
-        <button class="primary">"Write the correction"</button>
-        <button type="button" class="ghost" on.click={router.push("/loads/{id.load_id}")}>
-          "Cancel"
-        </button>
+        <button class="primary">{button}</button>
+        <button type="button" class="ghost" on.click={on.cancel()}>"Cancel"</button>
       </div>
     </div>
   </form>
