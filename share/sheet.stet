@@ -31,10 +31,6 @@ pub data Line {
 
 pub fn Line.may_correct(self) -> Bool { @refusal is none }
 
-pub fn Line.is_on_pickups(self) -> Bool {
-  @promise is not none and @place is not none | some(:collected)
-}
-
 pub data Schedule { cycle: Cycle, ready_at: Moment }
 
 // Until the cooling has started, `starts_at` and `schedule` are forecasts. An empty load has no
@@ -139,6 +135,9 @@ pub fn Sheet.late_for(self, ready_at: Moment) -> List<Line> {
 // An entry's words never change, so its place in the book says exactly what the blower was looking
 // at. If they've corrected it from another screen since, it's struck through, and this is refused.
 pub data EntryId { load_id: Text, position: Size }
+
+// What a table on the page tells its rows apart by.
+pub fn EntryId.row_key(self) -> Text { "{@load_id} {@position}" }
 
 // What the writer of a note was looking at when they began. Notes are only ever added, so their
 // count tells whether there has been another, even one that left the piece as it was.

@@ -2,10 +2,10 @@
 import fields
 import zone { Zone }
 import server/backend { Now, ServerZone, User }
-import ../share/sheet { Line, Sheet, is_late }
+import ../share/sheet { EntryId, Stage, is_late }
 import ../share/stamp { Stamp }
 import ./access
-import ./load { Load }
+import ./load { Entry, Load }
 import ./oven_rules
 import ./sheets
 import ./state { State }
@@ -16,17 +16,16 @@ pub TakenOut is fields.Fields
 // The list is sorted by these fields, so each is just what its column shows. A piece that has been
 // taken out has no cooling time, and is never late.
 pub data MyPiece {
-  id: Text,
+  id: EntryId,
   title: Text,
   thickness: Int,
-  load_id: Text,
   oven: Text,
-  stage: Stamp,
+  stamp: Stamp,
   logged_at: Moment,
-  ready_at: Moment? = none,
+  ready_at: Moment?,
   pickup: Moment?,
-  is_late: Bool = false,
-  taken_out: TakenOut? = none,
+  is_late: Bool,
+  taken_out: TakenOut?,
 }
 
 pub MyPiece is fields.Fields
@@ -38,22 +37,20 @@ pub data MyPieces { now: Moment, pieces: List<MyPiece> }
 const entries_to_look_back = 100
 
 export query recent(user: User, db: State, now: Now, zone: ServerZone) -> MyPieces {
-  // It has every standing piece of theirs whose oven hasn't been opened.
   claim if succeeds and oven_rules.are_tied(db) {
-    every load_id: Text {
-      if db.loads.row(load_id) is some(load) and load.run?.opened is none {
-        lists_own(result.pieces, user, load_id, load)
-      }
+    every id: EntryId {
+      if is_own_in_oven(db, user, id) { has_row(result.pieces, id) }
     }
   }
 
-  // And every piece of theirs that's on Pickups.
   claim if succeeds {
-    every load_id: Text {
-      if db.loads.row(load_id) is some(load) {
-        lists_own_pickups(result.pieces, user, load_id, load)
-      }
+    every id: EntryId {
+      if is_own_pickup(db, user, id) { has_row(result.pieces, id) }
     }
+  }
+
+  claim if succeeds {
+    every row in result.pieces { is_true_to_book(row, db, now, zone) }
   }
 
   latest = access.loads_of_own_entries(db, user, entries_to_look_back)
@@ -65,10 +62,13 @@ export query recent(user: User, db: State, now: Now, zone: ServerZone) -> MyPiec
   prove every id in unopened { load_ids.has(id) }
   prove every id in promised { load_ids.has(id) }
   var pieces = List<MyPiece>()
-  for done, id in load_ids {
-    invariant every earlier in load_ids[..done] { keeps_own(pieces, db, user, earlier) }
+  for done, load_id in load_ids {
+    invariant every row in pieces { is_true_to_book(row, db, now, zone) }
+    invariant every id: EntryId {
+      if load_ids[..done].has(id.load_id) and needs_row(db, user, id) { has_row(pieces, id) }
+    }
 
-    pieces += rows_of(db, user, id, now, zone, latest.has(id))
+    pieces += rows_of(db, user, load_id, now, zone, latest.has(load_id))
   }
 
   MyPieces { now: now.round_down(1m), pieces }
@@ -78,103 +78,117 @@ export query recent(user: User, db: State, now: Now, zone: ServerZone) -> MyPiec
 fn rows_of(
   db: State,
   user: User,
-  id: Str,
+  load_id: Str,
   now: Moment,
   zone: Zone,
   is_latest: Bool,
 ) -> List<MyPiece> {
-  claim if succeeds { keeps_own(result, db, user, id) }
+  claim if succeeds {
+    every row in result { is_true_to_book(row, db, now, zone) }
+  }
 
-  sheet = sheets.sheet_of(db, user, id, now, zone)
-  standing = own_pieces(sheet, is_latest)
-  prove db.loads.row(id) is some(load)
-    and (load.run?.opened is not none or lists_own(standing, user, id, load))
-  standing + own_pieces_taken_out(sheet, is_latest)
-}
+  claim if succeeds {
+    every id: EntryId {
+      if id.load_id == load_id and needs_row(db, user, id) { has_row(result, id) }
+    }
+  }
 
-fn own_pieces(sheet: Sheet, is_latest: Bool) -> List<MyPiece> {
-  claim every line in sheet.lines {
-    if line.is_mine
-        and line.struck is none
-        and sheet.schedule is some(shown)
-        and (sheet.stage is not :opened or line.is_on_pickups()) {
-      any row in result {
-        row.id == "{sheet.id} {line.position}"
-          and row.title == line.piece.title
-          and row.thickness == line.piece.thickness.nearest_mm()
-          and row.is_late == is_late(line.promise, shown.ready_at)
+  load = access.load(db, user, load_id)
+  setup = access.oven(db, user, load.oven_id).setup
+  opens = sheets.schedule_of(load, sheets.start_of(load, setup, now, zone))?.ready_at
+  var rows = List<MyPiece>()
+  for position, entry in load.entries {
+    invariant every row in rows { is_true_to_book(row, db, now, zone) }
+    invariant every id: EntryId {
+      if id.load_id == load_id and id.position < position and needs_row(db, user, id) {
+        has_row(rows, id)
       }
     }
-  }
 
-  schedule = sheet.schedule else return []
-  keeps_all = is_latest or sheet.stage is not :opened
-  sheet.standing()
-    .filter(line => line.is_mine and (keeps_all or line.is_on_pickups()))
-    .map(line => MyPiece {
-      ..row_for(sheet, line),
-      ready_at: schedule.ready_at,
-      is_late: is_late(line.promise, schedule.ready_at),
+    if not access.is_own(user, entry) or not is_listed(load, position, is_latest) { continue }
+    taken_out = taking_out(db, entry)
+    ready_at = if taken_out is none { opens } else { none }
+    pickup = load.promise_of(position)
+    rows.push(MyPiece {
+      id: EntryId { load_id, position },
+      title: entry.piece.title,
+      thickness: entry.piece.thickness.nearest_mm(),
+      oven: setup.name,
+      stamp: stamp_of(load, position, sheets.stage_of(load, setup, now)),
+      logged_at: entry.written.at,
+      ready_at,
+      pickup,
+      is_late: ready_at is some(cool) and is_late(pickup, cool),
+      taken_out,
     })
-}
-
-fn own_pieces_taken_out(sheet: Sheet, is_latest: Bool) -> List<MyPiece> {
-  claim every line in sheet.lines {
-    if line.is_mine and line.struck?.fate is some(:taken_out(_, _)) and line.is_on_pickups() {
-      any row in result { row.id == "{sheet.id} {line.position}" }
-    }
   }
 
-  sheet.lines
-    .filter(line => line.is_mine and (is_latest or line.is_on_pickups()))
-    .filter_map(line => {
-      :taken_out(by, why) = try line.struck?.fate else return none
-      MyPiece { ..row_for(sheet, line), stage: :taken_out, taken_out: TakenOut { by, why } }
-    })
+  // The table leaves rows that tie in this order, which is their page's, with take-outs last.
+  first_positions = load.first_positions()
+  rows.sort_by(row => (row.taken_out is not none, first_positions[row.id.position]))
+  rows
 }
 
-fn row_for(sheet: Sheet, line: Line) -> MyPiece {
-  MyPiece {
-    id: "{sheet.id} {line.position}",
-    title: line.piece.title,
-    thickness: line.piece.thickness.nearest_mm(),
-    load_id: sheet.id,
-    oven: sheet.oven,
-    stage: stamp.of_place(line.place) else stamp.of_stage(sheet.stage),
-    logged_at: line.written.at,
-    pickup: line.promise,
+fn is_listed(load: Load, position: Size, is_latest: Bool) -> Bool {
+  match load.entries[position].strike?.reason {
+    none => is_latest or load.run?.opened is none or load.pickup_of(position) is not none
+    some(:taken_out(_, _)) => is_latest or load.pickup_of(position) is not none
+    some(:withdrawn | :corrected | :moved(_)) => false
   }
 }
 
-spec fn keeps_own(pieces: [MyPiece], db: State, user: User, load_id: Str) -> Bool {
-  db.loads.row(load_id) is some(load)
-    and (load.run?.opened is not none or lists_own(pieces, user, load_id, load))
-    and lists_own_pickups(pieces, user, load_id, load)
+fn taking_out(db: State, entry: Entry) -> TakenOut? {
+  :taken_out(by, why) = try entry.strike?.reason else return none
+  TakenOut { by: sheets.name_of(db, by), why }
 }
 
-// Each of the user's standing entries in this load has a row. Once the load has started, that's
-// marked as late just if its latest promise comes before the opening time.
-spec fn lists_own(pieces: [MyPiece], user: User, load_id: Str, load: Load) -> Bool {
-  every position in 0..load.entries.size {
-    entry = load.entries[position]
-    if entry.written.by == :member(user.id) and entry.strike is none {
-      any row in pieces {
-        row.id == "{load_id} {position}"
-          and row.title == entry.piece.title
-          and row.thickness == entry.piece.thickness.nearest_mm()
-          and if load.run is some(run) {
-            row.is_late == is_late(load.promise_of(position), run.ready_at)
-          }
-      }
-    }
-  }
+// A take-out goes by the entry and not by its piece's place, since a load that was opened before
+// the book had notes gives its pieces no place.
+fn stamp_of(load: Load, position: Size, stage: Stage) -> Stamp {
+  if load.entries[position].strike?.reason is some(:taken_out(_, _)) { return :taken_out }
+  stamp.of_place(load.place_of(position)) else stamp.of_stage(stage)
 }
 
-spec fn lists_own_pickups(pieces: [MyPiece], user: User, load_id: Str, load: Load) -> Bool {
-  every position in 0..load.entries.size {
-    if load.entries[position].written.by == :member(user.id)
-        and load.pickup_of(position) is not none {
-      any row in pieces { row.id == "{load_id} {position}" }
-    }
+// ## What the claims mean
+
+// It's the user's entry, it's standing, and its oven hasn't been opened.
+spec fn is_own_in_oven(db: State, user: User, id: EntryId) -> Bool {
+  load = db.loads.row(id.load_id) else return false
+  entry = load.entries.get(id.position) else return false
+  entry.written.by == :member(user.id) and entry.strike is none and load.run?.opened is none
+}
+
+spec fn is_own_pickup(db: State, user: User, id: EntryId) -> Bool {
+  load = db.loads.row(id.load_id) else return false
+  entry = load.entries.get(id.position) else return false
+  entry.written.by == :member(user.id) and load.pickup_of(id.position) is not none
+}
+
+spec fn needs_row(db: State, user: User, id: EntryId) -> Bool {
+  is_own_in_oven(db, user, id) or is_own_pickup(db, user, id)
+}
+
+spec fn has_row(rows: [MyPiece], id: EntryId) -> Bool {
+  any row in rows { row.id == id }
+}
+
+// The row has its entry's title and thickness. It's marked as late just if the entry is standing,
+// and its latest promise comes before the opening time, which until the start is the expected one.
+spec fn is_true_to_book(row: MyPiece, db: State, now: Moment, zone: Zone) -> Bool {
+  load = db.loads.row(row.id.load_id) else return false
+  (some(entry), some(oven)) =
+    (load.entries.get(row.id.position), db.ovens.row(load.oven_id)) else return false
+  start = sheets.expected_start(oven.setup.usual_start, now, zone)
+  opens = if load.run is some(run) {
+    some(run.ready_at)
+  } else {
+    load.needed_cycle().map(cycle => cycle.ends(start))
   }
+
+  row.title == entry.piece.title
+    and row.thickness == entry.piece.thickness.nearest_mm()
+    and row.is_late
+      == (entry.strike is none
+        and (load.promise_of(row.id.position), opens) is (some(promise), some(cool))
+        and promise < cool)
 }

@@ -1,7 +1,8 @@
 import random
 import test_tabs { css }
 import server/scenarios { TestClient, becomes_true, wait }
-import ./load { piece_of, piece_read_as }
+import ../share/cycles { lettered }
+import ./load { Run, Signature, Strike, entry_by, load_of, piece_of, piece_read_as }
 import ./studio { correct, in_studio, log, march, strike_out, take_out, write_note }
 import ./ovens { setup_of }
 import ./runs
@@ -221,6 +222,26 @@ test "pieces that show the same stage come together, whatever order they were lo
     tab.click("Stage")
     expect tab.texts(css(".stamp")) == upwards.reversed()
   })
+}
+
+test "rows that tie keep the order of their load's page, with those that were taken out last"
+    with scenarios, test_tabs {
+  in_studio(studio => {
+    for title in ["Weight", "Cup", "Jug"] { log(studio.bo, studio.bertha, piece_of(title, 4)) }
+    correct(studio.bo, studio.bertha, 1, piece_of("Mug", 4))
+    take_out(studio.tess, studio.bertha, 0)
+    tab = studio.bo.open_tab("/mine")
+    tab.click("Thickest")
+    expect tab.texts(css("tbody a")) == ["Mug", "Jug", "Weight"]
+  })
+}
+
+test "in a load that was opened before the rack, a piece is stamped Opened or Taken out" {
+  (tess, at) = (Signature { by: :member("tess"), at: Moment.epoch() }, Moment.epoch())
+  var old_load = load_of([entry_by("ann", 5), entry_by("ann", 5)])
+  old_load.strike(1, Strike { reason: :taken_out(tess.by, "Fell"), at })
+  old_load.run = Run { cycle: lettered("A"), ready_at: at + 8h, started: tess, opened: tess }
+  expect stamp_of(old_load, 0, :opened) is :opened and stamp_of(old_load, 1, :opened) is :taken_out
 }
 
 fn titles_for(blower: TestClient) -> List<Text> {

@@ -185,7 +185,7 @@ pub fn expected_start(usual: time.TimeOfDay, now: Moment, zone: Zone) -> Moment 
   starts.first_where(start => now <= start) else panic("tomorrow's start is still to come")
 }
 
-fn stage_of(load: Load, setup: Setup, now: Moment) -> Stage {
+pub fn stage_of(load: Load, setup: Setup, now: Moment) -> Stage {
   // Nobody is told that an oven can be opened before its cycle has ended.
   claim if result is :cooled { load.run is some(run) and run.ready_at <= now }
   claim (result is :cooling)

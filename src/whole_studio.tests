@@ -337,7 +337,7 @@ fn Model.compare_with_own_list(self) {
   listed = @studio.bo.send(Server.my_pieces.recent()).pieces
   for page in @pages {
     for position, glass in page.glass {
-      rows = listed.filter(row => row.id == "{page.id} {position}")
+      rows = listed.filter(row => row.id == EntryId { load_id: page.id, position })
       expect rows.size
         == if glass.owner == 1 and (glass.is_taken_out or not glass.is_struck) { 1 } else { 0 }
       row = rows.first() else continue

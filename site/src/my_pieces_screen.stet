@@ -12,15 +12,15 @@ view MyPiecesScreen() at "/mine" in Shell {
     data_table.column("title", "Piece", cell_class: "wrap"),
     data_table.column("thickness", "Thickest"),
     data_table.column("oven", "Oven"),
-    data_table.column("stage", "Stage", cell_class: "wrap"),
+    data_table.column("stamp", "Stage", cell_class: "wrap"),
     data_table.column("logged_at", "Logged"),
     data_table.column("ready_at", "Cool", cell_class: "wrap"),
     data_table.column("pickup", "Promised", cell_class: "wrap"),
   ]
   live table =
-    data_table.table(@mine.pieces, piece => piece.id, @columns, default_sort: "-logged_at")
+    data_table.table(@mine.pieces, piece => piece.id.row_key(), @columns, default_sort: "-logged_at")
   live late =
-    @mine.pieces.count(piece => piece.is_late and piece.stage is :loading | :cooling | :cooled)
+    @mine.pieces.count(piece => piece.is_late and piece.stamp is :loading | :cooling | :cooled)
 
   <title>"Your pieces"</title>
   <header>
@@ -50,11 +50,11 @@ view MyPiecesScreen() at "/mine" in Shell {
 
 view Cell(piece: MyPiece, field: Str, now: Moment) {
   match field {
-    "title" => <a class="row-link" href="/loads/{piece.load_id}">{piece.title}</a>
+    "title" => <a class="row-link" href="/loads/{piece.id.load_id}">{piece.title}</a>
     "thickness" => "{units.mm(piece.thickness)}"
     "oven" => "{piece.oven}"
-    "stage" => <div>
-      <Stamped stamp={piece.stage}/>
+    "stamp" => <div>
+      <Stamped stamp={piece.stamp}/>
       if piece.taken_out is some(it) {
         " "
         <small class="why">"by {it.by}: {it.why}"</small>

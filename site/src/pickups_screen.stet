@@ -15,7 +15,7 @@ view PickupsScreen() at "/pickups" in Shell {
     data_table.column("oven", "Where", sortable: false, cell_class: "wrap"),
     data_table.column("notes", "Write a note", cell_class: "wrap", has_data: false),
   ]
-  live table = data_table.table(@page.rows, row => "{row.id.load_id} {row.id.position}", @columns)
+  live table = data_table.table(@page.rows, row => row.id.row_key(), @columns)
   var begun: Begun? = none
 
   <title>"Pickups"</title>
