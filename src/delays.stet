@@ -7,6 +7,7 @@ import ../share/sheet { Sheet }
 import ./entries { Placing }
 import ./load { Load }
 import ./sheets
+import ./start_times
 import ./state { State }
 
 // If the load would now open later than it would have, the blower was warned of every piece that
@@ -22,7 +23,7 @@ pub spec fn delays_nobody_unseen(
   (some(was), some(load)) =
     (before.loads.row(to.load_id), after.loads.row(to.load_id)) else return false
   oven = before.ovens.row(was.oven_id) else return false
-  warns_of_delays(was, load, sheets.expected_start(oven.setup.usual_start, now, zone), to.warned_of)
+  warns_of_delays(was, load, start_times.expected_start(oven.setup.usual_start, now, zone), to.warned_of)
 }
 
 spec fn warns_of_delays(was: Load, load: Load, start: Moment, warned_of: [Size]) -> Bool {

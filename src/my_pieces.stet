@@ -8,6 +8,7 @@ import ./access
 import ./load { Entry, Load }
 import ./oven_rules
 import ./sheets
+import ./start_times
 import ./state { State }
 
 pub data TakenOut { by: Text, why: Text }
@@ -95,7 +96,7 @@ fn rows_of(
 
   load = access.load(db, user, load_id)
   setup = access.oven(db, user, load.oven_id).setup
-  opens = sheets.schedule_of(load, sheets.start_of(load, setup, now, zone))?.ready_at
+  opens = sheets.schedule_of(load, start_times.start_of(load, setup, now, zone))?.ready_at
   var rows = List<MyPiece>()
   for position, entry in load.entries {
     invariant every row in rows { is_true_to_book(row, db, now, zone) }
@@ -178,7 +179,7 @@ spec fn is_true_to_book(row: MyPiece, db: State, now: Moment, zone: Zone) -> Boo
   load = db.loads.row(row.id.load_id) else return false
   (some(entry), some(oven)) =
     (load.entries.get(row.id.position), db.ovens.row(load.oven_id)) else return false
-  start = sheets.expected_start(oven.setup.usual_start, now, zone)
+  start = start_times.expected_start(oven.setup.usual_start, now, zone)
   opens = if load.run is some(run) {
     some(run.ready_at)
   } else {

@@ -6,6 +6,7 @@ import ../share/note { NoteKind, Place }
 import ../share/sheet { EntryId, is_late }
 import ./access
 import ./sheets
+import ./start_times
 import ./state { State }
 
 pub type Mark = cracked(why: Text) | taken_out(why: Text) | late | overdue
@@ -93,7 +94,7 @@ fn rows_of(db: State, user: User, load_id: Str, now: Moment, zone: Zone) -> List
 
   load = access.load(db, user, load_id)
   setup = access.oven(db, user, load.oven_id).setup
-  opens = sheets.schedule_of(load, sheets.start_of(load, setup, now, zone))?.ready_at
+  opens = sheets.schedule_of(load, start_times.start_of(load, setup, now, zone))?.ready_at
   var rows = List<Pickup>()
   for position, entry in load.entries {
     invariant every row in rows { is_true_to_book(row, db, user, now, zone) }
@@ -154,7 +155,7 @@ spec fn is_true_to_book(row: Pickup, db: State, user: User, now: Moment, zone: Z
   load = db.loads.row(row.id.load_id) else return false
   (some(entry), some(oven)) =
     (load.entries.get(row.id.position), db.ovens.row(load.oven_id)) else return false
-  start = sheets.expected_start(oven.setup.usual_start, now, zone)
+  start = start_times.expected_start(oven.setup.usual_start, now, zone)
   row.title == entry.piece.title
     and row.logged_at == entry.written.at
     and row.is_mine == (entry.written.by == :member(user.id))

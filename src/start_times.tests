@@ -4,6 +4,7 @@ import server/scenarios
 import ./entry_screens { describe }
 import ./load { piece_of }
 import ./ovens { setup_of }
+import ./sheets
 import ./studio { in_studio, log, march }
 
 fn start_for(usual: Str, now: Moment, zone_name: Str = "UTC") -> Moment {
@@ -39,6 +40,12 @@ test "those are six real hours, on a night when the clocks go forward" {
 
   // Nuuk skips from 23:00 on Saturday to midnight, so Saturday's start comes on Sunday.
   expect start_for("23:30", march(28, "01:10"), "America/Nuuk") == march(28, "01:30")
+}
+
+test "on the calendar's last day, a start is expected soon once its usual time has gone" {
+  morning = time.parse("9999-12-31T09:01:00Z") else panic("that isn't a time")
+  expect start_for("18:00", morning) == morning + 8h + 59m
+  expect start_for("01:00", morning) == morning + 14m
 }
 
 // Kathmandu's midnight isn't on one of UTC's hours.
