@@ -32,9 +32,10 @@ export mutation log(
 
   claim if succeeds { strikes_only(old db, db, none) }
 
-  load = access.load_to_fill(db, user, to.load_id)
+  var load = access.load_to_fill(db, user, to.load_id)
   if piece.pickup is some(pickup) { check_pickup(pickup, tx.now) }
-  write_entry(edit db, user, tx, zone, to, load, piece)
+  write_entry(db, user, tx, zone, to, edit load, piece)
+  db.loads.put(to.load_id, load)
 }
 
 // Strikes an entry through and writes `piece` in its place, in the same load or in another.
@@ -60,27 +61,31 @@ export mutation correct(
 
   if to.load_id == id.load_id {
     if piece.reads_like(was) { fail calls.invalid("You haven't changed anything.") }
-    write_entry(edit db, user, tx, zone, to, source, piece, replacing: id.position)
+    write_entry(db, user, tx, zone, to, edit source, piece, replacing: id.position)
   } else {
-    target = access.load_to_fill(db, user, to.load_id)
-    write_entry(edit db, user, tx, zone, to, target, piece)
+    var target = access.load_to_fill(db, user, to.load_id)
+    write_entry(db, user, tx, zone, to, edit target, piece)
+    db.loads.put(to.load_id, target)
     source.strike(id.position, Strike { reason: :moved(to.load_id), at: tx.now })
-    db.loads.put(id.load_id, source)
   }
+
+  db.loads.put(id.load_id, source)
 }
 
-// Writes `piece` at the end of `load`, which is the one that `to` names, and saves it. If it's
-// `replacing` an entry there, that's struck through as corrected.
+// Writes `piece` at the end of `load`, which is the one that `to` names. If it's `replacing` an
+// entry there, that's struck through as corrected. The caller saves the load.
 fn write_entry(
-  edit db: State,
+  db: State,
   user: User,
   tx: Tx,
   zone: Zone,
   to: Placing,
-  take load: Load,
+  edit load: Load,
   piece: Piece,
   replacing: Size? = none,
 ) {
+  proved require db.loads.row(to.load_id) == load and load.run is none
+
   spec unwritten = load
   if replacing is some(position) {
     load.strike(position, Strike { reason: :corrected, at: tx.now })
@@ -92,7 +97,6 @@ fn write_entry(
   sheet = sheets.sheet_of(db, user, to.load_id, tx.now, zone)
   check_warned(sheet, piece, replacing, to.warned_of)
   proof delays.forecast_comes_true(db, sheet, unwritten, load, piece, replacing, to.warned_of)
-  db.loads.put(to.load_id, load)
 }
 
 // For a piece that has broken, or never went in.
