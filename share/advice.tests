@@ -1,5 +1,5 @@
-import ./cycles { lettered }
 import ./reading { Reading }
+import ./samples { lettered }
 
 const start = Moment.epoch()
 

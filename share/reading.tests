@@ -1,6 +1,4 @@
-pub fn reading_of(typed: Str) -> Reading {
-  Reading.read(typed) else panic("{typed} isn't a reading")
-}
+import ./samples { reading_of }
 
 fn size_of(typed: Str) -> Int? { Reading.read(typed)?.nanometres }
 

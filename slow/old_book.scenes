@@ -4,15 +4,15 @@ import system
 import test_tabs { css }
 import server/scenarios { kill, start, wait }
 import ../share/note { News }
+import ../share/samples { march, piece_of, piece_read_as, setup_of }
 import ../share/sheet { Contents }
 import ../was/src/main as was
 import ./account
-import ./load { piece_of, piece_read_as }
 import ./main { usual_settings }
 import ./old_calls { log }
-import ./ovens { setup_of }
+import ./ovens
 import ./runs
-import ./studio { march, open_studio, strike_out, take_out, write_note }
+import ./studio { open_studio, strike_out, take_out, write_note }
 
 with scenarios, test_tabs
 

@@ -3,12 +3,12 @@ import calls { Seen }
 import system
 import test_tabs { css }
 import server/scenarios { kill, start, wait }
+import ../share/samples { piece_of, setup_of }
 import ../share/sheet { Contents }
 import ../was/src/main as was
-import ./load { piece_of }
 import ./main { usual_settings }
 import ./old_calls { log }
-import ./ovens { setup_of }
+import ./ovens
 import ./runs
 import ./sheets
 import ./studio { Studio, open_studio }

@@ -3,16 +3,16 @@ import server/access_test { Customer }
 import server/scenarios { TestClient, anonymous, wait }
 import server/two_worlds
 import ../share/note { News }
+import ../share/samples { march, piece_of, setup_of }
 import ../share/sheet { Sheet }
-import ./account { joined, signed_in }
-import ./load { piece_of }
+import ./clients { invited, joined, signed_in }
 import ./main { play }
-import ./ovens { setup_of }
-import ./people { invited }
+import ./ovens
+import ./people
 import ./runs
-import ./sheets
-import ./studio { correct, log, march, strike_out, take_out, write_note }
 import ./sample_day
+import ./sheets
+import ./studio { correct, log, strike_out, take_out, write_note }
 
 // This fails if a user can see or change what's another's, or use what's only for staff. It finds
 // each export by itself. What the app is meant to share is listed here.

@@ -2,9 +2,9 @@
 import random
 import test_tabs { BrowserTab, css }
 import server/scenarios
-import ./entry_screens { describe }
-import ./load { piece_of }
-import ./studio { Studio, in_studio, log, march, strike_out }
+import ../share/samples { march, piece_of }
+import ./forms { describe }
+import ./studio { Studio, in_studio, log, strike_out }
 
 with scenarios, test_tabs
 

@@ -1,6 +1,6 @@
 import test_tabs { css }
 import server/scenarios
-import ./account { joined }
+import ./clients { joined }
 import ./main { play }
 
 test "the cooling table gives each cycle's thicknesses and its hours" with scenarios, test_tabs {

@@ -1,10 +1,8 @@
 import test_tabs { css }
 import server/scenarios { wait }
-import ./load { piece_of }
+import ../share/samples { march, piece_of }
 import ./runs
-import ./studio {
-  correct, in_studio, log, march, on_monday_evening, take_out, tumbler, vase, write_note,
-}
+import ./studio { correct, in_studio, log, on_monday_evening, take_out, tumbler, vase, write_note }
 
 with scenarios
 

@@ -23,7 +23,12 @@ pub spec fn delays_nobody_unseen(
   (some(was), some(load)) =
     (before.loads.row(to.load_id), after.loads.row(to.load_id)) else return false
   oven = before.ovens.row(was.oven_id) else return false
-  warns_of_delays(was, load, start_times.expected_start(oven.setup.usual_start, now, zone), to.warned_of)
+  warns_of_delays(
+    was,
+    load,
+    start_times.expected_start(oven.setup.usual_start, now, zone),
+    to.warned_of,
+  )
 }
 
 spec fn warns_of_delays(was: Load, load: Load, start: Moment, warned_of: [Size]) -> Bool {

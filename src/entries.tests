@@ -1,10 +1,10 @@
 import tasks
 import server/scenarios { anonymous, kill, start, wait }
 import ../share/oven { Thickness }
+import ../share/samples { march, piece_of }
 import ../share/sheet { Sheet }
-import ./load { piece_of }
-import ./studio { correct, in_studio, log, march, strike_out }
 import ./sheets
+import ./studio { correct, in_studio, log, strike_out }
 
 with scenarios
 

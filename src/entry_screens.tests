@@ -1,16 +1,12 @@
 import test_tabs { BrowserTab, css }
 import server/scenarios { becomes_true, wait }
+import ../share/samples { march, piece_of }
 import ../share/sheet { Stage }
-import ./load { piece_of }
+import ./forms { describe }
 import ./runs
-import ./studio { Studio, in_studio, log, march }
+import ./studio { Studio, in_studio, log }
 
 with scenarios, test_tabs
-
-pub fn describe(tab: BrowserTab, title: Str, thickness: Str) {
-  tab.type("What is it?", title)
-  tab.type("Thickest part", thickness)
-}
 
 test "a blower logs a piece, after being told of each mistake" {
   in_studio(studio => {

@@ -2,12 +2,12 @@
 import calls { Edit }
 import test_tabs { css }
 import server/scenarios
-import ./load { piece_of }
-import ./ovens { setup_of }
-import ./studio { correct, in_studio, log, on_monday_evening, take_out, vase, write_note }
-import ./sheets
+import ../share/samples { piece_of, setup_of }
 import ./account
+import ./ovens
 import ./people
+import ./sheets
+import ./studio { correct, in_studio, log, on_monday_evening, take_out, vase, write_note }
 
 with scenarios, test_tabs
 

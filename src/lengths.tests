@@ -1,15 +1,15 @@
 // Nothing that a member types can be saved at a length without a limit.
 import calls { Edit, Seen }
 import server/scenarios { Call }
+import ../share/samples { piece_of, piece_read_as, setup_of }
 import ../share/sheet { EntryId, NotesSoFar }
-import ./entries { Placing }
-import ./load { piece_of, piece_read_as }
-import ./ovens { setup_of }
-import ./studio { Studio, log, on_monday_evening, vase }
 import ./account
+import ./entries { Placing }
 import ./notes
+import ./ovens
 import ./people
 import ./sheets
+import ./studio { Studio, log, on_monday_evening, vase }
 
 with scenarios
 

@@ -1,34 +1,5 @@
-import ../share/cycles { lettered }
-import ../share/piece { Footprint }
-import ../share/reading { Reading, reading_of }
-
-pub fn piece_of(
-  title: Str,
-  thickness: Int,
-  footprint: Footprint = :small,
-  pickup: Moment? = none,
-) -> Piece {
-  Piece { title, thickness: Reading.whole(thickness), footprint, pickup }
-}
-
-pub fn piece_read_as(title: Str, typed: Str) -> Piece {
-  Piece { title, thickness: reading_of(typed) }
-}
-
-pub fn entry_by(id: Str, thickness: Int) -> Entry {
-  Entry {
-    piece: piece_of("Vase", thickness),
-    written: Signature { by: :member(id), at: Moment.epoch() },
-  }
-}
-
-pub fn struck(entry: Entry) -> Entry {
-  Entry { ..entry, strike: Strike { reason: :withdrawn, at: Moment.epoch() } }
-}
-
-pub fn load_of(entries: List<Entry>) -> Load {
-  Load { oven_id: "bertha", number: 1, limits: Limits { places: 4, thickness: 50 }, entries }
-}
+import ../share/samples { lettered }
+import ./sample_loads { entry_by, load_of, struck }
 
 test "a struck entry no longer sets the cycle" {
   (cup, weight) = (entry_by("ann", 5), entry_by("bo", 45))

@@ -1,8 +1,8 @@
 import test_tabs { css }
 import server/scenarios { becomes_true, wait }
 import ../share/oven { Thickness }
-import ./load { piece_of, piece_read_as }
-import ./studio { Studio, correct, in_studio, log, march, strike_out }
+import ../share/samples { march, piece_of, piece_read_as }
+import ./studio { Studio, correct, in_studio, log, strike_out }
 
 with scenarios, test_tabs
 

@@ -1,11 +1,12 @@
 import random
 import test_tabs { css }
 import server/scenarios { TestClient, becomes_true, wait }
-import ../share/cycles { lettered }
-import ./load { Run, Signature, Strike, entry_by, load_of, piece_of, piece_read_as }
-import ./studio { correct, in_studio, log, march, strike_out, take_out, write_note }
-import ./ovens { setup_of }
+import ../share/samples { lettered, march, piece_of, piece_read_as, setup_of }
+import ./load { Run, Signature, Strike }
+import ./ovens
 import ./runs
+import ./sample_loads { entry_by, load_of }
+import ./studio { correct, in_studio, log, strike_out, take_out, write_note }
 
 test "a blower's list has their own standing pieces, and says when another's makes one late"
     with scenarios, test_tabs {

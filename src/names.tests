@@ -1,11 +1,12 @@
 import calls { Edit }
 import tasks
 import server/scenarios { TestClient, kill, start }
-import ./account { joined, signed_in }
+import ../share/samples { piece_of }
+import ./account
+import ./clients { invited, joined, signed_in }
 import ./hidden_characters
-import ./load { piece_of }
 import ./main { play }
-import ./people { invited }
+import ./people
 import ./sample_day
 import ./studio { in_studio, log }
 

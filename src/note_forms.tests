@@ -1,19 +1,9 @@
 import test_tabs { BrowserTab, css }
 import server/scenarios { becomes_true, wait }
-import ./studio { Studio, march, on_monday_evening, tumbler, vase, weight, write_note }
+import ./forms { drop_promise, promise_anew }
+import ./studio { Studio, on_monday_evening, tumbler, vase, weight, write_note }
 
 with scenarios, test_tabs
-
-pub fn promise_anew(tab: BrowserTab, whose: Str, at: Str) {
-  tab.click("New promise: {whose}")
-  tab.type("New pickup time", at)
-  tab.click("Promise it")
-}
-
-pub fn drop_promise(tab: BrowserTab, whose: Str) {
-  tab.click("Drop the promise: {whose}")
-  tab.click("Drop it")
-}
 
 test "a load's page offers each reader the notes that they may write" {
   on_monday_evening(studio => {

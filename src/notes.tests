@@ -3,14 +3,13 @@ import tasks
 import test_tabs { css }
 import server/scenarios { anonymous, kill, start, wait }
 import ../share/note { NoteKind, Place }
+import ../share/samples { march, piece_of }
 import ../share/sheet { EntryId }
-import ./account { signed_in }
-import ./load { piece_of }
-import ./studio {
-  Studio, correct, log, march, on_monday_evening, strike_out, take_out, tumbler, vase, weight,
-  write_note,
-}
+import ./clients { signed_in }
 import ./sheets
+import ./studio {
+  Studio, correct, log, on_monday_evening, strike_out, take_out, tumbler, vase, weight, write_note,
+}
 
 with scenarios
 

@@ -1,18 +1,9 @@
 import test_tabs { css }
-import time
 import server/scenarios { wait }
-import ../share/oven { Limits }
-import ./account { joined, signed_in }
-import ./load { piece_of }
+import ../share/samples { bertha, piece_of, setup_of }
+import ./clients { joined, signed_in }
 import ./main { play }
 import ./studio { correct, in_studio, log, strike_out }
-
-pub fn setup_of(name: Str, places: Int, thickness: Int, start_hour: Int) -> Setup {
-  usual_start = time.TimeOfDay.of(start_hour, 0, 0) else panic("that isn't an hour")
-  Setup { name, limits: Limits { places, thickness }, usual_start }
-}
-
-pub fn bertha() -> Setup { setup_of("Bertha", 12, 100, 18) }
 
 test "a technician adds an oven, and then changes it" with scenarios, test_tabs {
   play(() => {

@@ -1,14 +1,14 @@
 import test_tabs { BrowserTab, css }
 import server/scenarios { becomes_true, kill, start, wait }
-import ./load { piece_of }
-import ./note_forms { drop_promise, promise_anew }
+import ../share/samples { march, piece_of, setup_of }
+import ./forms { drop_promise, promise_anew }
 import ./my_pieces
-import ./ovens { setup_of }
+import ./ovens
 import ./people
 import ./runs
 import ./studio {
-  Studio, correct, in_studio, log, march, on_monday_evening, strike_out, take_out, tumbler, vase,
-  weight, write_note,
+  Studio, correct, in_studio, log, on_monday_evening, strike_out, take_out, tumbler, vase, weight,
+  write_note,
 }
 
 with scenarios, test_tabs

@@ -2,10 +2,10 @@
 import calls { Edit }
 import test_tabs { BrowserTab, css }
 import server/scenarios { kill, start, wait }
-import ./entry_screens { describe }
-import ./load { piece_of, piece_read_as }
-import ./studio { correct, in_studio, log, march }
+import ../share/samples { march, piece_of, piece_read_as }
+import ./forms { describe }
 import ./ovens
+import ./studio { correct, in_studio, log }
 
 with scenarios, test_tabs
 

@@ -1,10 +1,10 @@
 import calls { Edit }
 import tasks
 import server/scenarios { kill, wait }
-import ./load { piece_of }
-import ./ovens { bertha, setup_of }
-import ./studio { correct, in_studio, log, march, strike_out }
+import ../share/samples { bertha, march, piece_of, setup_of }
 import ./entries { Placing }
+import ./ovens
+import ./studio { correct, in_studio, log, strike_out }
 
 with scenarios
 

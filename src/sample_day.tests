@@ -1,7 +1,8 @@
 import server/scenarios { wait }
-import ./account { joined, signed_in }
+import ../share/samples { bertha }
+import ./clients { joined, signed_in }
 import ./main { play }
-import ./ovens { bertha }
+import ./ovens
 import ./pickups
 import ./sheets
 import ./studio { strike_out, write_note }

@@ -2,9 +2,9 @@
 import random
 import test_tabs { BrowserTab, css }
 import server/scenarios { wait }
-import ./load { piece_of }
-import ./studio { Studio, in_studio, log, march, write_note }
+import ../share/samples { march, piece_of }
 import ./runs
+import ./studio { Studio, in_studio, log, write_note }
 
 with scenarios, test_tabs
 

@@ -1,11 +1,11 @@
 import test_tabs { css }
 import tzdata
 import server/scenarios
-import ./entry_screens { describe }
-import ./load { piece_of }
-import ./ovens { setup_of }
+import ../share/samples { march, piece_of, setup_of }
+import ./forms { describe }
+import ./ovens
 import ./sheets
-import ./studio { in_studio, log, march }
+import ./studio { in_studio, log }
 
 fn start_for(usual: Str, now: Moment, zone_name: Str = "UTC") -> Moment {
   of_day = time.TimeOfDay.parse(usual) else panic("that isn't a time")

@@ -1,11 +1,12 @@
 // These tests break each rule in `State.rules` on purpose. The mutations never do, so nothing else
 // would notice if a rule were weakened or removed.
-import ../share/cycles { Cycle, lettered }
+import ../share/cycles { Cycle }
 import ../share/note { News }
 import ../share/piece { Reason }
-import ./load { Entry, Note, Run, Strike, StrikeReason, entry_by, load_of, struck }
-import ./ovens { setup_of }
-import ../share/reading { Reading, reading_of }
+import ../share/reading { Reading }
+import ../share/samples { lettered, reading_of, setup_of }
+import ./load { Entry, Note, Run, Strike, StrikeReason }
+import ./sample_loads { entry_by, load_of, struck }
 
 const midnight = Moment.epoch()
 

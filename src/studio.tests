@@ -1,18 +1,17 @@
 // The studio in which most scenes are set. A scene begins on Monday just after 09:00.
 import calls { Seen }
-import time
 import server/scenarios { TestClient, wait }
 import ../share/note { News }
 import ../share/piece { Piece, Reason }
+import ../share/samples { bertha, march, piece_of, setup_of }
 import ../share/sheet { EntryId, NotesSoFar, Sheet }
-import ./load { piece_of }
+import ./clients { invited }
+import ./entries { Placing }
 import ./main { play_with }
 import ./notes
-import ./ovens { bertha, setup_of }
-import ./people { invited }
+import ./ovens
 import ./runs
 import ./sheets
-import ./entries { Placing }
 
 // Tess is the technician, and Ann and Bo are blowers. `bertha` and `ember` are the ids of the
 // ovens' first loads. Bertha has 12 places, takes 100 mm and starts at 18:00. Ember has 4, takes 25
@@ -114,9 +113,4 @@ pub fn on_monday_evening(in_ember: Piece? = none, scene: fn(Studio)) {
 pub fn Studio.open_on_wednesday(self) {
   @wait_until(march(3, "09:00"))
   @tess.send(Server.runs.open(@bertha))
-}
-
-// A time in the scene's month. Monday is the 1st.
-pub fn march(day: Int, clock: Str) -> Moment {
-  time.parse("2027-03-{day.zero_pad(2)}T{clock}:00Z") else panic("that isn't a time")
 }

@@ -1,10 +1,11 @@
 import test_tabs { BrowserTab, css, open_blank_tab }
 import server/scenarios { becomes_true, wait }
-import ./account { joined, sign_in_by_form, signed_in }
-import ./load { piece_of }
+import ../share/samples { march, piece_of }
+import ./clients { joined, signed_in }
+import ./forms { sign_in_by_form }
 import ./main { play }
-import ./studio { correct, in_studio, log, march }
 import ./sample_day
+import ./studio { correct, in_studio, log }
 
 with scenarios, test_tabs
 

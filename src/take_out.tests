@@ -4,19 +4,19 @@ import tasks
 import test_tabs { BrowserTab, css }
 import server/scenarios { anonymous, becomes_true, kill, start, wait }
 import ../share/oven { Setup }
+import ../share/samples { march, piece_of }
 import ../share/sheet { EntryId }
-import ./account { signed_in }
+import ./clients { signed_in }
 import ./entries
-import ./load { piece_of }
 import ./ovens
 import ./people
 import ./runs
-import ./studio { Studio, correct, in_studio, log, march, strike_out, take_out }
+import ./studio { Studio, correct, in_studio, log, strike_out, take_out }
 
 with scenarios
 
 // Bertha has Ann's Tumbler, and then Bo's Weight, which makes it late.
-pub fn with_mistyped_weight(scene: fn(Studio)) {
+fn with_mistyped_weight(scene: fn(Studio)) {
   in_studio(studio => {
     log(studio.ann, studio.bertha, piece_of("Tumbler", 4, pickup: march(2, "10:00")))
     log(studio.bo, studio.bertha, piece_of("Weight", 81), warned_of: [0])

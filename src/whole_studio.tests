@@ -7,15 +7,15 @@ import server/scenarios { kill, wait }
 import ../share/note { News }
 import ../share/oven { Setup }
 import ../share/piece { Footprint, Piece }
-import ../share/reading { reading_of }
+import ../share/samples { march, reading_of, setup_of }
 import ../share/sheet { Contents, EntryId, NotesSoFar, Stage }
 import ./my_pieces
 import ./notes
-import ./ovens { setup_of }
+import ./ovens
 import ./pickups { Mark }
 import ./runs
 import ./sheets
-import ./studio { Studio, correct, in_studio, log, march, strike_out, take_out }
+import ./studio { Studio, correct, in_studio, log, strike_out, take_out }
 
 // What's typed, what that comes to in millimetres, and what the pages show.
 data Measured { typed: Text, mm: F64, shown: Int }

@@ -17,8 +17,12 @@ view MyPiecesScreen() at "/mine" in Shell {
     data_table.column("ready_at", "Cool", cell_class: "wrap"),
     data_table.column("pickup", "Promised", cell_class: "wrap"),
   ]
-  live table =
-    data_table.table(@mine.pieces, piece => piece.id.row_key(), @columns, default_sort: "-logged_at")
+  live table = data_table.table(
+    @mine.pieces,
+    piece => piece.id.row_key(),
+    @columns,
+    default_sort: "-logged_at",
+  )
   live late =
     @mine.pieces.count(piece => piece.is_late and piece.stamp is :loading | :cooling | :cooled)
 
