@@ -27,7 +27,7 @@ fn choice(
   Choice { load_id: name, oven: name, effect }
 }
 
-test "others' pickups count most, then the piece's own, then others' wait, and then its own" {
+test "in choosing an oven, others' pickups count most, then the piece's own, then each wait" {
   best_first = [
     choice("quick"),
     choice("slow", letter: "G"),

@@ -18,7 +18,7 @@ test "a reading is within a limit only if all of it is" {
   expect not reading_of("1 in").is_within(25) and reading_of("63/64 in").is_within(26)
 }
 
-test "the unit's case and the spaces round it don't matter" {
+test "the case of a reading's unit and the spaces round it don't matter" {
   (edge, gap) = (each("", " ", "\t\u{a0} "), each("", " ", "  ", "\u{a0}", "\u{202f}"))
   for unit in ["in", "IN", "In", "\"", "“", "”"] {
     for figure in ["1.25", "1,250", "01.25", "1 1/4", "1 2/8", "1\u{a0}1/4"] {
@@ -40,7 +40,7 @@ test "a reading under 1 mm or over 100 mm is refused, even if it would round to 
   }
 }
 
-test "any other form is refused" {
+test "a reading that isn't a plain decimal or a fraction of an inch is refused" {
   for typed in [
     "",
     " ",
@@ -104,7 +104,7 @@ test "any other form is refused" {
   }
 }
 
-test "every decimal comes to just its size" {
+test "every decimal reading comes to just its size" {
   for n in 0..=100_100 {
     figure = "{n / 1000}.{(n % 1000).zero_pad(3)}"
     expect size_of(figure) == if 1000 <= n <= 100_000 { some(n * 1000) } else { none }
@@ -115,7 +115,7 @@ test "every decimal comes to just its size" {
   }
 }
 
-test "every fraction comes to just its size" {
+test "every fraction of an inch comes to just its size" {
   for whole in 0..=4 {
     for below in 0..=130 {
       for above in 0..=below + 1 {
@@ -130,7 +130,7 @@ test "every fraction comes to just its size" {
 }
 
 // A reading is saved as its text, so the book couldn't be opened if this failed.
-test "whatever is accepted reads back the same" (picks: List<u8>) {
+test "any reading that's accepted reads back the same" (picks: List<u8>) {
   parts = ["0", "1", "3", "8", "16", ".", ",", "/", " ", "\u{a0}", "\u{feff}", "mm", "IN", "”"]
   for end in 0..=picks.size {
     for start in max(end - 7, 0)..end {

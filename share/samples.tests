@@ -38,3 +38,17 @@ pub fn bertha() -> Setup { setup_of("Bertha", 12, 100, 18) }
 pub fn march(day: Int, clock: Str) -> Moment {
   time.parse("2027-03-{day.zero_pad(2)}T{clock}:00Z") else panic("that isn't a time")
 }
+
+// The characters that `is_wrong` is true of, as far as the tenth. The planes that are left out have
+// only Chinese characters, or private ones, or none.
+pub fn characters_where(is_wrong: fn(Char) -> Bool) -> List<Text> {
+  var found = List<Text>()
+  for (first, last) in [(0, 0x20100), (0xe0000, 0xe1000), (0xf0000, 0xf0100)] {
+    for code in first..last {
+      char = Char.of(u32(code)) else continue
+      if found.size < 10 and is_wrong(char) { found.push("U+{code.hex(4)}") }
+    }
+  }
+
+  found
+}

@@ -33,7 +33,7 @@ test "a load that was opened before notes stays as it was, and one that was cool
     log(ann, bertha, piece_of("Vase", 5, pickup: march(4, "10:00")))
     log(studio.bo, bertha, piece_of("Weight", 30), warned_of: [0])
     wait(8h + 59m)
-    tess.send(Server.runs.open(ember))
+    studio.open(ember)
     tess.send(Server.runs.start(Seen.of(Contents { load_id: bertha, positions: [0, 1, 2] })))
     kill()
     start(["BUILD=new"])

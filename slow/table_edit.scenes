@@ -83,7 +83,7 @@ test "when every figure in the table changes, each started load is drawn as it r
 
     // The loads are then at every stage: A is opened, B is cool, and the rest are cooling.
     wait(13h)
-    studio.tess.send(Server.runs.open(ids[0]))
+    studio.open(ids[0])
     edit_the_table()
 
     tab = studio.ann.open_tab("/loads/{waiting}")

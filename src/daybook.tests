@@ -1,7 +1,6 @@
 import test_tabs { css }
 import server/scenarios { wait }
 import ../share/samples { march, piece_of }
-import ./runs
 import ./studio { correct, in_studio, log, on_monday_evening, take_out, tumbler, vase, write_note }
 
 with scenarios
@@ -16,7 +15,7 @@ test "each day's page has what was written that day, in every oven, in order" wi
     wait(7h)
     studio.start(studio.ember)
     wait(15h)
-    studio.tess.send(Server.runs.open(studio.ember))
+    studio.open(studio.ember)
 
     tab = studio.bo.open_tab("/")
     tab.click("Daybook")

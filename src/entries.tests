@@ -245,15 +245,3 @@ test "after any steps, the opening time is the forecast one, and fits the thicke
     }
   })
 }
-
-// ## Titles
-
-test "a title can't turn the thickness after it from 81 into 18" {
-  in_studio(studio => {
-    (ann, bertha, reversing) = (studio.ann, studio.bertha, piece_of("Weight\u{202e}", 81))
-    refusal = "That has a hidden character that reorders text. Clear it, and type it again."
-    expect log(ann, bertha, reversing) fails e and e.message == refusal
-    log(ann, bertha, piece_of("Weight", 81))
-    expect correct(ann, bertha, 0, reversing) fails e and e.message == refusal
-  })
-}

@@ -3,7 +3,6 @@ import server/scenarios { becomes_true, wait }
 import ../share/samples { march, piece_of }
 import ../share/sheet { Stage }
 import ./forms { describe }
-import ./runs
 import ./studio { Studio, in_studio, log }
 
 with scenarios, test_tabs
@@ -63,7 +62,7 @@ test "before adding a paperweight, a blower sees whose pickups it delays, and a 
   })
 }
 
-test "the suggestion says why the other oven is better" {
+test "the form says why another oven suits a piece better" {
   in_studio(studio => {
     tab = with_promises(studio)
     describe(tab, "Jug", "12")
@@ -130,7 +129,7 @@ test "a form from yesterday doesn't say that an empty oven can't take the piece"
     log(studio.ann, studio.ember, piece_of("Bead", 4))
     studio.start(studio.ember)
     wait(9h)
-    studio.tess.send(Server.runs.open(studio.ember))
+    studio.open(studio.ember)
     tab = studio.ann.open_tab("/log?load={studio.ember}")
     describe(tab, "Jug", "8")
     expect not tab.is_visible("Bertha suits it better: it can take this piece.")
@@ -153,7 +152,7 @@ test "whatever becomes of the chosen load, the suggestion only compares with an 
           wait(21h)
           tab.show()
         }
-        :opened => studio.tess.send(Server.runs.open(studio.ember))
+        :opened => studio.open(studio.ember)
         else => {}
       }
 

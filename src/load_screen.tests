@@ -89,7 +89,7 @@ test "the start's question names each late pickup, and isn't asked again as time
   })
 }
 
-test "the question's late pickups go by a start now, and not by the summary's forecast" {
+test "the start's question finds late pickups by a start now, and not by the summary's forecast" {
   in_studio(studio => {
     (ann, bertha) = (studio.ann, studio.bertha)
     log(ann, bertha, piece_of("Struck", 4, pickup: march(1, "12:00")))

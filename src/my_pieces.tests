@@ -4,7 +4,6 @@ import server/scenarios { TestClient, becomes_true, wait }
 import ../share/samples { lettered, march, piece_of, piece_read_as, setup_of }
 import ./load { Run, Signature, Strike }
 import ./ovens
-import ./runs
 import ./sample_loads { entry_by, load_of }
 import ./studio { correct, in_studio, log, strike_out, take_out, write_note }
 
@@ -51,7 +50,7 @@ test "a late piece is no longer warned of once its oven has been opened" with sc
     wait(9h)
     tab = studio.ann.open_tab("/mine")
     expect tab.count(css(".caution")) == 1
-    studio.tess.send(Server.runs.open(studio.ember))
+    studio.open(studio.ember)
     expect becomes_true(3s, () => tab.texts(css(".stamp")) == ["On the rack"])
     expect tab.count(css(".caution")) == 0
   })
@@ -75,7 +74,7 @@ test "a piece stays on the list until it's collected, however much is written af
 
     tab.close()
     wait(109h)
-    studio.tess.send(Server.runs.open(studio.bertha))
+    studio.open(studio.bertha)
     expect titles_for(studio.ann) == ["Cup 150", "Doorstop"]
     write_note(studio.ann, studio.bertha, 0, :collected)
     expect studio.ann.open_tab("/mine").texts(css("tbody a")) == ["Cup 150"]
@@ -141,7 +140,7 @@ test "of pieces from over 100 entries ago, those in an oven or on Pickups are ke
     expect titles_for(bo) == ["Broken", "Cup 100", "Taken", "Unsold"]
 
     wait(9h)
-    studio.tess.send(Server.runs.open(bertha))
+    studio.open(bertha)
     write_note(bo, bertha, 1, :cracked("Dropped"))
     expect titles_for(bo) == ["Broken", "Cup 100", "Taken"]
     expect bo.open_tab("/mine").texts(css(".stamp")).sorted() == ["Cracked", "Loading", "Taken out"]

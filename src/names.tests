@@ -1,10 +1,9 @@
 import calls { Edit }
 import tasks
 import server/scenarios { TestClient, kill, start }
-import ../share/samples { piece_of }
+import ../share/samples { characters_where, piece_of }
 import ./account
 import ./clients { invited, joined, signed_in }
-import ./hidden_characters
 import ./main { play }
 import ./people
 import ./sample_day
@@ -23,20 +22,6 @@ test "names that read alike have the same key" {
 }
 
 expect ["Zoe Li", "Zoë L", "ZoëLi"].all(other => key(other) != key("Zoë Li"))
-
-// The characters that `is_wrong` is true of, as far as the tenth. The planes that are left out have
-// only Chinese characters, or private ones, or none.
-fn characters_where(is_wrong: fn(Char) -> Bool) -> List<Text> {
-  var found = List<Text>()
-  for (first, last) in [(0, 0x20100), (0xe0000, 0xe1000), (0xf0000, 0xf0100)] {
-    for code in first..last {
-      char = Char.of(u32(code)) else continue
-      if found.size < 10 and is_wrong(char) { found.push("U+{code.hex(4)}") }
-    }
-  }
-
-  found
-}
 
 // A character such as ™ stands for letters.
 fn spells_something(char: Char) -> Bool {
@@ -64,19 +49,6 @@ test "a word in Latin letters can't borrow one from another alphabet" {
     })
 
     is_foreign and not is_disguised("B{char}")
-  }) == []
-}
-
-test "the hidden characters are just Unicode's direction controls, separators and controls" {
-  set_time_limit(2m)
-  ranges = ["Bidi_Control", "Line_Separator", "Paragraph_Separator", "Control"].flat_map(
-    name => unicode.property_ranges(name) else panic("{name} isn't a property")
-  )
-
-  expect characters_where(char => {
-    is_hidden = ranges.chunks(2).any(range => range[0] <= Int(char) <= range[1])
-    hidden_characters.reorders_text("Cup{char}4") != is_hidden
-      or (is_hidden and not is_disguised("Bo{char}"))
   }) == []
 }
 
@@ -125,7 +97,7 @@ test "Bo can't pass his piece off as Ann's by taking her name" with scenarios {
   })
 }
 
-test "nor by a name that's drawn like someone else's, or that isn't drawn at all" with scenarios {
+test "a name is refused if it's drawn like someone else's, or isn't drawn at all" with scenarios {
   in_studio(studio => {
     rename(studio.tess, "Tess O'Neil")
     for name in ["\u{412}\u{43e}", "Tess O\u{2019}Neil"] {

@@ -38,16 +38,6 @@ test "two ovens can't have the same name" with scenarios {
   })
 }
 
-test "an oven's name can't reorder the words after it" with scenarios {
-  play(() => {
-    (tess, reversing) = (signed_in("admin"), setup_of("Ember\u{202e}", 4, 25, 16))
-    id = tess.send(Server.ovens.add(bertha()))
-    expect tess.send(Server.ovens.add(reversing)) fails e and e.message.contains("reorders text")
-    expect tess.send(Server.ovens.change(id, Edit.of(bertha(), reversing))) fails e
-      and e.message.contains("reorders text")
-  })
-}
-
 test "a blower can't set up an oven" with scenarios {
   play(() => {
     (ann, id) = (joined("ann"), signed_in("admin").send(Server.ovens.add(bertha())))

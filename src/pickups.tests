@@ -5,7 +5,6 @@ import ./forms { drop_promise, promise_anew }
 import ./my_pieces
 import ./ovens
 import ./people
-import ./runs
 import ./studio {
   Studio, correct, in_studio, log, on_monday_evening, strike_out, take_out, tumbler, vase, weight,
   write_note,
@@ -174,7 +173,7 @@ test "a cracked piece is off the rack, and its blower is told that there's a cus
     log(studio.ann, studio.bertha, piece_of("Cup", 4, pickup: march(4, "10:00")))
     studio.start(studio.bertha)
     wait(9h)
-    studio.tess.send(Server.runs.open(studio.bertha))
+    studio.open(studio.bertha)
     write_note(studio.tess, studio.bertha, 0, :cracked("Stem"))
 
     ann = studio.ann.open_tab("/pickups")
@@ -256,7 +255,7 @@ test "Pickups, its form and a technician's links fit a phone and a tablet" {
     log(studio.tess, studio.ember, piece_of("W".repeat(60), 4, pickup: march(5, "12:00")))
     studio.start(studio.ember)
     studio.open_on_wednesday()
-    studio.tess.send(Server.runs.open(studio.ember))
+    studio.open(studio.ember)
     write_note(studio.tess, studio.ember, 0, :cracked("W".repeat(60)))
     tess = studio.tess.open_tab("/pickups")
     for width in [320, 390, 770, 970, 1260] {

@@ -244,7 +244,7 @@ test "a reading of 20 characters is accepted, however many spaces are round it" 
   })
 }
 
-test "the server refuses a longer reading, in a new entry, a correction or a move" {
+test "the server refuses a reading of over 20 characters, in a new entry, a correction or a move" {
   in_studio(studio => {
     (bo, bertha) = (studio.bo, studio.bertha)
     log(bo, bertha, piece_of("Cup", 3))
@@ -260,7 +260,7 @@ test "the server refuses a longer reading, in a new entry, a correction or a mov
   })
 }
 
-test "so does each form, at the field and before it asks about any pickup" {
+test "each form refuses a reading of over 20 characters at its field, before asking about pickups" {
   in_studio(studio => {
     log(studio.ann, studio.bertha, piece_of("Tumbler", 4, pickup: march(2, "03:00")))
     log(studio.bo, studio.bertha, piece_of("Cup", 3))

@@ -76,19 +76,18 @@ test "an empty oven isn't started, and nor is one that's already cooling" {
 
 test "an oven opens once, after its cycle, and a screen from before can't add to the next load" {
   in_studio(studio => {
-    opening = Server.runs.open(studio.bertha)
     log(studio.ann, studio.bertha, piece_of("Cup", 3))
-    expect studio.tess.send(opening) fails e and e.message == "That load hasn't been started yet."
+    expect studio.open(studio.bertha) fails e and e.message == "That load hasn't been started yet."
     studio.start(studio.bertha)
     expect studio.sheet(studio.bertha).schedule?.ready_at == march(1, "17:01")
 
     wait(479m)
     expect studio.sheet(studio.bertha).stage is :cooling
-    expect studio.tess.send(opening) fails e and e.message.contains("still cooling")
+    expect studio.open(studio.bertha) fails e and e.message.contains("still cooling")
     wait(2m)
     expect studio.sheet(studio.bertha).stage is :cooled
-    studio.tess.send(opening)
-    expect studio.tess.send(opening) fails e and e.message == "That load has already been opened."
+    studio.open(studio.bertha)
+    expect studio.open(studio.bertha) fails e and e.message == "That load has already been opened."
 
     expect log(studio.ann, studio.bertha, piece_of("Cup", 3)) fails e and e.kind is :invalid
     next = studio.ann.send(Server.sheets.summary()).sheets[0]
@@ -117,7 +116,7 @@ test "an oven can't shrink round waiting pieces, and one that's cooling shrinks 
     studio.start(studio.bertha)
     _ = studio.tess.send(shrinking)
     wait(9h)
-    studio.tess.send(Server.runs.open(studio.bertha))
+    studio.open(studio.bertha)
     expect studio.sheet(studio.bertha).limits.places == 12
     expect studio.tess.send(Server.sheets.summary()).sheets[0].limits.places == 3
   })

@@ -3,7 +3,6 @@ import random
 import test_tabs { BrowserTab, css }
 import server/scenarios { wait }
 import ../share/samples { march, piece_of }
-import ./runs
 import ./studio { Studio, in_studio, log, write_note }
 
 with scenarios, test_tabs
@@ -17,7 +16,7 @@ fn with_rack(titles: [Str], scene: fn(Studio)) {
 
     studio.start(studio.bertha)
     wait(9h)
-    studio.tess.send(Server.runs.open(studio.bertha))
+    studio.open(studio.bertha)
     scene(studio)
   })
 }
@@ -110,7 +109,7 @@ test "two presses on one spot within a second write one note, whatever the first
   })
 }
 
-test "so do two presses of Enter" {
+test "two quick presses of Enter on Collected write one note" {
   with_rack(eight_pieces, studio => {
     tess = studio.tess.open_tab(each("/pickups", "/loads/{studio.bertha}"))
     tess.press_in("Collected: Ann's Cup", "enter")
@@ -121,7 +120,7 @@ test "so do two presses of Enter" {
   })
 }
 
-test "a quick press somewhere else is meant, and so is one on the same spot after a pause" {
+test "a note's button takes a quick press somewhere else, or one on the same spot after a pause" {
   with_rack(eight_pieces, studio => {
     tess = studio.tess.open_tab("/pickups")
     expect tess.bounding_box("Collected: Ann's Cup").y

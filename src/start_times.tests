@@ -34,7 +34,7 @@ test "a start is expected soon for six hours after its usual time, and then at t
   expect start_for("23:30", march(2, "05:31")) == march(2, "23:30")
 }
 
-test "those are six real hours, on a night when the clocks go forward" {
+test "a late start is expected for six real hours, on a night when the clocks go forward" {
   expect start_for("23:30", march(28, "05:29"), "Europe/London") == march(28, "05:30")
   expect start_for("23:30", march(28, "05:30"), "Europe/London") == march(28, "22:30")
 
@@ -49,7 +49,7 @@ test "on the calendar's last day, a start is expected soon once its usual time h
 }
 
 // Kathmandu's midnight isn't on one of UTC's hours.
-test "only the time since the usual start matters, whatever the hour of the day" (
+test "an expected start goes only by the time since the usual one, whatever the hour of the day" (
   minute: u16,
   is_far_east: Bool,
 ) {

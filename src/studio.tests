@@ -80,6 +80,8 @@ pub fn Studio.start(self, load_id: Str) {
   @tess.send(Server.runs.start(Seen.of(@sheet(load_id).contents())))
 }
 
+pub fn Studio.open(self, load_id: Str) { @tess.send(Server.runs.open(load_id)) }
+
 // Waits until just after that minute has begun.
 pub fn Studio.wait_until(self, minute: Moment) {
   wait(minute - @tess.send(Server.sheets.summary()).now)
@@ -112,5 +114,5 @@ pub fn on_monday_evening(in_ember: Piece? = none, scene: fn(Studio)) {
 
 pub fn Studio.open_on_wednesday(self) {
   @wait_until(march(3, "09:00"))
-  @tess.send(Server.runs.open(@bertha))
+  @open(@bertha)
 }

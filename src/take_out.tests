@@ -75,7 +75,7 @@ test "a technician's own piece is struck out, and not taken out" {
   })
 }
 
-test "a reason follows the rules for a title" {
+test "the reason for a take-out follows the rules for a title" {
   with_mistyped_weight(studio => {
     before = studio.sheet(studio.bertha)
     for why in ["", "   ", "é".repeat(61), "Too thick\u{202e}"] {

@@ -214,7 +214,7 @@ fn Model.start(edit self, oven: Int) {
 
 fn Model.open(edit self, oven: Int, setup: Setup) {
   edit page = @pages[oven]
-  accepted = is_accepted(() => @studio.tess.send(Server.runs.open(page.id)))
+  accepted = is_accepted(() => @studio.open(page.id))
   expect accepted == (page.stage(@now) is :cooled)
   if not accepted { return }
   @opened.push(Page { ..page, is_opened: true })
