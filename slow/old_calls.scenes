@@ -1,4 +1,4 @@
-// The scripts here copy this to src/old_calls.tests, for their scenes to share.
+// two_builds.inc copies this to src/old_calls.tests, for the scenes here to share.
 import server/scenarios { Call, TestClient }
 import ../share/piece { Piece }
 import ./entries { Placing }

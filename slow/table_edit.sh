@@ -4,26 +4,10 @@
 # Like the other tests, they quote the figures that the table has today.
 set -eu
 cd "$(dirname "$0")/.."
-work=$(mktemp -d)
-trap 'rm -rf "$work"' EXIT
+. slow/two_builds.inc
 
 # The last commit whose loads were saved with only their cycle's letter.
 letters_only=da9f9d9
-
-# Runs the scenes that have $2 in their title. The first build is commit $1, and the second is the
-# working files, with the sed script $3 applied to the table.
-run_scenes() {
-  copy=$(mktemp -d "$work/XXXXXX")
-  git ls-files --cached --others --exclude-standard | tar -cf - -T - | tar -xf - -C "$copy"
-  mkdir "$copy/was"
-  git archive "$1" src share | tar -xf - -C "$copy/was" --exclude '*.tests'
-  cp slow/table_edit.scenes "$copy/src/table_edit.tests"
-  cp slow/old_calls.scenes "$copy/src/old_calls.tests"
-  rm "$copy/src/state.tests"  # It only compiles with today's letters.
-  sed -i 's|^shared share/|shared share/, was/share/|' "$copy/package.stet"
-  sed -i -E "$3" "$copy/share/cycles.stet"
-  (cd "$copy" && stet test src/table_edit.tests --only "$2")
-}
 
 longer_e='s/^(  e +\| "E" +\| 38 +)\|.*/\1| 7 | 18 | 15/'
 
@@ -33,6 +17,6 @@ all_new='s/^(  [a-h] +\| "[A-H])" +\| ([0-9]+) +\| ([0-9]+) +\| ([0-9]+) +\| ([0
   s/(annealing_point|strain_point|room_heat)(:| =) [0-9]+/& - 10/g'
 
 for first_build in HEAD $letters_only; do
-  run_scenes "$first_build" "made longer" "$longer_e"
-  run_scenes "$first_build" "every figure" "$all_new"
+  run_scenes table_edit "$first_build" "made longer" "$longer_e"
+  run_scenes table_edit "$first_build" "every figure" "$all_new"
 done
